@@ -1,0 +1,71 @@
+// A column of water, from the surface down to the mud, and how it overturns.
+import ./amount { Amount }
+import ./cell { Cell, are_mixed, density, heaviest_heat }
+
+// The first cell is at the surface, and dry land has none. `ice` is the heat that it would take to
+// melt the cover, and `mud` is the nutrients that lie on the bottom.
+pub data Column { cells: List<Cell>, mud: Amount = 0, ice: Amount = 0 }
+
+pub fn Column.depth(self) -> Size { @cells.size }
+
+pub fn Column.is_frozen(self) -> Bool { @ice > 0 }
+
+pub spec fn Column.nutrients(self) -> Int { @cells.sum(cell => cell.nutrients()) + @mud }
+
+pub spec fn Column.oxygen(self) -> Int { @cells.sum(cell => cell.oxygen) }
+
+pub spec fn Column.heat(self) -> Int { @cells.sum(cell => cell.heat) }
+
+// Whether the cell in this row is heavier than the one below it.
+pub spec fn is_top_heavy(cells: [Cell], row: Int) -> Bool {
+  0 <= row < cells.size - 1 and density(cells[row]) > density(cells[row + 1])
+}
+
+// Cells are paired off from row 0 on one step and from row 1 on the next, so that each has only one
+// partner at a time.
+pub type Pairing = Int where 0 <= it <= 1
+
+pub spec fn overturns(cells: [Cell], row: Int, pairing: Pairing) -> Bool {
+  row % 2 == pairing and is_top_heavy(cells, row)
+}
+
+// A row is mixed with the one below if that pair overturns, and is untouched if it's in no such
+// pair.
+pub spec fn follows_overturn(before: [Cell], after: [Cell], row: Int, pairing: Pairing) -> Bool {
+  require before.size == after.size and 0 <= row < before.size
+
+  if overturns(before, row, pairing) {
+    are_mixed(after[row], after[row + 1])
+  } else if not overturns(before, row - 1, pairing) {
+    after[row] == before[row]
+  }
+}
+
+// Mixes each pair of cells in which the heavier is on top.
+pub fn Column.overturn(edit self, pairing: Pairing) {
+  spec before = old @cells
+
+  claim @cells.size == before.size and @mud == old @mud and @ice == old @ice
+  claim every row in 0..before.size { follows_overturn(before, @cells, row, pairing) }
+
+  // Layers that are in order stay locked apart.
+  claim if (every row in 0..before.size { not is_top_heavy(before, row) }) { @cells == before }
+  claim @nutrients() == old @nutrients() and @oxygen() == old @oxygen() and @heat() == old @heat()
+
+  var row: Int = pairing
+  while row + 1 < @cells.size {
+    invariant row % 2 == pairing and @cells.size == before.size
+    invariant every k in 0..min(row, before.size) { follows_overturn(before, @cells, k, pairing) }
+    invariant every k in row..before.size { @cells[k] == before[k] }
+
+    if @cells[row].is_heavier_than(@cells[row + 1]) { @cells[row].mix_with(edit @cells[row + 1]) }
+    row += 2
+  }
+}
+
+// Once water that's no warmer than 4 °C has stopped overturning, it gets warmer all the way down.
+pub proof fn coldest_water_is_on_top(cells: [Cell]) {
+  require every cell in cells { cell.heat <= heaviest_heat }
+  require every row in 0..cells.size { not is_top_heavy(cells, row) }
+  claim every row in 1..cells.size { cells[row - 1].heat <= cells[row].heat }
+}
