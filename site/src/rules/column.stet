@@ -16,6 +16,11 @@ pub spec fn Column.oxygen(self) -> Int { @cells.sum(cell => cell.oxygen) }
 
 pub spec fn Column.heat(self) -> Int { @cells.sum(cell => cell.heat) }
 
+// No cell can be below freezing, so this says that no water is colder than what touches the ice.
+pub spec fn Column.is_at_freezing_under_ice(self) -> Bool {
+  if @is_frozen() { @cells.size > 0 and @cells[0].heat == 0 }
+}
+
 // Whether the cell in this row is heavier than the one below it.
 pub spec fn is_top_heavy(cells: [Cell], row: Int) -> Bool {
   0 <= row < cells.size - 1 and density(cells[row]) > density(cells[row + 1])
