@@ -1,0 +1,92 @@
+// Sunlight warms a column and feeds its algae. They die, sink and rot, which uses up oxygen and
+// returns their nutrients to the water. Each rate here is a share for one step.
+import ./amount { Amount, amount, degree, shift, transfer }
+import ./cell { Cell }
+import ./column { Column }
+
+// The oxygen that algae give off for each unit of nutrients, and that rot takes back.
+const oxygen_per_nutrient = 40.0
+
+// There are always a few spores for a bloom to start from. With fewer, its first growth would round
+// away to nothing.
+const spores = 200.0
+
+// The share of sunlight that passes through snow and ice.
+const light_through_ice = 0.12
+
+pub fn live_and_die(edit column: Column, sunlight: F64) {
+  claim column.nutrients() == old column.nutrients()
+  claim if column.is_frozen() { column.oxygen() <= old column.oxygen() }
+  claim column.depth() == old column.depth() and column.ice == old column.ice
+
+  shine(edit column, sunlight)
+  for edit cell in column.cells { decay(edit cell) }
+  sink(edit column)
+}
+
+// Light fades on its way down, and faster through a bloom. Under ice it's too dim to grow by.
+fn shine(edit column: Column, sunlight: F64) {
+  claim column.nutrients() == old column.nutrients()
+  claim if column.is_frozen() { column.oxygen() == old column.oxygen() }
+  claim column.depth() == old column.depth() and column.ice == old column.ice
+
+  is_open = not column.is_frozen()
+  var light = if is_open { sunlight } else { sunlight * light_through_ice }
+  for edit cell in column.cells {
+    if is_open { bloom(edit cell, light) }
+    absorbed = light * min(0.17 + F64(cell.algae) * 0.000012, 0.9)
+    cell.heat = amount(F64(cell.heat) + absorbed * 0.1 * F64(degree))
+    light -= absorbed
+  }
+}
+
+fn bloom(edit cell: Cell, light: F64) {
+  claim cell.nutrients() == old cell.nutrients()
+
+  food = F64(cell.dissolved)
+  rate = 0.045 * liveliness(cell) * light / (light + 0.2) * food / (food + 2500.0)
+  before = cell.algae
+  shift(edit cell.dissolved, edit cell.algae, transfer((F64(cell.algae) + spores) * rate))
+  cell.oxygen = amount(F64(cell.oxygen) + F64(cell.algae - before) * oxygen_per_nutrient)
+}
+
+fn decay(edit cell: Cell) {
+  claim cell.nutrients() == old cell.nutrients() and cell.oxygen <= old cell.oxygen
+
+  dying = F64(cell.algae) * (0.003 + F64(cell.algae) * 0.00000015)
+  shift(edit cell.algae, edit cell.debris, transfer(dying.ceil()))
+  cell.debris = rot(cell.debris, edit cell, 0.004 * liveliness(cell))
+}
+
+// Dissolves a share of some dead matter into a cell, and returns what's left of it.
+fn rot(matter: Amount, edit cell: Cell, rate: F64) -> Amount {
+  claim result + cell.dissolved == matter + old cell.dissolved
+  claim cell.algae == old cell.algae and cell.debris == old cell.debris
+  claim cell.oxygen <= old cell.oxygen
+
+  var left: Amount = matter
+  shift(edit left, edit cell.dissolved, transfer(F64(matter) * rate))
+  cell.oxygen -= min(amount(F64(matter - left) * oxygen_per_nutrient), cell.oxygen)
+  left
+}
+
+// Debris drifts down and settles. Mud gives its nutrients back fastest when it's starved of oxygen.
+fn sink(edit column: Column) {
+  claim column.nutrients() == old column.nutrients() and column.oxygen() <= old column.oxygen()
+  claim column.depth() == old column.depth() and column.ice == old column.ice
+
+  if column.cells.is_empty() { return }
+  edit bottom = column.cells[column.cells.size - 1]
+  shift(edit bottom.debris, edit column.mud, sinking(bottom))
+  starvation = 1.0 / (1.0 + bottom.oxygen_per_liter())
+  column.mud = rot(column.mud, edit bottom, (0.0002 + 0.0002 * starvation) * liveliness(bottom))
+  for row in reverse 1..column.cells.size {
+    falling = cell.Trade { debris: sinking(column.cells[row - 1]) }
+    column.cells[row - 1].pass(edit column.cells[row], falling)
+  }
+}
+
+fn sinking(cell: Cell) -> amount.Transfer { transfer(F64(cell.debris) * 0.06) }
+
+// Growth and rot are both quicker in warm water. This is 1.0 at 20 °C.
+fn liveliness(cell: Cell) -> F64 { 0.4 + cell.celsius() * 0.03 }
