@@ -1,0 +1,146 @@
+// The whole lake. Other modules can only change it through these methods, so its claims hold
+// whatever the currents, the weather and the person carving it do.
+import ./amount { Amount, shift, supply, transfer }
+import ./cell { Cell, Trade }
+import ./column { Column, Pairing }
+import ./life
+import ./surface { Weather }
+
+// What the currents ask one cell to pass to the cell below it, and to the one on its right.
+pub data Trades { down: Trade = Trade {}, right: Trade = Trade {} }
+
+pub spec fn nutrients_in(columns: [Column]) -> Int { columns.sum(column => column.nutrients()) }
+
+pub spec fn oxygen_in(columns: [Column]) -> Int { columns.sum(column => column.oxygen()) }
+
+pub type Lake { pub readonly columns: List<Column>, pairing: Pairing = 0 }
+  // Every nutrient is in the water, in algae, living or dead, or in the mud.
+  claim nutrients_in(@columns) == supply
+  claim every column in @columns { column.is_at_freezing_under_ice() }
+
+// A lake with these depths, whose rows start out like `layers`. The mud gets the nutrients that the
+// water doesn't.
+pub fn Lake.new(depths: [Size], layers: [Cell]) -> Lake {
+  require depths.size > 0 and every depth in depths { depth <= layers.size }
+  claim result.columns.size == depths.size
+  claim every x in 0..depths.size { result.columns[x].depth() == depths[x] }
+
+  var columns = List<Column>(), left: Amount = supply
+  for depth in depths {
+    invariant nutrients_in(columns) + left == supply
+
+    columns.push(pour(layers[..depth], edit left))
+  }
+
+  mud_per_cell = F64(left) / F64(max(depths.sum(), 1))
+  for edit column in columns {
+    shift(edit left, edit column.mud, transfer(mud_per_cell * F64(column.depth())))
+  }
+
+  columns[0].mud += left
+  Lake { columns }
+}
+
+fn pour(layers: [Cell], edit left: Amount) -> Column {
+  claim result.nutrients() + left == old left
+  claim result.depth() == layers.size and not result.is_frozen()
+
+  var cells = List<Cell>()
+  for layer in layers {
+    var cell = Cell { heat: layer.heat, oxygen: layer.oxygen }
+    shift(edit left, edit cell.dissolved, layer.dissolved)
+    shift(edit left, edit cell.algae, layer.algae)
+    shift(edit left, edit cell.debris, layer.debris)
+    cells.push(cell)
+  }
+
+  Column { cells }
+}
+
+// `trades` has a list for each column, with an item for each cell, and `weather` an item for each
+// column.
+pub fn Lake.step(edit self, trades: [List<Trades>], weather: [Weather]) {
+  // A lake that's frozen from shore to shore can only lose oxygen.
+  claim if (every column in old @columns { column.is_frozen() or column.depth() == 0 }) {
+    oxygen_in(@columns) <= oxygen_in(old @columns)
+  }
+
+  carry(edit @columns, trades)
+  for x, edit column in @columns { step_column(edit column, weather[x], @pairing) }
+  @pairing = 1 - @pairing
+}
+
+fn step_column(edit column: Column, weather: Weather, pairing: Pairing) {
+  claim column.nutrients() == old column.nutrients() and column.is_at_freezing_under_ice()
+  claim if old column.is_frozen() or old column.depth() == 0 {
+    column.oxygen() <= old column.oxygen()
+  }
+
+  life.live_and_die(edit column, weather.sunlight)
+  column.overturn(pairing)
+  surface.meet_air(edit column, weather)
+}
+
+fn carry(edit columns: List<Column>, trades: [List<Trades>]) {
+  claim nutrients_in(columns) == nutrients_in(old columns)
+  claim oxygen_in(columns) == oxygen_in(old columns)
+  claim columns.size == old columns.size
+  claim every x in 0..columns.size {
+    columns[x].ice == (old columns)[x].ice and columns[x].depth() == (old columns)[x].depth()
+  }
+
+  for x in 0..columns.size {
+    carry_down(edit columns[x], trades[x])
+    if x + 1 < columns.size {
+      carry_across(edit columns[x], edit columns[x + 1], trades[x])
+    }
+  }
+}
+
+fn carry_down(edit column: Column, trades: [Trades]) {
+  claim column.nutrients() == old column.nutrients() and column.oxygen() == old column.oxygen()
+  claim column.depth() == old column.depth() and column.ice == old column.ice
+
+  for row in 1..column.cells.size {
+    column.cells[row - 1].pass(edit column.cells[row], trades[row - 1].down)
+  }
+}
+
+fn carry_across(edit left: Column, edit right: Column, trades: [Trades]) {
+  claim left.nutrients() + right.nutrients() == old left.nutrients() + old right.nutrients()
+  claim left.oxygen() + right.oxygen() == old left.oxygen() + old right.oxygen()
+  claim left.depth() == old left.depth() and left.ice == old left.ice
+  claim right.depth() == old right.depth() and right.ice == old right.ice
+
+  for row in 0..min(left.depth(), right.depth()) {
+    left.cells[row].pass(edit right.cells[row], trades[row].right)
+  }
+
+  // Mud creeps along the bottom, and gathers where the water is deep.
+  slope = F64(left.mud) / F64(left.depth() + 1) - F64(right.mud) / F64(right.depth() + 1)
+  shift(edit left.mud, edit right.mud, transfer(slope * 0.02))
+}
+
+// What a surveyor would find. Debris is dead algae, so it's counted with them.
+pub data Tally { water: Int, algae: Int, mud: Int }
+
+pub fn Lake.tally(self) -> Tally {
+  claim result.water + result.algae + result.mud == supply
+
+  var water = 0, algae = 0, mud = 0
+  for x, column in @columns {
+    invariant water + algae + mud == nutrients_in(@columns[..x])
+
+    for row, cell in column.cells {
+      invariant water + algae + mud
+        == nutrients_in(@columns[..x]) + column.cells[..row].sum(done => done.nutrients())
+
+      water += cell.dissolved
+      algae += cell.algae + cell.debris
+    }
+
+    mud += column.mud
+  }
+
+  Tally { water, algae, mud }
+}

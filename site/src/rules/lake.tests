@@ -1,0 +1,57 @@
+import ./amount { degree }
+
+const water = Cell { heat: 4 * degree, oxygen: 900_000, dissolved: 3000, algae: 500, debris: 20 }
+
+fn pond() -> Lake { Lake([0, 2, 3, 1], [water; 3]) }
+
+fn run(edit lake: Lake, steps: Int, weather: Weather, trades: Trades = Trades {}) {
+  all_trades = lake.columns.map(column => List.filled(column.depth(), trades))
+  for _ in 0..steps {
+    lake.step(all_trades, List.filled(lake.columns.size, weather))
+  }
+}
+
+fn oxygen(lake: Lake) -> Int {
+  lake.columns.sum(column => column.cells.sum(cell => cell.oxygen))
+}
+
+fn total(lake: Lake) -> Int {
+  tally = lake.tally()
+  tally.water + tally.algae + tally.mud
+}
+
+test "a new lake has the rest of its nutrients in the mud, in proportion to its depth" {
+  lake = pond()
+  expect lake.tally() == Tally { water: 18_000, algae: 3120, mud: supply - 21_120 }
+  expect lake.columns.map(column => column.mud / 1000) == [0, 19_992, 29_989, 9996]
+}
+
+test "trades go down and to the right, and never into the ground" {
+  var columns = [0, 2, 3, 1].map(depth => Column { cells: List.filled(depth, Cell { algae: 100 }) })
+  trades = Trades { down: Trade { algae: 1 }, right: Trade { algae: 10 } }
+  carry(edit columns, columns.map(column => List.filled(column.depth(), trades)))
+  expect columns.map(column => column.cells.map(cell => cell.algae))
+    == [[], [89, 91], [99, 110, 101], [110]]
+}
+
+test "no trades and no weather can change the total" (trades: Trades, air: i8, wind: i8) {
+  var lake = pond()
+  run(edit lake, 5, Weather { air: F64(air), sunlight: 1.0, wind: F64(wind) / 100.0 }, trades)
+  expect total(lake) == supply
+}
+
+test "oxygen runs down under the ice, and comes back after the thaw" {
+  var lake = pond()
+  run(edit lake, 200, Weather { air: -15.0 })
+  expect lake.columns[1..].all(column => column.is_frozen())
+
+  // The mud has already used what's beside it, so a current has to bring it more.
+  sealed = oxygen(lake)
+  sinking = Trades { down: Trade { oxygen: 1000 } }
+  run(edit lake, 100, Weather { air: -15.0, sunlight: 0.5, wind: 1.0 }, sinking)
+  starved = oxygen(lake)
+  expect starved < sealed
+
+  run(edit lake, 600, Weather { air: 15.0, wind: 1.0 })
+  expect oxygen(lake) > starved
+}
