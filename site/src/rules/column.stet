@@ -1,5 +1,5 @@
 // A column of water, from the surface down to the mud, and how it overturns.
-import ./amount { Amount }
+import ./amount { Amount, degree, shift }
 import ./cell { Cell, are_mixed, density, heaviest_heat }
 
 // The first cell is at the surface, and dry land has none. `ice` is the heat that it would take to
@@ -20,6 +20,31 @@ pub spec fn Column.heat(self) -> Int { @cells.sum(cell => cell.heat) }
 pub spec fn Column.is_at_freezing_under_ice(self) -> Bool {
   if @is_frozen() { @cells.size > 0 and @cells[0].heat == 0 }
 }
+
+// ## Carving
+
+const groundwater = Cell { heat: 6 * degree }
+
+// The new water is like the water above it, but it brings no nutrients, and under ice no oxygen.
+pub fn Column.dig(edit self) {
+  above = @cells.last() else groundwater
+  @cells.push(Cell { heat: above.heat, oxygen: if @is_frozen() { 0 } else { above.oxygen } })
+}
+
+// Whatever the lowest cell held is buried in the mud.
+pub fn Column.fill(edit self) {
+  claim if old @nutrients() <= amount.supply { @nutrients() == old @nutrients() }
+  claim @depth() == max(old @depth() - 1, 0)
+  claim if old @is_at_freezing_under_ice() { @is_at_freezing_under_ice() }
+
+  var buried = @cells.pop() else return
+  shift(edit buried.dissolved, edit @mud, buried.dissolved)
+  shift(edit buried.algae, edit @mud, buried.algae)
+  shift(edit buried.debris, edit @mud, buried.debris)
+  if @cells.is_empty() { @ice = 0 }
+}
+
+// ## Overturning
 
 // Whether the cell in this row is heavier than the one below it.
 pub spec fn is_top_heavy(cells: [Cell], row: Int) -> Bool {

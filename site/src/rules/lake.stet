@@ -121,6 +121,23 @@ fn carry_across(edit left: Column, edit right: Column, trades: [Trades]) {
   shift(edit left.mud, edit right.mud, transfer(slope * 0.02))
 }
 
+// Makes a column one cell deeper.
+pub fn Lake.dig(edit self, x: Size) {
+  require x < @columns.size
+  claim @columns[x].depth() == (old @columns)[x].depth() + 1
+  claim if (old @columns)[x].is_frozen() { oxygen_in(@columns) == oxygen_in(old @columns) }
+
+  @columns[x].dig()
+}
+
+// Makes a column one cell shallower, unless it's dry already.
+pub fn Lake.fill(edit self, x: Size) {
+  require x < @columns.size
+  claim @columns[x].depth() == max((old @columns)[x].depth() - 1, 0)
+
+  @columns[x].fill()
+}
+
 // What a surveyor would find. Debris is dead algae, so it's counted with them.
 pub data Tally { water: Int, algae: Int, mud: Int }
 

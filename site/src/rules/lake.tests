@@ -55,3 +55,25 @@ test "oxygen runs down under the ice, and comes back after the thaw" {
   run(edit lake, 600, Weather { air: 15.0, wind: 1.0 })
   expect oxygen(lake) > starved
 }
+
+test "filling in a column buries its nutrients, and digging it again makes none" {
+  var lake = pond()
+  mud = lake.columns[2].mud
+  for _ in 0..5 { lake.fill(2) }
+  expect lake.columns[2] == Column { cells: [], mud: mud + 3 * 3520 }
+
+  lake.dig(2)
+  expect lake.columns[2].cells == [Cell { heat: 6 * degree }]
+  expect total(lake) == supply
+}
+
+test "new water has the oxygen of the water above it, unless it's under ice" {
+  var lake = pond()
+  lake.dig(1)
+  expect lake.columns[1].cells[2] == Cell { heat: water.heat, oxygen: water.oxygen }
+
+  run(edit lake, 1, Weather { air: -200.0 })
+  expect lake.columns[2].is_frozen() and lake.columns[2].cells[2].oxygen > 0
+  lake.dig(2)
+  expect lake.columns[2].cells[3].oxygen == 0
+}

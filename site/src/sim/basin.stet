@@ -1,0 +1,75 @@
+// The shape of the lake's bed. It's smooth, and the lake's whole cells follow it.
+// Places are measured in cells: x from the left edge, and y down from the surface.
+import ../rules/lake { Lake }
+
+pub const width = 96
+pub const max_depth = 40
+
+// The brush reaches about this many columns to each side.
+const brush_radius = 5.0
+
+pub table Shape | label: Str {
+  deep          | "Deep lake"
+  twin          | "Twin basins"
+  pond          | "Shallow pond"
+}
+
+// `depths` eases toward `goals`, so that a change of shape can be watched.
+pub type Basin { pub readonly depths: List<F64>, goals: List<F64> }
+
+pub fn Basin.new(shape: Shape) -> Basin { Basin { depths: outline(shape), goals: outline(shape) } }
+
+fn outline(shape: Shape) -> List<F64> {
+  List.filled_by(width, x => {
+    at = (F64(x) + 0.5) / F64(width)
+    depth = match shape {
+      :deep => bowl(at, 0.54, 0.37) * 31.0 + bowl(at, 0.47, 0.45) * 8.0 - bowl(at, 0.3, 0.1) * 4.0
+      :twin => bowl(at, 0.29, 0.22) * 32.0 + bowl(at, 0.73, 0.2) * 19.0 + bowl(at, 0.5, 0.45) * 6.0
+      :pond => bowl(at, 0.5, 0.42).sqrt() * 7.0 + bowl(at, 0.58, 0.2) * 2.0
+    }
+
+    within_banks(x, depth)
+  })
+}
+
+// A smooth dip that's 1.0 at its center, and 0.0 from `radius` outward.
+fn bowl(at: F64, center: F64, radius: F64) -> F64 {
+  max(1.0 - ((at - center) / radius).powi(2), 0.0).pow(1.5)
+}
+
+// The banks are steep, but they always keep the water from the edges of the picture.
+fn within_banks(x: Int, depth: F64) -> F64 {
+  from_edge = F64(min(x, width - 1 - x))
+  depth.clamp(0.0, ((from_edge - 2.0) * 5.0).clamp(0.0, F64(max_depth)))
+}
+
+pub fn Basin.reshape(edit self, shape: Shape) { @goals = outline(shape) }
+
+// Draws the bed toward a place, whether that digs it out or fills it in.
+pub fn Basin.carve(edit self, x: F64, y: F64) {
+  for column, edit goal in @goals {
+    pull = (-((F64(column) + 0.5 - x) / brush_radius).powi(2)).exp()
+    if pull > 0.02 { goal = within_banks(column, goal + (y - goal) * pull * 0.3) }
+  }
+}
+
+// Eases the bed along, and digs or fills a cell wherever the lake is out of step with it.
+pub fn Basin.step(edit self, edit lake: Lake) {
+  for x, edit depth in @depths {
+    depth += ((@goals[x] - depth) * 0.3).clamp(-0.9, 0.9)
+    cells = depth.round().to_int_clamped(0, max_depth)
+    if lake.columns[x].depth() < cells { lake.dig(x) }
+    if lake.columns[x].depth() > cells { lake.fill(x) }
+  }
+}
+
+pub fn Basin.cell_depths(self) -> List<Size> {
+  @depths.map(depth => depth.round().to_int_clamped(0, max_depth))
+}
+
+// The depth at any x, between the columns' centers.
+pub fn Basin.depth_at(self, x: F64) -> F64 {
+  left = (x - 0.5).floor().to_int_clamped(0, width - 2)
+  share = (x - 0.5 - F64(left)).clamp(0.0, 1.0)
+  @depths[left] + (@depths[left + 1] - @depths[left]) * share
+}
