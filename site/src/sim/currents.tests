@@ -1,0 +1,49 @@
+import ../rules/amount { amount, degree }
+import ../rules/lake { Trades }
+import ../rules/surface { Weather }
+import ./basin { Basin }
+
+// The deep lake, with ten rows at one temperature over the rest at another.
+pub fn layered_lake(top: F64, bottom: F64) -> Lake {
+  layers = List.filled_by(max_depth, y => Cell {
+    heat: amount((if y < 10 { top } else { bottom }) * F64(degree)),
+  })
+
+  Lake(Basin(:deep).cell_depths(), layers)
+}
+
+pub fn blown(lake: Lake, wind: F64) -> Currents {
+  var currents = Currents()
+  for _ in 0..60 { currents.step(lake, [wind; width]) }
+  currents
+}
+
+test "level layers make no current without wind" {
+  expect blown(layered_lake(22.0, 6.0), 0.0).stream.all(stream => stream == 0.0)
+}
+
+test "wind drives the surface along with it, and the deep water back" {
+  wind = each(-0.5, 0.5)
+  currents = blown(layered_lake(4.0, 4.0), wind)
+  expect currents.velocity(50.0, 0.5).0 * wind > 0.02
+  expect currents.velocity(50.0, 25.0).0 * wind < 0.0
+}
+
+test "wind can't reach water through ice" {
+  var lake = layered_lake(0.0, 0.0)
+  no_trades = lake.columns.map(column => List.filled(column.depth(), Trades {}))
+  lake.step(no_trades, [Weather { air: -20.0 }; width])
+  expect blown(lake, 1.0).stream.all(stream => stream == 0.0)
+}
+
+test "the wildest wind keeps to the top speed, and out of the ground" {
+  lake = layered_lake(4.0, 4.0)
+  currents = blown(lake, 50.0)
+  for x in 0..width - 1 {
+    for y in 0..max_depth {
+      expect currents.rightward(x, y).abs() <= top_speed + 1e-9
+      if y >= floor_at(lake, x + 1) { expect currents.rightward(x, y) == 0.0 }
+      if y + 1 >= lake.columns[x].depth() { expect currents.downward(x, y) == 0.0 }
+    }
+  }
+}
