@@ -51,8 +51,7 @@ pub spec fn is_top_heavy(cells: [Cell], row: Int) -> Bool {
   0 <= row < cells.size - 1 and density(cells[row]) > density(cells[row + 1])
 }
 
-// Cells are paired off from row 0 on one step and from row 1 on the next, so that each has only one
-// partner at a time.
+// Cells are paired off from row 0 and then from row 1, so that each has only one partner at a time.
 pub type Pairing = Int where 0 <= it <= 1
 
 pub spec fn overturns(cells: [Cell], row: Int, pairing: Pairing) -> Bool {

@@ -2,7 +2,7 @@
 // whatever the currents, the weather and the person carving it do.
 import ./amount { Amount, shift, supply, transfer }
 import ./cell { Cell, Trade }
-import ./column { Column, Pairing }
+import ./column { Column }
 import ./life
 import ./surface { Weather }
 
@@ -13,7 +13,7 @@ pub spec fn nutrients_in(columns: [Column]) -> Int { columns.sum(column => colum
 
 pub spec fn oxygen_in(columns: [Column]) -> Int { columns.sum(column => column.oxygen()) }
 
-pub type Lake { pub readonly columns: List<Column>, pairing: Pairing = 0 }
+pub type Lake { pub readonly columns: List<Column> }
   // Every nutrient is in the water, in algae, living or dead, or in the mud.
   claim nutrients_in(@columns) == supply
   claim every column in @columns { column.is_at_freezing_under_ice() }
@@ -66,18 +66,18 @@ pub fn Lake.step(edit self, trades: [List<Trades>], weather: [Weather]) {
   }
 
   carry(edit @columns, trades)
-  for x, edit column in @columns { step_column(edit column, weather[x], @pairing) }
-  @pairing = 1 - @pairing
+  for x, edit column in @columns { step_column(edit column, weather[x]) }
 }
 
-fn step_column(edit column: Column, weather: Weather, pairing: Pairing) {
+fn step_column(edit column: Column, weather: Weather) {
   claim column.nutrients() == old column.nutrients() and column.is_at_freezing_under_ice()
   claim if old column.is_frozen() or old column.depth() == 0 {
     column.oxygen() <= old column.oxygen()
   }
 
   life.live_and_die(edit column, weather.sunlight)
-  column.overturn(pairing)
+  column.overturn(0)
+  column.overturn(1)
   surface.meet_air(edit column, weather)
 }
 

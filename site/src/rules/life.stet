@@ -5,11 +5,11 @@ import ./cell { Cell }
 import ./column { Column }
 
 // The oxygen that algae give off for each unit of nutrients, and that rot takes back.
-const oxygen_per_nutrient = 40.0
+const oxygen_per_nutrient = 70.0
 
 // There are always a few spores for a bloom to start from. With fewer, its first growth would round
 // away to nothing.
-const spores = 200.0
+const spores = 400.0
 
 // The share of sunlight that passes through snow and ice.
 const light_through_ice = 0.12
@@ -35,7 +35,7 @@ fn shine(edit column: Column, sunlight: F64) {
   for edit cell in column.cells {
     if is_open { bloom(edit cell, light) }
     absorbed = light * min(0.17 + F64(cell.algae) * 0.000012, 0.9)
-    cell.heat = amount(F64(cell.heat) + absorbed * 0.1 * F64(degree))
+    cell.heat = amount(F64(cell.heat) + absorbed * 0.06 * F64(degree))
     light -= absorbed
   }
 }
@@ -44,7 +44,7 @@ fn bloom(edit cell: Cell, light: F64) {
   claim cell.nutrients() == old cell.nutrients()
 
   food = F64(cell.dissolved)
-  rate = 0.045 * liveliness(cell) * light / (light + 0.2) * food / (food + 2500.0)
+  rate = 0.024 * liveliness(cell) * light / (light + 0.2) * food / (food + 2500.0)
   before = cell.algae
   shift(edit cell.dissolved, edit cell.algae, transfer((F64(cell.algae) + spores) * rate))
   cell.oxygen = amount(F64(cell.oxygen) + F64(cell.algae - before) * oxygen_per_nutrient)
@@ -53,7 +53,7 @@ fn bloom(edit cell: Cell, light: F64) {
 fn decay(edit cell: Cell) {
   claim cell.nutrients() == old cell.nutrients() and cell.oxygen <= old cell.oxygen
 
-  dying = F64(cell.algae) * (0.003 + F64(cell.algae) * 0.00000015)
+  dying = F64(cell.algae) * (0.0015 + F64(cell.algae) * 0.00000008)
   shift(edit cell.algae, edit cell.debris, transfer(dying.ceil()))
   cell.debris = rot(cell.debris, edit cell, 0.004 * liveliness(cell))
 }
@@ -70,7 +70,8 @@ fn rot(matter: Amount, edit cell: Cell, rate: F64) -> Amount {
   left
 }
 
-// Debris drifts down and settles. Mud gives its nutrients back fastest when it's starved of oxygen.
+// Debris drifts down and settles. Mud holds on to nutrients while it has oxygen, and lets them go
+// when it's starved.
 fn sink(edit column: Column) {
   claim column.nutrients() == old column.nutrients() and column.oxygen() <= old column.oxygen()
   claim column.depth() == old column.depth() and column.ice == old column.ice
@@ -79,14 +80,19 @@ fn sink(edit column: Column) {
   edit bottom = column.cells[column.cells.size - 1]
   shift(edit bottom.debris, edit column.mud, sinking(bottom))
   starvation = 1.0 / (1.0 + bottom.oxygen_per_liter())
-  column.mud = rot(column.mud, edit bottom, (0.0002 + 0.0002 * starvation) * liveliness(bottom))
+  column.mud = rot(column.mud, edit bottom, (0.00012 + 0.00008 * starvation) * liveliness(bottom))
+  shift(
+    edit bottom.dissolved,
+    edit column.mud,
+    transfer(F64(bottom.dissolved) * 0.004 * (1.0 - starvation)),
+  )
   for row in reverse 1..column.cells.size {
     falling = cell.Trade { debris: sinking(column.cells[row - 1]) }
     column.cells[row - 1].pass(edit column.cells[row], falling)
   }
 }
 
-fn sinking(cell: Cell) -> amount.Transfer { transfer(F64(cell.debris) * 0.06) }
+fn sinking(cell: Cell) -> amount.Transfer { transfer(F64(cell.debris) * 0.03) }
 
 // Growth and rot are both quicker in warm water. This is 1.0 at 20 °C.
 fn liveliness(cell: Cell) -> F64 { 0.4 + cell.celsius() * 0.03 }

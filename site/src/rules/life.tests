@@ -25,7 +25,7 @@ test "nothing blooms under ice" {
 test "a bloom dies, sinks to the mud and uses up oxygen on its way" {
   var column = fed_column(6)
   column.cells[0].algae = 20_000
-  later = after(900, column, 0.0)
+  later = after(1800, column, 0.0)
   expect later.cells[0].algae < 1000 and later.mud > 10_000
   expect later.cells[5].oxygen < 850_000
 }

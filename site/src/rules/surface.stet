@@ -31,17 +31,17 @@ pub fn meet_air(edit column: Column, weather: Weather) {
 // The degrees that the top cell gains in one step.
 fn warming(column: Column, weather: Weather) -> F64 {
   if not column.is_frozen() {
-    return (weather.air - column.cells[0].celsius()) * (0.045 + weather.wind.abs() * 0.03)
+    return (weather.air - column.cells[0].celsius()) * (0.02 + weather.wind.abs() * 0.05)
   }
 
   insulation = if weather.air < 0.0 { 1.0 + F64(column.ice) / F64(thick_ice) } else { 1.0 }
-  weather.air * 0.03 / insulation + weather.sunlight * 0.08
+  weather.air * 0.015 / insulation + weather.sunlight * 0.08
 }
 
 // Open water drifts toward the most oxygen that it can hold, and waves hurry it along.
 fn breathe(edit cell: Cell, weather: Weather) {
   shortfall = saturation(cell.celsius()) - cell.oxygen_per_liter()
-  speed = min(0.08 + weather.wind.abs() * 0.25, 0.5)
+  speed = min(0.05 + weather.wind.abs() * 0.2, 0.5)
   cell.oxygen = amount(F64(cell.oxygen) + shortfall * speed * F64(milligram))
 }
 

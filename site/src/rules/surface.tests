@@ -6,7 +6,7 @@ fn after(steps: Int, take column: Column, weather: Weather) -> Column {
 }
 
 test "open water takes on the air's warmth and its oxygen" {
-  top = after(300, column_at([4.0, 4.0]), Weather { air: 20.0 }).cells[0]
+  top = after(600, column_at([4.0, 4.0]), Weather { air: 20.0 }).cells[0]
   expect (top.celsius() - 20.0).abs() < 0.01
 
   // Tables give 9.1 mg/L for fresh water at 20 °C.

@@ -6,10 +6,10 @@ import ../rules/lake { Lake }
 import ./basin { max_depth, width }
 
 // Speeds are in cells for each step. Anything faster would carry more than a cell has.
-pub const top_speed = 0.33
+pub const top_speed = 0.36
 
-const viscosity = 0.16
-const drag = 0.007
+const viscosity = 0.14
+const drag = 0.003
 
 // Corners are stored a column at a time, so this is the distance to the one on the right.
 const stride = max_depth + 1
@@ -79,8 +79,8 @@ fn twist(lake: Lake, wind: F64, x: Int, y: Int) -> F64 {
   (left, right) = (lake.columns[x - 1], lake.columns[x])
   above = buoyancy(left.cells[y - 1]) - buoyancy(right.cells[y - 1])
   below = buoyancy(left.cells[y]) - buoyancy(right.cells[y])
-  is_exposed = y <= 3 and not left.is_frozen() and not right.is_frozen()
-  push = if is_exposed { 0.0045 * wind * (0.3 + wind.abs()) } else { 0.0 }
+  is_exposed = y <= 7 and not left.is_frozen() and not right.is_frozen()
+  push = if is_exposed { 0.0022 * wind * (0.3 + wind.abs()) } else { 0.0 }
   (above + below) / 2.0 + push
 }
 

@@ -7,7 +7,7 @@ import ../rules/lake { Lake, Trades }
 import ./currents { Currents, buoyancy }
 
 // The share of a difference that seeps between neighbors in one step, even in still water.
-const seepage_down = 0.002
+const seepage_down = 0.003
 const seepage_across = 0.05
 const strongest_stirring = 0.24
 
@@ -25,12 +25,12 @@ pub fn trades(lake: Lake, currents: Currents, winds: [F64]) -> List<List<Trades>
 // into light, so it stops short at a sharp change in weight. That's what makes a thermocline.
 fn stirring_by_wind(column: Column, wind: F64) -> List<F64> {
   var stirring = List.filled(column.depth(), seepage_down)
-  var energy = if column.is_frozen() { 0.0 } else { 0.012 * wind * wind }
+  var energy = if column.is_frozen() { 0.0 } else { 0.013 * wind * wind }
   for y in 1..column.depth() {
     resistance = max(buoyancy(column.cells[y - 1]) - buoyancy(column.cells[y]), 0.0)
-    mixing = min(energy / (resistance + 0.0004), strongest_stirring)
+    mixing = min(energy / (resistance + 0.0003), strongest_stirring)
     stirring[y - 1] += mixing
-    energy = (energy - mixing * resistance) * 0.8
+    energy = (energy - mixing * resistance) * 0.95
   }
 
   stirring

@@ -4,7 +4,7 @@ import ./currents { blown, layered_lake }
 test "in still water, only a seep of heat crosses between the layers" {
   lake = layered_lake(22.0, 6.0)
   for y, asked in trades(lake, Currents(), [0.0; width])[50] {
-    expect asked == Trades { down: Trade { heat: if y == 9 { 3200 } else { 0 } } }
+    expect asked == Trades { down: Trade { heat: if y == 9 { 4800 } else { 0 } } }
   }
 }
 
@@ -19,7 +19,7 @@ test "a current takes as much from even water as it brings" {
 test "waves stir the top layer, and stop at the thermocline" {
   stirring = stirring_by_wind(layered_lake(22.0, 6.0).columns[50], 0.4)
   expect stirring[0] > 0.2 and stirring[8] > 0.2
-  expect stirring[9..].all(mixing => mixing < 0.012)
+  expect stirring[9..].all(mixing => mixing < 0.05)
 }
 
 test "a current carries from upstream" {

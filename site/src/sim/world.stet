@@ -1,0 +1,50 @@
+// The lake with its bed, its currents and its weather, and what a person can do to them.
+import ../rules/amount { amount, degree, milligram }
+import ../rules/cell { Cell }
+import ../rules/lake { Lake }
+import ../rules/surface { Weather }
+import ./basin { Basin, Shape, max_depth }
+import ./currents { Currents }
+import ./sun { Sun }
+import ./transport
+import ./wind { Wind }
+
+// The world opens in late summer, with its layers formed and the overturn not far off.
+const opening_date = 0.56
+
+pub data World { lake: Lake, basin: Basin, currents: Currents, sun: Sun, wind: Wind }
+
+pub fn World.new(shape: Shape = :deep) -> World {
+  basin = Basin(shape)
+  lake = Lake(basin.cell_depths(), List.filled_by(max_depth, y => summer_water(F64(y))))
+  World { lake, basin, currents: Currents(), sun: Sun(opening_date), wind: Wind() }
+}
+
+// Roughly what the deep lake comes to by itself at the opening date.
+fn summer_water(depth: F64) -> Cell {
+  upper = 1.0 / (1.0 + ((depth - 9.0) / 1.6).exp())
+  bottom = 1.0 / (1.0 + ((27.0 - depth) / 3.5).exp())
+  Cell {
+    heat: amount((6.0 + 17.0 * upper) * F64(degree)),
+    oxygen: amount((10.0 - upper - 9.5 * bottom) * F64(milligram)),
+    dissolved: amount(8000.0 * (1.0 - upper) + 12_000.0 * bottom + 500.0),
+    algae: amount(4000.0 * upper),
+    debris: 400,
+  }
+}
+
+// The date stands still while the sun is held, but the lake carries on.
+pub fn World.step(edit self, is_sun_held: Bool = false) {
+  @sun.step(is_sun_held)
+  @wind.step(storminess(@sun))
+  @basin.step(edit @lake)
+
+  winds = @wind.speeds()
+  @currents.step(@lake, winds)
+  (air, sunlight) = (@sun.air(), @sun.light())
+  weather = winds.map(wind => Weather { air, sunlight, wind })
+  @lake.step(transport.trades(@lake, @currents, winds), weather)
+}
+
+// Spring and fall are the windy seasons.
+fn storminess(sun: Sun) -> F64 { 0.2 + 0.5 * (1.0 - ((sun.warmth - 0.45) / 0.55).powi(2)) }
