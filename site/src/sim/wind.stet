@@ -10,6 +10,8 @@ pub fn Wind.new() -> Wind { Wind { gusts: List.filled(width, 0.0) } }
 
 pub fn Wind.speeds(self) -> List<F64> { @gusts.map(gust => (gust + @breeze).clamp(-1.3, 1.3)) }
 
+pub fn Wind.average(self) -> F64 { @speeds().sum() / F64(width) }
+
 // Whips up the air around x, in the direction of a drag that went `distance` columns.
 pub fn Wind.blow(edit self, x: F64, distance: F64) {
   for column, edit gust in @gusts {

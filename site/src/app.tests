@@ -1,0 +1,34 @@
+import test_tabs { BrowserTab, TestColor, css, open_blank_tab, open_tab, wait }
+
+with test_tabs
+
+const canvas = "canvas"
+
+fn open_lake() -> BrowserTab {
+  tab = open_blank_tab()
+  tab.add_gpu()
+  tab.resize(640, 400)
+  tab.visit("/")
+  wait(100ms)
+  tab
+}
+
+// The color at a place in the cutaway, which is given in the lake's cells.
+fn color_in_lake(tab: BrowserTab, x: F64, depth: F64) -> TestColor {
+  box = tab.bounding_box(css(canvas))
+  tab.color_at(css(canvas), x / 96.0 * box.width, (0.42 + depth / 40.0 * 0.55) * box.height)
+}
+
+test "summer has green water on top, blue below it and purple at the bottom, in brown earth" {
+  tab = open_lake()
+  (top, middle) = (color_in_lake(tab, 40.0, 3.0), color_in_lake(tab, 50.0, 21.0))
+  (bottom, earth) = (color_in_lake(tab, 51.0, 32.5), color_in_lake(tab, 4.0, 13.0))
+  expect top.g > 150 and top.g > top.b and top.g > top.r + 30
+  expect middle.b > middle.g + 25 and middle.g > middle.r + 25
+  expect bottom.b > bottom.g + 15 and bottom.r > bottom.g
+  expect earth.r > earth.g > earth.b
+}
+
+test "a browser with no GPU is told so" {
+  expect open_tab("/").is_visible("This page needs WebGPU.")
+}

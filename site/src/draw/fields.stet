@@ -1,0 +1,97 @@
+// The lake's state as small textures, which shaders can read smoothly between the cells.
+import gpu
+import graphics { Frame, Texture }
+import shading { Rgba, Vec2, rgba, transparent, vec2 }
+import ../rules/cell { Cell }
+import ../rules/column { Column }
+import ../rules/surface { thick_ice }
+import ../sim/basin { max_depth, width }
+import ../sim/world { World }
+
+// The nutrients in a cell that count as a full bloom or as rich water, and in a cell's depth of
+// mud.
+const full_bloom = 6000.0
+const rich_water = 20_000.0
+const mud_per_cell = 450_000.0
+
+// `algae` and `nutrients` are about 1.0 where there's plenty.
+pub data Water { celsius: F32, oxygen: F32, algae: F32, nutrients: F32 }
+pub Water is vector
+
+// What one column has at its two ends. `depth` and `mud` are in cells, and thick `ice` is 1.0.
+pub data Ends { depth: F32, mud: F32, ice: F32, wind: F32 }
+
+pub type Fields { water: Texture, ends: Texture }
+
+pub fn Fields.new(edit frame: Frame, world: World) -> Fields {
+  (columns, winds) = (world.lake.columns, world.wind.speeds())
+  water =
+    List.filled_by(width * max_depth, k => { pack(nearest_cell(columns, k % width, k / width)) })
+
+  ends = List.filled_by(
+    width,
+    x => rgba(
+      F32(world.basin.depths[x]),
+      F32(F64(columns[x].mud) / mud_per_cell),
+      F32(F64(columns[x].ice) / F64(thick_ice)),
+      F32(winds[x]),
+    ),
+  )
+
+  Fields { water: texture(edit frame, water, max_depth), ends: texture(edit frame, ends, 1) }
+}
+
+// A place in the ground takes after the water beside or above it, so that the shore has no fringe.
+fn nearest_cell(columns: [Column], x: Int, y: Int) -> read Cell {
+  if y < columns[x].depth() { return columns[x].cells[y] }
+  (left, right) = (max(x - 1, 0), min(x + 1, width - 1))
+  side = if columns[left].depth() > columns[right].depth() { left } else { right }
+  deeper = if columns[side].depth() > columns[x].depth() { side } else { x }
+  columns[deeper].cells.get(min(y, columns[deeper].depth() - 1)) else no_water
+}
+
+const no_water = Cell {}
+
+fn pack(cell: Cell) -> Rgba {
+  rgba(
+    F32(cell.celsius()),
+    F32(cell.oxygen_per_liter()),
+    F32(F64(cell.algae) / full_bloom),
+    F32(F64(cell.dissolved) / rich_water),
+  )
+}
+
+fn texture(edit frame: Frame, pixels: [Rgba], rows: graphics.Extent) -> Texture {
+  buffer = gpu.Buffer.of(pixels)
+  frame.render_to_texture(
+    width,
+    rows,
+    transparent,
+    (edit pass) => pass.fill_with_alpha(
+      :replace,
+      pixel => buffer.items().get(pixel.row() *% width +% pixel.column()) else transparent,
+    ),
+  )
+}
+
+// Places here are in cells.
+pub fn Fields.water_at(self, at: Vec2) -> Water {
+  texel = @water.sample(at / vec2(F32(width), F32(max_depth)))
+  Water { celsius: texel.r, oxygen: texel.g, algae: texel.b, nutrients: texel.a }
+}
+
+// The water at a place, and how it changes over one cell to the right and one cell down.
+pub data Patch { water: Water, across: Water, down: Water }
+
+// Averaging four readings rounds off the corners that the cells would show.
+pub fn Fields.patch_at(self, at: Vec2) -> Patch {
+  (a, b) = (@water_at(at + vec2(-0.4, -0.4)), @water_at(at + vec2(0.4, -0.4)))
+  (c, d) = (@water_at(at + vec2(-0.4, 0.4)), @water_at(at + vec2(0.4, 0.4)))
+  Patch { water: (a + b + c + d) / 4, across: (b + d - a - c) / 1.6, down: (c + d - a - b) / 1.6 }
+}
+
+pub fn Fields.ends_at(self, x: F32) -> Ends {
+  left = @ends.sample(vec2((x - 0.5) / F32(width), 0.5))
+  texel = (left + @ends.sample(vec2((x + 0.5) / F32(width), 0.5))) / 2
+  Ends { depth: texel.r, mud: texel.g, ice: texel.b, wind: texel.a }
+}

@@ -1,0 +1,53 @@
+// The water in the cutaway.
+import shading { Rgb, Vec2, exp, fract, noise, saturate, smoothstep, srgb, vec2 }
+import ./fields { Ends, Fields, Patch, Water }
+import ./light { Light }
+import ./stage { Stage }
+
+pub fn color_at(at: Vec2, ends: Ends, fields: Fields, light: Light, stage: Stage) -> Rgb {
+  cells = stage.to_cells(at)
+  patch = fields.patch_at(cells + shimmer(at, light))
+  daylight = exp(-cells.y * 0.075) * (1 - smoothstep(0, 0.6, ends.ice) * 0.6)
+  var color = natural_color(patch.water) * (0.62 + daylight * (0.25 + light.sun_height * 0.3))
+  color = color.mix(srgb(0x79b833) * (0.4 + daylight * 0.6), bloom(at, patch.water, light))
+  color += light.sun * srgb(0xbff0e0) * (sunbeams(at, light, stage) * daylight * daylight)
+  color + srgb(0xbfeaff) * (isotherms(patch, stage) * 0.075)
+}
+
+fn shimmer(at: Vec2, light: Light) -> Vec2 {
+  vec2(0, noise(vec2(at.x * 0.12 - light.time * 0.25, at.y * 0.08 + light.time * 0.2)) * 0.5 - 0.25)
+}
+
+// The heaviest water is the darkest blue, and it pales toward both freezing and summer warmth.
+// Water that has lost its oxygen is a bruised purple.
+fn natural_color(water: Water) -> Rgb {
+  by_heat = srgb(0x86c3e6)
+    .mix(srgb(0x17478f), smoothstep(-0.5, 4, water.celsius))
+    .mix(srgb(0x1672ab), smoothstep(4, 11, water.celsius))
+    .mix(srgb(0x1896b4), smoothstep(10, 18, water.celsius))
+    .mix(srgb(0x35b5b0), smoothstep(17, 25, water.celsius))
+  by_heat.mix(srgb(0x35163f), smoothstep(7, 1, water.oxygen) * 0.95)
+}
+
+fn bloom(at: Vec2, water: Water, light: Light) -> F32 {
+  carried = at - vec2(light.drift * 3, light.time * 0.15)
+  warp = noise(carried * 0.09 + vec2(light.time * 0.05, 0))
+  clouds =
+    noise(carried * vec2(0.11, 0.3) + vec2(warp, warp) * 2.5) * 0.7 + noise(carried * 0.7) * 0.3
+  saturate(1 - exp(-water.algae * water.algae * (0.25 + clouds * clouds * 3.5))) * 0.85
+}
+
+// Beams fan out from a point high above the sun, since water bends them downward.
+fn sunbeams(at: Vec2, light: Light, stage: Stage) -> F32 {
+  slant = (at.x - light.sun_at.x) / (at.y + stage.size.y * (0.3 + light.sun_height))
+  wide = noise(vec2(slant * 17, light.time * 0.22))
+  narrow = noise(vec2(slant * 53, light.time * 0.45 + 7))
+  wide * wide * narrow * (0.12 + light.sun_height * 0.3)
+}
+
+// A hairline every two degrees. They crowd together in the thermocline.
+fn isotherms(patch: Patch, stage: Stage) -> F32 {
+  steepness = (vec2(patch.across.celsius, patch.down.celsius) / stage.cell).length()
+  degrees_away = (fract(patch.water.celsius / 2) - 0.5).abs() * 2
+  stage.coverage(degrees_away / max(steepness, 0.001) - 0.04) * smoothstep(0.02, 0.15, steepness)
+}
