@@ -32,3 +32,38 @@ test "summer has green water on top, blue below it and purple at the bottom, in 
 test "a browser with no GPU is told so" {
   expect open_tab("/").is_visible("This page needs WebGPU.")
 }
+
+fn color_in_picture(tab: BrowserTab, across: F64, down: F64) -> TestColor {
+  box = tab.bounding_box(css(canvas))
+  tab.color_at(css(canvas), across * box.width, down * box.height)
+}
+
+// Lets time pass without drawing, which is slow in a test.
+fn skip(tab: BrowserTab, time: Duration) {
+  tab.set_frame_rate(15)
+  tab.set_gpu_drawing(false)
+  wait(time)
+  tab.set_gpu_drawing(true)
+  wait(140ms)
+}
+
+fn is_pale(color: TestColor) -> Bool { min(color.r, min(color.g, color.b)) > 170 }
+
+test "the sun shines in a blue sky, over a lake in a green meadow" {
+  tab = open_lake()
+  expect is_pale(color_in_picture(tab, 0.632, 0.072))
+  (sky, lake) = (color_in_picture(tab, 0.9, 0.02), color_in_picture(tab, 0.3, 0.41))
+  expect sky.b > sky.r + 60 and lake.b > lake.r + 30
+  meadow = color_in_picture(tab, 0.035, 0.414)
+  expect meadow.g > meadow.r and meadow.g > meadow.b + 30
+}
+
+test "winter puts ice on the lake, with the coldest and palest water just under it" {
+  set_time_limit(3m)
+
+  tab = open_lake()
+  expect not is_pale(color_in_lake(tab, 50.0, 0.7))
+  skip(tab, 60s)
+  expect is_pale(color_in_lake(tab, 50.0, 0.7)) and is_pale(color_in_picture(tab, 0.035, 0.414))
+  expect color_in_lake(tab, 50.0, 2.5).g > color_in_lake(tab, 50.0, 20.0).g + 40
+}

@@ -12,16 +12,20 @@ pub fn color_at(at: Vec2, ends: Ends, light: Light, stage: Stage) -> Rgb {
 
   var color = with_pebbles(strata(at, depth, stage), at, stage)
   lining = srgb(0xcdb083).mix(srgb(0x7a6758), smoothstep(2, 22, ends.depth))
-  mud = ends.mud.sqrt() * 1.3 * stage.cell.y * wetness
-  color =
-    color.mix(lining * (0.8 + rough * 0.3), stage.coverage(under_bed - mud - 0.7 - rough * 0.4))
+  mud = max(ends.mud, 0).sqrt() * 1.3 * stage.cell.y * wetness
+  color = color.mix(
+    lining * (0.8 + rough * 0.3),
+    stage.coverage(under_bed - mud - 0.7 - rough * 0.4) * wetness,
+  )
   silt = srgb(0x5c5a2e).mix(srgb(0x1f1c17), smoothstep(0, 20, ends.depth + under_bed * 5))
-  color = color.mix(silt * (0.75 + noise(at * 2.6) * 0.5), stage.coverage(under_bed - mud))
+  color =
+    color.mix(silt * (0.75 + noise(at * 2.6) * 0.5), stage.coverage(under_bed - mud) * wetness)
 
   turf = light.on_grass().mix(light.on_snow(), smoothstep(0.2, 0.7, light.snow)) * 0.62
   roots = 0.6 + noise(vec2(at.x * 1.7, 0)) * 0.9
   color = color.mix(turf, stage.coverage(under_bed - roots) * (1 - wetness))
-  color * light.sun.mix(srgb(0xffffff), 0.5) * (1 - smoothstep(5, 46, depth) * 0.62)
+  color * light.sun.mix(srgb(0xb4c4f0), light.snow * 0.7) * 0.9
+    * (1 - smoothstep(5, 46, depth) * 0.62)
 }
 
 // Beds of soil, clay and stone, which sag a little under the middle of the valley.

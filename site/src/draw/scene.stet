@@ -1,12 +1,14 @@
 // Everything that's seen, drawn from far to near.
 import browser
-import graphics { Frame }
-import shading { Rgb, Vec2, black }
+import graphics { Frame, Texture }
+import shading { Camera2d, Rgb, Vec2, black, smoothstep, transparent, vec2 }
 import ../sim/world { World }
-import ./fields { Fields }
+import ./fields { Ends, Fields }
 import ./ground
 import ./light { Light, Season }
+import ./sky
 import ./stage { Stage }
+import ./surface
 import ./water
 
 pub type Scene { season: Season = Season {} }
@@ -20,28 +22,52 @@ pub fn Scene.draw(self, canvas: HTMLCanvasElement, world: World) {
   stage = Stage(frame.width, frame.height)
   light = Light(world, @season, stage)
   fields = Fields.new(edit frame, world)
+  backdrop = draw_backdrop(edit frame, light, stage)
   frame.render_to_screen(black, (edit pass) => {
     pass.camera = stage.camera()
-    pass.fill(pixel => {
-      at = pixel.position_2d()
-      if at.y < stage.waterline {
-        light.overhead.mix(light.haze, at.y / stage.waterline)
-      } else {
-        cutaway(at, fields, light, stage)
-      }
-    })
+    pass.fill(pixel => landscape(pixel.position_2d(), fields, backdrop, light, stage))
   })
 }
 
-fn cutaway(at: Vec2, fields: Fields, light: Light, stage: Stage) -> Rgb {
+// What's beyond the far shore has a picture of its own, so that the lake can mirror it.
+fn draw_backdrop(edit frame: Frame, light: Light, stage: Stage) -> Texture {
+  rows = (stage.horizon / stage.pixel).ceil().to_int_clamped(1, 16384)
+  frame.render_to_texture(frame.width, rows, transparent, (edit pass) => {
+    pass.camera = Camera2d { top_left: Vec2.zero(), size: vec2(stage.size.x, stage.horizon) }
+    pass.fill(pixel => sky.color_at(pixel.position_2d(), light, stage))
+  })
+}
+
+fn landscape(at: Vec2, fields: Fields, backdrop: Texture, light: Light, stage: Stage) -> Rgb {
+  if at.y < stage.horizon {
+    return backdrop.sample(at / vec2(stage.size.x, stage.horizon)).rgb()
+  }
+
+  ends = fields.ends_at(at.x / stage.cell.x)
+  below = at.y - stage.waterline + surface.swell(at.x, ends, light)
+  above = stage.coverage(below)
+  var color = black
+  if above > 0 {
+    color += surface.color_at(at, fields, backdrop, light, stage) * above
+  }
+
+  if above < 1 {
+    color += cutaway(at, below, ends, fields, light, stage) * (1 - above)
+  }
+
+  color
+}
+
+fn cutaway(at: Vec2, below: F32, ends: Ends, fields: Fields, light: Light, stage: Stage) -> Rgb {
   cells = stage.to_cells(at)
-  ends = fields.ends_at(cells.x)
   slope = (fields.ends_at(cells.x + 0.5).depth - ends.depth) * 2 * stage.cell.y / stage.cell.x
-  wetness = stage.coverage((cells.y - ends.depth) * stage.cell.y / (1 + slope * slope).sqrt())
+  from_bed = (cells.y - ends.depth) * stage.cell.y / (1 + slope * slope).sqrt()
+  wetness = stage.coverage(from_bed) * smoothstep(0.1, 0.3, ends.depth)
 
   var color = black
   if wetness > 0 {
-    color += water.color_at(at, ends, fields, light, stage) * wetness
+    lit = water.color_at(at, ends, fields, light, stage)
+    color += water.with_rim(lit, at, below, ends, stage) * wetness
   }
 
   if wetness < 1 {

@@ -51,3 +51,13 @@ fn isotherms(patch: Patch, stage: Stage) -> F32 {
   degrees_away = (fract(patch.water.celsius / 2) - 0.5).abs() * 2
   stage.coverage(degrees_away / max(steepness, 0.001) - 0.04) * smoothstep(0.02, 0.15, steepness)
 }
+
+// The cut edge of the ice, or else the bright line where water meets air. `below` is how far under
+// the waves this place is.
+pub fn with_rim(water: Rgb, at: Vec2, below: F32, ends: Ends, stage: Stage) -> Rgb {
+  thickness = max(ends.ice, 0).sqrt() * (1.5 + noise(vec2(at.x * 0.3, 0)) * 0.3)
+  grain = noise(vec2(at.x * 1.9 + below * 0.8, below * 0.3))
+  ice = srgb(0xf0f8ff).mix(srgb(0xb2dcf2), saturate(below / max(thickness, 0.1) * (0.5 + grain)))
+  rimmed = water.mix(srgb(0xdcfbff), stage.coverage(below - 0.22) * 0.7)
+  rimmed.mix(ice, stage.coverage(below - thickness) * smoothstep(0, 0.01, ends.ice))
+}
