@@ -67,3 +67,24 @@ test "winter puts ice on the lake, with the coldest and palest water just under 
   expect is_pale(color_in_lake(tab, 50.0, 0.7)) and is_pale(color_in_picture(tab, 0.035, 0.414))
   expect color_in_lake(tab, 50.0, 2.5).g > color_in_lake(tab, 50.0, 20.0).g + 40
 }
+
+// Evenly spaced colors along a level line, whose ends are shares of the picture's width.
+fn colors_along(tab: BrowserTab, left: F64, right: F64, down: F64, count: Size) -> List<TestColor> {
+  box = tab.bounding_box(css(canvas))
+  List.filled_by(count, k => {
+    across = left + (right - left) * F64(k) / F64(count)
+    tab.color_at(css(canvas), across * box.width, down * box.height)
+  })
+}
+
+fn is_flaming(color: TestColor) -> Bool { color.r > color.b + 60 and color.r > color.g + 25 }
+
+test "the maples on the far shore are green in summer, and turn in fall" {
+  set_time_limit(3m)
+
+  tab = open_lake()
+  summer = colors_along(tab, 0.1, 0.5, 0.317, 25)
+  expect not summer.any(is_flaming) and summer.any(color => color.g > color.b + 25)
+  skip(tab, 22s)
+  expect colors_along(tab, 0.1, 0.5, 0.317, 25).any(is_flaming)
+}

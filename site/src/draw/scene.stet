@@ -4,12 +4,18 @@ import graphics { Frame, Texture }
 import shading { Camera2d, Rgb, Vec2, black, smoothstep, transparent, vec2 }
 import ../sim/world { World }
 import ./fields { Ends, Fields }
+import ./flurries
 import ./ground
 import ./light { Light, Season }
 import ./sky
 import ./stage { Stage }
 import ./surface
+import ./trees
 import ./water
+
+const far_trees = trees.far_shore()
+const near_trees = trees.meadow()
+const airborne = flurries.scatter()
 
 pub type Scene { season: Season = Season {} }
 
@@ -22,19 +28,22 @@ pub fn Scene.draw(self, canvas: HTMLCanvasElement, world: World) {
   stage = Stage(frame.width, frame.height)
   light = Light(world, @season, stage)
   fields = Fields.new(edit frame, world)
-  backdrop = draw_backdrop(edit frame, light, stage)
+  backdrop = draw_backdrop(edit frame, fields, light, stage)
   frame.render_to_screen(black, (edit pass) => {
     pass.camera = stage.camera()
     pass.fill(pixel => landscape(pixel.position_2d(), fields, backdrop, light, stage))
+    trees.draw(edit pass, near_trees, fields, light, stage)
+    flurries.draw(edit pass, airborne, fields, light, stage)
   })
 }
 
 // What's beyond the far shore has a picture of its own, so that the lake can mirror it.
-fn draw_backdrop(edit frame: Frame, light: Light, stage: Stage) -> Texture {
+fn draw_backdrop(edit frame: Frame, fields: Fields, light: Light, stage: Stage) -> Texture {
   rows = (stage.horizon / stage.pixel).ceil().to_int_clamped(1, 16384)
   frame.render_to_texture(frame.width, rows, transparent, (edit pass) => {
     pass.camera = Camera2d { top_left: Vec2.zero(), size: vec2(stage.size.x, stage.horizon) }
     pass.fill(pixel => sky.color_at(pixel.position_2d(), light, stage))
+    trees.draw(edit pass, far_trees, fields, light, stage)
   })
 }
 
