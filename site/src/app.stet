@@ -3,9 +3,7 @@ import browser
 import gpu
 import graphics
 import ./draw/scene { Scene }
-import ./sim/world { World }
-
-const step_seconds = 1.0 / 60.0
+import ./sim/world { World, step_seconds }
 
 var screen: HTMLCanvasElement? = none
 var has_gpu: Bool? = none
@@ -27,7 +25,7 @@ task find_gpu {
 task play {
   run while @screen is some(canvas)
 
-  var world = World(), scene = Scene()
+  var world = World(), scene = Scene(world)
   var last_frame = await Window.next_frame(), unspent = step_seconds / 4.0
   loop {
     now = await Window.next_frame()
@@ -40,10 +38,10 @@ task play {
     unspent += seconds
     while unspent >= step_seconds {
       world.step()
+      scene.step(world)
       unspent -= step_seconds
     }
 
-    scene.step(world, seconds)
     graphics.resize_to_display(canvas)
     scene.draw(canvas, world)
   }

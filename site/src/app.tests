@@ -8,8 +8,9 @@ fn open_lake() -> BrowserTab {
   tab = open_blank_tab()
   tab.add_gpu()
   tab.resize(640, 400)
+  tab.set_frame_rate(15)
   tab.visit("/")
-  wait(100ms)
+  wait(200ms)
   tab
 }
 
@@ -20,6 +21,8 @@ fn color_in_lake(tab: BrowserTab, x: F64, depth: F64) -> TestColor {
 }
 
 test "summer has green water on top, blue below it and purple at the bottom, in brown earth" {
+  set_time_limit(3m)
+
   tab = open_lake()
   (top, middle) = (color_in_lake(tab, 40.0, 3.0), color_in_lake(tab, 50.0, 21.0))
   (bottom, earth) = (color_in_lake(tab, 51.0, 32.5), color_in_lake(tab, 4.0, 13.0))
@@ -40,7 +43,6 @@ fn color_in_picture(tab: BrowserTab, across: F64, down: F64) -> TestColor {
 
 // Lets time pass without drawing, which is slow in a test.
 fn skip(tab: BrowserTab, time: Duration) {
-  tab.set_frame_rate(15)
   tab.set_gpu_drawing(false)
   wait(time)
   tab.set_gpu_drawing(true)
@@ -50,6 +52,8 @@ fn skip(tab: BrowserTab, time: Duration) {
 fn is_pale(color: TestColor) -> Bool { min(color.r, min(color.g, color.b)) > 170 }
 
 test "the sun shines in a blue sky, over a lake in a green meadow" {
+  set_time_limit(3m)
+
   tab = open_lake()
   expect is_pale(color_in_picture(tab, 0.632, 0.072))
   (sky, lake) = (color_in_picture(tab, 0.9, 0.02), color_in_picture(tab, 0.3, 0.41))
@@ -87,4 +91,12 @@ test "the maples on the far shore are green in summer, and turn in fall" {
   expect not summer.any(is_flaming) and summer.any(color => color.g > color.b + 25)
   skip(tab, 22s)
   expect colors_along(tab, 0.1, 0.5, 0.317, 25).any(is_flaming)
+}
+
+test "specks of oxygen and algae glint in the water" {
+  set_time_limit(3m)
+
+  // The water itself changes smoothly, so only a speck is much brighter than the pixel beside it.
+  colors = colors_along(open_lake(), 0.35, 0.7, 0.64, 224)
+  expect List.filled_by(222, k => colors[k + 2].r - colors[k].r).any(rise => rise > 25)
 }

@@ -7,6 +7,7 @@ import ../rules/column { Column }
 import ../rules/surface { thick_ice }
 import ../sim/basin { max_depth, width }
 import ../sim/world { World }
+import ./stage { Stage }
 
 // The nutrients in a cell that count as a full bloom or as rich water, and in a cell's depth of
 // mud.
@@ -20,6 +21,9 @@ pub Water is vector
 
 // What one column has at its two ends. `depth` and `mud` are in cells, and thick `ice` is 1.0.
 pub data Ends { depth: F32, mud: F32, ice: F32, wind: F32 }
+
+// In the picture's units.
+pub fn Ends.ice_thickness(self) -> F32 { max(@ice, 0).sqrt() * 1.6 }
 
 pub type Fields { water: Texture, ends: Texture }
 
@@ -94,4 +98,11 @@ pub fn Fields.ends_at(self, x: F32) -> Ends {
   left = @ends.sample(vec2((x - 0.5) / F32(width), 0.5))
   texel = (left + @ends.sample(vec2((x + 0.5) / F32(width), 0.5))) / 2
   Ends { depth: texel.r, mud: texel.g, ice: texel.b, wind: texel.a }
+}
+
+// This is 1.0 in the water, and 0.0 in the air, the ice and the ground. Its place is the picture's.
+pub fn Fields.wetness(self, at: Vec2, stage: Stage) -> F32 {
+  ends = @ends_at(at.x / stage.cell.x)
+  below = at.y - stage.waterline
+  stage.coverage(max(below - ends.depth * stage.cell.y, 0.3 + ends.ice_thickness() - below))
 }

@@ -1,7 +1,7 @@
 // What the air carries: streaks of wind, falling leaves and snow. None of them has any state, since
 // the time and the wind's drift say where each one is.
 import gpu
-import graphics { RenderPass }
+import graphics { Fragment, RenderPass }
 import shading { Quad, Rgba, Vec2, direction, fract, random, sin, smoothstep, srgb, vec2, white }
 import ./fields { Fields }
 import ./light { Light }
@@ -25,7 +25,7 @@ pub fn draw(edit pass: RenderPass, flurries: [Flurry], fields: Fields, light: Li
     gpu.Buffer.of(flurries),
     :alpha,
     flurry => flurry.quad(fields, light, stage),
-    (pixel, flurry) => flurry.color_at(pixel.uv, light),
+    (pixel, flurry) => flurry.color_at(pixel, fields, light, stage),
   )
 }
 
@@ -41,10 +41,8 @@ fn Flurry.quad(self, fields: Fields, light: Light, stage: Stage) -> Quad {
   down = fract(@start.y + fallen * (0.7 + @start.x * 0.6))
   match @kind {
     :streak => {
-      strength =
-        smoothstep(0.25 + @seed * 0.7, 1.3, fields.ends_at(x / stage.cell.x).wind.abs() + 0.1)
-      at = vec2(x, stage.waterline * (0.97 - down * down * 0.75))
-      Quad.rectangle(at, vec2(20 * strength.sqrt(), 2), 0)
+      length = if @gustiness(x, fields, stage) > 0 { 14 + @seed * 16 } else { 0 }
+      Quad.rectangle(vec2(x, stage.waterline * (0.97 - down * down * 0.7)), vec2(length, 1.3), 0)
     }
     :leaf => {
       shedding = light.autumn * smoothstep(1, 0.8, light.leaves) * smoothstep(0, 0.15, light.leaves)
@@ -63,13 +61,20 @@ fn Flurry.quad(self, fields: Fields, light: Light, stage: Stage) -> Quad {
   }
 }
 
-fn Flurry.color_at(self, uv: Vec2, light: Light) -> Rgba {
+// Each streak needs a wind of its own strength to show, so a gale has more of them.
+fn Flurry.gustiness(self, x: F32, fields: Fields, stage: Stage) -> F32 {
+  smoothstep(0, 0.35, fields.ends_at(x / stage.cell.x).wind.abs() - 0.3 - @seed * 0.7)
+}
+
+fn Flurry.color_at(self, pixel: Fragment, fields: Fields, light: Light, stage: Stage) -> Rgba {
+  uv = pixel.uv
   roundness = smoothstep(0.5, 0.3, (uv - vec2(0.5, 0.5)).length())
   match @kind {
     :streak => {
       path = 0.5 + sin(uv.x * 6 + @seed * 50 + light.time * 2) * 0.28
       taper = 4 * uv.x * (1 - uv.x)
-      white.with_alpha(smoothstep(0.13, 0.03, (uv.y - path).abs()) * taper * taper * 0.5)
+      line = smoothstep(0.16, 0.03, (uv.y - path).abs()) * taper * taper
+      white.with_alpha(line * @gustiness(pixel.position_2d().x, fields, stage) * 0.55)
     }
     :leaf => srgb(0xf2b52e).mix(srgb(0xd4431f), fract(@seed * 13)).with_alpha(roundness)
     :flake => white.with_alpha(roundness * 0.9)

@@ -1,6 +1,6 @@
 // The light and the look of the season, which everything in the picture shares.
 import shading { Rgb, Vec2, rgb, smoothstep, srgb }
-import ../sim/world { World }
+import ../sim/world { World, step_seconds }
 import ./stage { Stage }
 
 // These follow the weather slowly, so that nothing jumps when the sun is dragged. `snow`, `leaves`
@@ -13,15 +13,16 @@ pub data Season {
   autumn: F64 = 0.0,
 }
 
-pub fn Season.step(edit self, world: World, seconds: F64) {
+pub fn Season.step(edit self, world: World) {
+  seconds = step_seconds
   @time += seconds
   @drift += world.wind.average() * seconds
   @snow = (@snow + (0.5 - world.sun.air()).clamp(-3.0, 3.0) * 0.07 * seconds).clamp(0.0, 1.0)
 
   warmth = world.sun.warmth
-  @leaves += (((warmth - 0.3) / 0.3).clamp(0.0, 1.0) - @leaves) * min(seconds, 1.0)
+  @leaves += (((warmth - 0.3) / 0.3).clamp(0.0, 1.0) - @leaves) * seconds
   turning = if world.sun.is_rising() { 0.0 } else { ((0.92 - warmth) / 0.25).clamp(0.0, 1.0) }
-  @autumn += (turning - @autumn) * min(seconds * 0.6, 1.0)
+  @autumn += (turning - @autumn) * seconds * 0.6
 }
 
 // `sun` is the color of sunshine, and `overhead` and `haze` are the sky's at its top and bottom.

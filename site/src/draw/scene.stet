@@ -2,12 +2,14 @@
 import browser
 import graphics { Frame, Texture }
 import shading { Camera2d, Rgb, Vec2, black, smoothstep, transparent, vec2 }
+import ../sim/motes { Motes }
 import ../sim/world { World }
 import ./fields { Ends, Fields }
 import ./flurries
 import ./ground
 import ./light { Light, Season }
 import ./sky
+import ./specks
 import ./stage { Stage }
 import ./surface
 import ./trees
@@ -17,11 +19,15 @@ const far_trees = trees.far_shore()
 const near_trees = trees.meadow()
 const airborne = flurries.scatter()
 
-pub type Scene { season: Season = Season {} }
+pub type Scene { season: Season = Season {}, motes: Motes }
 
-pub fn Scene.new() -> Scene { Scene {} }
+pub fn Scene.new(world: World) -> Scene { Scene { motes: Motes(world) } }
 
-pub fn Scene.step(edit self, world: World, seconds: F64) { @season.step(world, seconds) }
+// Keeps up with one step of the world.
+pub fn Scene.step(edit self, world: World) {
+  @season.step(world)
+  @motes.step(world)
+}
 
 pub fn Scene.draw(self, canvas: HTMLCanvasElement, world: World) {
   var frame = Frame.new(canvas)
@@ -32,6 +38,7 @@ pub fn Scene.draw(self, canvas: HTMLCanvasElement, world: World) {
   frame.render_to_screen(black, (edit pass) => {
     pass.camera = stage.camera()
     pass.fill(pixel => landscape(pixel.position_2d(), fields, backdrop, light, stage))
+    specks.draw(edit pass, @motes, fields, light, stage)
     trees.draw(edit pass, near_trees, fields, light, stage)
     flurries.draw(edit pass, airborne, fields, light, stage)
   })

@@ -9,7 +9,7 @@ pub fn color_at(at: Vec2, ends: Ends, fields: Fields, light: Light, stage: Stage
   patch = fields.patch_at(cells + shimmer(at, light))
   daylight = exp(-cells.y * 0.075) * (1 - smoothstep(0, 0.6, ends.ice) * 0.6)
   var color = natural_color(patch.water) * (0.62 + daylight * (0.25 + light.sun_height * 0.3))
-  color = color.mix(srgb(0x79b833) * (0.4 + daylight * 0.6), bloom(at, patch.water, light))
+  color = color.mix(srgb(0x79b833) * (0.4 + daylight * 0.6), greenness(patch.water))
   color += light.sun * srgb(0xbff0e0) * (sunbeams(at, light, stage) * daylight * daylight)
   color + srgb(0xbfeaff) * (isotherms(patch, stage) * 0.075)
 }
@@ -29,13 +29,8 @@ fn natural_color(water: Water) -> Rgb {
   by_heat.mix(srgb(0x35163f), smoothstep(7, 1, water.oxygen) * 0.95)
 }
 
-fn bloom(at: Vec2, water: Water, light: Light) -> F32 {
-  carried = at - vec2(light.drift * 3, light.time * 0.15)
-  warp = noise(carried * 0.09 + vec2(light.time * 0.05, 0))
-  clouds =
-    noise(carried * vec2(0.11, 0.3) + vec2(warp, warp) * 2.5) * 0.7 + noise(carried * 0.7) * 0.3
-  saturate(1 - exp(-water.algae * water.algae * (0.25 + clouds * clouds * 3.5))) * 0.85
-}
+// This is the even tint of a bloom. Its clouds are motes, which the currents carry.
+fn greenness(water: Water) -> F32 { (1 - exp(-water.algae * water.algae * 0.7)) * 0.8 }
 
 // Beams fan out from a point high above the sun, since water bends them downward.
 fn sunbeams(at: Vec2, light: Light, stage: Stage) -> F32 {
@@ -55,7 +50,7 @@ fn isotherms(patch: Patch, stage: Stage) -> F32 {
 // The cut edge of the ice, or else the bright line where water meets air. `below` is how far under
 // the waves this place is.
 pub fn with_rim(water: Rgb, at: Vec2, below: F32, ends: Ends, stage: Stage) -> Rgb {
-  thickness = max(ends.ice, 0).sqrt() * (1.5 + noise(vec2(at.x * 0.3, 0)) * 0.3)
+  thickness = ends.ice_thickness() * (0.95 + noise(vec2(at.x * 0.3, 0)) * 0.2)
   grain = noise(vec2(at.x * 1.9 + below * 0.8, below * 0.3))
   ice = srgb(0xf0f8ff).mix(srgb(0xb2dcf2), saturate(below / max(thickness, 0.1) * (0.5 + grain)))
   rimmed = water.mix(srgb(0xdcfbff), stage.coverage(below - 0.22) * 0.7)

@@ -9,6 +9,9 @@ import ./sun { Sun }
 import ./transport
 import ./wind { Wind }
 
+// At the usual speed, the world takes 60 steps a second.
+pub const step_seconds = 1.0 / 60.0
+
 // The world opens in late summer, with its layers formed and the overturn not far off.
 const opening_date = 0.56
 
@@ -44,6 +47,12 @@ pub fn World.step(edit self, is_sun_held: Bool = false) {
   (air, sunlight) = (@sun.air(), @sun.light())
   weather = winds.map(wind => Weather { air, sunlight, wind })
   @lake.step(transport.trades(@lake, @currents, winds), weather)
+}
+
+// The water at a place, or none in the air or the ground.
+pub fn World.cell_at(self, x: F64, y: F64) -> read Cell? {
+  column = try @lake.columns.get(x.floor().to_int_clamped(-1, basin.width))
+  column.cells.get(y.floor().to_int_clamped(-1, max_depth))
 }
 
 // Spring and fall are the windy seasons.
