@@ -1,55 +1,33 @@
-// The page: it steps the world 60 times a second, and draws it on each frame.
+// The page: a picture of the lake, which page/play.stet runs.
 import browser
-import gpu
-import graphics
-import ./draw/scene { Scene }
-import ./sim/world { World, step_seconds }
+import shading { Vec2, vec2 }
+import ./page/play
 
 var screen: HTMLCanvasElement? = none
-var has_gpu: Bool? = none
 
-// A browser may take its GPU away, as after a long sleep, and then have none for a while.
-task find_gpu {
-  loop {
-    @has_gpu = await gpu.start()
-    if @has_gpu == true {
-      await gpu.lost()
-      @has_gpu = none
-    }
-
-    await sleep(2s)
-  }
-}
-
-// Nothing is kept on the GPU from one frame to the next, so the lake just waits while there's none.
-task play {
+task run_lake {
   run while @screen is some(canvas)
 
-  var world = World(), scene = Scene(world)
-  var last_frame = await Window.next_frame(), unspent = step_seconds / 4.0
-  loop {
-    now = await Window.next_frame()
+  await play.run(canvas)
+}
 
-    // A hidden tab gets no frames, so the gap is limited.
-    seconds = min((now - last_frame) / 1000.0, 4.0 * step_seconds)
-    last_frame = now
-    if @has_gpu != true { continue }
-
-    unspent += seconds
-    while unspent >= step_seconds {
-      world.step()
-      scene.step(world)
-      unspent -= step_seconds
-    }
-
-    graphics.resize_to_display(canvas)
-    scene.draw(canvas, world)
-  }
+fn place_of(event: PointerEvent) -> Vec2 {
+  vec2(F32(event.x / max(event.width, 1.0)), F32(event.y / max(event.height, 1.0)))
 }
 
 view Page() {
   <main>
-    <canvas role="img" aria-label="A cutaway lake" on.mount={@screen = element}></canvas>
-    if @has_gpu == false { <p>"This page needs WebGPU."</p> }
+    <canvas
+      role="img"
+      aria-label="A cutaway lake. Drag the sun to change the season, drag across the water to make wind, or drag the lake's bed to carve it."
+      data-tool={play.tool?.name}
+      on.mount={@screen = element}
+      on.pointerdown={if event.button == 0 { play.order(:touch(:press(place_of(event)))) }}
+      on.pointermove={play.order(:touch(:move(place_of(event))))}
+      on.pointerup={play.order(:touch(:release))}
+      on.pointerleave={play.order(:touch(:leave))}
+      on.pointercancel={play.order(:touch(:leave))}
+    ></canvas>
+    if play.has_gpu == false { <p>"This page needs WebGPU."</p> }
   </main>
 }

@@ -55,8 +55,8 @@ test "the sun shines in a blue sky, over a lake in a green meadow" {
   set_time_limit(3m)
 
   tab = open_lake()
-  expect is_pale(color_in_picture(tab, 0.632, 0.072))
-  (sky, lake) = (color_in_picture(tab, 0.9, 0.02), color_in_picture(tab, 0.3, 0.41))
+  expect is_pale(color_in_picture(tab, 0.715, 0.062))
+  (sky, lake) = (color_in_picture(tab, 0.5, 0.01), color_in_picture(tab, 0.3, 0.41))
   expect sky.b > sky.r + 60 and lake.b > lake.r + 30
   meadow = color_in_picture(tab, 0.035, 0.414)
   expect meadow.g > meadow.r and meadow.g > meadow.b + 30
@@ -99,4 +99,52 @@ test "specks of oxygen and algae glint in the water" {
   // The water itself changes smoothly, so only a speck is much brighter than the pixel beside it.
   colors = colors_along(open_lake(), 0.35, 0.7, 0.64, 224)
   expect List.filled_by(222, k => colors[k + 2].r - colors[k].r).any(rise => rise > 25)
+}
+
+// Evenly spaced colors down one column of the lake, four to a cell.
+fn colors_down(tab: BrowserTab, x: F64, top: F64, bottom: F64) -> List<TestColor> {
+  count = ((bottom - top) * 4.0).to_int_clamped(0, 200)
+  List.filled_by(count, k => color_in_lake(tab, x, top + F64(k) / 4.0))
+}
+
+fn is_gold(color: TestColor) -> Bool { color.r > 140 and color.r > color.b + 10 }
+
+test "trout swim in a band that has a gold line above it and below it" {
+  set_time_limit(3m)
+
+  tab = open_lake()
+  expect colors_down(tab, 50.0, 6.5, 9.0).any(is_gold)
+    and colors_down(tab, 50.0, 21.5, 24.5).any(is_gold)
+  expect not colors_down(tab, 50.0, 26.0, 30.0).any(is_gold)
+
+  // Only a trout's stripe is pink.
+  band = [41.0, 45.0, 49.0].flat_map(x => colors_down(tab, x, 11.0, 19.5))
+  expect band.any(color => color.r > color.g + 20 and color.r > color.b)
+}
+
+fn drag(tab: BrowserTab, from: (F64, F64), to: (F64, F64)) {
+  box = tab.bounding_box(css(canvas))
+  tab.set_gpu_drawing(false)
+  tab.point_at(css(canvas), from.0 * box.width, from.1 * box.height)
+  tab.pointer_down()
+  tab.point_at(css(canvas), to.0 * box.width, to.1 * box.height)
+  wait(500ms)
+  tab.pointer_up()
+}
+
+fn is_blue(color: TestColor) -> Bool { color.b > color.r + 30 }
+
+test "dragging the bed digs water out of the earth, and dragging the sun lowers it" {
+  set_time_limit(3m)
+
+  tab = open_lake()
+  expect not colors_down(tab, 14.4, 15.0, 20.0).any(is_blue)
+  drag(tab, (0.15, 0.6), (0.15, 0.8))
+  drag(tab, (0.715, 0.062), (0.76, 0.2))
+  skip(tab, 1s)
+
+  // A speck or the edge of the trout's band may cross a few of these 20 places.
+  expect colors_down(tab, 14.4, 15.0, 20.0).count(is_blue) >= 15
+  expect is_pale(color_in_picture(tab, 0.778, 0.205))
+    and not is_pale(color_in_picture(tab, 0.7, 0.062))
 }

@@ -2,11 +2,15 @@
 import browser
 import graphics { Frame, Texture }
 import shading { Camera2d, Rgb, Vec2, black, smoothstep, transparent, vec2 }
+import ../page/hand { Hand }
 import ../sim/motes { Motes }
+import ../sim/trout { School }
 import ../sim/world { World }
 import ./fields { Ends, Fields }
+import ./fish
 import ./flurries
 import ./ground
+import ./guides
 import ./light { Light, Season }
 import ./sky
 import ./specks
@@ -19,17 +23,18 @@ const far_trees = trees.far_shore()
 const near_trees = trees.meadow()
 const airborne = flurries.scatter()
 
-pub type Scene { season: Season = Season {}, motes: Motes }
+pub type Scene { season: Season = Season {}, motes: Motes, school: School }
 
-pub fn Scene.new(world: World) -> Scene { Scene { motes: Motes(world) } }
+pub fn Scene.new(world: World) -> Scene { Scene { motes: Motes(world), school: School() } }
 
 // Keeps up with one step of the world.
 pub fn Scene.step(edit self, world: World) {
   @season.step(world)
   @motes.step(world)
+  @school.step(world)
 }
 
-pub fn Scene.draw(self, canvas: HTMLCanvasElement, world: World) {
+pub fn Scene.draw(self, canvas: HTMLCanvasElement, world: World, hand: Hand) {
   var frame = Frame.new(canvas)
   stage = Stage(frame.width, frame.height)
   light = Light(world, @season, stage)
@@ -39,8 +44,11 @@ pub fn Scene.draw(self, canvas: HTMLCanvasElement, world: World) {
     pass.camera = stage.camera()
     pass.fill(pixel => landscape(pixel.position_2d(), fields, backdrop, light, stage))
     specks.draw(edit pass, @motes, fields, light, stage)
+    fish.draw(edit pass, @school, fields, stage)
     trees.draw(edit pass, near_trees, fields, light, stage)
     flurries.draw(edit pass, airborne, fields, light, stage)
+    tool = hand.tool(world, stage)
+    guides.draw(edit pass, tool == :sun, if tool == :spade { hand.at } else { none }, stage)
   })
 }
 

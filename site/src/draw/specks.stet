@@ -44,7 +44,7 @@ fn Speck.color_at(self, at: Vec2, fields: Fields, light: Light, stage: Stage) ->
   along = shading.saturate((at - @at).dot(@trail) / (@trail.length_squared() + 0.0001))
   nearness = 1 - (at - @at - @trail * along).length() / @radius()
   dot = smoothstep(0, 0.6, nearness) * (1 - along * 0.85)
-  daylight = 0.45 + exp(-stage.to_cells(at).y * 0.08) * 0.55
+  daylight = 0.3 + exp(-stage.to_cells(at).y * 0.08) * 0.7
   color = match @kind {
     :cloud => (srgb(0x7cc030).mix(srgb(0x4a9e3c), @seed) * daylight).with_alpha(
       smoothstep(0, 1, nearness) * 0.5

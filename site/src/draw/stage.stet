@@ -4,6 +4,10 @@
 import shading { Camera2d, Vec2, mix, saturate, vec2 }
 import ../sim/basin
 
+// How far down the sky the sun is, in midwinter and in midsummer.
+const lowest_sun: F32 = 0.68
+const highest_sun: F32 = 0.16
+
 // `cell` is the size of one of the lake's cells, and `pixel` of one of the screen's pixels.
 pub data Stage { size: Vec2, horizon: F32, waterline: F32, cell: Vec2, pixel: F32 }
 
@@ -22,7 +26,11 @@ pub fn Stage.from_cells(self, cells: Vec2) -> Vec2 { cells * @cell + vec2(0, @wa
 
 // The sun climbs to the left as the year warms, and comes back down the same way.
 pub fn Stage.sun_place(self, height: F32) -> Vec2 {
-  vec2(@size.x * mix(0.8, 0.62, height * height), @horizon * mix(0.56, 0.2, height))
+  vec2(@size.x * mix(0.78, 0.71, height * height), @horizon * mix(lowest_sun, highest_sun, height))
+}
+
+pub fn Stage.sun_height_at(self, at: Vec2) -> F32 {
+  (at.y / @horizon - lowest_sun) / (highest_sun - lowest_sun)
 }
 
 // How much of a pixel is covered by a shape whose edge is this far away. It's negative inside.

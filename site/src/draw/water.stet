@@ -1,6 +1,7 @@
 // The water in the cutaway.
 import shading { Rgb, Vec2, exp, fract, noise, saturate, smoothstep, srgb, vec2 }
 import ./fields { Ends, Fields, Patch, Water }
+import ./fish
 import ./light { Light }
 import ./stage { Stage }
 
@@ -11,7 +12,8 @@ pub fn color_at(at: Vec2, ends: Ends, fields: Fields, light: Light, stage: Stage
   var color = natural_color(patch.water) * (0.62 + daylight * (0.25 + light.sun_height * 0.3))
   color = color.mix(srgb(0x79b833) * (0.4 + daylight * 0.6), greenness(patch.water))
   color += light.sun * srgb(0xbff0e0) * (sunbeams(at, light, stage) * daylight * daylight)
-  color + srgb(0xbfeaff) * (isotherms(patch, stage) * 0.075)
+  color += srgb(0xbfeaff) * (isotherms(patch, stage) * 0.075)
+  fish.with_band(color, at, patch, stage)
 }
 
 fn shimmer(at: Vec2, light: Light) -> Vec2 {

@@ -48,7 +48,7 @@ pub fn Sun.step(edit self, is_held: Bool) {
 // lowering it the one in the fall half, so that it carries on the way that it was moved.
 pub fn Sun.move_to(edit self, height: F64) {
   goal = height.clamp(0.0, 1.0)
-  if (goal - @height()).abs() < 0.002 { return }
+  if (goal - @height()).abs() < 0.008 { return }
   spring_date = (1.0 - 2.0 * goal).acos() / tau
   @date = if goal > @height() { spring_date } else { (1.0 - spring_date).floor_mod(1.0) }
 }

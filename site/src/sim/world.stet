@@ -26,10 +26,10 @@ pub fn World.new(shape: Shape = :deep) -> World {
 // Roughly what the deep lake comes to by itself at the opening date.
 fn summer_water(depth: F64) -> Cell {
   upper = 1.0 / (1.0 + ((depth - 9.0) / 1.6).exp())
-  bottom = 1.0 / (1.0 + ((27.0 - depth) / 3.5).exp())
+  bottom = 1.0 / (1.0 + ((23.0 - depth) / 3.0).exp())
   Cell {
     heat: amount((6.0 + 17.0 * upper) * F64(degree)),
-    oxygen: amount((10.0 - upper - 9.5 * bottom) * F64(milligram)),
+    oxygen: amount((10.0 - upper - 9.9 * bottom) * F64(milligram)),
     dissolved: amount(8000.0 * (1.0 - upper) + 12_000.0 * bottom + 500.0),
     algae: amount(4000.0 * upper),
     debris: 400,
@@ -47,6 +47,15 @@ pub fn World.step(edit self, is_sun_held: Bool = false) {
   (air, sunlight) = (@sun.air(), @sun.light())
   weather = winds.map(wind => Weather { air, sunlight, wind })
   @lake.step(transport.trades(@lake, @currents, winds), weather)
+}
+
+pub fn World.deepest_column(self) -> Int {
+  var deepest = 0
+  for x, depth in @basin.depths {
+    if depth > @basin.depths[deepest] { deepest = x }
+  }
+
+  deepest
 }
 
 // The water at a place, or none in the air or the ground.

@@ -1,0 +1,64 @@
+// What a drag does. There are no tools to pick, since the place where it starts says which it is.
+import shading { Vec2 }
+import ../draw/stage { Stage }
+import ../sim/world { World }
+
+pub type Tool = sun | wind | spade
+
+// Places run from (0, 0) to (1, 1) across the picture.
+pub type Touch = press(Vec2) | move(Vec2) | release | leave
+
+// The sun can be caught from this far away, and the bed from this many cells above it.
+const sun_reach: F32 = 7
+const bed_reach = 2.0
+
+// `at` is in the picture's units.
+pub type Hand { pub readonly at: Vec2? = none, pub readonly held: Tool? = none }
+
+pub fn Hand.new() -> Hand { Hand {} }
+
+// The tool that's in use, or that a press would take up.
+pub fn Hand.tool(self, world: World, stage: Stage) -> Tool? {
+  if @held is some(tool) { return tool }
+  at = try @at
+  if (at - stage.sun_place(F32(world.sun.height()))).length() < sun_reach { return :sun }
+  cells = stage.to_cells(at).to_f64()
+  if cells.y > world.basin.depth_at(cells.x) - bed_reach { :spade } else { :wind }
+}
+
+pub fn Hand.follow(edit self, touch: Touch, edit world: World, stage: Stage) {
+  match touch {
+    :press(uv) => {
+      (@at, @held) = (uv * stage.size, none)
+      @held = @tool(world, stage)
+    }
+    :move(uv) => @drag_to(uv * stage.size, edit world, stage)
+    :release => @held = none
+    :leave => (@at, @held) = (none, none)
+  }
+}
+
+fn Hand.drag_to(edit self, at: Vec2, edit world: World, stage: Stage) {
+  (from, to) = (stage.to_cells(@at else at).to_f64(), stage.to_cells(at).to_f64())
+  @at = at
+  match (@held else return) {
+    :sun => world.sun.move_to(F64(stage.sun_height_at(at)))
+    :wind => world.wind.blow(to.x, to.x - from.x)
+    :spade => {
+      // A quick stroke carves all along its way, and not just where the pointer was seen.
+      strokes = (to.x - from.x).abs().to_int_clamped(0, 100)
+      for k in 0..strokes {
+        along = from.mix(to, F64(k) / F64(strokes))
+        world.basin.carve(along.x, along.y)
+      }
+    }
+  }
+}
+
+// A spade that's held still goes on drawing the bed toward it.
+pub fn Hand.work(self, edit world: World, stage: Stage) {
+  if @held == :spade and @at is some(at) {
+    cells = stage.to_cells(at).to_f64()
+    world.basin.carve(cells.x, cells.y)
+  }
+}

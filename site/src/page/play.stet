@@ -1,0 +1,76 @@
+// Runs the world: it takes in what the person does, steps 60 times a second, and draws each frame.
+import browser
+import gpu
+import graphics
+import ../draw/scene { Scene }
+import ../draw/stage { Stage }
+import ../sim/world { World, step_seconds }
+import ./hand { Hand, Tool, Touch }
+
+pub type Order = touch(Touch)
+
+pub var has_gpu: Bool? = none
+
+// The tool under the pointer, which sets the cursor.
+pub var tool: Tool? = none
+
+// These wait for the next frame, since the world belongs to the task that steps it.
+var orders: List<Order> = []
+
+pub fn order(wanted: Order) {
+  if @has_gpu == true { @orders.push(wanted) }
+}
+
+// A browser may take its GPU away, as after a long sleep, and then have none for a while.
+task find_gpu {
+  loop {
+    @has_gpu = await gpu.start()
+    if @has_gpu == true {
+      await gpu.lost()
+      @has_gpu = none
+    }
+
+    await sleep(2s)
+  }
+}
+
+// `unspent` is the time that has passed but isn't yet enough for a step.
+type Session { world: World, scene: Scene, hand: Hand, unspent: F64 = step_seconds / 4.0 }
+
+// Nothing is kept on the GPU from one frame to the next, so the lake just waits while there's none.
+pub fn run(canvas: HTMLCanvasElement) {
+  world = World()
+  var session = Session { scene: Scene(world), world, hand: Hand() }
+  var last_frame = await Window.next_frame()
+  loop {
+    now = await Window.next_frame()
+
+    // A hidden tab gets no frames, so the gap is limited.
+    seconds = min((now - last_frame) / 1000.0, 4.0 * step_seconds)
+    last_frame = now
+    if @has_gpu != true { continue }
+
+    graphics.resize_to_display(canvas)
+    stage = Stage(canvas.width, canvas.height)
+    for wanted in replace(edit @orders, []) { session.obey(wanted, stage) }
+    session.advance(seconds, stage)
+    @tool = session.hand.tool(session.world, stage)
+    session.scene.draw(canvas, session.world, session.hand)
+  }
+}
+
+fn Session.obey(edit self, wanted: Order, stage: Stage) {
+  match wanted {
+    :touch(touch) => @hand.follow(touch, edit @world, stage)
+  }
+}
+
+fn Session.advance(edit self, seconds: F64, stage: Stage) {
+  @unspent += seconds
+  while @unspent >= step_seconds {
+    @unspent -= step_seconds
+    @hand.work(edit @world, stage)
+    @world.step(is_sun_held: @hand.held == :sun)
+    @scene.step(@world)
+  }
+}

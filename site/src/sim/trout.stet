@@ -1,0 +1,110 @@
+// Trout, and the water that suits them. They take nothing from the lake, and they don't die. With
+// nowhere good to go they just languish in the least bad water.
+import math { tau }
+import random
+import vectors { vec2 }
+import ../rules/cell { Cell }
+import ./world { World }
+
+// Trout need water no warmer than this in °C, with at least this many milligrams of oxygen a liter.
+pub const warmest = 18.0
+pub const least_oxygen = 5.0
+
+const school_size = 13
+
+pub fn suits_trout(cell: Cell) -> Bool { margin(cell) >= 0.0 }
+
+// How far the water is inside the nearer of the two limits. It's negative outside them.
+fn margin(cell: Cell) -> F64 {
+  min((warmest - cell.celsius()) / 2.0, cell.oxygen_per_liter() - least_oxygen)
+}
+
+// A place in the lake, or a step's movement, in cells.
+pub type Point = vectors.Vec2<F64>
+
+// `facing` eases between -1.0 and 1.0 as a fish turns, `stroke` is the angle that its tail has
+// reached, and `distress` runs from 0.0 to 1.0.
+pub data Trout {
+  at: Point,
+  goal: Point,
+  size: F64,
+  velocity: Point = Point.zero(),
+  facing: F64 = 1.0,
+  stroke: F64 = 0.0,
+  distress: F64 = 0.0,
+}
+
+pub type School { pub readonly fish: List<Trout>, chance: random.Rng }
+
+pub fn School.new() -> School {
+  var chance = random.new(5)
+  fish = List.filled_by(school_size, k => {
+    at = vec2(30.0 + F64(k) * 3.6, 11.5 + chance.float() * 7.0)
+    Trout { at, goal: at, size: 0.7 + chance.float() * 0.5, facing: F64(k % 2 * 2 - 1) }
+  })
+
+  School { fish, chance }
+}
+
+pub fn School.step(edit self, world: World) {
+  for edit trout in @fish {
+    is_restless = (trout.goal - trout.at).length() < 1.0 or comfort(world, trout.goal) < 0.0
+    if @chance.float() < (if is_restless { 0.1 } else { 0.002 }) {
+      trout.goal = choose_goal(world, trout.at, edit @chance)
+    }
+
+    trout.swim(world)
+    trout.stay_in_water(world)
+  }
+}
+
+// Any water that's well inside the limits is as good as any other.
+fn comfort(world: World, at: Point) -> F64 {
+  cell = world.cell_at(at.x, at.y) else return -99.0
+  min(margin(cell), 0.7)
+}
+
+// The best of a few places in sight. A fish that's in bad water looks farther up and down.
+fn choose_goal(world: World, from: Point, edit chance: random.Rng) -> Point {
+  reach = vec2(64.0, if comfort(world, from) < 0.0 { 30.0 } else { 9.0 })
+  var best = from, best_comfort = comfort(world, from) - 0.3
+  for _ in 0..12 {
+    goal = from + vec2(chance.float() - 0.5, chance.float() - 0.5).times(reach)
+    if goal.y > 2.0 and comfort(world, goal) > best_comfort and is_in_sight(world, from, goal) {
+      (best, best_comfort) = (goal, comfort(world, goal))
+    }
+  }
+
+  best
+}
+
+fn is_in_sight(world: World, from: Point, to: Point) -> Bool {
+  [0.25, 0.5, 0.75, 1.0].all(share => {
+    at = from.mix(to, share)
+    at.y < world.basin.depth_at(at.x) - 1.5
+  })
+}
+
+fn Trout.swim(edit self, world: World) {
+  is_suffering = comfort(world, @at) < 0.0
+  @distress += ((if is_suffering { 1.0 } else { 0.0 }) - @distress) * 0.004
+  speed = if is_suffering { 0.13 - @distress * 0.11 } else { 0.05 * @size }
+  wanted = (@goal - @at) * (speed / max((@goal - @at).length(), 1.0))
+  @velocity = @velocity.mix(wanted, 0.04)
+
+  // A trout holds its own against most of a current.
+  (across, down) = world.currents.velocity(@at.x, @at.y)
+  @at += @velocity + vec2(across, down) * 0.2
+  @facing += ((if @velocity.x < 0.0 { -1.0 } else { 1.0 }) - @facing) * 0.08
+  @stroke = (@stroke + 0.06 + @velocity.length() * 2.5).floor_mod(tau)
+}
+
+// A fish whose water has been filled in slips off toward the deepest place that's left.
+fn Trout.stay_in_water(edit self, world: World) {
+  depth = world.basin.depth_at(@at.x)
+  if depth < 3.0 {
+    @at.x += (F64(world.deepest_column()) + 0.5 - @at.x).clamp(-0.5, 0.5)
+  }
+
+  @at.y = @at.y.clamp(min(2.0, depth / 2.0), max(depth - 1.0, depth / 2.0))
+}
