@@ -47,11 +47,14 @@ pub fn Fields.new(edit frame: Frame, world: World) -> Fields {
 
 // A place in the ground takes after the water beside or above it, so that the shore has no fringe.
 fn nearest_cell(columns: [Column], x: Int, y: Int) -> read Cell {
-  if y < columns[x].depth() { return columns[x].cells[y] }
-  (left, right) = (max(x - 1, 0), min(x + 1, width - 1))
-  side = if columns[left].depth() > columns[right].depth() { left } else { right }
-  deeper = if columns[side].depth() > columns[x].depth() { side } else { x }
-  columns[deeper].cells.get(min(y, columns[deeper].depth() - 1)) else no_water
+  var deepest = x
+  for offset in [0, -1, 1, -2, 2] {
+    near = (x + offset).clamp(0, width - 1)
+    if y < columns[near].depth() { return columns[near].cells[y] }
+    if columns[near].depth() > columns[deepest].depth() { deepest = near }
+  }
+
+  columns[deepest].cells.last() else no_water
 }
 
 const no_water = Cell {}

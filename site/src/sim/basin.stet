@@ -5,8 +5,8 @@ import ../rules/lake { Lake }
 pub const width = 96
 pub const max_depth = 40
 
-// The brush reaches about this many columns to each side.
-const brush_radius = 5.0
+// The brush reaches this many columns to each side.
+const brush_radius = 16.0
 
 pub table Shape | label: Str {
   deep          | "Deep lake"
@@ -46,11 +46,18 @@ fn within_banks(x: Int, depth: F64) -> F64 {
 
 pub fn Basin.reshape(edit self, shape: Shape) { @goals = outline(shape) }
 
-// Draws the bed toward a place, whether that digs it out or fills it in.
+// Makes the bed pass through a place, by scooping a round hollow or heaping a round mound.
 pub fn Basin.carve(edit self, x: F64, y: F64) {
-  for column, edit goal in @goals {
-    pull = (-((F64(column) + 0.5 - x) / brush_radius).powi(2)).exp()
-    if pull > 0.02 { goal = within_banks(column, goal + (y - goal) * pull * 0.3) }
+  before = @goals
+  for column in 1..width - 1 {
+    away = (F64(column) + 0.5 - x).abs()
+    if away > brush_radius { continue }
+
+    // The soil slumps a little too, which takes the corners off the cut.
+    slump = (before[column - 1] + before[column + 1]) / 2.0 - before[column]
+    slumped = before[column] + slump * 0.3 * (1.0 - away / brush_radius)
+    leeway = away * away * 0.22
+    @goals[column] = within_banks(column, slumped.clamp(y - leeway, y + leeway))
   }
 }
 

@@ -25,7 +25,7 @@ pub fn trades(lake: Lake, currents: Currents, winds: [F64]) -> List<List<Trades>
 // into light, so it stops short at a sharp change in weight. That's what makes a thermocline.
 fn stirring_by_wind(column: Column, wind: F64) -> List<F64> {
   var stirring = List.filled(column.depth(), seepage_down)
-  var energy = if column.is_frozen() { 0.0 } else { 0.013 * wind * wind }
+  var energy = if column.is_frozen() { 0.0 } else { 0.013 * min(wind * wind, 0.55) }
   for y in 1..column.depth() {
     resistance = max(buoyancy(column.cells[y - 1]) - buoyancy(column.cells[y]), 0.0)
     mixing = min(energy / (resistance + 0.0003), strongest_stirring)
