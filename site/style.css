@@ -1,7 +1,60 @@
-html, body { margin: 0; height: 100%; overflow: hidden; font: 16px/1.5 system-ui, sans-serif; color: white; background: black; }
-canvas { position: fixed; inset: 0; width: 100%; height: 100%; touch-action: none; }
-p { position: fixed; margin: 1rem; }
+@import "stet/look";
 
-canvas[data-tool="sun"] { cursor: ns-resize; }
-canvas[data-tool="wind"] { cursor: ew-resize; }
-canvas[data-tool="spade"] { cursor: move; }
+@palette { color: #35b5b0; gray: cool }
+
+:root { --gold: #ffd670; --bedrock: #15141c; --font-heading: Georgia, "Iowan Old Style", serif; }
+html, body { margin: 0; background: var(--bedrock); }
+main { position: relative; display: grid; grid-template-rows: minmax(0, 1fr) auto; height: 100dvh; color: #f4f1ea; }
+
+/* The picture, and what's pinned to it. */
+.picture { position: relative; overflow: hidden; user-select: none; }
+.picture canvas { position: absolute; inset: 0; width: 100%; height: 100%; touch-action: none; }
+.picture canvas[data-tool="sun"] { cursor: ns-resize; }
+.picture canvas[data-tool="wind"] { cursor: ew-resize; }
+.picture canvas[data-tool="spade"] { cursor: move; }
+.picture .alert { position: absolute; inset: 1rem 1rem auto; }
+
+.label {
+  position: absolute; translate: -50% -50%; padding: 0.1rem 0.6rem; border-radius: 1rem;
+  font-size: 0.78rem; font-variant-numeric: tabular-nums; white-space: nowrap;
+  background: #08182e80; pointer-events: none; transition: left 0.6s, top 0.6s;
+}
+.label.trout { color: var(--gold); }
+.label.probe {
+  display: grid; translate: -50% calc(-100% - 1rem); padding: 0.4rem 0.7rem; border-radius: 0.5rem;
+  background: #08182ee0; transition: none;
+}
+
+/* In a wide window, the readings lie over the earth in the picture's lower corners. */
+.readings {
+  grid-area: 1 / 1; align-self: end; z-index: 1; display: flex; justify-content: space-between; align-items: end;
+  gap: 1rem; padding: 1rem 1.5rem; pointer-events: none; text-shadow: 0 1px 3px #000a;
+}
+.picture { grid-area: 1 / 1; }
+
+.caption { width: min(22rem, 29vw); font-size: 0.85rem; line-height: 1.4; }
+.caption :is(h1, h2, p) { margin: 0; color: inherit; }
+.caption h1, .caption .season { font: 600 0.7rem/1.6 var(--font-sans); letter-spacing: 0.09em; text-transform: uppercase; }
+.caption h1 { opacity: 0.7; }
+.caption h2 { margin: 0.1rem 0 0.25rem; font: 400 1.55rem/1.15 var(--font-heading); }
+.caption .explanation { min-height: 2.8em; }
+.caption .trout { margin-top: 0.25rem; color: var(--gold); }
+
+.nutrients { width: 13rem; font-size: 0.8rem; font-variant-numeric: tabular-nums; }
+.nutrients .water { --swatch: #5aa9f0; }
+.nutrients .algae { --swatch: #8fd03c; }
+.nutrients .mud { --swatch: #c39a68; }
+.nutrients .shares { display: flex; height: 0.45rem; margin-bottom: 0.4rem; border-radius: 1rem; overflow: hidden; }
+.nutrients .shares i { background: var(--swatch); }
+.nutrients dl { display: block; margin: 0; }
+.nutrients dl div { display: flex; justify-content: space-between; }
+.nutrients :is(dt, dd) { margin: 0; font: inherit; color: inherit; }
+.nutrients dt { color: var(--swatch); }
+.nutrients .total { margin-top: 0.2rem; padding-top: 0.2rem; border-top: 1px solid #fff4; font-weight: 600; }
+
+/* In a narrow one, they go below it. */
+@media (width < 56rem) {
+  main { grid-template-rows: minmax(22rem, 1fr) auto auto; height: auto; min-height: 100dvh; }
+  .readings { grid-area: auto; flex-wrap: wrap; padding: 0.75rem 1rem; }
+  .caption, .nutrients { flex: 1 1 18rem; }
+}

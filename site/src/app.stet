@@ -1,7 +1,8 @@
-// The page: a picture of the lake, which page/play.stet runs.
+// The page: a picture of the lake, which page/play.stet runs, and the readings around it.
 import browser
 import shading { Vec2, vec2 }
 import ./page/play
+import ./page/readings { Caption, Labels, Nutrients, ProbeLabel }
 
 var screen: HTMLCanvasElement? = none
 
@@ -16,7 +17,16 @@ fn place_of(event: PointerEvent) -> Vec2 {
 }
 
 view Page() {
-  <main>
+  <main class="dark">
+    <Picture/>
+    if play.survey is some(survey) {
+      <div class="readings"><Caption survey={survey}/><Nutrients tally={survey.nutrients}/></div>
+    }
+  </main>
+}
+
+view Picture() {
+  <div class="picture">
     <canvas
       role="img"
       aria-label="A cutaway lake. Drag the sun to change the season, drag across the water to make wind, or drag the lake's bed to carve it."
@@ -28,6 +38,8 @@ view Page() {
       on.pointerleave={play.order(:touch(:leave))}
       on.pointercancel={play.order(:touch(:leave))}
     ></canvas>
-    if play.has_gpu == false { <p>"This page needs WebGPU."</p> }
-  </main>
+    if play.survey?.sounding is some(sounding) { <Labels sounding={sounding}/> }
+    if play.probe is some(probe) { <ProbeLabel probe={probe}/> }
+    if play.has_gpu == false { <p class="alert">"This page needs WebGPU."</p> }
+  </div>
 }

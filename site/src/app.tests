@@ -2,12 +2,12 @@ import test_tabs { BrowserTab, TestColor, css, open_blank_tab, open_tab, wait }
 
 with test_tabs
 
-const canvas = "canvas"
+const canvas = ".picture canvas"
 
 fn open_lake() -> BrowserTab {
   tab = open_blank_tab()
   tab.add_gpu()
-  tab.resize(640, 400)
+  tab.resize(900, 480)
   tab.set_frame_rate(15)
   tab.visit("/")
   wait(200ms)
@@ -147,4 +147,47 @@ test "dragging the bed digs water out of the earth, and dragging the sun lowers 
   expect colors_down(tab, 14.4, 15.0, 20.0).count(is_blue) >= 15
   expect is_pale(color_in_picture(tab, 0.778, 0.205))
     and not is_pale(color_in_picture(tab, 0.7, 0.062))
+}
+
+fn counted_nutrients(tab: BrowserTab) -> List<Int> {
+  tab.texts(css(".nutrients dd"))
+    .map(text => text.replace(",", "").to_int() else panic("not a number"))
+}
+
+test "the readings follow the lake into its overturn, and the nutrients still add up" {
+  set_time_limit(3m)
+
+  tab = open_lake()
+  expect tab.is_visible("Summer · air 25 °C") and tab.is_visible("The layers are locked apart")
+  expect tab.texts(css(".label"))
+    == ["23 °C · 9 mg/L oxygen", "6 °C · 0 mg/L oxygen", "Trout water"]
+  summer = counted_nutrients(tab)
+
+  skip(tab, 37s)
+  expect tab.is_visible("The lake turns over")
+    and tab.is_visible("Trout can live in 100% of the water.")
+  fall = counted_nutrients(tab)
+  expect summer[2] > summer[0] > summer[1] > 0 and fall[..3] != summer[..3]
+  expect [summer, fall].all(counts => counts[..3].sum() == 60_000_000 and counts[3] == 60_000_000)
+}
+
+test "pointing at water says what it's like there" {
+  set_time_limit(3m)
+
+  tab = open_lake()
+  tab.set_gpu_drawing(false)
+  box = tab.bounding_box(css(canvas))
+  for (depth, meters, verdict) in [
+    (2.5, "3 m down", "Too warm for trout"),
+    (15.5, "16 m down", "Good for trout"),
+    (30.5, "31 m down", "Too stale for trout"),
+  ] {
+    tab.point_at(css(canvas), box.width / 2.0, (0.42 + depth / 40.0 * 0.55) * box.height)
+    wait(140ms)
+    expect tab.is_visible(meters) and tab.is_visible(verdict)
+  }
+
+  tab.point_at(css(canvas), 10.0, 10.0)
+  wait(140ms)
+  expect tab.count(css(".probe")) == 0
 }

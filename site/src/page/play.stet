@@ -4,8 +4,13 @@ import gpu
 import graphics
 import ../draw/scene { Scene }
 import ../draw/stage { Stage }
+import ../sim/survey { Survey }
 import ../sim/world { World, step_seconds }
 import ./hand { Hand, Tool, Touch }
+import ./readings { Probe }
+
+// Numbers that changed on every frame would be too quick to read.
+const survey_gap_ms = 190.0
 
 pub type Order = touch(Touch)
 
@@ -13,6 +18,9 @@ pub var has_gpu: Bool? = none
 
 // The tool under the pointer, which sets the cursor.
 pub var tool: Tool? = none
+
+pub var survey: Survey? = none
+pub var probe: Probe? = none
 
 // These wait for the next frame, since the world belongs to the task that steps it.
 var orders: List<Order> = []
@@ -41,7 +49,7 @@ type Session { world: World, scene: Scene, hand: Hand, unspent: F64 = step_secon
 pub fn run(canvas: HTMLCanvasElement) {
   world = World()
   var session = Session { scene: Scene(world), world, hand: Hand() }
-  var last_frame = await Window.next_frame()
+  var last_frame = await Window.next_frame(), next_survey = 0.0
   loop {
     now = await Window.next_frame()
 
@@ -55,7 +63,11 @@ pub fn run(canvas: HTMLCanvasElement) {
     for wanted in replace(edit @orders, []) { session.obey(wanted, stage) }
     session.advance(seconds, stage)
     @tool = session.hand.tool(session.world, stage)
+    @probe = session.probe(stage)
     session.scene.draw(canvas, session.world, session.hand)
+    if now >= next_survey {
+      (@survey, next_survey) = (Survey(session.world), now + survey_gap_ms)
+    }
   }
 }
 
@@ -73,4 +85,10 @@ fn Session.advance(edit self, seconds: F64, stage: Stage) {
     @world.step(is_sun_held: @hand.held == :sun)
     @scene.step(@world)
   }
+}
+
+fn Session.probe(self, stage: Stage) -> Probe? {
+  if @hand.held is not none { return none }
+  at = stage.to_cells(try @hand.at)
+  Probe { x: at.x, y: at.y, cell: try @world.cell_at(F64(at.x), F64(at.y)) }
 }

@@ -1,0 +1,100 @@
+// The words and numbers that are shown with the picture.
+import shading { vec2 }
+import ../draw/stage { Stage }
+import ../rules/cell { Cell }
+import ../rules/lake { Tally }
+import ../sim/survey { Phase, Sounding, Survey }
+import ../sim/trout { least_oxygen, suits_trout, warmest }
+
+table headline(phase: Phase) -> Str {
+  :layered      => "The layers are locked apart"
+  :cooling      => "The top layer is sinking"
+  :turning_over => "The lake turns over"
+  :mixed        => "Too shallow for layers"
+  :frozen       => "Sealed under ice"
+  :dry          => "The lake is gone"
+}
+
+table explanation(phase: Phase) -> Str {
+  :layered      => "Warm water floats on cold, so fresh oxygen can't get down to where dead algae rot."
+  :cooling      => "Chilled water is heavier. It drops from the surface and wears the cold layer away."
+  :turning_over => "Top and bottom weigh about the same, so the wind takes oxygen down and brings nutrients up."
+  :mixed        => "The wind stirs right to the bottom, so there's no cold water to hide in on a hot day."
+  :frozen       => "Water is heaviest at 4 °C, so the coldest stays on top. No oxygen gets in until the thaw."
+  :dry          => "Its nutrients are all in the ground. Drag down from the grass to dig a new one."
+}
+
+pub view Caption(survey: Survey) {
+  <section class="caption">
+    <h1>"The Lake Turns Over"</h1>
+    <p class="season">"{survey.season.label} · air {degrees(survey.air)}"</p>
+    <h2 aria-live="polite">{headline(survey.phase)}</h2>
+    <p class="explanation">{explanation(survey.phase)}</p>
+    <p class="trout">"Trout can live in {survey.trout_percent}% of the water."</p>
+  </section>
+}
+
+fn degrees(celsius: F64) -> Text { "{celsius.round().to_int_clamped()} °C" }
+
+pub view Nutrients(tally: Tally) {
+  total = tally.water + tally.algae + tally.mud
+
+  <section class="nutrients" aria-label="Nutrients">
+    <div class="shares" aria-hidden="true">
+      <i class="water" style.flex-grow="{tally.water}"></i>
+      <i class="algae" style.flex-grow="{tally.algae}"></i>
+      <i class="mud" style.flex-grow="{tally.mud}"></i>
+    </div>
+    <dl>
+      <div class="water"><dt>"In the water"</dt><dd>{tally.water.with_commas()}</dd></div>
+      <div class="algae"><dt>"In algae"</dt><dd>{tally.algae.with_commas()}</dd></div>
+      <div class="mud"><dt>"In the mud"</dt><dd>{tally.mud.with_commas()}</dd></div>
+      <div class="total"><dt>"All nutrients"</dt><dd>{total.with_commas()}</dd></div>
+    </dl>
+  </section>
+}
+
+// Labels down the deepest column. The middle one is left out where it would crowd the others.
+pub view Labels(sounding: Sounding) {
+  (x, depth) = (F32(sounding.x), F32(sounding.depth))
+
+  <Label x={x} y={3.2}>{summary(sounding.top)}</Label>
+  if depth > 9 {
+    <Label x={x} y={depth - 2.2}>{summary(sounding.bottom)}</Label>
+  }
+  if sounding.trout_rows.get(sounding.trout_rows.size / 2) is some(row)
+      and 6 <= row < sounding.depth - 5 {
+    <Label class="trout" x={x} y={F32(row)}>"Trout water"</Label>
+  }
+}
+
+fn summary(cell: Cell) -> Text {
+  "{degrees(cell.celsius())} · {cell.oxygen_per_liter().to_fixed(0)} mg/L oxygen"
+}
+
+// The water under the pointer, at a place in cells. A cell is a meter deep.
+pub data Probe { x: F32, y: F32, cell: Cell }
+
+pub view ProbeLabel(probe: Probe) {
+  <Label class="probe" x={probe.x} y={probe.y}>
+    <b>"{probe.y.ceil().to_fixed(0)} m down"</b>
+    <span>"{probe.cell.celsius().to_fixed(1)} °C"</span>
+    <span>"{probe.cell.oxygen_per_liter().to_fixed(1)} mg/L oxygen"</span>
+    <span>{verdict(probe.cell)}</span>
+  </Label>
+}
+
+fn verdict(cell: Cell) -> Str {
+  if suits_trout(cell) { return "Good for trout" }
+  if cell.celsius() > warmest { "Too warm for trout" } else { "Too stale for trout" }
+}
+
+// Words that are pinned to a place in the lake, which is given in cells.
+view Label(x: F32, y: F32, children: view(), ...div) {
+  // A square stage is 100 units on each side, so its places are percentages.
+  place = Stage(1, 1).from_cells(vec2(x, y))
+
+  <div class="label" style.left="{place.x.round_to(1)}%" style.top="{place.y.round_to(1)}%" ...>
+    children()
+  </div>
+}

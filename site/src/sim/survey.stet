@@ -1,0 +1,63 @@
+// What an angler with a thermometer would find, which the page puts into words.
+import ../rules/cell { Cell }
+import ../rules/column { Column }
+import ../rules/lake { Tally }
+import ./sun { Season }
+import ./trout { suits_trout }
+import ./world { World }
+
+pub type Phase = layered | cooling | turning_over | mixed | frozen | dry
+
+// The deepest column, which is at `x`. `trout_rows` are those whose water suits trout.
+pub data Sounding { x: Int, depth: Int, top: Cell, bottom: Cell, trout_rows: List<Int> }
+
+// `trout_percent` is the share of the whole lake's water that suits them.
+pub data Survey {
+  season: Season,
+  air: F64,
+  sun_height: F64,
+  phase: Phase,
+  sounding: Sounding?,
+  trout_percent: Int,
+  nutrients: Tally,
+}
+
+pub fn Survey.new(world: World) -> Survey {
+  x = world.deepest_column()
+  columns = world.lake.columns
+  good_cells = columns.sum(column => column.cells.count(suits_trout))
+  Survey {
+    season: world.sun.season(),
+    air: world.sun.air(),
+    sun_height: world.sun.height(),
+    phase: phase_of(columns[x], world.sun.air()),
+    sounding: sound(columns[x], x),
+    trout_percent: (good_cells * 100).ceil_div(max(columns.sum(column => column.depth()), 1)),
+    nutrients: world.lake.tally(),
+  }
+}
+
+fn sound(column: Column, x: Int) -> Sounding? {
+  rows = List.filled_by(column.depth(), row => row)
+  Sounding {
+    x,
+    depth: column.depth(),
+    top: try column.cells.first(),
+    bottom: try column.cells.last(),
+    trout_rows: rows.filter(row => suits_trout(column.cells[row])),
+  }
+}
+
+// Water is layered if its top is this many degrees warmer than its bottom.
+const layering = 3.0
+
+fn phase_of(column: Column, air: F64) -> Phase {
+  if column.depth() == 0 { return :dry }
+  if column.is_frozen() { return :frozen }
+  (top, bottom) = (column.cells[0].celsius(), column.cells[column.depth() - 1].celsius())
+  if top - bottom >= layering {
+    return if air < top - 3.0 { :cooling } else { :layered }
+  }
+
+  if column.depth() > 12 { :turning_over } else { :mixed }
+}

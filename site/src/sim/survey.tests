@@ -1,0 +1,18 @@
+import ../rules/column { column_at }
+
+test "the phase follows from the deepest column and the air" {
+  expect phase_of(column_at([]), 20.0) == :dry
+  expect phase_of(Column { ..column_at([0.0, 4.0]), ice: 1 }, -5.0) == :frozen
+  expect phase_of(column_at([22.0, 6.0]), 24.0) == :layered
+  expect phase_of(column_at([12.0, 6.0]), 5.0) == :cooling
+  expect phase_of(column_at([6.0; 30]), 2.0) == :turning_over
+  expect phase_of(column_at([22.0; 5]), 24.0) == :mixed
+}
+
+test "in summer the trout have the middle rows, and about half the lake" {
+  survey = Survey(World())
+  sounding = survey.sounding else panic("the lake is dry")
+  expect sounding.depth == 35
+  expect sounding.trout_rows == List.filled_by(16, k => k + 8)
+  expect 45 <= survey.trout_percent <= 55
+}
