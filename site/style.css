@@ -14,7 +14,7 @@ main { position: relative; display: grid; grid-template-rows: minmax(0, 1fr) aut
 .picture canvas[data-tool="spade"] { cursor: move; }
 .picture .alert { position: absolute; inset: 1rem 1rem auto; }
 
-.label {
+.label, .hint {
   position: absolute; translate: -50% -50%; padding: 0.1rem 0.6rem; border-radius: 1rem;
   font-size: 0.78rem; font-variant-numeric: tabular-nums; white-space: nowrap;
   background: #08182e80; pointer-events: none; transition: left 0.6s, top 0.6s;
@@ -25,6 +25,11 @@ main { position: relative; display: grid; grid-template-rows: minmax(0, 1fr) aut
   background: #08182ee0; transition: none;
 }
 
+.hint { display: flex; align-items: center; gap: 0.35rem; margin: 0; color: #1b2433; background: #fffbf0e6; }
+.hint.wind { left: 30%; top: 23%; }
+.hint.sun { left: auto; right: 0; top: 10%; translate: 0 -50%; margin-right: max(0.5rem, 20% - 7rem); }
+.hint.spade { left: 1rem; top: 60%; translate: max(0px, 13vw - 50%) -50%; }
+
 /* In a wide window, the readings lie over the earth in the picture's lower corners. */
 .readings {
   grid-area: 1 / 1; align-self: end; z-index: 1; display: flex; justify-content: space-between; align-items: end;
@@ -33,9 +38,8 @@ main { position: relative; display: grid; grid-template-rows: minmax(0, 1fr) aut
 .picture { grid-area: 1 / 1; }
 
 .caption { width: min(22rem, 29vw); font-size: 0.85rem; line-height: 1.4; }
-.caption :is(h1, h2, p) { margin: 0; color: inherit; }
-.caption h1, .caption .season { font: 600 0.7rem/1.6 var(--font-sans); letter-spacing: 0.09em; text-transform: uppercase; }
-.caption h1 { opacity: 0.7; }
+.caption :is(h2, p) { margin: 0; color: inherit; }
+.caption .season { font: 600 0.7rem/1.6 var(--font-sans); letter-spacing: 0.09em; text-transform: uppercase; }
 .caption h2 { margin: 0.1rem 0 0.25rem; font: 400 1.55rem/1.15 var(--font-heading); }
 .caption .explanation { min-height: 2.8em; }
 .caption .trout { margin-top: 0.25rem; color: var(--gold); }
@@ -52,9 +56,17 @@ main { position: relative; display: grid; grid-template-rows: minmax(0, 1fr) aut
 .nutrients dt { color: var(--swatch); }
 .nutrients .total { margin-top: 0.2rem; padding-top: 0.2rem; border-top: 1px solid #fff4; font-weight: 600; }
 
-/* In a narrow one, they go below it. */
+.bar { display: flex; flex-wrap: wrap; align-items: center; justify-content: space-between; gap: 0.5rem 1.25rem; margin: 0; padding: 0.5rem 1.5rem; }
+.bar h1 { margin: 0; font: italic 400 1.15rem var(--font-heading); }
+.controls { display: flex; align-items: center; gap: 0.2rem; }
+.controls .sun { display: flex; align-items: center; gap: 0.4rem; margin-right: 0.3rem; color: var(--gold); }
+.controls .sun input { width: 6rem; accent-color: var(--gold); }
+.controls [aria-pressed="true"] { color: var(--bedrock); background: var(--gold); }
+
+/* In a narrow window, the readings go below the picture. */
 @media (width < 56rem) {
   main { grid-template-rows: minmax(22rem, 1fr) auto auto; height: auto; min-height: 100dvh; }
   .readings { grid-area: auto; flex-wrap: wrap; padding: 0.75rem 1rem; }
+  .bar { padding-inline: 1rem; }
   .caption, .nutrients { flex: 1 1 18rem; }
 }

@@ -1,6 +1,7 @@
 // The page: a picture of the lake, which page/play.stet runs, and the readings around it.
 import browser
 import shading { Vec2, vec2 }
+import ./page/controls { Controls, Hints }
 import ./page/play
 import ./page/readings { Caption, Labels, Nutrients, ProbeLabel }
 
@@ -17,11 +18,12 @@ fn place_of(event: PointerEvent) -> Vec2 {
 }
 
 view Page() {
-  <main class="dark">
+  <main class="dark" on.keydown={controls.press(event)}>
     <Picture/>
     if play.survey is some(survey) {
       <div class="readings"><Caption survey={survey}/><Nutrients tally={survey.nutrients}/></div>
     }
+    <footer class="bar"><h1>"The Lake Turns Over"</h1><Controls/></footer>
   </main>
 }
 
@@ -39,6 +41,7 @@ view Picture() {
       on.pointercancel={play.order(:touch(:leave))}
     ></canvas>
     if play.survey?.sounding is some(sounding) { <Labels sounding={sounding}/> }
+    if play.has_gpu == true { <Hints/> }
     if play.probe is some(probe) { <ProbeLabel probe={probe}/> }
     if play.has_gpu == false { <p class="alert">"This page needs WebGPU."</p> }
   </div>

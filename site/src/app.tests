@@ -1,4 +1,4 @@
-import test_tabs { BrowserTab, TestColor, css, open_blank_tab, open_tab, wait }
+import test_tabs { BrowserTab, TestColor, becomes_true, css, open_blank_tab, open_tab, wait }
 
 with test_tabs
 
@@ -7,7 +7,7 @@ const canvas = ".picture canvas"
 fn open_lake() -> BrowserTab {
   tab = open_blank_tab()
   tab.add_gpu()
-  tab.resize(900, 480)
+  tab.resize(900, 540)
   tab.set_frame_rate(15)
   tab.visit("/")
   wait(200ms)
@@ -164,8 +164,7 @@ test "the readings follow the lake into its overturn, and the nutrients still ad
   summer = counted_nutrients(tab)
 
   skip(tab, 37s)
-  expect tab.is_visible("The lake turns over")
-    and tab.is_visible("Trout can live in 100% of the water.")
+  expect tab.is_visible("The lake turns over") and tab.is_visible("100% of the water suits trout.")
   fall = counted_nutrients(tab)
   expect summer[2] > summer[0] > summer[1] > 0 and fall[..3] != summer[..3]
   expect [summer, fall].all(counts => counts[..3].sum() == 60_000_000 and counts[3] == 60_000_000)
@@ -190,4 +189,58 @@ test "pointing at water says what it's like there" {
   tab.point_at(css(canvas), 10.0, 10.0)
   wait(140ms)
   expect tab.count(css(".probe")) == 0
+}
+
+// For tests that only read the page's words.
+fn open_undrawn_lake() -> BrowserTab {
+  tab = open_lake()
+  tab.set_gpu_drawing(false)
+  tab
+}
+
+test "pausing stops the lake, and holding the season stops only the sun" {
+  set_time_limit(3m)
+
+  tab = open_undrawn_lake()
+  tab.click("Pause")
+  wait(500ms)
+  paused = counted_nutrients(tab)
+  wait(1s)
+  expect counted_nutrients(tab) == paused
+
+  tab.press("h")
+  tab.click("Fast forward")
+  wait(3s)
+  expect counted_nutrients(tab) != paused and tab.value("Height of the sun") == "48"
+
+  // Three seconds are a tenth of a year, at this pace.
+  tab.click("Hold the season")
+  wait(3s)
+  expect tab.value("Height of the sun") == "38"
+}
+
+test "the slider brings on winter, and the menu reshapes the basin" {
+  set_time_limit(3m)
+
+  tab = open_undrawn_lake()
+  tab.click("Basin")
+  tab.click("Shallow pond")
+  tab.type("Height of the sun", "0")
+  tab.press("f")
+  expect becomes_true(7s, () => tab.is_visible("Sealed under ice"))
+  expect tab.has_text(css(".season"), "Winter")
+  tab.set_gpu_drawing(true)
+  wait(140ms)
+  expect not is_blue(color_in_lake(tab, 50.0, 15.0)) and is_pale(color_in_lake(tab, 50.0, 0.2))
+}
+
+test "a hint goes once it's been tried, and help lists the keys" {
+  set_time_limit(3m)
+
+  tab = open_undrawn_lake()
+  expect tab.texts(css(".hint")) == ["Drag to make wind", "Drag the sun", "Drag the bed to carve"]
+  drag(tab, (0.2, 0.3), (0.5, 0.3))
+  expect tab.texts(css(".hint")) == ["Drag the sun", "Drag the bed to carve"]
+  tab.click("Help")
+  expect tab.is_visible("Blow to the left")
 }

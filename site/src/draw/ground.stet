@@ -52,6 +52,7 @@ fn with_pebbles(soil: Rgb, at: Vec2, stage: Stage) -> Rgb {
   radius = random(seed).powi(5) * 1.1
   center = vec2(random(seed + 1_000_000), random(seed + 2_000_000)) * 0.4 + vec2(0.3, 0.3)
   offset = ((at / tile).map(fract) - center) * vec2(tile * 0.8, tile * 1.2)
-  stone = soil.mix(srgb(0xa79c92), 0.35) * (1 - offset.y / max(radius, 0.1) * 0.3)
+  stone = soil.mix(srgb(0xa79c92), 0.3 * smoothstep(stage.size.y * 0.9, stage.waterline, at.y))
+    * (1 - offset.y / max(radius, 0.1) * 0.3)
   soil.mix(stone, stage.coverage(offset.length() - radius) * smoothstep(0.1, 0.25, radius))
 }

@@ -4,6 +4,7 @@ import gpu
 import graphics
 import ../draw/scene { Scene }
 import ../draw/stage { Stage }
+import ../sim/basin { Shape }
 import ../sim/survey { Survey }
 import ../sim/world { World, step_seconds }
 import ./hand { Hand, Tool, Touch }
@@ -12,12 +13,26 @@ import ./readings { Probe }
 // Numbers that changed on every frame would be too quick to read.
 const survey_gap_ms = 190.0
 
-pub type Order = touch(Touch)
+pub type Order = touch(Touch) | set_sun(F64) | nudge_sun(F64) | gust(F64) | reshape(Shape)
+
+pub table Pace | speed: F64 {
+  paused       | 0.0
+  normal       | 1.0
+  fast         | 4.0
+}
+
+// The slider's steps, from the lowest sun to the highest.
+const sun_notches = 50.0
+
+pub var pace = Pace.normal
+pub var is_sun_held = false
+pub var sun_notch = 0
 
 pub var has_gpu: Bool? = none
 
-// The tool under the pointer, which sets the cursor.
+// The tool under the pointer, which sets the cursor, and those that have been used.
 pub var tool: Tool? = none
+pub var tried = Set<Tool>()
 
 pub var survey: Survey? = none
 pub var probe: Probe? = none
@@ -27,6 +42,17 @@ var orders: List<Order> = []
 
 pub fn order(wanted: Order) {
   if @has_gpu == true { @orders.push(wanted) }
+}
+
+pub fn toggle_pace(wanted: Pace) {
+  @pace = if @pace == wanted { :normal } else { wanted }
+}
+
+pub fn toggle_hold() { @is_sun_held = not @is_sun_held }
+
+pub fn set_sun_notch(notch: Int) {
+  @sun_notch = notch
+  order(:set_sun(F64(notch) / sun_notches))
 }
 
 // A browser may take its GPU away, as after a long sleep, and then have none for a while.
@@ -61,9 +87,8 @@ pub fn run(canvas: HTMLCanvasElement) {
     graphics.resize_to_display(canvas)
     stage = Stage(canvas.width, canvas.height)
     for wanted in replace(edit @orders, []) { session.obey(wanted, stage) }
-    session.advance(seconds, stage)
-    @tool = session.hand.tool(session.world, stage)
-    @probe = session.probe(stage)
+    session.advance(seconds * @pace.speed, @is_sun_held, stage)
+    publish(session, stage)
     session.scene.draw(canvas, session.world, session.hand)
     if now >= next_survey {
       (@survey, next_survey) = (Survey(session.world), now + survey_gap_ms)
@@ -71,18 +96,34 @@ pub fn run(canvas: HTMLCanvasElement) {
   }
 }
 
+// Copies out what the page shows of the hand and the sun.
+fn publish(session: Session, stage: Stage) {
+  @tool = session.hand.tool(session.world, stage)
+  @probe = session.probe(stage)
+  @sun_notch = (session.world.sun.height() * sun_notches).round().to_int_clamped()
+  if session.hand.held is some(held) { @tried.add(held) }
+}
+
 fn Session.obey(edit self, wanted: Order, stage: Stage) {
   match wanted {
     :touch(touch) => @hand.follow(touch, edit @world, stage)
+    :set_sun(height) => @world.sun.move_to(height)
+    :nudge_sun(by) => @world.sun.move_to(@world.sun.height() + by)
+    :gust(speed) => @world.wind.blow_everywhere(speed)
+    :reshape(shape) => @world.basin.reshape(shape)
   }
 }
 
-fn Session.advance(edit self, seconds: F64, stage: Stage) {
+fn Session.advance(edit self, seconds: F64, is_held: Bool, stage: Stage) {
+  @hand.work(edit @world, stage)
+
+  // The bed can be carved while time stands still.
+  if seconds == 0.0 { @world.basin.step(edit @world.lake) }
+
   @unspent += seconds
   while @unspent >= step_seconds {
     @unspent -= step_seconds
-    @hand.work(edit @world, stage)
-    @world.step(is_sun_held: @hand.held == :sun)
+    @world.step(is_sun_held: is_held or @hand.held == :sun)
     @scene.step(@world)
   }
 }

@@ -26,11 +26,10 @@ table explanation(phase: Phase) -> Str {
 
 pub view Caption(survey: Survey) {
   <section class="caption">
-    <h1>"The Lake Turns Over"</h1>
     <p class="season">"{survey.season.label} · air {degrees(survey.air)}"</p>
     <h2 aria-live="polite">{headline(survey.phase)}</h2>
     <p class="explanation">{explanation(survey.phase)}</p>
-    <p class="trout">"Trout can live in {survey.trout_percent}% of the water."</p>
+    <p class="trout">"{survey.trout_percent}% of the water suits trout."</p>
   </section>
 }
 

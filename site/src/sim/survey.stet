@@ -15,7 +15,6 @@ pub data Sounding { x: Int, depth: Int, top: Cell, bottom: Cell, trout_rows: Lis
 pub data Survey {
   season: Season,
   air: F64,
-  sun_height: F64,
   phase: Phase,
   sounding: Sounding?,
   trout_percent: Int,
@@ -29,7 +28,6 @@ pub fn Survey.new(world: World) -> Survey {
   Survey {
     season: world.sun.season(),
     air: world.sun.air(),
-    sun_height: world.sun.height(),
     phase: phase_of(columns[x], world.sun.air()),
     sounding: sound(columns[x], x),
     trout_percent: (good_cells * 100).ceil_div(max(columns.sum(column => column.depth()), 1)),

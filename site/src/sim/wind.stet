@@ -20,6 +20,10 @@ pub fn Wind.blow(edit self, x: F64, distance: F64) {
   }
 }
 
+pub fn Wind.blow_everywhere(edit self, speed: F64) {
+  for edit gust in @gusts { gust = (gust + speed).clamp(-1.5, 1.5) }
+}
+
 // `storminess` scales the breeze, and 0.0 is a dead calm.
 pub fn Wind.step(edit self, storminess: F64) {
   @age += 1.0

@@ -1,0 +1,114 @@
+// The buttons and keys, which do what the pointer can and also set the pace.
+import icons { Icon }
+import widgets/dialog
+import widgets/menus
+import widgets/shortcuts { Command, Listener }
+import widgets/tooltips
+import ../sim/basin { Shape }
+import ./play
+
+type Action = raise_sun | lower_sun | hold_sun | blow_left | blow_right | pause | hurry | help
+
+const commands: List<Command<Action>> = [
+  Command { id: :raise_sun, label: "Raise the sun", keys: "w" },
+  Command { id: :lower_sun, label: "Lower the sun", keys: "s" },
+  Command { id: :hold_sun, label: "Hold the season", keys: "h" },
+  Command { id: :blow_left, label: "Blow to the left", keys: "a" },
+  Command { id: :blow_right, label: "Blow to the right", keys: "d" },
+  Command { id: :pause, label: "Pause", keys: "p" },
+  Command { id: :hurry, label: "Fast forward", keys: "f" },
+  Command { id: :help, label: "Help", keys: "?" },
+]
+
+var listener = Listener()
+var shows_help = false
+
+pub fn press(key: KeyEvent) {
+  if @listener.press(key, commands) is some(wanted) { perform(wanted) }
+}
+
+fn perform(wanted: Action) {
+  match wanted {
+    :raise_sun => play.order(:nudge_sun(0.08))
+    :lower_sun => play.order(:nudge_sun(-0.08))
+    :hold_sun => play.toggle_hold()
+    :blow_left => play.order(:gust(-0.5))
+    :blow_right => play.order(:gust(0.5))
+    :pause => play.toggle_pace(:paused)
+    :hurry => play.toggle_pace(:fast)
+    :help => @shows_help = true
+  }
+}
+
+pub view Controls() {
+  <div class="controls">
+    <label class="sun">
+      <Icon name={icons.sun}/>
+      <input
+        type="range"
+        aria-label="Height of the sun"
+        min="0"
+        max="50"
+        value={play.sun_notch}
+        on.input={play.set_sun_notch(value)}
+      />
+    </label>
+    <Button does={:hold_sun} icon={icons.lock} is_on={play.is_sun_held}/>
+    <Button does={:pause} icon={icons.pause} is_on={play.pace == :paused}/>
+    <Button does={:hurry} icon={icons.fast_forward} is_on={play.pace == :fast}/>
+    <menus.Menu class="ghost">
+      view label() { <Icon name={icons.shovel}/> "Basin" }
+      for shape in Shape.all {
+        <menus.MenuItem on.click={play.order(:reshape(shape))}>{shape.label}</menus.MenuItem>
+      }
+    </menus.Menu>
+    <Button does={:help} icon={icons.circle_question_mark}/>
+    <tooltips.Tooltips/>
+    if @shows_help { <Help/> }
+  </div>
+}
+
+view Button(does: Action, icon: icons.Drawing, is_on: Bool? = none) {
+  command = commands.first_where(one => one.id == does) else return
+
+  <button
+    class="ghost icon"
+    aria-label={command.label}
+    aria-pressed={is_on}
+    data-tip={command.label}
+    data-tip-keys={command.keys.upper_ascii()}
+    on.click={perform(does)}
+  >
+    <Icon name={icon}/>
+  </button>
+}
+
+view Help() {
+  <dialog.Dialog aria-label="Help" on.close={@shows_help = false}>
+    <h2>"Things to try"</h2>
+    <ul>
+      <li>"Drag a gale across the summer lake, and watch the layers tilt and slosh back."</li>
+      <li>"Do the same in fall, when the wind can reach the bottom."</li>
+      <li>
+        "Hold the season in summer, and see the trout's gold band get squeezed from both sides."
+      </li>
+      <li>"Hold it in winter, until the oxygen runs out under the ice."</li>
+      <li>"Drag the bed up into a pond, which has the same nutrients in far less water."</li>
+    </ul>
+    <shortcuts.Sheet commands={commands}/>
+    <footer><button on.click={@shows_help = false}>"Close"</button></footer>
+  </dialog.Dialog>
+}
+
+// Each hint stays in the picture until its kind of drag has been tried.
+pub view Hints() {
+  if not play.tried.has(:wind) {
+    <p class="hint wind"><Icon name={icons.move_horizontal}/>"Drag to make wind"</p>
+  }
+  if not play.tried.has(:sun) {
+    <p class="hint sun"><Icon name={icons.move_vertical}/>"Drag the sun"</p>
+  }
+  if not play.tried.has(:spade) {
+    <p class="hint spade"><Icon name={icons.shovel}/>"Drag the bed to carve"</p>
+  }
+}
