@@ -7,7 +7,7 @@ html, body { margin: 0; background: var(--bedrock); }
 main { position: relative; display: grid; grid-template-rows: minmax(0, 1fr) auto; height: 100dvh; color: #f4f1ea; }
 
 /* The picture, and what's pinned to it. */
-.picture { position: relative; overflow: hidden; user-select: none; }
+.picture { position: relative; margin: 0; padding: 0; overflow: hidden; user-select: none; }
 .picture canvas { position: absolute; inset: 0; width: 100%; height: 100%; touch-action: none; }
 .picture canvas[data-tool="sun"] { cursor: ns-resize; }
 .picture canvas[data-tool="wind"] { cursor: ew-resize; }
@@ -29,6 +29,10 @@ main { position: relative; display: grid; grid-template-rows: minmax(0, 1fr) aut
 .hint.wind { left: 30%; top: 23%; }
 .hint.sun { left: auto; right: 0; top: 10%; translate: 0 -50%; margin-right: max(0.5rem, 20% - 7rem); }
 .hint.spade { left: 1rem; top: 60%; translate: max(0px, 13vw - 50%) -50%; }
+
+.legend { position: absolute; left: 50%; bottom: 0.3rem; translate: -50%; display: flex; align-items: center; font-size: 0.75rem; white-space: nowrap; pointer-events: none; }
+.legend i { width: 0.4rem; height: 0.5rem; }
+.legend span { margin: 0 0.4rem; }
 
 /* In a wide window, the readings lie over the earth in the picture's lower corners. */
 .readings {
@@ -58,6 +62,7 @@ main { position: relative; display: grid; grid-template-rows: minmax(0, 1fr) aut
 
 .bar { display: flex; flex-wrap: wrap; align-items: center; justify-content: space-between; gap: 0.5rem 1.25rem; margin: 0; padding: 0.5rem 1.5rem; }
 .bar h1 { margin: 0; font: italic 400 1.15rem var(--font-heading); }
+.bar [role="tablist"] { margin: 0; }
 .controls { display: flex; align-items: center; gap: 0.2rem; }
 .controls .sun { display: flex; align-items: center; gap: 0.4rem; margin-right: 0.3rem; color: var(--gold); }
 .controls .sun input { width: 6rem; accent-color: var(--gold); }

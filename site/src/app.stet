@@ -1,9 +1,10 @@
 // The page: a picture of the lake, which page/play.stet runs, and the readings around it.
 import browser
 import shading { Vec2, vec2 }
-import ./page/controls { Controls, Hints }
+import widgets/tabs
+import ./page/controls { Controls, Hints, LensTabs }
 import ./page/play
-import ./page/readings { Caption, Labels, Nutrients, ProbeLabel }
+import ./page/readings { Caption, Labels, Legend, Nutrients, ProbeLabel }
 
 var screen: HTMLCanvasElement? = none
 
@@ -23,12 +24,12 @@ view Page() {
     if play.survey is some(survey) {
       <div class="readings"><Caption survey={survey}/><Nutrients tally={survey.nutrients}/></div>
     }
-    <footer class="bar"><h1>"The Lake Turns Over"</h1><Controls/></footer>
+    <footer class="bar"><h1>"The Lake Turns Over"</h1><LensTabs/><Controls/></footer>
   </main>
 }
 
 view Picture() {
-  <div class="picture">
+  <tabs.Panel id="lens" class="picture">
     <canvas
       role="img"
       aria-label="A cutaway lake. Drag the sun to change the season, drag across the water to make wind, or drag the lake's bed to carve it."
@@ -42,7 +43,8 @@ view Picture() {
     ></canvas>
     if play.survey?.sounding is some(sounding) { <Labels sounding={sounding}/> }
     if play.has_gpu == true { <Hints/> }
+    if play.lens != :natural { <Legend lens={play.lens}/> }
     if play.probe is some(probe) { <ProbeLabel probe={probe}/> }
     if play.has_gpu == false { <p class="alert">"This page needs WebGPU."</p> }
-  </div>
+  </tabs.Panel>
 }

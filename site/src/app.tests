@@ -24,7 +24,10 @@ test "summer has green water on top, blue below it and purple at the bottom, in 
   set_time_limit(3m)
 
   tab = open_lake()
-  (top, middle) = (color_in_lake(tab, 40.0, 3.0), color_in_lake(tab, 50.0, 21.0))
+  top = color_in_lake(tab, 40.0, 3.0)
+
+  // The middle is hatched in gold, so this takes the water between two of the lines.
+  middle = colors_down(tab, 50.0, 20.5, 21.5).min_by(color => color.r) else panic("no colors")
   (bottom, earth) = (color_in_lake(tab, 51.0, 32.5), color_in_lake(tab, 4.0, 13.0))
   expect top.g > 150 and top.g > top.b and top.g > top.r + 30
   expect middle.b > middle.g + 25 and middle.g > middle.r + 25
@@ -243,4 +246,25 @@ test "a hint goes once it's been tried, and help lists the keys" {
   expect tab.texts(css(".hint")) == ["Drag the sun", "Drag the bed to carve"]
   tab.click("Help")
   expect tab.is_visible("Blow to the left")
+}
+
+test "each lens colors the water by its own measure, and has a legend" {
+  set_time_limit(3m)
+
+  tab = open_lake()
+  expect tab.count(css(".legend")) == 0
+  tab.click("Heat")
+  wait(70ms)
+  (warm, cold) = (color_in_lake(tab, 38.0, 2.0), color_in_lake(tab, 50.0, 28.0))
+  expect warm.r > warm.b + 100 and cold.b > cold.r + 100
+  expect tab.texts(css(".legend span")) == ["0 °C", "25 °C"]
+
+  tab.press("3")
+  wait(70ms)
+  (fresh, stale) = (color_in_lake(tab, 38.0, 2.0), color_in_lake(tab, 50.0, 30.0))
+  expect fresh.b > 180 and stale.b < 90 and tab.is_visible("14 mg/L")
+
+  tab.click("Nutrients")
+  wait(70ms)
+  expect color_in_lake(tab, 50.0, 30.0).r > color_in_lake(tab, 38.0, 2.0).r + 150
 }

@@ -11,6 +11,7 @@ import ./fish
 import ./flurries
 import ./ground
 import ./guides
+import ./lens { Lens }
 import ./light { Light, Season }
 import ./sky
 import ./specks
@@ -34,7 +35,7 @@ pub fn Scene.step(edit self, world: World) {
   @school.step(world)
 }
 
-pub fn Scene.draw(self, canvas: HTMLCanvasElement, world: World, hand: Hand) {
+pub fn Scene.draw(self, canvas: HTMLCanvasElement, world: World, hand: Hand, lens: Lens) {
   var frame = Frame.new(canvas)
   stage = Stage(frame.width, frame.height)
   light = Light(world, @season, stage)
@@ -42,8 +43,8 @@ pub fn Scene.draw(self, canvas: HTMLCanvasElement, world: World, hand: Hand) {
   backdrop = draw_backdrop(edit frame, fields, light, stage)
   frame.render_to_screen(black, (edit pass) => {
     pass.camera = stage.camera()
-    pass.fill(pixel => landscape(pixel.position_2d(), fields, backdrop, light, stage))
-    specks.draw(edit pass, @motes, fields, light, stage)
+    pass.fill(pixel => landscape(pixel.position_2d(), lens, fields, backdrop, light, stage))
+    specks.draw(edit pass, @motes, lens, fields, light, stage)
     fish.draw(edit pass, @school, fields, stage)
     trees.draw(edit pass, near_trees, fields, light, stage)
     flurries.draw(edit pass, airborne, fields, light, stage)
@@ -62,7 +63,14 @@ fn draw_backdrop(edit frame: Frame, fields: Fields, light: Light, stage: Stage) 
   })
 }
 
-fn landscape(at: Vec2, fields: Fields, backdrop: Texture, light: Light, stage: Stage) -> Rgb {
+fn landscape(
+  at: Vec2,
+  lens: Lens,
+  fields: Fields,
+  backdrop: Texture,
+  light: Light,
+  stage: Stage,
+) -> Rgb {
   if at.y < stage.horizon {
     return backdrop.sample(at / vec2(stage.size.x, stage.horizon)).rgb()
   }
@@ -76,13 +84,21 @@ fn landscape(at: Vec2, fields: Fields, backdrop: Texture, light: Light, stage: S
   }
 
   if above < 1 {
-    color += cutaway(at, below, ends, fields, light, stage) * (1 - above)
+    color += cutaway(at, below, ends, lens, fields, light, stage) * (1 - above)
   }
 
   color
 }
 
-fn cutaway(at: Vec2, below: F32, ends: Ends, fields: Fields, light: Light, stage: Stage) -> Rgb {
+fn cutaway(
+  at: Vec2,
+  below: F32,
+  ends: Ends,
+  lens: Lens,
+  fields: Fields,
+  light: Light,
+  stage: Stage,
+) -> Rgb {
   cells = stage.to_cells(at)
   slope = (fields.ends_at(cells.x + 0.5).depth - ends.depth) * 2 * stage.cell.y / stage.cell.x
   from_bed = (cells.y - ends.depth) * stage.cell.y / (1 + slope * slope).sqrt()
@@ -90,7 +106,7 @@ fn cutaway(at: Vec2, below: F32, ends: Ends, fields: Fields, light: Light, stage
 
   var color = black
   if wetness > 0 {
-    lit = water.color_at(at, ends, fields, light, stage)
+    lit = water.color_at(at, ends, lens, fields, light, stage)
     color += water.with_rim(lit, at, below, ends, stage) * wetness
   }
 

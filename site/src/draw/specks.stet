@@ -4,16 +4,25 @@ import graphics { Fragment, RenderPass }
 import shading { Quad, Rgba, Vec2, exp, random, smoothstep, srgb, vec2 }
 import ../sim/motes { Kind, Motes }
 import ./fields { Fields }
+import ./lens { Lens }
 import ./light { Light }
 import ./stage { Stage }
 
 // `trail` goes from where the speck is to where it was a moment ago.
 data Speck { kind: Kind, at: Vec2, trail: Vec2, strength: F32, seed: F32 }
 
-pub fn draw(edit pass: RenderPass, motes: Motes, fields: Fields, light: Light, stage: Stage) {
+pub fn draw(
+  edit pass: RenderPass,
+  motes: Motes,
+  lens: Lens,
+  fields: Fields,
+  light: Light,
+  stage: Stage,
+) {
   var specks = List<Speck>()
   for k, mote in motes.all {
-    if mote.strength < 0.02 { continue }
+    // Green would spoil another lens's colors, so there only the glints are left to show the flow.
+    if mote.strength < 0.02 or (lens != :natural and mote.kind != :glint) { continue }
     specks.push(Speck {
       kind: mote.kind,
       at: stage.from_cells(vec2(F32(mote.x), F32(mote.y))),

@@ -2,33 +2,38 @@
 import shading { Rgb, Vec2, exp, fract, noise, saturate, smoothstep, srgb, vec2 }
 import ./fields { Ends, Fields, Patch, Water }
 import ./fish
+import ./lens { Lens }
 import ./light { Light }
 import ./stage { Stage }
 
-pub fn color_at(at: Vec2, ends: Ends, fields: Fields, light: Light, stage: Stage) -> Rgb {
-  cells = stage.to_cells(at)
-  patch = fields.patch_at(cells + shimmer(at, light))
-  daylight = exp(-cells.y * 0.075) * (1 - smoothstep(0, 0.6, ends.ice) * 0.6)
-  var color = natural_color(patch.water) * (0.62 + daylight * (0.25 + light.sun_height * 0.3))
-  color = color.mix(srgb(0x79b833) * (0.4 + daylight * 0.6), greenness(patch.water))
-  color += light.sun * srgb(0xbff0e0) * (sunbeams(at, light, stage) * daylight * daylight)
+pub fn color_at(
+  at: Vec2,
+  ends: Ends,
+  lens: Lens,
+  fields: Fields,
+  light: Light,
+  stage: Stage,
+) -> Rgb {
+  patch = fields.patch_at(stage.to_cells(at) + shimmer(at, light))
+  var color = lens.color_of(patch.water)
+  if lens == :natural {
+    color = in_daylight(color, at, patch.water, ends, light, stage)
+  }
+
   color += srgb(0xbfeaff) * (isotherms(patch, stage) * 0.075)
   fish.with_band(color, at, patch, stage)
 }
 
-fn shimmer(at: Vec2, light: Light) -> Vec2 {
-  vec2(0, noise(vec2(at.x * 0.12 - light.time * 0.25, at.y * 0.08 + light.time * 0.2)) * 0.5 - 0.25)
+fn in_daylight(color: Rgb, at: Vec2, water: Water, ends: Ends, light: Light, stage: Stage) -> Rgb {
+  daylight = exp(-stage.to_cells(at).y * 0.075) * (1 - smoothstep(0, 0.6, ends.ice) * 0.6)
+  clear = color * (0.62 + daylight * (0.25 + light.sun_height * 0.3))
+  green = srgb(0x79b833) * (0.4 + daylight * 0.6)
+  beams = light.sun * srgb(0xbff0e0) * (sunbeams(at, light, stage) * daylight * daylight)
+  clear.mix(green, greenness(water)) + beams
 }
 
-// The heaviest water is the darkest blue, and it pales toward both freezing and summer warmth.
-// Water that has lost its oxygen is a bruised purple.
-fn natural_color(water: Water) -> Rgb {
-  by_heat = srgb(0x86c3e6)
-    .mix(srgb(0x17478f), smoothstep(-0.5, 4, water.celsius))
-    .mix(srgb(0x1672ab), smoothstep(4, 11, water.celsius))
-    .mix(srgb(0x1896b4), smoothstep(10, 18, water.celsius))
-    .mix(srgb(0x35b5b0), smoothstep(17, 25, water.celsius))
-  by_heat.mix(srgb(0x35163f), smoothstep(7, 1, water.oxygen) * 0.95)
+fn shimmer(at: Vec2, light: Light) -> Vec2 {
+  vec2(0, noise(vec2(at.x * 0.12 - light.time * 0.25, at.y * 0.08 + light.time * 0.2)) * 0.5 - 0.25)
 }
 
 // This is the even tint of a bloom. Its clouds are motes, which the currents carry.

@@ -3,11 +3,22 @@ import icons { Icon }
 import widgets/dialog
 import widgets/menus
 import widgets/shortcuts { Command, Listener }
+import widgets/tabs
 import widgets/tooltips
+import ../draw/lens { Lens }
 import ../sim/basin { Shape }
 import ./play
 
-type Action = raise_sun | lower_sun | hold_sun | blow_left | blow_right | pause | hurry | help
+type Action =
+  | raise_sun
+  | lower_sun
+  | hold_sun
+  | blow_left
+  | blow_right
+  | pause
+  | hurry
+  | look(Lens)
+  | help
 
 const commands: List<Command<Action>> = [
   Command { id: :raise_sun, label: "Raise the sun", keys: "w" },
@@ -17,6 +28,10 @@ const commands: List<Command<Action>> = [
   Command { id: :blow_right, label: "Blow to the right", keys: "d" },
   Command { id: :pause, label: "Pause", keys: "p" },
   Command { id: :hurry, label: "Fast forward", keys: "f" },
+  Command { id: :look(:natural), label: "See the lake", keys: "1" },
+  Command { id: :look(:heat), label: "See heat", keys: "2" },
+  Command { id: :look(:oxygen), label: "See oxygen", keys: "3" },
+  Command { id: :look(:nutrients), label: "See nutrients", keys: "4" },
   Command { id: :help, label: "Help", keys: "?" },
 ]
 
@@ -36,8 +51,21 @@ fn perform(wanted: Action) {
     :blow_right => play.order(:gust(0.5))
     :pause => play.toggle_pace(:paused)
     :hurry => play.toggle_pace(:fast)
+    :look(lens) => play.look_through(lens)
     :help => @shows_help = true
   }
+}
+
+pub view LensTabs() {
+  <tabs.Tabs
+    id="lens"
+    aria-label="Color the water by"
+    items={Lens.all}
+    selected={play.lens}
+    on.select={play.look_through(value)}
+  >
+    view label(lens) { {lens.label} }
+  </tabs.Tabs>
 }
 
 pub view Controls() {

@@ -2,6 +2,7 @@
 import browser
 import gpu
 import graphics
+import ../draw/lens { Lens }
 import ../draw/scene { Scene }
 import ../draw/stage { Stage }
 import ../sim/basin { Shape }
@@ -24,6 +25,7 @@ pub table Pace | speed: F64 {
 // The slider's steps, from the lowest sun to the highest.
 const sun_notches = 50.0
 
+pub var lens = Lens.natural
 pub var pace = Pace.normal
 pub var is_sun_held = false
 pub var sun_notch = 0
@@ -43,6 +45,8 @@ var orders: List<Order> = []
 pub fn order(wanted: Order) {
   if @has_gpu == true { @orders.push(wanted) }
 }
+
+pub fn look_through(wanted: Lens) { @lens = wanted }
 
 pub fn toggle_pace(wanted: Pace) {
   @pace = if @pace == wanted { :normal } else { wanted }
@@ -89,7 +93,7 @@ pub fn run(canvas: HTMLCanvasElement) {
     for wanted in replace(edit @orders, []) { session.obey(wanted, stage) }
     session.advance(seconds * @pace.speed, @is_sun_held, stage)
     publish(session, stage)
-    session.scene.draw(canvas, session.world, session.hand)
+    session.scene.draw(canvas, session.world, session.hand, @lens)
     if now >= next_survey {
       (@survey, next_survey) = (Survey(session.world), now + survey_gap_ms)
     }

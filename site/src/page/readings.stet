@@ -1,5 +1,6 @@
 // The words and numbers that are shown with the picture.
 import shading { vec2 }
+import ../draw/lens { Lens }
 import ../draw/stage { Stage }
 import ../rules/cell { Cell }
 import ../rules/lake { Tally }
@@ -38,7 +39,7 @@ fn degrees(celsius: F64) -> Text { "{celsius.round().to_int_clamped()} °C" }
 pub view Nutrients(tally: Tally) {
   total = tally.water + tally.algae + tally.mud
 
-  <section class="nutrients" aria-label="Nutrients">
+  <section class="nutrients" aria-label="Where the nutrients are">
     <div class="shares" aria-hidden="true">
       <i class="water" style.flex-grow="{tally.water}"></i>
       <i class="algae" style.flex-grow="{tally.algae}"></i>
@@ -51,6 +52,18 @@ pub view Nutrients(tally: Tally) {
       <div class="total"><dt>"All nutrients"</dt><dd>{total.with_commas()}</dd></div>
     </dl>
   </section>
+}
+
+// The swatches come from the function that colors the water, so the two can't disagree.
+pub view Legend(lens: Lens) {
+  <div class="legend">
+    <span>{lens.low}</span>
+    for step in 0..=24 {
+      color = lens.color_at(F32(step) / 24).to_srgb() * 255
+      <i style.background-color="rgb({color.r.round()} {color.g.round()} {color.b.round()})"></i>
+    }
+    <span>{lens.high}</span>
+  </div>
 }
 
 // Labels down the deepest column. The middle one is left out where it would crowd the others.
