@@ -63,6 +63,9 @@ main { position: relative; display: grid; grid-template-rows: minmax(0, 1fr) aut
 .bar { display: flex; flex-wrap: wrap; align-items: center; justify-content: space-between; gap: 0.5rem 1.25rem; margin: 0; padding: 0.5rem 1.5rem; }
 .bar h1 { margin: 0; font: italic 400 1.15rem var(--font-heading); }
 .bar [role="tablist"] { margin: 0; }
+.chart { position: relative; flex: 1 1 12rem; height: 3rem; margin: 0; }
+.chart canvas { position: absolute; width: 100%; height: 100%; border-radius: 0.3rem; }
+.chart figcaption { position: absolute; left: 0.5rem; bottom: 0.15rem; font-size: 0.7rem; color: #fffc; text-shadow: 0 0 3px #000; }
 .controls { display: flex; align-items: center; gap: 0.2rem; }
 .controls .sun { display: flex; align-items: center; gap: 0.4rem; margin-right: 0.3rem; color: var(--gold); }
 .controls .sun input { width: 6rem; accent-color: var(--gold); }

@@ -7,11 +7,12 @@ import ./page/play
 import ./page/readings { Caption, Labels, Legend, Nutrients, ProbeLabel }
 
 var screen: HTMLCanvasElement? = none
+var chart: HTMLCanvasElement? = none
 
 task run_lake {
-  run while @screen is some(canvas)
+  run while @screen is some(canvas) and @chart is some(chart)
 
-  await play.run(canvas)
+  await play.run(canvas, chart)
 }
 
 fn place_of(event: PointerEvent) -> Vec2 {
@@ -24,7 +25,15 @@ view Page() {
     if play.survey is some(survey) {
       <div class="readings"><Caption survey={survey}/><Nutrients tally={survey.nutrients}/></div>
     }
-    <footer class="bar"><h1>"The Lake Turns Over"</h1><LensTabs/><Controls/></footer>
+    <footer class="bar">
+      <h1>"The Lake Turns Over"</h1>
+      <LensTabs/>
+      <figure class="chart">
+        <canvas aria-hidden="true" on.mount={@chart = element}></canvas>
+        <figcaption>"The past year, top to bottom"</figcaption>
+      </figure>
+      <Controls/>
+    </footer>
   </main>
 }
 

@@ -157,6 +157,16 @@ fn counted_nutrients(tab: BrowserTab) -> List<Int> {
     .map(text => text.replace(",", "").to_int() else panic("not a number"))
 }
 
+// After 37 seconds, the chart's record begins 69% of the way across.
+fn expect_chart_of_overturn(tab: BrowserTab) {
+  box = tab.bounding_box(css(".chart canvas"))
+  bottoms = [0.65, 0.74, 0.995].map(
+    x => tab.color_at(css(".chart canvas"), x * box.width, 0.95 * box.height)
+  )
+  [unrecorded, summer, fall] = bottoms else panic("three were asked for")
+  expect unrecorded.b < 55 and summer.r > summer.g + 10 and fall.g > fall.r + 30
+}
+
 test "the readings follow the lake into its overturn, and the nutrients still add up" {
   set_time_limit(3m)
 
@@ -169,6 +179,7 @@ test "the readings follow the lake into its overturn, and the nutrients still ad
   skip(tab, 37s)
   expect tab.is_visible("The lake turns over") and tab.is_visible("100% of the water suits trout.")
   fall = counted_nutrients(tab)
+  expect_chart_of_overturn(tab)
   expect summer[2] > summer[0] > summer[1] > 0 and fall[..3] != summer[..3]
   expect [summer, fall].all(counts => counts[..3].sum() == 60_000_000 and counts[3] == 60_000_000)
 }

@@ -19,6 +19,18 @@ const mud_per_cell = 450_000.0
 pub data Water { celsius: F32, oxygen: F32, algae: F32, nutrients: F32 }
 pub Water is vector
 
+pub fn Water.of(cell: Cell) -> Water {
+  Water {
+    celsius: F32(cell.celsius()),
+    oxygen: F32(cell.oxygen_per_liter()),
+    algae: F32(F64(cell.algae) / full_bloom),
+    nutrients: F32(F64(cell.dissolved) / rich_water),
+  }
+}
+
+// How much a bloom tints the water, from 0.0 to 1.0.
+pub fn Water.greenness(self) -> F32 { (1 - (-@algae * @algae * 0.7).exp()) * 0.8 }
+
 // What one column has at its two ends. `depth` and `mud` are in cells, and thick `ice` is 1.0.
 pub data Ends { depth: F32, mud: F32, ice: F32, wind: F32 }
 
@@ -29,8 +41,10 @@ pub type Fields { water: Texture, ends: Texture }
 
 pub fn Fields.new(edit frame: Frame, world: World) -> Fields {
   (columns, winds) = (world.lake.columns, world.wind.speeds())
-  water =
-    List.filled_by(width * max_depth, k => { pack(nearest_cell(columns, k % width, k / width)) })
+  water = List.filled_by(width * max_depth, k => {
+    here = Water.of(nearest_cell(columns, k % width, k / width))
+    rgba(here.celsius, here.oxygen, here.algae, here.nutrients)
+  })
 
   ends = List.filled_by(
     width,
@@ -58,15 +72,6 @@ fn nearest_cell(columns: [Column], x: Int, y: Int) -> read Cell {
 }
 
 const no_water = Cell {}
-
-fn pack(cell: Cell) -> Rgba {
-  rgba(
-    F32(cell.celsius()),
-    F32(cell.oxygen_per_liter()),
-    F32(F64(cell.algae) / full_bloom),
-    F32(F64(cell.dissolved) / rich_water),
-  )
-}
 
 fn texture(edit frame: Frame, pixels: [Rgba], rows: graphics.Extent) -> Texture {
   buffer = gpu.Buffer.of(pixels)

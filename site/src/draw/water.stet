@@ -29,15 +29,12 @@ fn in_daylight(color: Rgb, at: Vec2, water: Water, ends: Ends, light: Light, sta
   clear = color * (0.62 + daylight * (0.25 + light.sun_height * 0.3))
   green = srgb(0x79b833) * (0.4 + daylight * 0.6)
   beams = light.sun * srgb(0xbff0e0) * (sunbeams(at, light, stage) * daylight * daylight)
-  clear.mix(green, greenness(water)) + beams
+  clear.mix(green, water.greenness()) + beams
 }
 
 fn shimmer(at: Vec2, light: Light) -> Vec2 {
   vec2(0, noise(vec2(at.x * 0.12 - light.time * 0.25, at.y * 0.08 + light.time * 0.2)) * 0.5 - 0.25)
 }
-
-// This is the even tint of a bloom. Its clouds are motes, which the currents carry.
-fn greenness(water: Water) -> F32 { (1 - exp(-water.algae * water.algae * 0.7)) * 0.8 }
 
 // Beams fan out from a point high above the sun, since water bends them downward.
 fn sunbeams(at: Vec2, light: Light, stage: Stage) -> F32 {

@@ -2,6 +2,7 @@
 import browser
 import gpu
 import graphics
+import ../draw/chart { Chart }
 import ../draw/lens { Lens }
 import ../draw/scene { Scene }
 import ../draw/stage { Stage }
@@ -73,12 +74,18 @@ task find_gpu {
 }
 
 // `unspent` is the time that has passed but isn't yet enough for a step.
-type Session { world: World, scene: Scene, hand: Hand, unspent: F64 = step_seconds / 4.0 }
+type Session {
+  world: World,
+  scene: Scene,
+  chart: Chart,
+  hand: Hand,
+  unspent: F64 = step_seconds / 4.0,
+}
 
 // Nothing is kept on the GPU from one frame to the next, so the lake just waits while there's none.
-pub fn run(canvas: HTMLCanvasElement) {
+pub fn run(canvas: HTMLCanvasElement, chart_canvas: HTMLCanvasElement) {
   world = World()
-  var session = Session { scene: Scene(world), world, hand: Hand() }
+  var session = Session { scene: Scene(world), world, chart: Chart(), hand: Hand() }
   var last_frame = await Window.next_frame(), next_survey = 0.0
   loop {
     now = await Window.next_frame()
@@ -96,6 +103,8 @@ pub fn run(canvas: HTMLCanvasElement) {
     session.scene.draw(canvas, session.world, session.hand, @lens)
     if now >= next_survey {
       (@survey, next_survey) = (Survey(session.world), now + survey_gap_ms)
+      graphics.resize_to_display(chart_canvas)
+      session.chart.draw(chart_canvas, @lens)
     }
   }
 }
@@ -129,6 +138,7 @@ fn Session.advance(edit self, seconds: F64, is_held: Bool, stage: Stage) {
     @unspent -= step_seconds
     @world.step(is_sun_held: is_held or @hand.held == :sun)
     @scene.step(@world)
+    @chart.step(@world)
   }
 }
 
