@@ -52,13 +52,18 @@ fn skip(tab: BrowserTab, time: Duration) {
   wait(140ms)
 }
 
+fn is_painted_red(color: TestColor) -> Bool { color.r > 120 and color.g < 80 and color.b < 80 }
+
+// No cloud is this bright.
+fn is_sun(color: TestColor) -> Bool { color.r == 255 and color.g >= 250 }
+
 fn is_pale(color: TestColor) -> Bool { min(color.r, min(color.g, color.b)) > 170 }
 
 test "the sun shines in a blue sky, over a lake in a green meadow" {
   set_time_limit(3m)
 
   tab = open_lake()
-  expect is_pale(color_in_picture(tab, 0.715, 0.062))
+  expect is_sun(color_in_picture(tab, 0.715, 0.062))
   (sky, lake) = (color_in_picture(tab, 0.5, 0.01), color_in_picture(tab, 0.3, 0.41))
   expect sky.b > sky.r + 60 and lake.b > lake.r + 30
   meadow = color_in_picture(tab, 0.035, 0.414)
@@ -72,6 +77,7 @@ test "winter puts ice on the lake, with the coldest and palest water just under 
   expect not is_pale(color_in_lake(tab, 50.0, 0.7))
   skip(tab, 60s)
   expect is_pale(color_in_lake(tab, 50.0, 0.7)) and is_pale(color_in_picture(tab, 0.035, 0.414))
+  expect colors_along(tab, 0.3, 0.45, 0.385, 30).any(is_painted_red)
   expect color_in_lake(tab, 50.0, 2.5).g > color_in_lake(tab, 50.0, 20.0).g + 40
 }
 
@@ -148,8 +154,8 @@ test "dragging the bed digs water out of the earth, and dragging the sun lowers 
 
   // A speck or the edge of the trout's band may cross a few of these 20 places.
   expect colors_down(tab, 14.4, 15.0, 20.0).count(is_blue) >= 15
-  expect is_pale(color_in_picture(tab, 0.778, 0.205))
-    and not is_pale(color_in_picture(tab, 0.7, 0.062))
+  expect is_sun(color_in_picture(tab, 0.778, 0.205))
+    and not is_sun(color_in_picture(tab, 0.715, 0.062))
 }
 
 fn counted_nutrients(tab: BrowserTab) -> List<Int> {
@@ -278,4 +284,13 @@ test "each lens colors the water by its own measure, and has a legend" {
   tab.click("Nutrients")
   wait(70ms)
   expect color_in_lake(tab, 50.0, 30.0).r > color_in_lake(tab, 38.0, 2.0).r + 150
+}
+
+test "a red boat floats on the lake, and weeds grow in the shallows" {
+  set_time_limit(3m)
+
+  tab = open_lake()
+  expect is_painted_red(color_in_lake(tab, 36.0, -0.2))
+  expect colors_along(tab, 0.11, 0.15, 0.465, 36)
+    .any(color => color.g > color.b + 25 and color.r < 70)
 }

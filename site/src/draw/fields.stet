@@ -35,7 +35,7 @@ pub fn Water.greenness(self) -> F32 { (1 - (-@algae * @algae * 0.7).exp()) * 0.8
 pub data Ends { depth: F32, mud: F32, ice: F32, wind: F32 }
 
 // In the picture's units.
-pub fn Ends.ice_thickness(self) -> F32 { max(@ice, 0).sqrt() * 1.6 }
+pub fn Ends.ice_thickness(self) -> F32 { (max(@ice, 0).sqrt() * 0.7).tanh() * 2.6 }
 
 pub type Fields { water: Texture, ends: Texture }
 

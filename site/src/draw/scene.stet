@@ -6,6 +6,7 @@ import ../page/hand { Hand }
 import ../sim/motes { Motes }
 import ../sim/trout { School }
 import ../sim/world { World }
+import ./angler { Angler }
 import ./fields { Ends, Fields }
 import ./fish
 import ./flurries
@@ -19,12 +20,18 @@ import ./stage { Stage }
 import ./surface
 import ./trees
 import ./water
+import ./weeds
 
 const far_trees = trees.far_shore()
 const near_trees = trees.meadow()
 const airborne = flurries.scatter()
 
-pub type Scene { season: Season = Season {}, motes: Motes, school: School }
+pub type Scene {
+  season: Season = Season {},
+  motes: Motes,
+  school: School,
+  angler: Angler = Angler {},
+}
 
 pub fn Scene.new(world: World) -> Scene { Scene { motes: Motes(world), school: School() } }
 
@@ -33,6 +40,7 @@ pub fn Scene.step(edit self, world: World) {
   @season.step(world)
   @motes.step(world)
   @school.step(world)
+  @angler.step(world)
 }
 
 pub fn Scene.draw(self, canvas: HTMLCanvasElement, world: World, hand: Hand, lens: Lens) {
@@ -45,8 +53,10 @@ pub fn Scene.draw(self, canvas: HTMLCanvasElement, world: World, hand: Hand, len
     pass.camera = stage.camera()
     pass.fill(pixel => landscape(pixel.position_2d(), lens, fields, backdrop, light, stage))
     specks.draw(edit pass, @motes, lens, fields, light, stage)
+    weeds.draw(edit pass, world, fields, light, stage)
     fish.draw(edit pass, @school, fields, stage)
     trees.draw(edit pass, near_trees, fields, light, stage)
+    @angler.draw(edit pass, world, fields, light, stage)
     flurries.draw(edit pass, airborne, fields, light, stage)
     tool = hand.tool(world, stage)
     guides.draw(edit pass, tool == :sun, if tool == :spade { hand.at } else { none }, stage)
