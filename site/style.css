@@ -75,6 +75,7 @@ main { position: relative; display: grid; grid-template-rows: minmax(0, 1fr) aut
 @media (width < 56rem) {
   main { grid-template-rows: minmax(22rem, 1fr) auto auto; height: auto; min-height: 100dvh; }
   .readings { grid-area: auto; flex-wrap: wrap; padding: 0.75rem 1rem; }
+  .hint.spade { top: 80%; left: 0.4rem; translate: 0 -50%; }
   .bar { padding-inline: 1rem; }
   .caption, .nutrients { flex: 1 1 18rem; }
 }

@@ -30,7 +30,7 @@ view Page() {
       <LensTabs/>
       <figure class="chart">
         <canvas aria-hidden="true" on.mount={@chart = element}></canvas>
-        <figcaption>"The past year, top to bottom"</figcaption>
+        <figcaption>"The deepest water over the past year"</figcaption>
       </figure>
       <Controls/>
     </footer>

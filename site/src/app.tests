@@ -149,7 +149,7 @@ test "dragging the bed digs water out of the earth, and dragging the sun lowers 
   tab = open_lake()
   expect not colors_down(tab, 14.4, 15.0, 20.0).any(is_blue)
   drag(tab, (0.15, 0.6), (0.15, 0.8))
-  drag(tab, (0.715, 0.062), (0.76, 0.2))
+  drag(tab, (0.715, 0.063), (0.76, 0.2))
   skip(tab, 1s)
 
   // A speck or the edge of the trout's band may cross a few of these 20 places.

@@ -12,8 +12,13 @@ pub type Touch = press(Vec2) | move(Vec2) | release | leave
 const sun_reach: F32 = 7
 const bed_reach = 2.0
 
-// `at` is in the picture's units.
-pub type Hand { pub readonly at: Vec2? = none, pub readonly held: Tool? = none }
+// `at` is in the picture's units. `to_sun` goes from the last press to the sun's center, so that
+// the sun doesn't jump when it's caught by its edge.
+pub type Hand {
+  pub readonly at: Vec2? = none,
+  pub readonly held: Tool? = none,
+  to_sun: Vec2 = Vec2.zero(),
+}
 
 pub fn Hand.new() -> Hand { Hand {} }
 
@@ -31,6 +36,7 @@ pub fn Hand.follow(edit self, touch: Touch, edit world: World, stage: Stage) {
     :press(uv) => {
       (@at, @held) = (uv * stage.size, none)
       @held = @tool(world, stage)
+      @to_sun = stage.sun_place(F32(world.sun.height())) - uv * stage.size
     }
     :move(uv) => @drag_to(uv * stage.size, edit world, stage)
     :release => @held = none
@@ -42,7 +48,7 @@ fn Hand.drag_to(edit self, at: Vec2, edit world: World, stage: Stage) {
   (from, to) = (stage.to_cells(@at else at).to_f64(), stage.to_cells(at).to_f64())
   @at = at
   match (@held else return) {
-    :sun => world.sun.move_to(F64(stage.sun_height_at(at)))
+    :sun => world.sun.move_to(F64(stage.sun_height_at(at + @to_sun)))
     :wind => world.wind.blow(to.x, to.x - from.x)
     :spade => {
       // A quick stroke carves all along its way, and not just where the pointer was seen.

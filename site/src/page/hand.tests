@@ -28,9 +28,10 @@ test "a drag from the bed digs it out or fills it in, and raises no wind" {
   expect filled.lake.columns[50].depth() == 10 and filled.wind.average() == 0.0
 }
 
-test "the sun follows a drag" {
+test "the sun follows a drag, wherever on it that starts" {
+  off_center = vec2(0, each(0.0, 0.04))
   from = window.sun_place(F32(World().sun.height())) / window.size
-  world = dragged(from, window.sun_place(0.25) / window.size)
+  world = dragged(from + off_center, window.sun_place(0.25) / window.size + off_center)
   expect (world.sun.height() - 0.25).abs() < 0.001
 }
 

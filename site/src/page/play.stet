@@ -43,9 +43,7 @@ pub var probe: Probe? = none
 // These wait for the next frame, since the world belongs to the task that steps it.
 var orders: List<Order> = []
 
-pub fn order(wanted: Order) {
-  if @has_gpu == true { @orders.push(wanted) }
-}
+pub fn order(wanted: Order) { @orders.push(wanted) }
 
 pub fn look_through(wanted: Lens) { @lens = wanted }
 
@@ -93,11 +91,11 @@ pub fn run(canvas: HTMLCanvasElement, chart_canvas: HTMLCanvasElement) {
     // A hidden tab gets no frames, so the gap is limited.
     seconds = min((now - last_frame) / 1000.0, 4.0 * step_seconds)
     last_frame = now
-    if @has_gpu != true { continue }
-
     graphics.resize_to_display(canvas)
     stage = Stage(canvas.width, canvas.height)
     for wanted in replace(edit @orders, []) { session.obey(wanted, stage) }
+    if @has_gpu != true { continue }
+
     session.advance(seconds * @pace.speed, @is_sun_held, stage)
     publish(session, stage)
     session.scene.draw(canvas, session.world, session.hand, @lens)

@@ -8,6 +8,7 @@ import ../sim/survey { Phase, Sounding, Survey }
 import ../sim/trout { least_oxygen, suits_trout, warmest }
 
 table headline(phase: Phase) -> Str {
+  :warming      => "Layers are forming"
   :layered      => "The layers are locked apart"
   :cooling      => "The top layer is sinking"
   :turning_over => "The lake turns over"
@@ -17,6 +18,7 @@ table headline(phase: Phase) -> Str {
 }
 
 table explanation(phase: Phase) -> Str {
+  :warming      => "The sun warms the top, which makes it lighter and harder for the wind to push down."
   :layered      => "Warm water floats on cold, so fresh oxygen can't get down to where dead algae rot."
   :cooling      => "Chilled water is heavier. It drops from the surface and wears the cold layer away."
   :turning_over => "Top and bottom weigh about the same, so the wind takes oxygen down and brings nutrients up."

@@ -25,7 +25,7 @@ fn outline(shape: Shape) -> List<F64> {
     depth = match shape {
       :deep =>
         bowl(at, 0.54, 0.39) * 26.0 + bowl(at, 0.48, 0.43).sqrt() * 9.0 - bowl(at, 0.33, 0.1) * 3.0
-      :twin => bowl(at, 0.29, 0.22) * 32.0 + bowl(at, 0.73, 0.2) * 19.0 + bowl(at, 0.5, 0.45) * 6.0
+      :twin => bowl(at, 0.27, 0.19) * 17.0 + bowl(at, 0.67, 0.23) * 31.0 + bowl(at, 0.5, 0.45) * 6.0
       :pond => bowl(at, 0.5, 0.42).sqrt() * 7.0 + bowl(at, 0.58, 0.2) * 2.0
     }
 

@@ -6,7 +6,7 @@ import ./sun { Season }
 import ./trout { suits_trout }
 import ./world { World }
 
-pub type Phase = layered | cooling | turning_over | mixed | frozen | dry
+pub type Phase = warming | layered | cooling | turning_over | mixed | frozen | dry
 
 // The deepest column, which is at `x`. `trout_rows` are those whose water suits trout.
 pub data Sounding { x: Int, depth: Int, top: Cell, bottom: Cell, trout_rows: List<Int> }
@@ -48,14 +48,16 @@ fn sound(column: Column, x: Int) -> Sounding? {
 
 // Water is layered if its top is this many degrees warmer than its bottom.
 const layering = 3.0
+const firm_layering = 9.0
 
 fn phase_of(column: Column, air: F64) -> Phase {
   if column.depth() == 0 { return :dry }
   if column.is_frozen() { return :frozen }
   (top, bottom) = (column.cells[0].celsius(), column.cells[column.depth() - 1].celsius())
-  if top - bottom >= layering {
-    return if air < top - 3.0 { :cooling } else { :layered }
+  if top - bottom < layering {
+    return if column.depth() > 12 { :turning_over } else { :mixed }
   }
 
-  if column.depth() > 12 { :turning_over } else { :mixed }
+  if air < top - 3.0 { return :cooling }
+  if top - bottom < firm_layering { :warming } else { :layered }
 }

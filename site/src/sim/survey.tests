@@ -3,6 +3,7 @@ import ../rules/column { column_at }
 test "the phase follows from the deepest column and the air" {
   expect phase_of(column_at([]), 20.0) == :dry
   expect phase_of(Column { ..column_at([0.0, 4.0]), ice: 1 }, -5.0) == :frozen
+  expect phase_of(column_at([9.0, 4.0]), 12.0) == :warming
   expect phase_of(column_at([22.0, 6.0]), 24.0) == :layered
   expect phase_of(column_at([12.0, 6.0]), 5.0) == :cooling
   expect phase_of(column_at([6.0; 30]), 2.0) == :turning_over

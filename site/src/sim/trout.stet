@@ -40,19 +40,28 @@ pub fn School.new() -> School {
   var chance = random.new(5)
   fish = List.filled_by(school_size, k => {
     at = vec2(30.0 + F64(k) * 3.6, 11.5 + chance.float() * 7.0)
-    Trout { at, goal: at, size: 0.7 + chance.float() * 0.5, facing: F64(k % 2 * 2 - 1) }
+    (size, facing) = (0.7 + chance.float() * 0.5, F64(k % 2 * 2 - 1))
+    Trout {
+      at,
+      goal: at + vec2(facing * 8.0, 0.0),
+      size,
+      velocity: vec2(facing * 0.04, 0.0),
+      facing,
+    }
   })
 
   School { fish, chance }
 }
 
 pub fn School.step(edit self, world: World) {
+  places = @fish.map(trout => trout.at)
   for edit trout in @fish {
     is_restless = (trout.goal - trout.at).length() < 1.0 or comfort(world, trout.goal) < 0.0
     if @chance.float() < (if is_restless { 0.1 } else { 0.002 }) {
       trout.goal = choose_goal(world, trout.at, edit @chance)
     }
 
+    for other in places { trout.give_way_to(other) }
     trout.swim(world)
     trout.stay_in_water(world)
   }
@@ -95,8 +104,14 @@ fn Trout.swim(edit self, world: World) {
   // A trout holds its own against most of a current.
   (across, down) = world.currents.velocity(@at.x, @at.y)
   @at += @velocity + vec2(across, down) * 0.2
-  @facing += ((if @velocity.x < 0.0 { -1.0 } else { 1.0 }) - @facing) * 0.08
+  @facing += ((if @velocity.x < 0.0 { -1.0 } else { 1.0 }) - @facing) * 0.13
   @stroke = (@stroke + 0.06 + @velocity.length() * 2.5).floor_mod(tau)
+}
+
+// Fish are long and thin, so they make room by rising or sinking.
+fn Trout.give_way_to(edit self, other: Point) {
+  gap = @at - other
+  if gap.y != 0.0 and gap.x.abs() < 4.0 and gap.y.abs() < 1.4 { @at.y += gap.y.sign() * 0.012 }
 }
 
 // A fish whose water has been filled in slips off toward the deepest place that's left.
