@@ -4,7 +4,7 @@
 
 :root { --gold: #ffd670; --bedrock: #15141c; --font-heading: Georgia, "Iowan Old Style", serif; }
 html, body { margin: 0; background: var(--bedrock); }
-main { position: relative; display: grid; grid-template-rows: minmax(0, 1fr) auto; height: 100dvh; color: #f4f1ea; }
+main { position: relative; display: grid; grid-template: minmax(0, 1fr) auto / minmax(0, 1fr); height: 100dvh; color: #f4f1ea; }
 
 /* The picture, and what's pinned to it. */
 .picture { position: relative; margin: 0; padding: 0; overflow: hidden; user-select: none; }
@@ -77,5 +77,8 @@ main { position: relative; display: grid; grid-template-rows: minmax(0, 1fr) aut
   .readings { grid-area: auto; flex-wrap: wrap; padding: 0.75rem 1rem; }
   .hint.spade { top: 80%; left: 0.4rem; translate: 0 -50%; }
   .bar { padding-inline: 1rem; }
+  .controls { flex: 1 1 100%; min-width: 0; }
+  .controls .sun { flex: 1; min-width: 0; }
+  .controls .sun input { flex: 1; width: 0; min-width: 0; }
   .caption, .nutrients { flex: 1 1 18rem; }
 }

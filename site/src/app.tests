@@ -20,25 +20,6 @@ fn color_in_lake(tab: BrowserTab, x: F64, depth: F64) -> TestColor {
   tab.color_at(css(canvas), x / 96.0 * box.width, (0.42 + depth / 40.0 * 0.55) * box.height)
 }
 
-test "summer has green water on top, blue below it and purple at the bottom, in brown earth" {
-  set_time_limit(3m)
-
-  tab = open_lake()
-  top = color_in_lake(tab, 40.0, 3.0)
-
-  // The middle is hatched in gold, so this takes the water between two of the lines.
-  middle = colors_down(tab, 50.0, 20.5, 21.5).min_by(color => color.r) else panic("no colors")
-  (bottom, earth) = (color_in_lake(tab, 51.0, 32.5), color_in_lake(tab, 4.0, 13.0))
-  expect top.g > 150 and top.g > top.b and top.g > top.r + 30
-  expect middle.b > middle.g + 25 and middle.g > middle.r + 25
-  expect bottom.b > bottom.g + 15 and bottom.r > bottom.g
-  expect earth.r > earth.g > earth.b
-}
-
-test "a browser with no GPU is told so" {
-  expect open_tab("/").is_visible("This page needs WebGPU.")
-}
-
 fn color_in_picture(tab: BrowserTab, across: F64, down: F64) -> TestColor {
   box = tab.bounding_box(css(canvas))
   tab.color_at(css(canvas), across * box.width, down * box.height)
@@ -57,7 +38,86 @@ fn is_painted_red(color: TestColor) -> Bool { color.r > 120 and color.g < 80 and
 // No cloud is this bright.
 fn is_sun(color: TestColor) -> Bool { color.r == 255 and color.g >= 250 }
 
+// Water and sky change smoothly, so only a speck is much brighter than a pixel close beside it.
+fn has_speck(colors: [TestColor], brightness: Int) -> Bool {
+  List.filled_by(colors.size - 2, k => colors[k + 2].r - colors[k].r).any(rise => rise > brightness)
+}
+
 fn is_pale(color: TestColor) -> Bool { min(color.r, min(color.g, color.b)) > 170 }
+
+// Evenly spaced colors along a level line, whose ends are shares of the picture's width.
+fn colors_along(tab: BrowserTab, left: F64, right: F64, down: F64, count: Size) -> List<TestColor> {
+  box = tab.bounding_box(css(canvas))
+  List.filled_by(count, k => {
+    across = left + (right - left) * F64(k) / F64(count)
+    tab.color_at(css(canvas), across * box.width, down * box.height)
+  })
+}
+
+fn is_flaming(color: TestColor) -> Bool { color.r > color.b + 60 and color.r > color.g + 25 }
+
+// Evenly spaced colors down one column of the lake, four to a cell.
+fn colors_down(tab: BrowserTab, x: F64, top: F64, bottom: F64) -> List<TestColor> {
+  count = ((bottom - top) * 4.0).to_int_clamped(0, 200)
+  List.filled_by(count, k => color_in_lake(tab, x, top + F64(k) / 4.0))
+}
+
+fn is_gold(color: TestColor) -> Bool { color.r > 140 and color.r > color.b + 10 }
+
+fn drag(tab: BrowserTab, from: (F64, F64), to: (F64, F64)) {
+  box = tab.bounding_box(css(canvas))
+  tab.set_gpu_drawing(false)
+  tab.point_at(css(canvas), from.0 * box.width, from.1 * box.height)
+  tab.pointer_down()
+  tab.point_at(css(canvas), to.0 * box.width, to.1 * box.height)
+  wait(500ms)
+  tab.pointer_up()
+}
+
+fn is_blue(color: TestColor) -> Bool { color.b > color.r + 30 }
+
+fn counted_nutrients(tab: BrowserTab) -> List<Int> {
+  tab.texts(css(".nutrients dd"))
+    .map(text => text.replace(",", "").to_int() else panic("not a number"))
+}
+
+// After 37 seconds, the chart's record begins 69% of the way across.
+fn expect_chart_of_overturn(tab: BrowserTab) {
+  box = tab.bounding_box(css(".chart canvas"))
+  bottoms = [0.65, 0.74, 0.995].map(
+    x => tab.color_at(css(".chart canvas"), x * box.width, 0.95 * box.height)
+  )
+  [unrecorded, summer, fall] = bottoms else panic("three were asked for")
+  expect unrecorded.b < 55 and summer.r > summer.g + 10 and fall.g > fall.r + 30
+}
+
+// For tests that only read the page's words.
+fn open_undrawn_lake() -> BrowserTab {
+  tab = open_lake()
+  tab.set_gpu_drawing(false)
+  tab
+}
+
+test "summer has green water over blue over purple, on black mud in brown earth" {
+  set_time_limit(3m)
+
+  tab = open_lake()
+  top = color_in_lake(tab, 40.0, 3.0)
+
+  // The middle is hatched in gold, so this takes the water between two of the lines.
+  middle = colors_down(tab, 50.0, 20.5, 21.5).min_by(color => color.r) else panic("no colors")
+  (bottom, earth) = (color_in_lake(tab, 51.0, 32.5), color_in_lake(tab, 4.0, 13.0))
+  expect top.g > 150 and top.g > top.b and top.g > top.r + 30
+  expect middle.b > middle.g + 25 and middle.g > middle.r + 25
+  expect bottom.b > bottom.g + 15 and bottom.r > bottom.g
+  expect earth.r > earth.g > earth.b
+  mud = color_in_lake(tab, 51.0, 35.2)
+  expect mud.r < 35 and mud.b < mud.r
+}
+
+test "a browser with no GPU is told so" {
+  expect open_tab("/").is_visible("This page needs WebGPU.")
+}
 
 test "the sun shines in a blue sky, over a lake in a green meadow" {
   set_time_limit(3m)
@@ -77,20 +137,10 @@ test "winter puts ice on the lake, with the coldest and palest water just under 
   expect not is_pale(color_in_lake(tab, 50.0, 0.7))
   skip(tab, 60s)
   expect is_pale(color_in_lake(tab, 50.0, 0.7)) and is_pale(color_in_picture(tab, 0.035, 0.414))
+  expect has_speck(colors_along(tab, 0.3, 0.7, 0.012, 360), 90)
   expect colors_along(tab, 0.3, 0.45, 0.385, 30).any(is_painted_red)
   expect color_in_lake(tab, 50.0, 2.5).g > color_in_lake(tab, 50.0, 20.0).g + 40
 }
-
-// Evenly spaced colors along a level line, whose ends are shares of the picture's width.
-fn colors_along(tab: BrowserTab, left: F64, right: F64, down: F64, count: Size) -> List<TestColor> {
-  box = tab.bounding_box(css(canvas))
-  List.filled_by(count, k => {
-    across = left + (right - left) * F64(k) / F64(count)
-    tab.color_at(css(canvas), across * box.width, down * box.height)
-  })
-}
-
-fn is_flaming(color: TestColor) -> Bool { color.r > color.b + 60 and color.r > color.g + 25 }
 
 test "the maples on the far shore are green in summer, and turn in fall" {
   set_time_limit(3m)
@@ -105,18 +155,8 @@ test "the maples on the far shore are green in summer, and turn in fall" {
 test "specks of oxygen and algae glint in the water" {
   set_time_limit(3m)
 
-  // The water itself changes smoothly, so only a speck is much brighter than the pixel beside it.
-  colors = colors_along(open_lake(), 0.35, 0.7, 0.64, 224)
-  expect List.filled_by(222, k => colors[k + 2].r - colors[k].r).any(rise => rise > 25)
+  expect has_speck(colors_along(open_lake(), 0.35, 0.7, 0.64, 224), 25)
 }
-
-// Evenly spaced colors down one column of the lake, four to a cell.
-fn colors_down(tab: BrowserTab, x: F64, top: F64, bottom: F64) -> List<TestColor> {
-  count = ((bottom - top) * 4.0).to_int_clamped(0, 200)
-  List.filled_by(count, k => color_in_lake(tab, x, top + F64(k) / 4.0))
-}
-
-fn is_gold(color: TestColor) -> Bool { color.r > 140 and color.r > color.b + 10 }
 
 test "trout swim in a band that has a gold line above it and below it" {
   set_time_limit(3m)
@@ -131,18 +171,6 @@ test "trout swim in a band that has a gold line above it and below it" {
   expect band.any(color => color.r > color.g + 20 and color.r > color.b)
 }
 
-fn drag(tab: BrowserTab, from: (F64, F64), to: (F64, F64)) {
-  box = tab.bounding_box(css(canvas))
-  tab.set_gpu_drawing(false)
-  tab.point_at(css(canvas), from.0 * box.width, from.1 * box.height)
-  tab.pointer_down()
-  tab.point_at(css(canvas), to.0 * box.width, to.1 * box.height)
-  wait(500ms)
-  tab.pointer_up()
-}
-
-fn is_blue(color: TestColor) -> Bool { color.b > color.r + 30 }
-
 test "dragging the bed digs water out of the earth, and dragging the sun lowers it" {
   set_time_limit(3m)
 
@@ -156,21 +184,6 @@ test "dragging the bed digs water out of the earth, and dragging the sun lowers 
   expect colors_down(tab, 14.4, 15.0, 20.0).count(is_blue) >= 15
   expect is_sun(color_in_picture(tab, 0.778, 0.205))
     and not is_sun(color_in_picture(tab, 0.715, 0.062))
-}
-
-fn counted_nutrients(tab: BrowserTab) -> List<Int> {
-  tab.texts(css(".nutrients dd"))
-    .map(text => text.replace(",", "").to_int() else panic("not a number"))
-}
-
-// After 37 seconds, the chart's record begins 69% of the way across.
-fn expect_chart_of_overturn(tab: BrowserTab) {
-  box = tab.bounding_box(css(".chart canvas"))
-  bottoms = [0.65, 0.74, 0.995].map(
-    x => tab.color_at(css(".chart canvas"), x * box.width, 0.95 * box.height)
-  )
-  [unrecorded, summer, fall] = bottoms else panic("three were asked for")
-  expect unrecorded.b < 55 and summer.r > summer.g + 10 and fall.g > fall.r + 30
 }
 
 test "the readings follow the lake into its overturn, and the nutrients still add up" {
@@ -209,13 +222,6 @@ test "pointing at water says what it's like there" {
   tab.point_at(css(canvas), 10.0, 10.0)
   wait(140ms)
   expect tab.count(css(".probe")) == 0
-}
-
-// For tests that only read the page's words.
-fn open_undrawn_lake() -> BrowserTab {
-  tab = open_lake()
-  tab.set_gpu_drawing(false)
-  tab
 }
 
 test "pausing stops the lake, and holding the season stops only the sun" {
@@ -293,4 +299,40 @@ test "a red boat floats on the lake, and weeds grow in the shallows" {
   expect is_painted_red(color_in_lake(tab, 36.0, -0.2))
   expect colors_along(tab, 0.11, 0.15, 0.465, 36)
     .any(color => color.g > color.b + 25 and color.r < 70)
+}
+
+test "a drag across the sky raises a wind, which tilts the layers" {
+  set_time_limit(3m)
+
+  tab = open_lake()
+  tab.click("Heat")
+  wait(70ms)
+  expect is_flaming(color_in_lake(tab, 27.0, 4.5))
+    and not is_flaming(color_in_lake(tab, 74.0, 10.5))
+  for left in [0.1, 0.3, 0.5] { drag(tab, (left, 0.3), (left + 0.25, 0.3)) }
+  skip(tab, 1s)
+  expect not is_flaming(color_in_lake(tab, 27.0, 4.5))
+    and is_flaming(color_in_lake(tab, 74.0, 10.5))
+}
+
+test "the lake comes back as it was after the GPU is lost" {
+  set_time_limit(3m)
+
+  tab = open_undrawn_lake()
+  tab.click("Basin")
+  tab.click("Shallow pond")
+  wait(2s)
+  tab.lose_gpu(missing_for: 3s)
+  skip(tab, 7s)
+  expect is_blue(color_in_picture(tab, 0.5, 0.01)) and not is_blue(color_in_lake(tab, 50.0, 15.0))
+}
+
+test "the page fits a phone, with the readings below the picture" {
+  set_time_limit(3m)
+
+  tab = open_undrawn_lake()
+  tab.resize(360, 740)
+  wait(200ms)
+  expect not tab.overflows_horizontally(css("html"))
+  expect not tab.bounding_box(css(".caption")).overlaps(tab.bounding_box(css(canvas)))
 }

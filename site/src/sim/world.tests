@@ -4,7 +4,7 @@ import ./sun { steps_per_year }
 
 const deepest = 50
 
-pub fn run_until(edit world: World, date: F64) {
+fn run_until(edit world: World, date: F64) {
   steps = (date - world.sun.date).floor_mod(1.0) * F64(steps_per_year)
   for _ in 0..steps.to_int_clamped() { world.step() }
 }
@@ -70,4 +70,55 @@ test "holding the sun stops the date" {
   var world = World()
   for _ in 0..10 { world.step(is_sun_held: true) }
   expect world.sun.date == opening_date
+}
+
+// Runs the whole model in the dark and a dead calm, on a lake whose top ten rows have all the
+// oxygen. It returns the most that reaches the rows from 20 down.
+fn oxygen_that_sinks(upper: Int, lower: Int) -> Int {
+  layers = List.filled_by(max_depth, y => if y < 10 {
+    Cell { heat: upper * degree, oxygen: 10 * milligram }
+  } else {
+    Cell { heat: lower * degree }
+  })
+
+  var lake = Lake(Basin(:deep).cell_depths(), layers), currents = Currents()
+  calm = [0.0; basin.width]
+  for _ in 0..500 {
+    currents.step(lake, calm)
+    lake.step(transport.trades(lake, currents, calm), [Weather { air: F64(upper) }; basin.width])
+  }
+
+  lake.columns[deepest].cells[20..].map(cell => cell.oxygen).max() else 0
+}
+
+test "still water takes oxygen down only if its top is the heavier" {
+  set_time_limit(2m)
+
+  expect oxygen_that_sinks(20, 6) < milligram / 1000 and oxygen_that_sinks(1, 4) < milligram / 1000
+  expect oxygen_that_sinks(6, 20) > milligram and oxygen_that_sinks(4, 1) > milligram
+}
+
+type Play = carve(x: i8, y: i8) | blow(x: i8, distance: i8) | move_sun(u8) | reshape(Shape)
+
+test "whatever a person does, the water stays plausible and the nutrients add up" (
+  plays: [Play; 4],
+) {
+  set_time_limit(2m)
+
+  var world = World()
+  for play in plays {
+    match play {
+      :carve(x, y) => world.basin.carve(F64(x), F64(y))
+      :blow(x, distance) => world.wind.blow(F64(x), F64(distance))
+      :move_sun(height) => world.sun.move_to(F64(height) / 255.0)
+      :reshape(shape) => world.basin.reshape(shape)
+    }
+
+    for _ in 0..25 { world.step() }
+  }
+
+  cells = world.lake.columns.flat_map(column => column.cells)
+  expect cells.all(cell => cell.celsius() < 30.0 and cell.oxygen_per_liter() < 20.0)
+  expect cells.sum(cell => cell.nutrients()) + world.lake.columns.sum(column => column.mud)
+    == supply
 }
