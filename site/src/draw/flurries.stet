@@ -2,7 +2,7 @@
 // the time and the wind's drift say where each one is.
 import gpu
 import graphics { Fragment, RenderPass }
-import shading { Quad, Rgba, Vec2, direction, fract, random, sin, smoothstep, srgb, vec2, white }
+import shading { Quad, Rgba, Vec2, fract, random, sin, smoothstep, srgb, vec2, white }
 import ./fields { Fields }
 import ./light { Light }
 import ./stage { Stage }
@@ -29,37 +29,47 @@ pub fn draw(edit pass: RenderPass, flurries: [Flurry], fields: Fields, light: Li
   )
 }
 
+// One that's out of season gets a quad with no size.
 fn Flurry.quad(self, fields: Fields, light: Light, stage: Stage) -> Quad {
-  (blown, fallen) = if @kind == :streak {
-    (light.drift * 70, F32(0.0))
-  } else {
-    (light.drift * 26, light.time * 0.07)
-  }
-
-  flutter = sin(light.time * (1 + @seed) + @seed * 70)
-  x = fract(@start.x + (blown * (0.6 + @seed * 0.8) + flutter) / stage.size.x) * stage.size.x
-  down = fract(@start.y + fallen * (0.7 + @start.x * 0.6))
   match @kind {
-    :streak => {
-      length = if @gustiness(x, fields, stage) > 0 { 14 + @seed * 16 } else { 0 }
-      Quad.rectangle(vec2(x, stage.waterline * (0.97 - down * down * 0.7)), vec2(length, 1.3), 0)
-    }
-    :leaf => {
-      shedding = light.autumn * smoothstep(1, 0.8, light.leaves) * smoothstep(0, 0.15, light.leaves)
-      size = vec2(1.1, 0.25 + flutter.abs() * 0.4) * smoothstep(0, 0.2, shedding - @seed * 0.8)
-      Quad.rectangle(
-        vec2(x, stage.waterline * (0.55 + down * 0.44)),
-        size * smoothstep(0, 0.15, down),
-        flutter * 2,
-      )
-    }
-    :flake => {
-      snowing = light.snow * smoothstep(0.22, 0.06, light.sun_height)
-      radius = (0.14 + @seed.powi(3) * 0.2) * smoothstep(0, 0.1, snowing - @start.y * 0.9)
-      Quad.square(vec2(x, stage.waterline * down * 0.99), radius)
-    }
+    :streak => @streak_quad(fields, light, stage)
+    :leaf => @leaf_quad(light, stage)
+    :flake => @flake_quad(light, stage)
   }
 }
+
+fn Flurry.streak_quad(self, fields: Fields, light: Light, stage: Stage) -> Quad {
+  at = vec2(@blown_by(light.drift * 70, stage), stage.waterline * (0.97 - @start.y.powi(2) * 0.7))
+  length = if @gustiness(at.x, fields, stage) > 0 { 14 + @seed * 16 } else { 0 }
+  Quad.rectangle(at, vec2(length, 1.3), 0)
+}
+
+fn Flurry.leaf_quad(self, light: Light, stage: Stage) -> Quad {
+  (fallen, flutter) = (@fallen(light), @flutter(light))
+  x = @blown_by(light.drift * 26 + flutter, stage)
+  shedding = light.autumn * smoothstep(1, 0.8, light.leaves) * smoothstep(0, 0.15, light.leaves)
+  scale = smoothstep(0, 0.2, shedding - @seed * 0.8) * smoothstep(0, 0.15, fallen)
+  size = vec2(1.1, 0.25 + flutter.abs() * 0.4) * scale
+  Quad.rectangle(vec2(x, stage.waterline * (0.55 + fallen * 0.44)), size, flutter * 2)
+}
+
+fn Flurry.flake_quad(self, light: Light, stage: Stage) -> Quad {
+  x = @blown_by(light.drift * 26 + @flutter(light), stage)
+  snowing = light.snow * smoothstep(0.22, 0.06, light.sun_height)
+  radius = (0.14 + @seed.powi(3) * 0.2) * smoothstep(0, 0.1, snowing - @start.y * 0.9)
+  Quad.square(vec2(x, stage.waterline * @fallen(light) * 0.99), radius)
+}
+
+// What leaves by one side of the picture, or reaches the lake, comes back at the opposite edge.
+fn Flurry.blown_by(self, distance: F32, stage: Stage) -> F32 {
+  fract(@start.x + distance * (0.6 + @seed * 0.8) / stage.size.x) * stage.size.x
+}
+
+fn Flurry.fallen(self, light: Light) -> F32 {
+  fract(@start.y + light.time * (0.05 + @start.x * 0.04))
+}
+
+fn Flurry.flutter(self, light: Light) -> F32 { sin(light.time * (1 + @seed) + @seed * 70) }
 
 // Each streak needs a wind of its own strength to show, so a gale has more of them.
 fn Flurry.gustiness(self, x: F32, fields: Fields, stage: Stage) -> F32 {

@@ -1,25 +1,23 @@
 // Everything that's seen, drawn from far to near.
 import browser
 import graphics { Frame, Texture }
-import shading { Camera2d, Rgb, Vec2, black, smoothstep, transparent, vec2 }
+import shading { Camera2d, Vec2, black, transparent, vec2 }
 import ../page/hand { Hand }
 import ../sim/motes { Motes }
 import ../sim/trout { School }
 import ../sim/world { World }
 import ./angler { Angler }
-import ./fields { Ends, Fields }
+import ./fields { Fields }
 import ./fish
 import ./flurries
-import ./ground
 import ./guides
+import ./landscape { Landscape }
 import ./lens { Lens }
 import ./light { Light, Season }
 import ./sky
 import ./specks
 import ./stage { Stage }
-import ./surface
 import ./trees
-import ./water
 import ./weeds
 
 const far_trees = trees.far_shore()
@@ -49,9 +47,10 @@ pub fn Scene.draw(self, canvas: HTMLCanvasElement, world: World, hand: Hand, len
   light = Light(world, @season, stage)
   fields = Fields.new(edit frame, world)
   backdrop = draw_backdrop(edit frame, fields, light, stage)
+  land = Landscape { lens, fields, backdrop, light, stage }
   frame.render_to_screen(black, (edit pass) => {
     pass.camera = stage.camera()
-    pass.fill(pixel => landscape(pixel.position_2d(), lens, fields, backdrop, light, stage))
+    pass.fill(pixel => land.color_at(pixel.position_2d()))
     specks.draw(edit pass, @motes, lens, fields, light, stage)
     weeds.draw(edit pass, world, fields, light, stage)
     fish.draw(edit pass, @school, fields, stage)
@@ -71,58 +70,4 @@ fn draw_backdrop(edit frame: Frame, fields: Fields, light: Light, stage: Stage) 
     pass.fill(pixel => sky.color_at(pixel.position_2d(), light, stage))
     trees.draw(edit pass, far_trees, fields, light, stage)
   })
-}
-
-fn landscape(
-  at: Vec2,
-  lens: Lens,
-  fields: Fields,
-  backdrop: Texture,
-  light: Light,
-  stage: Stage,
-) -> Rgb {
-  if at.y < stage.horizon {
-    return backdrop.sample(at / vec2(stage.size.x, stage.horizon)).rgb()
-  }
-
-  ends = fields.ends_at(at.x / stage.cell.x)
-  below = at.y - stage.waterline + surface.swell(at.x, ends, light)
-  above = stage.coverage(below)
-  var color = black
-  if above > 0 {
-    color += surface.color_at(at, fields, backdrop, light, stage) * above
-  }
-
-  if above < 1 {
-    color += cutaway(at, below, ends, lens, fields, light, stage) * (1 - above)
-  }
-
-  color
-}
-
-fn cutaway(
-  at: Vec2,
-  below: F32,
-  ends: Ends,
-  lens: Lens,
-  fields: Fields,
-  light: Light,
-  stage: Stage,
-) -> Rgb {
-  cells = stage.to_cells(at)
-  slope = (fields.ends_at(cells.x + 0.5).depth - ends.depth) * 2 * stage.cell.y / stage.cell.x
-  from_bed = (cells.y - ends.depth) * stage.cell.y / (1 + slope * slope).sqrt()
-  wetness = stage.coverage(from_bed) * smoothstep(0.1, 0.3, ends.depth)
-
-  var color = black
-  if wetness > 0 {
-    lit = water.color_at(at, ends, lens, fields, light, stage)
-    color += water.with_rim(lit, at, below, ends, stage) * wetness
-  }
-
-  if wetness < 1 {
-    color += ground.color_at(at, ends, light, stage) * (1 - wetness)
-  }
-
-  color
 }

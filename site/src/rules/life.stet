@@ -1,7 +1,7 @@
 // Sunlight warms a column and feeds its algae. They die, sink and rot, which uses up oxygen and
 // returns their nutrients to the water. Each rate here is a share for one step.
-import ./amount { Amount, amount, degree, shift, transfer }
-import ./cell { Cell }
+import ./amount { Amount, Transfer, amount, degree, shift, transfer }
+import ./cell { Cell, Trade }
 import ./column { Column }
 
 // The oxygen that algae give off for each unit of nutrients, and that rot takes back.
@@ -70,29 +70,31 @@ fn rot(matter: Amount, edit cell: Cell, rate: F64) -> Amount {
   left
 }
 
-// Debris drifts down and settles. Mud holds on to nutrients while it has oxygen, and lets them go
-// when it's starved.
 fn sink(edit column: Column) {
   claim column.nutrients() == old column.nutrients() and column.oxygen() <= old column.oxygen()
   claim column.depth() == old column.depth() and column.ice == old column.ice
 
   if column.cells.is_empty() { return }
-  edit bottom = column.cells[column.cells.size - 1]
-  shift(edit bottom.debris, edit column.mud, sinking(bottom))
-  starvation = 1.0 / (1.0 + bottom.oxygen_per_liter())
-  column.mud = rot(column.mud, edit bottom, (0.00012 + 0.00008 * starvation) * liveliness(bottom))
-  shift(
-    edit bottom.dissolved,
-    edit column.mud,
-    transfer(F64(bottom.dissolved) * 0.004 * (1.0 - starvation)),
-  )
+  trade_with_mud(edit column.cells[column.cells.size - 1], edit column.mud)
   for row in reverse 1..column.cells.size {
-    falling = cell.Trade { debris: sinking(column.cells[row - 1]) }
+    falling = Trade { debris: sinking(column.cells[row - 1]) }
     column.cells[row - 1].pass(edit column.cells[row], falling)
   }
 }
 
-fn sinking(cell: Cell) -> amount.Transfer { transfer(F64(cell.debris) * 0.03) }
+// Mud binds nutrients while it has oxygen, and lets them go when it's starved.
+fn trade_with_mud(edit bottom: Cell, edit mud: Amount) {
+  claim bottom.nutrients() + mud == old bottom.nutrients() + old mud
+  claim bottom.oxygen <= old bottom.oxygen
+
+  shift(edit bottom.debris, edit mud, sinking(bottom))
+  starvation = 1.0 / (1.0 + bottom.oxygen_per_liter())
+  mud = rot(mud, edit bottom, (0.00012 + 0.00008 * starvation) * liveliness(bottom))
+  bound = F64(bottom.dissolved) * 0.004 * (1.0 - starvation)
+  shift(edit bottom.dissolved, edit mud, transfer(bound))
+}
+
+fn sinking(cell: Cell) -> Transfer { transfer(F64(cell.debris) * 0.03) }
 
 // Growth and rot are both quicker in warm water. This is 1.0 at 20 °C.
 fn liveliness(cell: Cell) -> F64 { 0.4 + cell.celsius() * 0.03 }
