@@ -72,7 +72,8 @@ fn Pose.color_at(self, place: Vec2, fields: Fields, light: Light, stage: Stage) 
 
 const red_paint = srgb(0xb8352b)
 
-fn with_boat(take sketch: Sketch) -> Rgba {
+fn with_boat(behind: Sketch) -> Rgba {
+  var sketch = behind
   (rod, coat, sleeve) = (srgb(0x2c2420), srgb(0xe8a92e), srgb(0xc98a1e))
   (face, hat, trim) = (srgb(0xe9b894), srgb(0x3c4a2e), srgb(0xf3ead8))
   sketch.line(rod, vec2(0.6, -1.9), rod_tip, 0.06)
@@ -88,7 +89,8 @@ fn with_boat(take sketch: Sketch) -> Rgba {
   sketch.color
 }
 
-fn with_hut(take sketch: Sketch) -> Rgba {
+fn with_hut(behind: Sketch) -> Rgba {
+  var sketch = behind
   (chimney, snow) = (srgb(0x35323a), srgb(0xf6f8ff) * 1.2)
   (door, window) = (srgb(0x4a2420), srgb(0xffd670) * 1.4)
   (x, y) = (sketch.at.x, sketch.at.y)
