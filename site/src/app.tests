@@ -146,10 +146,10 @@ test "the maples on the far shore are green in summer, and turn in fall" {
   set_time_limit(3m)
 
   tab = open_lake()
-  summer = colors_along(tab, 0.1, 0.5, 0.317, 25)
+  summer = colors_along(tab, 0.35, 0.65, 0.317, 25)
   expect not summer.any(is_flaming) and summer.any(color => color.g > color.b + 25)
   skip(tab, 22s)
-  expect colors_along(tab, 0.1, 0.5, 0.317, 25).any(is_flaming)
+  expect colors_along(tab, 0.35, 0.65, 0.317, 25).any(is_flaming)
 }
 
 test "specks of oxygen and algae glint in the water" {
@@ -335,4 +335,33 @@ test "the page fits a phone, with the readings below the picture" {
   wait(200ms)
   expect not tab.overflows_horizontally(css("html"))
   expect not tab.bounding_box(css(".caption")).overlaps(tab.bounding_box(css(canvas)))
+}
+
+test "a pond goes green with algae, and trees stand on the meadow around it" {
+  set_time_limit(3m)
+
+  tab = open_undrawn_lake()
+  tab.click("Basin")
+  tab.click("Shallow pond")
+  tab.press("h")
+  tab.press("f")
+  skip(tab, 4s)
+  expect tab.is_visible("Too shallow for layers")
+
+  // Specks, trout and a label's edge may cross a few of these 30 places.
+  expect colors_along(tab, 0.3, 0.7, 0.435, 30).count(color => color.g > color.b + 35) >= 25
+
+  // A spruce is far darker than the grass behind it.
+  expect colors_along(tab, 0.0, 0.07, 0.36, 20).any(color => color.g < 100)
+}
+
+test "a ring shows where the spade would dig" {
+  set_time_limit(3m)
+
+  tab = open_lake()
+  expect not colors_along(tab, 0.88, 0.92, 0.65, 36).any(is_pale)
+  box = tab.bounding_box(css(canvas))
+  tab.point_at(css(canvas), 0.9 * box.width, 0.65 * box.height)
+  wait(70ms)
+  expect colors_along(tab, 0.88, 0.92, 0.65, 36).any(is_pale)
 }
