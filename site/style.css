@@ -71,6 +71,11 @@ main { position: relative; display: grid; grid-template: minmax(0, 1fr) auto / m
 .controls .sun input { width: 6rem; accent-color: var(--gold); }
 .controls [aria-pressed="true"] { color: var(--bedrock); background: var(--gold); }
 
+/* In a middling window, the title makes room for the rest of the bar to stay on one line. */
+@media (56rem <= width < 68rem) {
+  .bar h1 { position: absolute; clip-path: inset(50%); }
+}
+
 /* In a narrow window, the readings go below the picture. */
 @media (width < 56rem) {
   main { grid-template-rows: minmax(22rem, 1fr) auto auto; height: auto; min-height: 100dvh; }

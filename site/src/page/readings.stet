@@ -24,7 +24,7 @@ table explanation(phase: Phase) -> Str {
   :turning_over => "Top and bottom weigh about the same, so the wind takes oxygen down and brings nutrients up."
   :mixed        => "The wind stirs right to the bottom, so there's no cold water to hide in on a hot day."
   :frozen       => "Water is heaviest at 4 °C, so the coldest stays on top. No oxygen gets in until the thaw."
-  :dry          => "Its nutrients are all in the ground. Drag down from the grass to dig a new one."
+  :dry          => "Its nutrients are all in the ground. Drag through the earth to dig a new one."
 }
 
 pub view Caption(survey: Survey) {

@@ -77,3 +77,10 @@ test "new water has the oxygen of the water above it, unless it's under ice" {
   lake.dig(2)
   expect lake.columns[2].cells[3].oxygen == 0
 }
+
+test "each step overturns both pairings, with no help from a current" {
+  (heavy, light) = (Cell { heat: 4 * degree }, Cell { heat: 12 * degree })
+  var lake = Lake([3], [heavy, light, light])
+  run(edit lake, 1, Weather { air: 8.0 })
+  expect lake.columns[0].cells.map(cell => cell.heat) == [8 * degree, 10 * degree, 10 * degree]
+}
