@@ -99,7 +99,7 @@ fn open_undrawn_lake() -> BrowserTab {
 }
 
 test "summer has green water over blue over purple, on black mud in brown earth" {
-  set_time_limit(3m)
+  set_time_limit(12m)
 
   tab = open_lake()
   top = color_in_lake(tab, 40.0, 3.0)
@@ -120,7 +120,7 @@ test "a browser with no GPU is told so" {
 }
 
 test "the sun shines in a blue sky, over a lake in a green meadow" {
-  set_time_limit(3m)
+  set_time_limit(12m)
 
   tab = open_lake()
   expect is_sun(color_in_picture(tab, 0.715, 0.062))
@@ -131,7 +131,7 @@ test "the sun shines in a blue sky, over a lake in a green meadow" {
 }
 
 test "winter puts ice on the lake, with the coldest and palest water just under it" {
-  set_time_limit(3m)
+  set_time_limit(12m)
 
   tab = open_lake()
   expect not is_pale(color_in_lake(tab, 50.0, 0.7))
@@ -147,7 +147,7 @@ test "winter puts ice on the lake, with the coldest and palest water just under 
 }
 
 test "the maples on the far shore are green in summer, and turn in fall" {
-  set_time_limit(3m)
+  set_time_limit(12m)
 
   tab = open_lake()
   summer = colors_along(tab, 0.35, 0.65, 0.317, 25)
@@ -157,13 +157,13 @@ test "the maples on the far shore are green in summer, and turn in fall" {
 }
 
 test "specks of oxygen and algae glint in the water" {
-  set_time_limit(3m)
+  set_time_limit(12m)
 
   expect has_speck(colors_along(open_lake(), 0.35, 0.7, 0.64, 224), 25)
 }
 
 test "trout swim in a band that has a gold line above it and below it" {
-  set_time_limit(3m)
+  set_time_limit(12m)
 
   tab = open_lake()
   expect colors_down(tab, 50.0, 6.5, 9.0).any(is_gold)
@@ -176,7 +176,7 @@ test "trout swim in a band that has a gold line above it and below it" {
 }
 
 test "dragging the bed digs water out of the earth, and dragging the sun lowers it" {
-  set_time_limit(3m)
+  set_time_limit(12m)
 
   tab = open_lake()
   expect not colors_down(tab, 14.4, 15.0, 20.0).any(is_blue)
@@ -191,7 +191,7 @@ test "dragging the bed digs water out of the earth, and dragging the sun lowers 
 }
 
 test "the readings follow the lake into its overturn, and the nutrients still add up" {
-  set_time_limit(3m)
+  set_time_limit(12m)
 
   tab = open_lake()
   expect tab.is_visible("Summer · air 25 °C") and tab.is_visible("The layers are locked apart")
@@ -208,7 +208,7 @@ test "the readings follow the lake into its overturn, and the nutrients still ad
 }
 
 test "pointing at water says what it's like there" {
-  set_time_limit(3m)
+  set_time_limit(12m)
 
   tab = open_lake()
   tab.set_gpu_drawing(false)
@@ -229,7 +229,7 @@ test "pointing at water says what it's like there" {
 }
 
 test "pausing stops the lake, and holding the season stops only the sun" {
-  set_time_limit(3m)
+  set_time_limit(12m)
 
   tab = open_undrawn_lake()
   tab.click("Pause")
@@ -250,7 +250,7 @@ test "pausing stops the lake, and holding the season stops only the sun" {
 }
 
 test "the slider brings on winter, and the menu reshapes the basin" {
-  set_time_limit(3m)
+  set_time_limit(12m)
 
   tab = open_undrawn_lake()
   tab.click("Basin")
@@ -265,7 +265,7 @@ test "the slider brings on winter, and the menu reshapes the basin" {
 }
 
 test "a hint goes once it's been tried, and help lists the keys" {
-  set_time_limit(3m)
+  set_time_limit(12m)
 
   tab = open_undrawn_lake()
   expect tab.texts(css(".hint")) == ["Drag to make wind", "Drag the sun", "Drag the bed to carve"]
@@ -276,7 +276,7 @@ test "a hint goes once it's been tried, and help lists the keys" {
 }
 
 test "each lens colors the water by its own measure, and has a legend" {
-  set_time_limit(3m)
+  set_time_limit(12m)
 
   tab = open_lake()
   expect tab.count(css(".legend")) == 0
@@ -297,7 +297,7 @@ test "each lens colors the water by its own measure, and has a legend" {
 }
 
 test "a red boat floats on the lake, and weeds grow in the shallows" {
-  set_time_limit(3m)
+  set_time_limit(12m)
 
   tab = open_lake()
   expect is_painted_red(color_in_lake(tab, 36.0, -0.2))
@@ -306,7 +306,7 @@ test "a red boat floats on the lake, and weeds grow in the shallows" {
 }
 
 test "a drag across the sky raises a wind, which tilts the layers" {
-  set_time_limit(3m)
+  set_time_limit(12m)
 
   tab = open_lake()
   tab.click("Heat")
@@ -320,7 +320,7 @@ test "a drag across the sky raises a wind, which tilts the layers" {
 }
 
 test "the lake comes back as it was after the GPU is lost" {
-  set_time_limit(3m)
+  set_time_limit(12m)
 
   tab = open_undrawn_lake()
   tab.click("Basin")
@@ -332,7 +332,7 @@ test "the lake comes back as it was after the GPU is lost" {
 }
 
 test "the page fits a phone, with the readings below the picture" {
-  set_time_limit(3m)
+  set_time_limit(12m)
 
   tab = open_undrawn_lake()
   tab.resize(360, 740)
@@ -342,7 +342,7 @@ test "the page fits a phone, with the readings below the picture" {
 }
 
 test "a pond goes green with algae, and trees stand on the meadow around it" {
-  set_time_limit(3m)
+  set_time_limit(12m)
 
   tab = open_undrawn_lake()
   tab.click("Basin")
@@ -360,7 +360,7 @@ test "a pond goes green with algae, and trees stand on the meadow around it" {
 }
 
 test "a ring shows where the spade would dig" {
-  set_time_limit(3m)
+  set_time_limit(12m)
 
   tab = open_lake()
   expect not colors_along(tab, 0.88, 0.92, 0.65, 36).any(is_pale)

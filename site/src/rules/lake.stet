@@ -33,8 +33,11 @@ pub fn Lake.new(depths: [Size], layers: [Cell]) -> Lake {
   }
 
   mud_per_cell = F64(left) / F64(max(depths.sum(), 1))
-  for edit column in columns {
-    shift(edit left, edit column.mud, transfer(mud_per_cell * F64(column.depth())))
+  for x in 0..columns.size {
+    // Saying this keeps the proof quick.
+    invariant nutrients_in(columns) + left == supply
+
+    shift(edit left, edit columns[x].mud, transfer(mud_per_cell * F64(depths[x])))
   }
 
   columns[0].mud += left

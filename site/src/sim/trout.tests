@@ -28,6 +28,8 @@ test "trout leave warm water and stale water for the band between" {
 }
 
 test "trout stay in the water when the lake shrinks, and languish in a warm pond" {
+  set_time_limit(2m)
+
   var world = World(), school = School()
   world.basin.reshape(:pond)
   run(edit world, edit school, 1800)

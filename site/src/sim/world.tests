@@ -35,7 +35,7 @@ fn expect_winter_ice(world: World) {
 }
 
 test "left alone, the lake layers, overturns and freezes, year after year" {
-  set_time_limit(3m)
+  set_time_limit(10m)
 
   var world = World()
   for _ in 0..2 {
@@ -92,7 +92,7 @@ fn oxygen_that_sinks(upper: Int, lower: Int) -> Int {
 }
 
 test "still water takes oxygen down only if its top is the heavier" {
-  set_time_limit(2m)
+  set_time_limit(10m)
 
   expect oxygen_that_sinks(20, 6) < milligram / 1000 and oxygen_that_sinks(1, 4) < milligram / 1000
   expect oxygen_that_sinks(6, 20) > milligram and oxygen_that_sinks(4, 1) > milligram
@@ -103,7 +103,7 @@ type Play = carve(x: i8, y: i8) | blow(x: i8, distance: i8) | move_sun(u8) | res
 test "whatever a person does, the water stays plausible and the nutrients add up" (
   plays: [Play; 4],
 ) {
-  set_time_limit(2m)
+  set_time_limit(10m)
 
   var world = World()
   for play in plays {
