@@ -5,6 +5,14 @@ import widgets/tabs
 import ./page/controls { Controls, Hints, LensTabs }
 import ./page/play
 import ./page/readings { Caption, Labels, Legend, Nutrients, ProbeLabel }
+import ./rules/lake { Lake }
+import ./sim/basin { Basin }
+import ./sim/world { World }
+
+// The claims about oxygen are on these two steps, so the page has no other way to change the lake.
+claim never uses Lake.step except [World.step]
+claim never uses Lake.dig except [Basin.step]
+claim never uses Lake.fill except [Basin.step]
 
 var screen: HTMLCanvasElement? = none
 var chart: HTMLCanvasElement? = none

@@ -16,6 +16,9 @@ pub spec fn Column.oxygen(self) -> Int { @cells.sum(cell => cell.oxygen) }
 
 pub spec fn Column.heat(self) -> Int { @cells.sum(cell => cell.heat) }
 
+// The air can't reach any of its water.
+pub spec fn Column.is_sealed(self) -> Bool { @ice > 0 or @cells.size == 0 }
+
 // No cell can be below freezing, so this says that no water is colder than what touches the ice.
 pub spec fn Column.is_at_freezing_under_ice(self) -> Bool {
   if @is_frozen() { @cells.size > 0 and @cells[0].heat == 0 }
@@ -24,6 +27,12 @@ pub spec fn Column.is_at_freezing_under_ice(self) -> Bool {
 // ## Carving
 
 const groundwater = Cell { heat: 6 * degree }
+
+// Carving breaks no ice, and brings no oxygen to a column that was frozen or dry.
+pub spec fn keeps_air_out(before: Column, now: Column) -> Bool {
+  (if before.is_frozen() { now.is_sealed() })
+    and (if before.is_sealed() { now.oxygen() <= before.oxygen() })
+}
 
 // The new water is like the water above it, but it brings no nutrients, and under ice no oxygen.
 pub fn Column.dig(edit self) {
@@ -35,6 +44,7 @@ pub fn Column.dig(edit self) {
 pub fn Column.fill(edit self) {
   claim if old @nutrients() <= amount.supply { @nutrients() == old @nutrients() }
   claim @depth() == max(old @depth() - 1, 0)
+  claim @oxygen() <= old @oxygen()
   claim if old @is_at_freezing_under_ice() { @is_at_freezing_under_ice() }
 
   var buried = @cells.pop() else return

@@ -2,7 +2,7 @@
 // whatever the currents, the weather and the person carving it do.
 import ./amount { Amount, shift, supply, transfer }
 import ./cell { Cell, Trade }
-import ./column { Column }
+import ./column { Column, keeps_air_out }
 import ./life
 import ./surface { Weather }
 
@@ -12,6 +12,33 @@ pub data Trades { down: Trade = Trade {}, right: Trade = Trade {} }
 pub spec fn nutrients_in(columns: [Column]) -> Int { columns.sum(column => column.nutrients()) }
 
 pub spec fn oxygen_in(columns: [Column]) -> Int { columns.sum(column => column.oxygen()) }
+
+// The lake is frozen from shore to shore.
+pub spec fn is_sealed(columns: [Column]) -> Bool {
+  every column in columns { column.is_sealed() }
+}
+
+// The oxygen that's now in the columns that had ice on them before.
+pub spec fn oxygen_where_frozen(before: [Column], now: [Column]) -> Int {
+  require before.size == now.size
+
+  range_list(0, now.size).sum(x => if before[x].is_frozen() { now[x].oxygen() } else { 0 })
+}
+
+// If no frozen column holds more than it does in `limit`, nor do they all together.
+pub proof fn frozen_part_is_within(before: [Column], now: [Column], limit: [Column]) {
+  require before.size == now.size == limit.size
+  require every x in 0..now.size {
+    if before[x].is_frozen() { now[x].oxygen() <= limit[x].oxygen() }
+  }
+
+  claim oxygen_where_frozen(before, now) <= oxygen_in(limit)
+
+  prove every n in 0..=now.size {
+    range_list(0, n).sum(x => if before[x].is_frozen() { now[x].oxygen() } else { 0 })
+      <= oxygen_in(limit[..n])
+  }
+}
 
 pub type Lake { pub readonly columns: List<Column> }
   // Every nutrient is in the water, in algae, living or dead, or in the mud.
@@ -60,12 +87,27 @@ fn pour(layers: [Cell], edit left: Amount) -> Column {
   Column { cells }
 }
 
-// `trades` has a list for each column, with an item for each cell, and `weather` an item for each
-// column.
+// `trades` has a list for each column, with an item for each cell.
+spec fn fits(trades: [List<Trades>], columns: [Column]) -> Bool {
+  trades.size == columns.size
+    and every x in 0..columns.size { trades[x].size == columns[x].depth() }
+}
+
+// `weather` has an item for each column.
 pub fn Lake.step(edit self, trades: [List<Trades>], weather: [Weather]) {
+  proved require fits(trades, @columns)
+  spec before = old @columns
+  spec moved = carried(before, trades)
+
+  claim @columns.size == before.size
+  claim every x in 0..before.size { @columns[x].depth() == before[x].depth() }
+
   // A lake that's frozen from shore to shore can only lose oxygen.
-  claim if (every column in old @columns { column.is_frozen() or column.depth() == 0 }) {
-    oxygen_in(@columns) <= oxygen_in(old @columns)
+  claim if is_sealed(before) { oxygen_in(@columns) <= oxygen_in(before) }
+
+  // However much of it is open, a frozen column gains only what the currents bring.
+  claim every x in 0..before.size {
+    if before[x].is_sealed() { @columns[x].oxygen() <= moved[x].oxygen() }
   }
 
   carry(edit @columns, trades)
@@ -74,9 +116,8 @@ pub fn Lake.step(edit self, trades: [List<Trades>], weather: [Weather]) {
 
 fn step_column(edit column: Column, weather: Weather) {
   claim column.nutrients() == old column.nutrients() and column.is_at_freezing_under_ice()
-  claim if old column.is_frozen() or old column.depth() == 0 {
-    column.oxygen() <= old column.oxygen()
-  }
+  claim if old column.is_sealed() { column.oxygen() <= old column.oxygen() }
+  claim column.depth() == old column.depth()
 
   life.live_and_die(edit column, weather.sunlight)
   column.overturn(0)
@@ -84,7 +125,18 @@ fn step_column(edit column: Column, weather: Weather) {
   surface.meet_air(edit column, weather)
 }
 
+// The lake after the currents alone, for claims to compare with.
+pub fn carried(take columns: List<Column>, trades: [List<Trades>]) -> List<Column> {
+  proved require fits(trades, columns)
+  claim never panics
+  claim result.size == (old columns).size and oxygen_in(result) == oxygen_in(old columns)
+
+  carry(edit columns, trades)
+  columns
+}
+
 fn carry(edit columns: List<Column>, trades: [List<Trades>]) {
+  proved require fits(trades, columns)
   claim nutrients_in(columns) == nutrients_in(old columns)
   claim oxygen_in(columns) == oxygen_in(old columns)
   claim columns.size == old columns.size
@@ -124,11 +176,17 @@ fn carry_across(edit left: Column, edit right: Column, trades: [Trades]) {
   shift(edit left.mud, edit right.mud, transfer(slope * 0.02))
 }
 
+pub spec fn differ_only_at(x: Int, before: [Column], now: [Column]) -> Bool {
+  before.size == now.size and every k in 0..now.size { k == x or identical(now[k], before[k]) }
+}
+
 // Makes a column one cell deeper.
 pub fn Lake.dig(edit self, x: Size) {
   require x < @columns.size
   claim @columns[x].depth() == (old @columns)[x].depth() + 1
-  claim if (old @columns)[x].is_frozen() { oxygen_in(@columns) == oxygen_in(old @columns) }
+  claim differ_only_at(x, old @columns, @columns)
+  claim keeps_air_out((old @columns)[x], @columns[x])
+  claim if (old @columns)[x].is_sealed() { oxygen_in(@columns) == oxygen_in(old @columns) }
 
   @columns[x].dig()
 }
@@ -137,6 +195,9 @@ pub fn Lake.dig(edit self, x: Size) {
 pub fn Lake.fill(edit self, x: Size) {
   require x < @columns.size
   claim @columns[x].depth() == max((old @columns)[x].depth() - 1, 0)
+  claim differ_only_at(x, old @columns, @columns)
+  claim keeps_air_out((old @columns)[x], @columns[x])
+  claim oxygen_in(@columns) <= oxygen_in(old @columns)
 
   @columns[x].fill()
 }

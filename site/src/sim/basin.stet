@@ -1,6 +1,7 @@
 // The shape of the lake's bed. It's smooth, and the lake's whole cells follow it.
 // Places are measured in cells: x from the left edge, and y down from the surface.
-import ../rules/lake { Lake }
+import ../rules/column { keeps_air_out }
+import ../rules/lake { Lake, differ_only_at, is_sealed, oxygen_in }
 
 pub const width = 96
 pub const max_depth = 40
@@ -63,12 +64,33 @@ pub fn Basin.carve(edit self, x: F64, y: F64) {
 
 // Eases the bed along, and digs or fills a cell wherever the lake is out of step with it.
 pub fn Basin.step(edit self, edit lake: Lake) {
+  spec before = old lake.columns
+
+  claim lake.columns.size == before.size
+  claim every x in 0..before.size { keeps_air_out(before[x], lake.columns[x]) }
+  claim if is_sealed(before) { oxygen_in(lake.columns) <= oxygen_in(before) }
+
   for x, edit depth in @depths {
+    invariant lake.columns.size == before.size
+    invariant every k in x..before.size { identical(lake.columns[k], before[k]) }
+    invariant every k in 0..before.size { keeps_air_out(before[k], lake.columns[k]) }
+    invariant if is_sealed(before) { oxygen_in(lake.columns) <= oxygen_in(before) }
+
     depth += ((@goals[x] - depth) * 0.3).clamp(-0.9, 0.9)
-    cells = depth.round().to_int_clamped(0, max_depth)
-    if lake.columns[x].depth() < cells { lake.dig(x) }
-    if lake.columns[x].depth() > cells { lake.fill(x) }
+    carve_toward(edit lake, x, depth.round().to_int_clamped(0, max_depth))
   }
+}
+
+fn carve_toward(edit lake: Lake, x: Size, cells: Int) {
+  require x < lake.columns.size
+  claim differ_only_at(x, old lake.columns, lake.columns)
+  claim keeps_air_out((old lake.columns)[x], lake.columns[x])
+  claim if (old lake.columns)[x].is_sealed() {
+    oxygen_in(lake.columns) <= oxygen_in(old lake.columns)
+  }
+
+  depth = lake.columns[x].depth()
+  if depth < cells { lake.dig(x) } else if depth > cells { lake.fill(x) }
 }
 
 pub fn Basin.cell_depths(self) -> List<Size> {

@@ -1,7 +1,10 @@
 // The lake with its bed, its currents and its weather, and what a person can do to them.
 import ../rules/amount { amount, degree, milligram }
 import ../rules/cell { Cell }
-import ../rules/lake { Lake }
+import ../rules/column { Column }
+import ../rules/lake {
+  Lake, carried, frozen_part_is_within, is_sealed, oxygen_in, oxygen_where_frozen,
+}
 import ../rules/surface { Weather }
 import ./basin { Basin, Shape, max_depth }
 import ./currents { Currents }
@@ -38,6 +41,21 @@ fn summer_water(depth: F64) -> Cell {
 
 // The date stands still while the sun is held, but the lake carries on.
 pub fn World.step(edit self, is_sun_held: Bool = false) {
+  spec before = old @lake.columns
+
+  claim @lake.columns.size == before.size
+
+  // A lake that's frozen from shore to shore gains no oxygen, unless dry land is dug into. That
+  // makes open water, which breathes.
+  claim if is_sealed(before) and not has_new_water(before, @lake.columns) {
+    oxygen_in(@lake.columns) <= oxygen_in(before)
+  }
+
+  // Even then, the water that was under the ice gains none in that step.
+  claim if is_sealed(before) {
+    oxygen_where_frozen(before, @lake.columns) <= oxygen_in(before)
+  }
+
   @sun.step(is_sun_held)
   @wind.step(storminess(@sun))
   @basin.step(edit @lake)
@@ -46,7 +64,16 @@ pub fn World.step(edit self, is_sun_held: Bool = false) {
   @currents.step(@lake, winds)
   (air, sunlight) = (@sun.air(), @sun.light())
   weather = winds.map(wind => Weather { air, sunlight, wind })
-  @lake.step(transport.trades(@lake, @currents, winds), weather)
+  trades = transport.trades(@lake, @currents, winds)
+  spec moved = carried(@lake.columns, trades)
+  @lake.step(trades, weather)
+  proof frozen_part_is_within(before, @lake.columns, moved)
+}
+
+spec fn has_new_water(before: [Column], now: [Column]) -> Bool {
+  require before.size == now.size
+
+  any x in 0..now.size { before[x].depth() == 0 and now[x].depth() > 0 }
 }
 
 pub fn World.deepest_column(self) -> Int {

@@ -1,5 +1,4 @@
 import ../rules/amount { supply }
-import ../rules/column { Column }
 import ./sun { steps_per_year }
 
 const deepest = 50
@@ -70,6 +69,47 @@ test "holding the sun stops the date" {
   var world = World()
   for _ in 0..10 { world.step(is_sun_held: true) }
   expect world.sun.date == opening_date
+}
+
+fn oxygen(column: Column) -> Int { column.cells.sum(cell => cell.oxygen) }
+
+test "in a frozen lake, only water that's dug in dry land takes in oxygen, until it freezes too" {
+  set_time_limit(10m)
+
+  var world = World()
+  world.sun.move_to(0.0)
+  for _ in 0..3000 { world.step(is_sun_held: true) }
+  frozen = copy world.lake.columns
+  expect frozen.all(column => column.is_frozen() == (column.depth() > 0))
+
+  for _ in 0..30 {
+    for x in [4.0, 92.0] { world.basin.carve(x, 20.0) }
+  }
+
+  world.step(is_sun_held: true)
+  var under_ice = 0, opened = 0
+  for x, column in world.lake.columns {
+    if frozen[x].is_frozen() { under_ice += oxygen(column) } else { opened += oxygen(column) }
+  }
+
+  expect under_ice < frozen.sum(oxygen) < under_ice + opened
+
+  for _ in 0..200 { world.step(is_sun_held: true) }
+  expect world.lake.columns.all(column => column.is_frozen() == (column.depth() > 0))
+
+  // Digging under the ice and filling in the shore open nothing.
+  for _ in 0..30 {
+    world.basin.carve(70.0, 38.0)
+    world.basin.carve(8.0, -3.0)
+  }
+
+  for _ in 0..60 {
+    before = world.lake.columns.sum(oxygen)
+    world.step(is_sun_held: true)
+    expect world.lake.columns.sum(oxygen) <= before
+  }
+
+  expect world.lake.columns[70].depth() == 38 and world.lake.columns[8].depth() == 0
 }
 
 // Runs the whole model in the dark and a dead calm, on a lake whose top ten rows have all the
