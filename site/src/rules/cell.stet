@@ -42,6 +42,7 @@ pub fn Cell.pass(edit self, edit other: Cell, trade: Trade) {
   claim @nutrients() + other.nutrients() == old @nutrients() + old other.nutrients()
   claim @oxygen + other.oxygen == old @oxygen + old other.oxygen
   claim @heat + other.heat == old @heat + old other.heat
+  claim if trade == Trade {} { self == old self and other == old other }
 
   shift(edit @heat, edit other.heat, trade.heat)
   shift(edit @oxygen, edit other.oxygen, trade.oxygen)

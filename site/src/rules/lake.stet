@@ -9,9 +9,28 @@ import ./surface { Weather }
 // What the currents ask one cell to pass to the cell below it, and to the one on its right.
 pub data Trades { down: Trade = Trade {}, right: Trade = Trade {} }
 
+// The currents ask nothing of column x: not within it, and not across either of its sides.
+spec fn is_still(trades: [List<Trades>], x: Int) -> Bool {
+  require 0 <= x < trades.size
+
+  asks_nothing_down(trades[x])
+    and asks_nothing_across(trades[x])
+    and (x == 0 or asks_nothing_across(trades[x - 1]))
+}
+
+spec fn asks_nothing_down(trades: [Trades]) -> Bool {
+  every asked in trades { asked.down == Trade {} }
+}
+
+spec fn asks_nothing_across(trades: [Trades]) -> Bool {
+  every asked in trades { asked.right == Trade {} }
+}
+
 pub spec fn nutrients_in(columns: [Column]) -> Int { columns.sum(column => column.nutrients()) }
 
 pub spec fn oxygen_in(columns: [Column]) -> Int { columns.sum(column => column.oxygen()) }
+
+pub spec fn heat_in(columns: [Column]) -> Int { columns.sum(column => column.heat()) }
 
 // The lake is frozen from shore to shore.
 pub spec fn is_sealed(columns: [Column]) -> Bool {
@@ -139,9 +158,15 @@ fn carry(edit columns: List<Column>, trades: [List<Trades>]) {
   proved require fits(trades, columns)
   claim nutrients_in(columns) == nutrients_in(old columns)
   claim oxygen_in(columns) == oxygen_in(old columns)
+  claim heat_in(columns) == heat_in(old columns)
   claim columns.size == old columns.size
   claim every x in 0..columns.size {
     columns[x].ice == (old columns)[x].ice and columns[x].depth() == (old columns)[x].depth()
+  }
+
+  // Still water is left alone, even while currents run elsewhere in the lake.
+  claim every x in 0..columns.size {
+    if is_still(trades, x) { columns[x].cells == (old columns)[x].cells }
   }
 
   for x in 0..columns.size {
@@ -154,6 +179,8 @@ fn carry(edit columns: List<Column>, trades: [List<Trades>]) {
 
 fn carry_down(edit column: Column, trades: [Trades]) {
   claim column.nutrients() == old column.nutrients() and column.oxygen() == old column.oxygen()
+  claim column.heat() == old column.heat()
+  claim if asks_nothing_down(trades) { column.cells == old column.cells }
   claim column.depth() == old column.depth() and column.ice == old column.ice
 
   for row in 1..column.cells.size {
@@ -164,6 +191,11 @@ fn carry_down(edit column: Column, trades: [Trades]) {
 fn carry_across(edit left: Column, edit right: Column, trades: [Trades]) {
   claim left.nutrients() + right.nutrients() == old left.nutrients() + old right.nutrients()
   claim left.oxygen() + right.oxygen() == old left.oxygen() + old right.oxygen()
+  claim left.heat() + right.heat() == old left.heat() + old right.heat()
+  claim if asks_nothing_across(trades) {
+    left.cells == old left.cells and right.cells == old right.cells
+  }
+
   claim left.depth() == old left.depth() and left.ice == old left.ice
   claim right.depth() == old right.depth() and right.ice == old right.ice
 
