@@ -15,9 +15,19 @@ pub type Transfer = Int where -supply <= it <= supply
 pub const degree = 100_000
 pub const milligram = 100_000
 
-pub fn transfer(wanted: F64) -> Transfer { wanted.round().to_int_clamped(-supply, supply) }
+pub fn transfer(wanted: F64) -> Transfer {
+  claim if wanted == 0.0 { result == 0 }
+
+  wanted.round().to_int_clamped(-supply, supply)
+}
 
 pub fn amount(wanted: F64) -> Amount { wanted.round().to_int_clamped(0, supply) }
+
+pub fn raised(before: Amount, gain: F64) -> Amount {
+  claim if gain == 0.0 { result == before }
+
+  (before + transfer(gain)).clamp(0, supply)
+}
 
 // Moves what's wanted from one place to the other, or backward if that's negative. It stops short
 // if the giver runs out or the taker is full.

@@ -61,6 +61,17 @@ pub spec fn is_top_heavy(cells: [Cell], row: Int) -> Bool {
   0 <= row < cells.size - 1 and density(cells[row]) > density(cells[row + 1])
 }
 
+pub spec fn is_in_order(cells: [Cell]) -> Bool {
+  every row in 0..cells.size { not is_top_heavy(cells, row) }
+}
+
+// From this row down, each cell has the heat that it had, and no more oxygen.
+pub spec fn stays_apart(before: [Cell], after: [Cell], top: Size) -> Bool {
+  before.size == after.size and every row in top..after.size {
+    after[row].heat == before[row].heat and after[row].oxygen <= before[row].oxygen
+  }
+}
+
 // Cells are paired off from row 0 and then from row 1, so that each has only one partner at a time.
 pub type Pairing = Int where 0 <= it <= 1
 
@@ -88,7 +99,7 @@ pub fn Column.overturn(edit self, pairing: Pairing) {
   claim every row in 0..before.size { follows_overturn(before, @cells, row, pairing) }
 
   // Layers that are in order stay locked apart.
-  claim if (every row in 0..before.size { not is_top_heavy(before, row) }) { @cells == before }
+  claim if is_in_order(before) { @cells == before }
   claim @nutrients() == old @nutrients() and @oxygen() == old @oxygen() and @heat() == old @heat()
 
   var row: Int = pairing
@@ -102,9 +113,18 @@ pub fn Column.overturn(edit self, pairing: Pairing) {
   }
 }
 
+// The column after a turn for each pairing, for claims to compare with.
+pub fn overturned(take column: Column) -> Column {
+  claim result.depth() == old column.depth()
+
+  column.overturn(0)
+  column.overturn(1)
+  column
+}
+
 // Once water that's no warmer than 4 °C has stopped overturning, it gets warmer all the way down.
 pub proof fn coldest_water_is_on_top(cells: [Cell]) {
   require every cell in cells { cell.heat <= heaviest_heat }
-  require every row in 0..cells.size { not is_top_heavy(cells, row) }
+  require is_in_order(cells)
   claim every row in 1..cells.size { cells[row - 1].heat <= cells[row].heat }
 }

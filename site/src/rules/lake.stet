@@ -2,7 +2,7 @@
 // whatever the currents, the weather and the person carving it do.
 import ./amount { Amount, shift, supply, transfer }
 import ./cell { Cell, Trade }
-import ./column { Column, keeps_air_out }
+import ./column { Column, is_in_order, keeps_air_out, overturned, stays_apart }
 import ./life
 import ./surface { Weather }
 
@@ -114,6 +114,7 @@ spec fn fits(trades: [List<Trades>], columns: [Column]) -> Bool {
 
 // `weather` has an item for each column.
 pub fn Lake.step(edit self, trades: [List<Trades>], weather: [Weather]) {
+  require weather.size == @columns.size
   proved require fits(trades, @columns)
   spec before = old @columns
   spec moved = carried(before, trades)
@@ -129,14 +130,35 @@ pub fn Lake.step(edit self, trades: [List<Trades>], weather: [Weather]) {
     if before[x].is_sealed() { @columns[x].oxygen() <= moved[x].oxygen() }
   }
 
+  // Every column overturns in every step, and nothing else mixes it but the currents.
+  claim every x in 0..before.size { has_overturned(moved[x], @columns[x], weather[x]) }
+
+  // Still layers that are in order stay locked apart. Light is left out, since it warms the water.
+  claim every x in 0..before.size {
+    if is_still(trades, x) and weather[x].sunlight == 0.0 and is_in_order(before[x].cells) {
+      stays_apart(before[x].cells, @columns[x].cells, 1)
+    }
+  }
+
   carry(edit @columns, trades)
   for x, edit column in @columns { step_column(edit column, weather[x]) }
+}
+
+// Below the top cell, which meets the air, a column is just as its life and its overturn leave it.
+spec fn has_overturned(before: Column, after: Column, weather: Weather) -> Bool {
+  expected = overturned(life.lived(before, weather.sunlight))
+  after.depth() == expected.depth()
+    and every row in 1..after.depth() { after.cells[row] == expected.cells[row] }
 }
 
 fn step_column(edit column: Column, weather: Weather) {
   claim column.nutrients() == old column.nutrients() and column.is_at_freezing_under_ice()
   claim if old column.is_sealed() { column.oxygen() <= old column.oxygen() }
   claim column.depth() == old column.depth()
+  claim has_overturned(old column, column, weather)
+  claim if weather.sunlight == 0.0 and is_in_order(old column.cells) {
+    stays_apart(old column.cells, column.cells, 1)
+  }
 
   life.live_and_die(edit column, weather.sunlight)
   column.overturn(0)

@@ -15,6 +15,9 @@ pub fn meet_air(edit column: Column, weather: Weather) {
   claim column.is_at_freezing_under_ice()
   claim column.depth() == old column.depth() and column.nutrients() == old column.nutrients()
 
+  // The air reaches only the top cell.
+  claim every row in 1..column.depth() { column.cells[row] == (old column.cells)[row] }
+
   if column.cells.is_empty() {
     column.ice = 0
     return

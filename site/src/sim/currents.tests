@@ -47,3 +47,13 @@ test "the wildest wind keeps to the top speed, and out of the ground" {
     }
   }
 }
+
+// Currents go by `buoyancy` and overturning by `is_heavier_than`, so they mustn't disagree.
+test "the heavier of two cells is the less buoyant" {
+  heats = List.filled_by(121, k => k * degree / 4) + [4 * degree - 1, 4 * degree + 2]
+  for a in heats.map(heat => Cell { heat }) {
+    for b in heats.map(heat => Cell { heat }) {
+      expect a.is_heavier_than(b) == (buoyancy(a) < buoyancy(b))
+    }
+  }
+}
