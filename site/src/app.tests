@@ -207,6 +207,34 @@ test "the readings follow the lake into its overturn, and the nutrients still ad
   expect [summer, fall].all(counts => counts[..3].sum() == 60_000_000 and counts[3] == 60_000_000)
 }
 
+test "each figure in the tally stands by its own label" {
+  set_time_limit(12m)
+
+  // It's paused before it has a GPU, so the lake has taken no step.
+  tab = open_blank_tab()
+  tab.add_gpu()
+  tab.set_gpu_drawing(false)
+  tab.visit("/")
+  tab.click("Pause")
+  wait(500ms)
+
+  columns = World().lake.columns
+  cells = columns.flat_map(column => column.cells)
+  water = cells.sum(cell => cell.dissolved)
+  algae = cells.sum(cell => cell.algae) + cells.sum(cell => cell.debris)
+  mud = columns.sum(column => column.mud)
+  expect tab.texts(css(".nutrients dt"))
+    == ["In the water", "In algae", "In the mud", "All nutrients"]
+  expect counted_nutrients(tab) == [water, algae, mud, 60_000_000]
+
+  widths = [css(".shares .water"), css(".shares .algae"), css(".shares .mud")].map(
+    bar => tab.bounding_box(bar).width
+  )
+  for k, count in [water, algae, mud] {
+    expect (widths[k] / widths.sum() - F64(count) / 60_000_000.0).abs() < 0.005
+  }
+}
+
 test "pointing at water says what it's like there" {
   set_time_limit(12m)
 

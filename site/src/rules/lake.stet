@@ -259,8 +259,15 @@ pub fn Lake.fill(edit self, x: Size) {
 // What a surveyor would find. Debris is dead algae, so it's counted with them.
 pub data Tally { water: Int, algae: Int, mud: Int }
 
+pub spec fn Tally.is_true_of(self, columns: [Column]) -> Bool {
+  @water == columns.sum(column => column.cells.sum(cell => cell.dissolved))
+    and @algae == columns.sum(column => column.cells.sum(cell => cell.algae + cell.debris))
+    and @mud == columns.sum(column => column.mud)
+}
+
 pub fn Lake.tally(self) -> Tally {
   claim result.water + result.algae + result.mud == supply
+  claim result.is_true_of(@columns)
 
   var water = 0, algae = 0, mud = 0
   for x, column in @columns {

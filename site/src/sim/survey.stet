@@ -22,6 +22,9 @@ pub data Survey {
 }
 
 pub fn Survey.new(world: World) -> Survey {
+  claim result.nutrients.is_true_of(world.lake.columns)
+  claim result.nutrients.water + result.nutrients.algae + result.nutrients.mud == 60_000_000
+
   x = world.deepest_column()
   columns = world.lake.columns
   good_cells = columns.sum(column => column.cells.count(suits_trout))
