@@ -98,6 +98,19 @@ fn open_undrawn_lake() -> BrowserTab {
   tab
 }
 
+// It's paused before its first frame, so it shows a world that has taken no step.
+fn open_paused_lake() -> BrowserTab {
+  tab = open_blank_tab()
+  tab.add_gpu()
+  tab.resize(900, 540)
+  tab.set_frame_rate(15)
+  tab.set_gpu_drawing(false)
+  tab.visit("/")
+  tab.click("Pause")
+  wait(500ms)
+  tab
+}
+
 test "summer has green water over blue over purple, on black mud in brown earth" {
   set_time_limit(12m)
 
@@ -210,14 +223,7 @@ test "the readings follow the lake into its overturn, and the nutrients still ad
 test "each figure in the tally stands by its own label" {
   set_time_limit(12m)
 
-  // It's paused before it has a GPU, so the lake has taken no step.
-  tab = open_blank_tab()
-  tab.add_gpu()
-  tab.set_gpu_drawing(false)
-  tab.visit("/")
-  tab.click("Pause")
-  wait(500ms)
-
+  tab = open_paused_lake()
   columns = World().lake.columns
   cells = columns.flat_map(column => column.cells)
   water = cells.sum(cell => cell.dissolved)
@@ -254,6 +260,29 @@ test "pointing at water says what it's like there" {
   tab.point_at(css(canvas), 10.0, 10.0)
   wait(140ms)
   expect tab.count(css(".probe")) == 0
+}
+
+test "the band's gold lines are drawn where the pointer's verdict changes" {
+  set_time_limit(12m)
+
+  tab = open_paused_lake()
+  skip(tab, 70ms)
+  for edge in [8.0, 24.0] {
+    expect colors_down(tab, 50.0, edge - 0.75, edge + 1.0).any(is_gold)
+  }
+
+  tab.set_gpu_drawing(false)
+  box = tab.bounding_box(css(canvas))
+  for (depth, verdict) in [
+    (7.5, "Too warm for trout"),
+    (8.5, "Good for trout"),
+    (23.5, "Good for trout"),
+    (24.5, "Too stale for trout"),
+  ] {
+    tab.point_at(css(canvas), box.width / 2.0, (0.42 + depth / 40.0 * 0.55) * box.height)
+    wait(140ms)
+    expect tab.is_visible(verdict)
+  }
 }
 
 test "pausing stops the lake, and holding the season stops only the sun" {

@@ -3,7 +3,7 @@ import gpu
 import graphics { RenderPass }
 import shading { Quad, Rgba, Vec2, saturate, sin, srgb, vec2 }
 import ../rules/amount { degree }
-import ../sim/trout { suits_trout }
+import ../rules/habitat { suits_trout }
 import ../sim/world { World }
 import ./fields { Fields }
 import ./light { Light }

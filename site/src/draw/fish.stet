@@ -2,24 +2,29 @@
 import gpu
 import graphics { RenderPass }
 import shading { Quad, Rgb, Rgba, Vec2, direction, fract, noise, sin, smoothstep, srgb, vec2 }
-import ../sim/trout { School, Trout, least_oxygen, warmest }
+import ../rules/habitat { least_oxygen, warmest }
+import ../sim/trout { School, Trout }
 import ./fields { Fields, Patch }
 import ./stage { Stage }
 
 // The band is hatched in gold, and has a line along each edge.
 pub fn with_band(water: Rgb, at: Vec2, patch: Patch, stage: Stage) -> Rgb {
-  heat_slope = (vec2(patch.across.celsius, patch.down.celsius) / stage.cell).length()
-  oxygen_slope = (vec2(patch.across.oxygen, patch.down.oxygen) / stage.cell).length()
-  outside = max(
-    (patch.water.celsius - F32(warmest)) / max(heat_slope, 0.01),
-    (F32(least_oxygen) - patch.water.oxygen) / max(oxygen_slope, 0.01),
-  )
-
+  outside = outside_band(patch, stage)
   hatch = stage.coverage((fract((at.x + at.y) / 1.7) - 0.5).abs() * 1.2 - 0.07)
   shade = (0.012 + hatch * 0.04) * (1 + smoothstep(-5, 0, outside) * 2.5) * stage.coverage(outside)
   water.mix(
     srgb(0xffd670),
     max(shade, stage.coverage(outside.abs() - max(0.1, stage.pixel * 0.9)) * 0.75),
+  )
+}
+
+// How far it is to the band's edge, in the picture's units. It's negative inside.
+fn outside_band(patch: Patch, stage: Stage) -> F32 {
+  heat_slope = (vec2(patch.across.celsius, patch.down.celsius) / stage.cell).length()
+  oxygen_slope = (vec2(patch.across.oxygen, patch.down.oxygen) / stage.cell).length()
+  max(
+    (patch.water.celsius - F32(warmest)) / max(heat_slope, 0.01),
+    (F32(least_oxygen) - patch.water.oxygen) / max(oxygen_slope, 0.01),
   )
 }
 

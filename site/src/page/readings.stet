@@ -3,9 +3,9 @@ import shading { vec2 }
 import ../draw/lens { Lens }
 import ../draw/stage { Stage }
 import ../rules/cell { Cell }
+import ../rules/habitat { Verdict }
 import ../rules/lake { Tally }
 import ../sim/survey { Phase, Sounding, Survey }
-import ../sim/trout { least_oxygen, suits_trout, warmest }
 
 table headline(phase: Phase) -> Str {
   :warming      => "Layers are forming"
@@ -94,13 +94,14 @@ pub view ProbeLabel(probe: Probe) {
     <b>"{probe.y.ceil().to_fixed(0)} m down"</b>
     <span>"{probe.cell.celsius().to_fixed(1)} °C"</span>
     <span>"{probe.cell.oxygen_per_liter().to_fixed(1)} mg/L oxygen"</span>
-    <span>{verdict(probe.cell)}</span>
+    <span>{advice(habitat.verdict(probe.cell))}</span>
   </Label>
 }
 
-fn verdict(cell: Cell) -> Str {
-  if suits_trout(cell) { return "Good for trout" }
-  if cell.celsius() > warmest { "Too warm for trout" } else { "Too stale for trout" }
+table advice(verdict: Verdict) -> Str {
+  :good      => "Good for trout"
+  :too_warm  => "Too warm for trout"
+  :too_stale => "Too stale for trout"
 }
 
 // Words that are pinned to a place in the lake, which is given in cells.

@@ -1,9 +1,9 @@
 // What an angler with a thermometer would find, which the page puts into words.
 import ../rules/cell { Cell }
 import ../rules/column { Column }
+import ../rules/habitat { suits_trout }
 import ../rules/lake { Tally }
 import ./sun { Season }
-import ./trout { suits_trout }
 import ./world { World }
 
 pub type Phase = warming | layered | cooling | turning_over | mixed | frozen | dry
@@ -39,6 +39,12 @@ pub fn Survey.new(world: World) -> Survey {
 }
 
 fn sound(column: Column, x: Int) -> Sounding? {
+  claim (result is none) == (column.depth() == 0)
+  claim if result is some(sounding) {
+    sounding.trout_rows
+      == range_list(0, column.depth()).filter(row => suits_trout(column.cells[row]))
+  }
+
   rows = List.filled_by(column.depth(), row => row)
   Sounding {
     x,

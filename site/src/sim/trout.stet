@@ -1,23 +1,13 @@
-// Trout, and the water that suits them. They take nothing from the lake, and they don't die. With
-// nowhere good to go they just languish in the least bad water.
+// Trout, which look for the water that suits them. They take nothing from the lake, and they don't
+// die. With nowhere good to go they just languish in the least bad water.
 import math { tau }
 import random
 import vectors { vec2 }
-import ../rules/cell { Cell }
+import ../rules/amount { milligram }
+import ../rules/habitat { margin }
 import ./world { World }
 
-// Trout need water no warmer than this in °C, with at least this many milligrams of oxygen a liter.
-pub const warmest = 18.0
-pub const least_oxygen = 5.0
-
 const school_size = 13
-
-pub fn suits_trout(cell: Cell) -> Bool { margin(cell) >= 0.0 }
-
-// How far the water is inside the nearer of the two limits. It's negative outside them.
-fn margin(cell: Cell) -> F64 {
-  min((warmest - cell.celsius()) / 2.0, cell.oxygen_per_liter() - least_oxygen)
-}
 
 // A place in the lake, or a step's movement, in cells.
 pub type Point = vectors.Vec2<F64>
@@ -70,7 +60,7 @@ pub fn School.step(edit self, world: World) {
 // Any water that's well inside the limits is as good as any other.
 fn comfort(world: World, at: Point) -> F64 {
   cell = world.cell_at(at.x, at.y) else return -99.0
-  min(margin(cell), 0.7)
+  min(F64(margin(cell)) / F64(milligram), 0.7)
 }
 
 // The best of a few places in sight. A fish that's in bad water looks farther up and down.

@@ -1,12 +1,4 @@
-import ../rules/amount { degree, milligram }
 import ./basin
-
-fn water(celsius: Int, oxygen: Int) -> Cell {
-  Cell { heat: celsius * degree, oxygen: oxygen * milligram }
-}
-
-expect suits_trout(water(18, 5)) and suits_trout(water(0, 14))
-expect not suits_trout(water(19, 9)) and not suits_trout(water(6, 4))
 
 fn run(edit world: World, edit school: School, steps: Int) {
   for _ in 0..steps {
