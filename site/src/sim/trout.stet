@@ -5,6 +5,8 @@ import random
 import vectors { vec2 }
 import ../rules/amount { milligram }
 import ../rules/habitat { margin }
+import ../rules/lake { Lake }
+import ./shore { column_of, has_water, is_in_water, is_swimmable, is_wet }
 import ./world { World }
 
 const school_size = 13
@@ -26,6 +28,13 @@ pub data Trout {
 
 pub type School { pub readonly fish: List<Trout>, chance: random.Rng }
 
+// Every trout is in a cell of water, unless the lake has none.
+pub spec fn School.is_in(self, lake: Lake) -> Bool {
+  if has_water(lake) {
+    every trout in @fish { is_in_water(lake, trout.at.x, trout.at.y) }
+  }
+}
+
 pub fn School.new() -> School {
   var chance = random.new(5)
   fish = List.filled_by(school_size, k => {
@@ -44,6 +53,9 @@ pub fn School.new() -> School {
 }
 
 pub fn School.step(edit self, world: World) {
+  claim @is_in(world.lake) and @fish.size == old @fish.size
+  claim every k in 0..@fish.size { is_swimmable(world.lake, (old @fish)[k].at.x, @fish[k].at.x) }
+
   places = @fish.map(trout => trout.at)
   for edit trout in @fish {
     is_restless = (trout.goal - trout.at).length() < 1.0 or comfort(world, trout.goal) < 0.0
@@ -51,9 +63,11 @@ pub fn School.step(edit self, world: World) {
       trout.goal = choose_goal(world, trout.at, edit @chance)
     }
 
+    from = trout.at
     for other in places { trout.give_way_to(other) }
     trout.swim(world)
-    trout.stay_in_water(world)
+    trout.leave_shallows(world)
+    trout.at = reached(world, from, trout.at)
   }
 }
 
@@ -104,12 +118,23 @@ fn Trout.give_way_to(edit self, other: Point) {
   if gap.y != 0.0 and gap.x.abs() < 4.0 and gap.y.abs() < 1.4 { @at.y += gap.y.sign() * 0.012 }
 }
 
-// A fish whose water has been filled in slips off toward the deepest place that's left.
-fn Trout.stay_in_water(edit self, world: World) {
-  depth = world.basin.depth_at(@at.x)
-  if depth < 3.0 {
-    @at.x += (F64(world.deepest_column()) + 0.5 - @at.x).clamp(-0.5, 0.5)
-  }
+// A fish in the shallows gives up its goal, and slips off toward the deepest place on its own side
+// of any land.
+fn Trout.leave_shallows(edit self, world: World) {
+  column = column_of(@at.x)
+  if world.basin.depth_at(@at.x) >= 3.0 or not is_wet(world.lake, column) { return }
+  deepest = shore.deepest_within_reach(world.lake, world.basin.depths, column)
+  @at.x += (F64(deepest) + 0.5 - @at.x).clamp(-0.5, 0.5)
+  @goal = @at
+}
 
-  @at.y = @at.y.clamp(min(2.0, depth / 2.0), max(depth - 1.0, depth / 2.0))
+// Allows as much of a move as stays in the water, and keeps clear of the surface and the bed.
+fn reached(world: World, from: Point, wanted: Point) -> Point {
+  claim if has_water(world.lake) { is_in_water(world.lake, result.x, result.y) }
+  claim is_swimmable(world.lake, from.x, result.x)
+
+  x = shore.reach_across(world.lake, from.x, wanted.x)
+  depth = world.basin.depth_at(x)
+  y = wanted.y.clamp(min(2.0, depth / 2.0), max(depth - 1.0, depth / 2.0))
+  vec2(x, shore.reach_down(world.lake, x, y))
 }

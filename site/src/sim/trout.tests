@@ -1,9 +1,20 @@
-import ./basin
+import ./basin { Shape }
 
+fn depth_under(world: World, at: Point) -> F64 {
+  F64(world.lake.columns[at.x.to_int() else panic("a trout is nowhere")].depth())
+}
+
+// After every step, each trout has to be in the water, and to have swum there if it could.
 fn run(edit world: World, edit school: School, steps: Int) {
   for _ in 0..steps {
+    before = school.fish.map(trout => trout.at)
     world.step(is_sun_held: true)
     school.step(world)
+    if world.lake.columns.all(column => column.depth() == 0) { continue }
+    for k, trout in school.fish {
+      expect 0.0 <= trout.at.y < depth_under(world, trout.at)
+      expect depth_under(world, before[k]) == 0.0 or (trout.at.x - before[k].x).abs() < 1.0
+    }
   }
 }
 
@@ -41,4 +52,44 @@ test "trout outlast a lake that's been filled in, and find the next one" {
   for _ in 0..30 { world.basin.carve(80.0, 20.0) }
   run(edit world, edit school, 400)
   expect school.fish.all(trout => world.cell_at(trout.at.x, trout.at.y) is not none)
+}
+
+test "trout keep to their own sides of an island, and go on swimming in deep water" {
+  set_time_limit(2m)
+
+  var world = World(), school = School()
+  for _ in 0..30 { world.basin.carve(49.0, -8.0) }
+  run(edit world, edit school, 100)
+  expect world.lake.columns[49].depth() == 0
+  sides = school.fish.map(trout => trout.at.x < 49.0)
+  expect sides.has(true) and sides.has(false)
+
+  var swum = List.filled(school_size, 0.0), steps_in_shallows = 0
+  for _ in 0..900 {
+    before = school.fish.map(trout => trout.at.x)
+    run(edit world, edit school, 1)
+    expect school.fish.map(trout => trout.at.x < 49.0) == sides
+    for k, trout in school.fish { swum[k] += (trout.at.x - before[k]).abs() }
+    steps_in_shallows += school.fish.count(trout => depth_under(world, trout.at) < 3.0)
+  }
+
+  expect swum.all(distance => distance > 10.0) and steps_in_shallows < 10
+}
+
+type Across = Int where 10 <= it <= 86
+type Earthwork = heap(Across) | scoop(Across) | reshape(Shape)
+
+test "however the bed is carved, trout are in the water after every step" (works: [Earthwork; 3]) {
+  set_time_limit(10m)
+
+  var world = World(), school = School()
+  for work in works {
+    match work {
+      :heap(x) => for _ in 0..30 { world.basin.carve(F64(x), -20.0) }
+      :scoop(x) => world.basin.carve(F64(x), 15.0)
+      :reshape(shape) => world.basin.reshape(shape)
+    }
+
+    run(edit world, edit school, 45)
+  }
 }

@@ -8,6 +8,7 @@ import ../rules/lake {
 import ../rules/surface { Weather }
 import ./basin { Basin, Shape, max_depth }
 import ./currents { Currents }
+import ./shore { column_of, is_in_water, row_of }
 import ./sun { Sun }
 import ./transport
 import ./wind { Wind }
@@ -87,8 +88,10 @@ pub fn World.deepest_column(self) -> Int {
 
 // The water at a place, or none in the air or the ground.
 pub fn World.cell_at(self, x: F64, y: F64) -> read Cell? {
-  column = try @lake.columns.get(x.floor().to_int_clamped(-1, basin.width))
-  column.cells.get(y.floor().to_int_clamped(-1, max_depth))
+  claim (result is not none) == is_in_water(@lake, x, y)
+
+  column = try @lake.columns.get(column_of(x))
+  column.cells.get(row_of(y))
 }
 
 // Spring and fall are the windy seasons.
