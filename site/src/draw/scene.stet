@@ -27,11 +27,11 @@ const airborne = flurries.scatter()
 pub type Scene {
   season: Season = Season {},
   motes: Motes,
-  school: School,
+  pub readonly school: School,
   angler: Angler = Angler {},
 }
 
-pub fn Scene.new(world: World) -> Scene { Scene { motes: Motes(world), school: School() } }
+pub fn Scene.new(world: World) -> Scene { Scene { motes: Motes(world), school: School(world) } }
 
 // Keeps up with one step of the world.
 pub fn Scene.step(edit self, world: World) {
@@ -40,6 +40,9 @@ pub fn Scene.step(edit self, world: World) {
   @school.step(world)
   @angler.step(world)
 }
+
+// Keeps up with carving while time stands still.
+pub fn Scene.follow_bed(edit self, world: World) { @school.follow_bed(world) }
 
 pub fn Scene.draw(self, canvas: HTMLCanvasElement, world: World, hand: Hand, lens: Lens) {
   var frame = Frame.new(canvas)

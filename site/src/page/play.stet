@@ -2,20 +2,16 @@
 import browser
 import gpu
 import graphics
-import ../draw/chart { Chart }
 import ../draw/lens { Lens }
-import ../draw/scene { Scene }
 import ../draw/stage { Stage }
-import ../sim/basin { Shape }
 import ../sim/survey { Survey }
-import ../sim/world { World, step_seconds }
-import ./hand { Hand, Tool, Touch }
+import ../sim/world { step_seconds }
+import ./hand { Tool }
 import ./readings { Probe }
+import ./session { Order, Session }
 
 // Numbers that changed on every frame would be too quick to read.
 const survey_gap_ms = 190.0
-
-pub type Order = touch(Touch) | set_sun(F64) | nudge_sun(F64) | gust(F64) | reshape(Shape)
 
 pub table Pace | speed: F64 {
   paused       | 0.0
@@ -71,19 +67,9 @@ task find_gpu {
   }
 }
 
-// `unspent` is the time that has passed but isn't yet enough for a step.
-type Session {
-  world: World,
-  scene: Scene,
-  chart: Chart,
-  hand: Hand,
-  unspent: F64 = step_seconds / 4.0,
-}
-
 // Nothing is kept on the GPU from one frame to the next, so the lake just waits while there's none.
 pub fn run(canvas: HTMLCanvasElement, chart_canvas: HTMLCanvasElement) {
-  world = World()
-  var session = Session { scene: Scene(world), world, chart: Chart(), hand: Hand() }
+  var session = Session()
   var last_frame = await Window.next_frame(), next_survey = 0.0
   loop {
     now = await Window.next_frame()
@@ -113,35 +99,4 @@ fn publish(session: Session, stage: Stage) {
   @probe = session.probe(stage)
   @sun_notch = (session.world.sun.height() * sun_notches).round().to_int_clamped()
   if session.hand.held is some(held) { @tried.add(held) }
-}
-
-fn Session.obey(edit self, wanted: Order, stage: Stage) {
-  match wanted {
-    :touch(touch) => @hand.follow(touch, edit @world, stage)
-    :set_sun(height) => @world.sun.move_to(height)
-    :nudge_sun(by) => @world.sun.move_to(@world.sun.height() + by)
-    :gust(speed) => @world.wind.blow_everywhere(speed)
-    :reshape(shape) => @world.basin.reshape(shape)
-  }
-}
-
-fn Session.advance(edit self, seconds: F64, is_held: Bool, stage: Stage) {
-  @hand.work(edit @world, stage)
-
-  // The bed can be carved while time stands still.
-  if seconds == 0.0 { @world.basin.step(edit @world.lake) }
-
-  @unspent += seconds
-  while @unspent >= step_seconds {
-    @unspent -= step_seconds
-    @world.step(is_sun_held: is_held or @hand.held == :sun)
-    @scene.step(@world)
-    @chart.step(@world)
-  }
-}
-
-fn Session.probe(self, stage: Stage) -> Probe? {
-  if @hand.held is not none { return none }
-  at = stage.to_cells(try @hand.at)
-  Probe { x: at.x, y: at.y, cell: try @world.cell_at(F64(at.x), F64(at.y)) }
 }

@@ -35,7 +35,9 @@ pub spec fn School.is_in(self, lake: Lake) -> Bool {
   }
 }
 
-pub fn School.new() -> School {
+pub fn School.new(world: World) -> School {
+  claim result.is_in(world.lake)
+
   var chance = random.new(5)
   fish = List.filled_by(school_size, k => {
     at = vec2(30.0 + F64(k) * 3.6, 11.5 + chance.float() * 7.0)
@@ -49,7 +51,16 @@ pub fn School.new() -> School {
     }
   })
 
-  School { fish, chance }
+  var school = School { fish, chance }
+  school.follow_bed(world)
+  school
+}
+
+// Moves the fish out of the bed's way, with no time passing.
+pub fn School.follow_bed(edit self, world: World) {
+  claim @is_in(world.lake)
+
+  for edit trout in @fish { trout.at = reached(world, trout.at, trout.at) }
 }
 
 pub fn School.step(edit self, world: World) {

@@ -19,7 +19,7 @@ fn run(edit world: World, edit school: School, steps: Int) {
 }
 
 test "trout leave warm water and stale water for the band between" {
-  var world = World(), school = School()
+  var world = World(), school = School(world)
   for k, edit trout in school.fish {
     trout.at = vec2(45.0 + F64(k), if k % 2 == 0 { 2.0 } else { 30.0 })
   }
@@ -33,7 +33,7 @@ test "trout leave warm water and stale water for the band between" {
 test "trout stay in the water when the lake shrinks, and languish in a warm pond" {
   set_time_limit(2m)
 
-  var world = World(), school = School()
+  var world = World(), school = School(world)
   world.basin.reshape(:pond)
   run(edit world, edit school, 1800)
   expect school.fish.all(trout => world.cell_at(trout.at.x, trout.at.y) is not none)
@@ -41,7 +41,7 @@ test "trout stay in the water when the lake shrinks, and languish in a warm pond
 }
 
 test "trout outlast a lake that's been filled in, and find the next one" {
-  var world = World(), school = School()
+  var world = World(), school = School(world)
   for _ in 0..30 {
     for x in 0..basin.width { world.basin.carve(F64(x), -5.0) }
   }
@@ -57,7 +57,7 @@ test "trout outlast a lake that's been filled in, and find the next one" {
 test "trout keep to their own sides of an island, and go on swimming in deep water" {
   set_time_limit(2m)
 
-  var world = World(), school = School()
+  var world = World(), school = School(world)
   for _ in 0..30 { world.basin.carve(49.0, -8.0) }
   run(edit world, edit school, 100)
   expect world.lake.columns[49].depth() == 0
@@ -82,7 +82,7 @@ type Earthwork = heap(Across) | scoop(Across) | reshape(Shape)
 test "however the bed is carved, trout are in the water after every step" (works: [Earthwork; 3]) {
   set_time_limit(10m)
 
-  var world = World(), school = School()
+  var world = World(), school = School(world)
   for work in works {
     match work {
       :heap(x) => for _ in 0..30 { world.basin.carve(F64(x), -20.0) }

@@ -1,0 +1,60 @@
+// The world with all that follows it, and the changes that the page makes to them.
+import ../draw/chart { Chart }
+import ../draw/scene { Scene }
+import ../draw/stage { Stage }
+import ../sim/basin { Shape }
+import ../sim/world { World, step_seconds }
+import ./hand { Hand, Touch }
+import ./readings { Probe }
+
+pub type Order = touch(Touch) | set_sun(F64) | nudge_sun(F64) | gust(F64) | reshape(Shape)
+
+// `unspent` is the time that has passed but isn't yet enough for a step.
+pub type Session {
+  pub readonly world: World,
+  pub readonly scene: Scene,
+  pub readonly chart: Chart,
+  pub readonly hand: Hand,
+  unspent: F64 = step_seconds / 4.0,
+}
+  // No frame has a trout in the air or the ground, whatever a person does.
+  claim @scene.school.is_in(@world.lake)
+
+pub fn Session.new() -> Session {
+  world = World()
+  Session { scene: Scene(world), world, chart: Chart(), hand: Hand() }
+}
+
+pub fn Session.obey(edit self, wanted: Order, stage: Stage) {
+  match wanted {
+    :touch(touch) => @hand.follow(touch, edit @world, stage)
+    :set_sun(height) => @world.sun.move_to(height)
+    :nudge_sun(by) => @world.sun.move_to(@world.sun.height() + by)
+    :gust(speed) => @world.wind.blow_everywhere(speed)
+    :reshape(shape) => @world.basin.reshape(shape)
+  }
+}
+
+pub fn Session.advance(edit self, seconds: F64, is_held: Bool, stage: Stage) {
+  @hand.work(edit @world, stage)
+
+  // The bed can be carved while time stands still.
+  if seconds == 0.0 {
+    @world.basin.step(edit @world.lake)
+    @scene.follow_bed(@world)
+  }
+
+  @unspent += seconds
+  while @unspent >= step_seconds {
+    @unspent -= step_seconds
+    @world.step(is_sun_held: is_held or @hand.held == :sun)
+    @scene.step(@world)
+    @chart.step(@world)
+  }
+}
+
+pub fn Session.probe(self, stage: Stage) -> Probe? {
+  if @hand.held is not none { return none }
+  at = stage.to_cells(try @hand.at)
+  Probe { x: at.x, y: at.y, cell: try @world.cell_at(F64(at.x), F64(at.y)) }
+}
