@@ -46,6 +46,9 @@ pub fn World.step(edit self, is_sun_held: Bool = false) {
 
   claim @lake.columns.size == before.size
 
+  // So the lake's own claims, such as that every column overturns, apply to each step.
+  claim if succeeds { Lake.step called }
+
   // A lake that's frozen from shore to shore gains no oxygen, unless dry land is dug into. That
   // makes open water, which breathes.
   claim if is_sealed(before) and not has_new_water(before, @lake.columns) {
