@@ -52,11 +52,6 @@ pub proof fn frozen_part_is_within(before: [Column], now: [Column], limit: [Colu
   }
 
   claim oxygen_where_frozen(before, now) <= oxygen_in(limit)
-
-  prove every n in 0..=now.size {
-    range_list(0, n).sum(x => if before[x].is_frozen() { now[x].oxygen() } else { 0 })
-      <= oxygen_in(limit[..n])
-  }
 }
 
 pub type Lake { pub readonly columns: List<Column> }

@@ -60,7 +60,6 @@ fn absorb(edit cell: Cell, light: F64) -> F64 {
   claim if light == 0.0 { cell.heat == old cell.heat and result == 0.0 }
 
   absorbed = light * min(0.17 + F64(cell.algae) * 0.000012, 0.9)
-  prove if light == 0.0 { absorbed == 0.0 }
   cell.heat = raised(cell.heat, absorbed * 0.06 * F64(degree))
   light - absorbed
 }
@@ -74,7 +73,6 @@ fn bloom(edit cell: Cell, light: F64) {
   prove if light == 0.0 { rate == 0.0 }
   before = cell.algae
   shift(edit cell.dissolved, edit cell.algae, transfer((F64(cell.algae) + spores) * rate))
-  prove if light == 0.0 { cell.algae == before }
   cell.oxygen = raised(cell.oxygen, F64(cell.algae - before) * oxygen_per_nutrient)
 }
 

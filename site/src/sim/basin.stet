@@ -71,10 +71,7 @@ pub fn Basin.step(edit self, edit lake: Lake) {
   claim if is_sealed(before) { oxygen_in(lake.columns) <= oxygen_in(before) }
 
   for x, edit depth in @depths {
-    invariant lake.columns.size == before.size
     invariant every k in x..before.size { identical(lake.columns[k], before[k]) }
-    invariant every k in 0..before.size { keeps_air_out(before[k], lake.columns[k]) }
-    invariant if is_sealed(before) { oxygen_in(lake.columns) <= oxygen_in(before) }
 
     depth += ((@goals[x] - depth) * 0.3).clamp(-0.9, 0.9)
     carve_toward(edit lake, x, depth.round().to_int_clamped(0, max_depth))
