@@ -426,3 +426,16 @@ test "a ring shows where the spade would dig" {
   wait(70ms)
   expect colors_along(tab, 0.88, 0.92, 0.65, 36).any(is_pale)
 }
+
+test "a second finger on the earth doesn't turn a drag in the sky into a spade" {
+  set_time_limit(12m)
+
+  tab = open_paused_lake()
+  before = counted_nutrients(tab)
+  tab.finger_down(css(canvas), 300.0, 100.0)
+  tab.finger_down(css(canvas), 850.0, 300.0, finger: 2)
+  tab.finger_move(css(canvas), 320.0, 100.0)
+  wait(1s)
+  expect counted_nutrients(tab) == before
+  expect tab.texts(css(".hint")) == ["Drag the sun", "Drag the bed to carve"]
+}
