@@ -3,6 +3,7 @@ import browser
 import shading { Vec2, vec2 }
 import widgets/tabs
 import ./page/controls { Controls, Hints, LensTabs }
+import ./page/hand { Touch }
 import ./page/play
 import ./page/readings { Caption, Labels, Legend, Nutrients, ProbeLabel }
 import ./rules/lake { Lake }
@@ -26,6 +27,8 @@ task run_lake {
 fn place_of(event: PointerEvent) -> Vec2 {
   vec2(F32(event.x / max(event.width, 1.0)), F32(event.y / max(event.height, 1.0)))
 }
+
+fn touch(event: PointerEvent, kind: Touch) { play.order(:touch(event.id, kind)) }
 
 view Page() {
   <main class="dark" on.keydown={controls.press(event)}>
@@ -52,11 +55,11 @@ view Picture() {
       aria-label="A cutaway lake. Drag the sun to change the season, drag across the water to make wind, or drag the lake's bed to carve it."
       data-tool={play.tool?.name}
       on.mount={@screen = element}
-      on.pointerdown={if event.button == 0 { play.order(:touch(:press(place_of(event)))) }}
-      on.pointermove={play.order(:touch(:move(place_of(event))))}
-      on.pointerup={play.order(:touch(:release))}
-      on.pointerleave={play.order(:touch(:leave))}
-      on.pointercancel={play.order(:touch(:leave))}
+      on.pointerdown={if event.button == 0 { touch(event, :press(place_of(event))) }}
+      on.pointermove={touch(event, :move(place_of(event)))}
+      on.pointerup={touch(event, :release)}
+      on.pointerleave={touch(event, :leave)}
+      on.pointercancel={touch(event, :leave)}
     ></canvas>
     if play.survey?.sounding is some(sounding) { <Labels sounding={sounding}/> }
     if play.has_gpu == true { <Hints/> }

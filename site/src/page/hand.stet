@@ -12,11 +12,13 @@ pub type Touch = press(Vec2) | move(Vec2) | release | leave
 const sun_reach: F32 = 7
 const bed_reach = 2.0
 
-// `at` is in the picture's units. `to_sun` goes from the last press to the sun's center, so that
-// the sun doesn't jump when it's caught by its edge.
+// `at` is in the picture's units, and `holder` is the pointer that made the last press. `to_sun`
+// goes from that press to the sun's center, so that the sun doesn't jump when it's caught by its
+// edge.
 pub type Hand {
   pub readonly at: Vec2? = none,
   pub readonly held: Tool? = none,
+  holder: Int = 0,
   to_sun: Vec2 = Vec2.zero(),
 }
 
@@ -31,10 +33,18 @@ pub fn Hand.tool(self, world: World, stage: Stage) -> Tool? {
   if cells.y > world.basin.depth_at(cells.x) - bed_reach { :spade } else { :wind }
 }
 
-pub fn Hand.follow(edit self, touch: Touch, edit world: World, stage: Stage) {
+// Each finger, pen or mouse has its own number as `pointer`.
+pub fn Hand.follow(edit self, pointer: Int, touch: Touch, edit world: World, stage: Stage) {
+  // A drag belongs to the pointer that began it. Until it ends, no other one does anything.
+  claim if old @held is none and @held is not none { @holder == pointer }
+  claim if old @held is not none { @holder == old @holder }
+  claim if old @held is not none and pointer != old @holder {
+    identical(self, old self) and identical(world, old world)
+  }
+
   match touch {
     :press(uv) => {
-      (@at, @held) = (uv * stage.size, none)
+      (@at, @held, @holder) = (uv * stage.size, none, pointer)
       @held = @tool(world, stage)
       @to_sun = stage.sun_place(F32(world.sun.height())) - uv * stage.size
     }

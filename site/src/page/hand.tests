@@ -6,7 +6,7 @@ fn in_lake(x: F32, y: F32) -> Vec2 { window.from_cells(vec2(x, y)) / window.size
 
 fn dragged(from: Vec2, to: Vec2) -> World {
   var world = World(), hand = Hand()
-  for touch in [Touch.press(from), :move(to)] { hand.follow(touch, edit world, window) }
+  for touch in [Touch.press(from), :move(to)] { hand.follow(1, touch, edit world, window) }
   for _ in 0..60 {
     hand.work(edit world, window)
     world.basin.step(edit world.lake)
@@ -38,7 +38,7 @@ test "the sun follows a drag, wherever on it that starts" {
 test "moving without pressing does nothing" {
   var world = World(), hand = Hand()
   for touch in [Touch.press(in_lake(50, 5)), :release, :move(in_lake(20, 30))] {
-    hand.follow(touch, edit world, window)
+    hand.follow(1, touch, edit world, window)
   }
 
   hand.work(edit world, window)

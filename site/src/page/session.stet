@@ -7,7 +7,12 @@ import ../sim/world { World, step_seconds }
 import ./hand { Hand, Touch }
 import ./readings { Probe }
 
-pub type Order = touch(Touch) | set_sun(F64) | nudge_sun(F64) | gust(F64) | reshape(Shape)
+pub type Order =
+  | touch(pointer: Int, touch: Touch)
+  | set_sun(F64)
+  | nudge_sun(F64)
+  | gust(F64)
+  | reshape(Shape)
 
 // `unspent` is the time that has passed but isn't yet enough for a step.
 pub type Session {
@@ -27,7 +32,7 @@ pub fn Session.new() -> Session {
 
 pub fn Session.obey(edit self, wanted: Order, stage: Stage) {
   match wanted {
-    :touch(touch) => @hand.follow(touch, edit @world, stage)
+    :touch(pointer, touch) => @hand.follow(pointer, touch, edit @world, stage)
     :set_sun(height) => @world.sun.move_to(height)
     :nudge_sun(by) => @world.sun.move_to(@world.sun.height() + by)
     :gust(speed) => @world.wind.blow_everywhere(speed)

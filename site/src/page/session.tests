@@ -28,7 +28,7 @@ fn place(at: [i8; 2]) -> shading.Vec2 { vec2(F32(at[0]), F32(at[1])) / 100 }
 
 fn orders_for(play: Play) -> List<Order> {
   match play {
-    :drag(from, to) => [:touch(:press(place(from).abs())), :touch(:move(place(to)))]
+    :drag(from, to) => [:touch(1, :press(place(from).abs())), :touch(1, :move(place(to)))]
     :set_sun(height) => [:set_sun(F64(height) / 255.0)]
     :gust(speed) => [:gust(F64(speed) / 100.0)]
     :reshape(shape) => [:reshape(shape)]
