@@ -42,6 +42,7 @@ pub fn Hand.follow(edit self, pointer: Int, touch: Touch, edit world: World, sta
     identical(self, old self) and identical(world, old world)
   }
 
+  if @held is not none and pointer != @holder { return }
   match touch {
     :press(uv) => {
       (@at, @held, @holder) = (uv * stage.size, none, pointer)
