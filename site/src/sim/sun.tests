@@ -30,3 +30,19 @@ test "the sun goes where it's put, and carries on in the same direction" {
   sun.move_to(-7.0)
   expect sun.date == 0.0
 }
+
+// The heights run from below the sun's track to above it, as a drag's do.
+test "however the sun is moved or held, the air never cools in spring or warms in fall" (
+  moves: [(i8, Bool); 5],
+) {
+  var sun = Sun(0.56)
+  for (place, is_held) in moves {
+    sun.move_to(0.5 + F64(place) / 200.0)
+    for _ in 0..300 {
+      before = sun.air()
+      sun.step(is_held)
+      if sun.season() == :spring { expect sun.air() >= before }
+      if sun.season() == :fall { expect sun.air() <= before }
+    }
+  }
+}
