@@ -21,7 +21,7 @@ pub fn Season.step(edit self, world: World) {
 
   warmth = world.sun.warmth
   @leaves += (((warmth - 0.3) / 0.3).clamp(0.0, 1.0) - @leaves) * seconds
-  turning = if world.sun.is_rising() { 0.0 } else { ((0.92 - warmth) / 0.25).clamp(0.0, 1.0) }
+  turning = if world.sun.is_warming() { 0.0 } else { ((0.92 - warmth) / 0.25).clamp(0.0, 1.0) }
   @autumn += (turning - @autumn) * seconds * 0.6
 }
 

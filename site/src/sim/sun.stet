@@ -21,7 +21,8 @@ fn height_on(date: F64) -> F64 { (1.0 - (date * tau).cos()) / 2.0 }
 // The height at noon, from 0.0 in midwinter to 1.0 in midsummer.
 pub fn Sun.height(self) -> F64 { height_on(@date) }
 
-pub fn Sun.is_rising(self) -> Bool { @date < 0.5 }
+// This tells spring from fall. The date can't, since a drag moves it and leaves the warmth behind.
+pub fn Sun.is_warming(self) -> Bool { @height() > @warmth }
 
 pub fn Sun.light(self) -> F64 { 0.15 + 0.85 * @height() }
 
@@ -36,7 +37,7 @@ pub fn Sun.air(self) -> F64 {
 pub fn Sun.season(self) -> Season {
   if @warmth < 0.25 { return :winter }
   if @warmth > 0.78 { return :summer }
-  if @is_rising() { :spring } else { :fall }
+  if @is_warming() { :spring } else { :fall }
 }
 
 pub fn Sun.step(edit self, is_held: Bool) {
