@@ -439,3 +439,22 @@ test "a second finger on the earth doesn't turn a drag in the sky into a spade" 
   expect counted_nutrients(tab) == before
   expect tab.texts(css(".hint")) == ["Drag the sun", "Drag the bed to carve"]
 }
+
+const slider = "Height of the sun"
+
+fn sun_notch(tab: BrowserTab) -> Int { tab.value(slider).to_int() else panic("not a number") }
+
+test "a slider that's dragged down slowly still leaves the sun sinking" {
+  set_time_limit(12m)
+
+  tab = open_undrawn_lake()
+  tab.point_at(slider, 50.0, 8.0)
+  tab.pointer_down()
+  wait(3s)
+  tab.point_at(slider, 48.0, 8.0)
+  wait(140ms)
+  tab.pointer_up()
+  left_at = sun_notch(tab)
+  wait(2s)
+  expect sun_notch(tab) < left_at
+}
