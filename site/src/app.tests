@@ -458,3 +458,34 @@ test "a slider that's dragged down slowly still leaves the sun sinking" {
   wait(2s)
   expect sun_notch(tab) < left_at
 }
+
+// Each grip has a place where the half-risen sun is caught, and the way to move to raise it.
+test "however the sun is dragged, it waits for the pointer and then carries on the same way" {
+  set_time_limit(12m)
+
+  tab = open_undrawn_lake()
+  box = tab.bounding_box(css(canvas))
+  (grip, x, y, across, down) = each(
+    (css(canvas), 0.76 * box.width, 0.143 * box.height, 0.0, -8.0),
+    (slider, 48.0, 8.0, 8.0, 0.0),
+  )
+  way = each(-1.0, 1.0)
+  tab.type(slider, "25")
+  wait(140ms)
+  tab.point_at(grip, x, y)
+  tab.pointer_down()
+
+  // A hand strays, so this ends well off the slider.
+  tab.point_at(grip, x + across * way + down * 5.0, y + down * way - across * 5.0)
+  wait(200ms)
+  left_at = sun_notch(tab)
+  expect F64(left_at - 25) * way > 0.0
+
+  // A slider that's held shows where the pointer is, so this reads the sun just after it's let go.
+  wait(2s)
+  tab.pointer_up()
+  wait(140ms)
+  expect (sun_notch(tab) - left_at).abs() <= 1
+  wait(1500ms)
+  expect F64(sun_notch(tab) - left_at) * way > 0.0
+}
