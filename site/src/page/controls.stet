@@ -79,6 +79,10 @@ pub view Controls() {
         max="50"
         value={play.sun_notch}
         on.input={play.set_sun_notch(value)}
+        on.pointerdown={play.hold_slider(event.button == 0)}
+        on.pointerup={play.hold_slider(false)}
+        on.pointerleave={play.hold_slider(false)}
+        on.pointercancel={play.hold_slider(false)}
       />
     </label>
     <Button does={:hold_sun} icon={icons.lock} is_on={play.is_sun_held}/>

@@ -27,6 +27,9 @@ pub var pace = Pace.normal
 pub var is_sun_held = false
 pub var sun_notch = 0
 
+// The date waits while the slider is held, or the sun would pass the pointer and be dragged back.
+var is_slider_held = false
+
 pub var has_gpu: Bool? = none
 
 // The tool under the pointer, which sets the cursor, and those that have been used.
@@ -48,6 +51,8 @@ pub fn toggle_pace(wanted: Pace) {
 }
 
 pub fn toggle_hold() { @is_sun_held = not @is_sun_held }
+
+pub fn hold_slider(is_held: Bool) { @is_slider_held = is_held }
 
 pub fn set_sun_notch(notch: Int) {
   @sun_notch = notch
@@ -82,7 +87,7 @@ pub fn run(canvas: HTMLCanvasElement, chart_canvas: HTMLCanvasElement) {
     for wanted in replace(edit @orders, []) { session.obey(wanted, stage) }
     if @has_gpu != true { continue }
 
-    session.advance(seconds * @pace.speed, @is_sun_held, stage)
+    session.advance(seconds * @pace.speed, @is_sun_held or @is_slider_held, stage)
     publish(session, stage)
     session.scene.draw(canvas, session.world, session.hand, @lens)
     if now >= next_survey {
