@@ -92,10 +92,16 @@ pub data Probe { x: F32, y: F32, cell: Cell }
 pub view ProbeLabel(probe: Probe) {
   <Label class="probe" x={probe.x} y={probe.y}>
     <b>"{probe.y.ceil().to_fixed(0)} m down"</b>
-    <span>"{probe.cell.celsius().to_fixed(1)} °C"</span>
-    <span>"{probe.cell.oxygen_per_liter().to_fixed(1)} mg/L oxygen"</span>
-    <span>{advice(habitat.verdict(probe.cell))}</span>
+    for k, line in findings(probe.cell) key k { <span>{line}</span> }
   </Label>
+}
+
+fn findings(cell: Cell) -> List<Text> {
+  [
+    "{cell.celsius().to_fixed(1)} °C",
+    "{cell.oxygen_per_liter().to_fixed(1)} mg/L oxygen",
+    advice(habitat.verdict(cell)),
+  ]
 }
 
 table advice(verdict: Verdict) -> Str {

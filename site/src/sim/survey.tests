@@ -1,4 +1,7 @@
+import ../rules/amount { degree, milligram }
 import ../rules/column { column_at }
+import ../rules/lake { Lake }
+import ./basin
 
 test "the phase follows from the deepest column and the air" {
   expect phase_of(column_at([]), 20.0) == :dry
@@ -16,4 +19,19 @@ test "in summer the trout have the middle rows, and about half the lake" {
   expect sounding.depth == 35
   expect sounding.trout_rows == List.filled_by(16, k => k + 8)
   expect 45 <= survey.trout_percent <= 55
+}
+
+// The deep lake, with oxygen in only this many of its top rows.
+fn fresh_down_to(rows: Int) -> World {
+  world = World()
+  layers = List.filled_by(basin.max_depth, row => Cell {
+    heat: 6 * degree,
+    oxygen: if row < rows { 9 * milligram } else { 0 },
+  })
+
+  World { ..world, lake: Lake(world.basin.cell_depths(), layers) }
+}
+
+test "a lake whose very bottom is stale doesn't all suit trout" {
+  expect [0, 34, 35].map(rows => Survey(fresh_down_to(rows)).trout_percent) == [0, 99, 100]
 }
