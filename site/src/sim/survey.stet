@@ -22,6 +22,13 @@ pub data Survey {
 }
 
 pub fn Survey.new(world: World) -> Survey {
+  spec good = world.lake.columns.sum(column => column.cells.count(suits_trout))
+  spec all = world.lake.columns.sum(column => column.depth())
+
+  // The share is right to within a point, and it says none or all only if that's so.
+  claim if 0 < good <= all { (result.trout_percent * all - good * 100).abs() < all }
+  claim (result.trout_percent == 0) == (good == 0)
+  claim if result.trout_percent == 100 { good >= all }
   claim result.nutrients.is_true_of(world.lake.columns)
   claim result.nutrients.water + result.nutrients.algae + result.nutrients.mud == 60_000_000
 
