@@ -97,9 +97,10 @@ pub view ProbeLabel(probe: Probe) {
 }
 
 fn findings(cell: Cell) -> List<Text> {
+  shown = habitat.to_tenths(cell)
   [
-    "{cell.celsius().to_fixed(1)} °C",
-    "{cell.oxygen_per_liter().to_fixed(1)} mg/L oxygen",
+    "{shown.celsius().to_fixed(1)} °C",
+    "{shown.oxygen_per_liter().to_fixed(1)} mg/L oxygen",
     advice(habitat.verdict(cell)),
   ]
 }

@@ -24,6 +24,19 @@ pub fn suits_trout(cell: Cell) -> Bool {
   verdict(cell) == :good
 }
 
+// The water to a tenth of a degree and of a milligram, for showing beside its verdict. Rounding to
+// the nearest could take it back across a limit.
+pub fn to_tenths(cell: Cell) -> Cell {
+  claim verdict(result) == verdict(cell)
+
+  (heat_step, oxygen_step) = (degree / 10, milligram / 10)
+  Cell {
+    ..cell,
+    heat: cell.heat.ceil_div(heat_step) * heat_step,
+    oxygen: cell.oxygen / oxygen_step * oxygen_step,
+  }
+}
+
 // How far the water is inside the nearer of the two limits, and negative outside them. It's in
 // oxygen's units, with two degrees counting as one milligram.
 pub fn margin(cell: Cell) -> Int {

@@ -40,9 +40,14 @@ pub fn Survey.new(world: World) -> Survey {
     air: world.sun.air(),
     phase: phase_of(columns[x], world.sun.air()),
     sounding: sound(columns[x], x),
-    trout_percent: (good_cells * 100).ceil_div(max(columns.sum(column => column.depth()), 1)),
+    trout_percent: percent(good_cells, columns.sum(column => column.depth())),
     nutrients: world.lake.tally(),
   }
+}
+
+fn percent(part: Int, whole: Int) -> Int {
+  if part == 0 { return 0 }
+  if part >= whole { 100 } else { (part * 100 / whole).clamp(1, 99) }
 }
 
 fn sound(column: Column, x: Int) -> Sounding? {
