@@ -35,3 +35,33 @@ fn fresh_down_to(rows: Int) -> World {
 test "a lake whose very bottom is stale doesn't all suit trout" {
   expect [0, 34, 35].map(rows => Survey(fresh_down_to(rows)).trout_percent) == [0, 99, 100]
 }
+
+fn hold_sun_at(edit world: World, height: F64, steps: Int) {
+  world.sun.move_to(height)
+  for _ in 0..steps { world.step(is_sun_held: true) }
+}
+
+test "a lake isn't called sealed while part of it is open, or stirred while most of it is ice" {
+  set_time_limit(10m)
+
+  var world = World()
+  hold_sun_at(edit world, 0.0, 1500)
+  expect Survey(world).phase == :frozen
+
+  var dug = copy world
+  for _ in 0..30 { dug.basin.carve(4.0, 6.0) }
+  hold_sun_at(edit dug, 0.0, 10)
+  expect Survey(dug).phase != :frozen
+
+  hold_sun_at(edit world, 1.0, 240)
+  expect 42 < world.lake.columns.count(column => column.is_frozen()) < 83
+  expect Survey(world).phase is not :frozen | :turning_over
+}
+
+test "layers that are wearing away in a mild fall aren't said to be forming" {
+  set_time_limit(10m)
+
+  var world = World()
+  hold_sun_at(edit world, 0.7, 1000)
+  expect Survey(world).phase == :layered
+}
