@@ -2,7 +2,7 @@
 import ../rules/cell { Cell }
 import ../rules/column { Column }
 import ../rules/habitat { suits_trout }
-import ../rules/lake { Tally }
+import ../rules/lake { Tally, is_sealed }
 import ./sun { Season }
 import ./world { World }
 
@@ -24,6 +24,17 @@ pub data Survey {
 pub fn Survey.new(world: World) -> Survey {
   spec good = world.lake.columns.sum(column => column.cells.count(suits_trout))
   spec all = world.lake.columns.sum(column => column.depth())
+  spec wet = world.lake.columns.count(column => column.depth() > 0)
+  spec iced = world.lake.columns.count(column => column.is_frozen())
+
+  // The caption says that no oxygen gets in just when the ice runs from shore to shore.
+  claim result.phase == :dry or (result.phase == :frozen) == is_sealed(world.lake.columns)
+
+  // It never has the wind stirring a lake that's mostly ice, or the top warming in colder air.
+  claim if result.phase is :turning_over | :mixed { iced * 2 <= wet }
+  claim if result.phase == :warming {
+    result.sounding is some(sounding) and sounding.top.celsius() <= result.air
+  }
 
   // The share is right to within a point, and it says none or all only if that's so.
   claim if 0 < good <= all { (result.trout_percent * all - good * 100).abs() < all }
