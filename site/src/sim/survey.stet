@@ -6,7 +6,7 @@ import ../rules/lake { Tally, is_sealed }
 import ./sun { Season }
 import ./world { World }
 
-pub type Phase = warming | layered | cooling | turning_over | mixed | frozen | dry
+pub type Phase = warming | layered | cooling | turning_over | mixed | partly_frozen | frozen | dry
 
 // The deepest column, which is at `x`. `trout_rows` are those whose water suits trout.
 pub data Sounding { x: Int, depth: Int, top: Cell, bottom: Cell, trout_rows: List<Int> }
@@ -49,7 +49,7 @@ pub fn Survey.new(world: World) -> Survey {
   Survey {
     season: world.sun.season(),
     air: world.sun.air(),
-    phase: phase_of(columns[x], world.sun.air()),
+    phase: phase_of(columns, x, world.sun.air()),
     sounding: sound(columns[x], x),
     trout_percent: percent(good_cells, columns.sum(column => column.depth())),
     nutrients: world.lake.tally(),
@@ -82,14 +82,19 @@ fn sound(column: Column, x: Int) -> Sounding? {
 const layering = 3.0
 const firm_layering = 9.0
 
-fn phase_of(column: Column, air: F64) -> Phase {
+// The ice is judged over the whole lake, and the layers by the deepest column, which is at `x`.
+fn phase_of(columns: [Column], x: Int, air: F64) -> Phase {
+  column = columns[x]
   if column.depth() == 0 { return :dry }
-  if column.is_frozen() { return :frozen }
+  if columns.all(other => other.is_frozen() or other.depth() == 0) { return :frozen }
+  iced = columns.count(other => other.is_frozen())
+  if iced * 2 > columns.count(other => other.depth() > 0) { return :partly_frozen }
+
   (top, bottom) = (column.cells[0].celsius(), column.cells[column.depth() - 1].celsius())
   if top - bottom < layering {
     return if column.depth() > 12 { :turning_over } else { :mixed }
   }
 
   if air < top - 3.0 { return :cooling }
-  if top - bottom < firm_layering { :warming } else { :layered }
+  if top - bottom < firm_layering and top <= air { :warming } else { :layered }
 }

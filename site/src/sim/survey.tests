@@ -4,13 +4,13 @@ import ../rules/lake { Lake }
 import ./basin
 
 test "the phase follows from the deepest column and the air" {
-  expect phase_of(column_at([]), 20.0) == :dry
-  expect phase_of(Column { ..column_at([0.0, 4.0]), ice: 1 }, -5.0) == :frozen
-  expect phase_of(column_at([9.0, 4.0]), 12.0) == :warming
-  expect phase_of(column_at([22.0, 6.0]), 24.0) == :layered
-  expect phase_of(column_at([12.0, 6.0]), 5.0) == :cooling
-  expect phase_of(column_at([6.0; 30]), 2.0) == :turning_over
-  expect phase_of(column_at([22.0; 5]), 24.0) == :mixed
+  expect phase_of([column_at([])], 0, 20.0) == :dry
+  expect phase_of([Column { ..column_at([0.0, 4.0]), ice: 1 }], 0, -5.0) == :frozen
+  expect phase_of([column_at([9.0, 4.0])], 0, 12.0) == :warming
+  expect phase_of([column_at([22.0, 6.0])], 0, 24.0) == :layered
+  expect phase_of([column_at([12.0, 6.0])], 0, 5.0) == :cooling
+  expect phase_of([column_at([6.0; 30])], 0, 2.0) == :turning_over
+  expect phase_of([column_at([22.0; 5])], 0, 24.0) == :mixed
 }
 
 test "in summer the trout have the middle rows, and about half the lake" {
@@ -51,11 +51,11 @@ test "a lake isn't called sealed while part of it is open, or stirred while most
   var dug = copy world
   for _ in 0..30 { dug.basin.carve(4.0, 6.0) }
   hold_sun_at(edit dug, 0.0, 10)
-  expect Survey(dug).phase != :frozen
+  expect Survey(dug).phase == :partly_frozen
 
   hold_sun_at(edit world, 1.0, 240)
   expect 42 < world.lake.columns.count(column => column.is_frozen()) < 83
-  expect Survey(world).phase is not :frozen | :turning_over
+  expect Survey(world).phase == :partly_frozen
 }
 
 test "layers that are wearing away in a mild fall aren't said to be forming" {
