@@ -8,25 +8,25 @@ import ../rules/lake { Tally }
 import ../sim/survey { Phase, Sounding, Survey }
 
 table headline(phase: Phase) -> Str {
-  :warming      => "Layers are forming"
-  :layered      => "The layers are locked apart"
-  :cooling      => "The top layer is sinking"
-  :turning_over => "The lake turns over"
-  :mixed        => "Too shallow for layers"
+  :warming       => "Layers are forming"
+  :layered       => "The layers are locked apart"
+  :cooling       => "The top layer is sinking"
+  :turning_over  => "The lake turns over"
+  :mixed         => "Too shallow for layers"
   :partly_frozen => "Ice covers part of the lake"
-  :frozen       => "Sealed under ice"
-  :dry          => "The lake is gone"
+  :frozen        => "Sealed under ice"
+  :dry           => "The lake is gone"
 }
 
 table explanation(phase: Phase) -> Str {
-  :warming      => "The sun warms the top, which makes it lighter and harder for the wind to push down."
-  :layered      => "Warm water floats on cold, so fresh oxygen can't get down to where dead algae rot."
-  :cooling      => "Chilled water is heavier. It drops from the surface and wears the cold layer away."
-  :turning_over => "Top and bottom weigh about the same, so the wind takes oxygen down and brings nutrients up."
-  :mixed        => "The wind stirs right to the bottom, so there's no cold water to hide in on a hot day."
+  :warming       => "The sun warms the top, which makes it lighter and harder for the wind to push down."
+  :layered       => "Warm water floats on cold, so fresh oxygen can't get down to where dead algae rot."
+  :cooling       => "Chilled water is heavier. It drops from the surface and wears the cold layer away."
+  :turning_over  => "Top and bottom weigh about the same, so the wind takes oxygen down and brings nutrients up."
+  :mixed         => "The wind stirs right to the bottom, so there's no cold water to hide in on a hot day."
   :partly_frozen => "No oxygen passes through the ice, but some still gets in where the water is open."
-  :frozen       => "Water is heaviest at 4 °C, so the coldest stays on top. No oxygen gets in until the thaw."
-  :dry          => "Its nutrients are all in the ground. Drag through the earth to dig a new one."
+  :frozen        => "Water is heaviest at 4 °C, so the coldest stays on top. No oxygen gets in until the thaw."
+  :dry           => "Its nutrients are all in the ground. Drag through the earth to dig a new one."
 }
 
 pub view Caption(survey: Survey) {

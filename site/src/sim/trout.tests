@@ -93,3 +93,29 @@ test "however the bed is carved, trout are in the water after every step" (works
     run(edit world, edit school, 45)
   }
 }
+
+// Levels the bed at a depth, lets the trout settle, and then watches them for ten seconds.
+fn expect_trout_to_roam(depth: F64) {
+  var world = World(), school = School(world)
+  for _ in 0..30 {
+    for x in 10..86 { world.basin.carve(F64(x), depth) }
+  }
+
+  run(edit world, edit school, 300)
+  var swum = List.filled(school_size, 0.0)
+  for _ in 0..600 {
+    before = school.fish.map(trout => trout.at.x)
+    run(edit world, edit school, 1)
+    for k, trout in school.fish { swum[k] += (trout.at.x - before[k]).abs() }
+  }
+
+  places = school.fish.map(trout => trout.at.x).sorted()
+  expect places[school_size - 1] - places[0] > 15.0
+  expect swum.all(distance => distance > 5.0)
+}
+
+test "trout don't pile up in a lake that's all shallows" {
+  set_time_limit(2m)
+
+  expect_trout_to_roam(2.5)
+}
