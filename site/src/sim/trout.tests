@@ -119,3 +119,9 @@ test "trout don't pile up in a lake that's all shallows" {
 
   expect_trout_to_roam(2.5)
 }
+
+test "trout spread out and keep swimming in a lake of any depth" {
+  set_time_limit(10m)
+
+  expect_trout_to_roam(each(0.7, 1.5, 3.2, 4.0, 6.5, 15.0))
+}
