@@ -88,13 +88,26 @@ fn comfort(world: World, at: Point) -> F64 {
   min(F64(margin(cell)) / F64(milligram), 0.7)
 }
 
+// The deepest place on a trout's own side of any land.
+fn deepest_place(world: World, at: Point) -> F64 {
+  F64(shore.deepest_within_reach(world.lake, world.basin.depths, column_of(at.x))) + 0.5
+}
+
+// The share of their usual room, from the surface and the bed, that trout keep in this pool. In a
+// shallow one they make do with less, or there'd be nowhere to swim.
+fn room(world: World, at: Point) -> F64 {
+  min(world.basin.depth_at(deepest_place(world, at)) / 6.0, 1.0)
+}
+
 // The best of a few places in sight. A fish that's in bad water looks farther up and down.
 fn choose_goal(world: World, from: Point, edit chance: random.Rng) -> Point {
-  reach = vec2(64.0, if comfort(world, from) < 0.0 { 30.0 } else { 9.0 })
+  share = room(world, from)
+  reach = vec2(64.0, share * (if comfort(world, from) < 0.0 { 30.0 } else { 9.0 }))
   var best = from, best_comfort = comfort(world, from) - 0.3
   for _ in 0..12 {
     goal = from + vec2(chance.float() - 0.5, chance.float() - 0.5).times(reach)
-    if goal.y > 2.0 and comfort(world, goal) > best_comfort and is_in_sight(world, from, goal) {
+    is_clear = goal.y > 2.0 * share and is_in_sight(world, from, goal, 1.5 * share)
+    if is_clear and comfort(world, goal) > best_comfort {
       (best, best_comfort) = (goal, comfort(world, goal))
     }
   }
@@ -102,10 +115,10 @@ fn choose_goal(world: World, from: Point, edit chance: random.Rng) -> Point {
   best
 }
 
-fn is_in_sight(world: World, from: Point, to: Point) -> Bool {
+fn is_in_sight(world: World, from: Point, to: Point, clearance: F64) -> Bool {
   [0.25, 0.5, 0.75, 1.0].all(share => {
     at = from.mix(to, share)
-    at.y < world.basin.depth_at(at.x) - 1.5
+    at.y < world.basin.depth_at(at.x) - clearance
   })
 }
 
@@ -129,13 +142,11 @@ fn Trout.give_way_to(edit self, other: Point) {
   if gap.y != 0.0 and gap.x.abs() < 4.0 and gap.y.abs() < 1.4 { @at.y += gap.y.sign() * 0.012 }
 }
 
-// A fish in the shallows gives up its goal, and slips off toward the deepest place on its own side
-// of any land.
+// A fish in the shallows gives up its goal, and slips off toward deeper water.
 fn Trout.leave_shallows(edit self, world: World) {
-  column = column_of(@at.x)
-  if world.basin.depth_at(@at.x) >= 3.0 or not is_wet(world.lake, column) { return }
-  deepest = shore.deepest_within_reach(world.lake, world.basin.depths, column)
-  @at.x += (F64(deepest) + 0.5 - @at.x).clamp(-0.5, 0.5)
+  if not is_wet(world.lake, column_of(@at.x)) { return }
+  if world.basin.depth_at(@at.x) >= 3.0 * room(world, @at) { return }
+  @at.x += (deepest_place(world, @at) - @at.x).clamp(-0.5, 0.5)
   @goal = @at
 }
 

@@ -94,16 +94,18 @@ test "however the bed is carved, trout are in the water after every step" (works
   }
 }
 
-// Levels the bed at a depth, lets the trout settle, and then watches them for ten seconds.
-fn expect_trout_to_roam(depth: F64) {
+// Levels the bed at a depth, lets the trout settle, and then watches them for 15 seconds.
+// They're sluggish under a high sun, which makes a shallow lake too warm for them.
+fn expect_trout_to_roam(depth: F64, is_warm: Bool) {
   var world = World(), school = School(world)
+  if not is_warm { world.sun.move_to(0.5) }
   for _ in 0..30 {
     for x in 10..86 { world.basin.carve(F64(x), depth) }
   }
 
   run(edit world, edit school, 300)
   var swum = List.filled(school_size, 0.0)
-  for _ in 0..600 {
+  for _ in 0..900 {
     before = school.fish.map(trout => trout.at.x)
     run(edit world, edit school, 1)
     for k, trout in school.fish { swum[k] += (trout.at.x - before[k]).abs() }
@@ -111,17 +113,17 @@ fn expect_trout_to_roam(depth: F64) {
 
   places = school.fish.map(trout => trout.at.x).sorted()
   expect places[school_size - 1] - places[0] > 15.0
-  expect swum.all(distance => distance > 5.0)
+  expect swum.all(distance => distance > (if is_warm { 5.0 } else { 10.0 }))
 }
 
 test "trout don't pile up in a lake that's all shallows" {
   set_time_limit(2m)
 
-  expect_trout_to_roam(2.5)
+  expect_trout_to_roam(2.5, true)
 }
 
 test "trout spread out and keep swimming in a lake of any depth" {
   set_time_limit(10m)
 
-  expect_trout_to_roam(each(0.7, 1.5, 3.2, 4.0, 6.5, 15.0))
+  expect_trout_to_roam(each(0.7, 1.5, 3.2, 4.0, 6.5, 15.0), each(false, true))
 }
