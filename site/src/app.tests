@@ -489,3 +489,21 @@ test "however the sun is dragged, it waits for the pointer and then carries on t
   wait(1500ms)
   expect F64(sun_notch(tab) - left_at) * way > 0.0
 }
+
+test "on a phone, the readings of a hole by either bank stay in the picture" {
+  set_time_limit(12m)
+
+  tab = open_paused_lake()
+  tab.resize(360, 740)
+  wait(200ms)
+  across = each(0.11, 0.89)
+  drag(tab, (across, 0.8), (across, 0.97))
+  wait(3s)
+  box = tab.bounding_box(css(canvas))
+  tab.point_at(css(canvas), across * box.width, 0.5 * box.height)
+  wait(140ms)
+  expect tab.count(css(".probe")) == 1
+  for label in tab.bounding_boxes(css(".label")) {
+    expect box.x <= label.x and label.x + label.width <= box.x + box.width
+  }
+}
