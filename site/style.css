@@ -17,11 +17,14 @@ main { position: relative; display: grid; grid-template: minmax(0, 1fr) auto / m
 .label, .hint {
   position: absolute; translate: -50% -50%; padding: 0.1rem 0.6rem; border-radius: 1rem;
   font-size: 0.78rem; font-variant-numeric: tabular-nums; white-space: nowrap;
-  background: #08182e80; pointer-events: none; transition: left 0.6s, top 0.6s;
+  background: #08182e80; pointer-events: none; transition: left 0.6s, top 0.6s, translate 0.6s;
 }
+
+/* A label slides back by the same share of its width, so that it can't leave the picture. */
+.label { left: var(--across); translate: calc(-1 * var(--across)) -50%; }
 .label.trout { color: var(--gold); }
 .label.probe {
-  display: grid; translate: -50% calc(-100% - 1rem); padding: 0.4rem 0.7rem; border-radius: 0.5rem;
+  display: grid; translate: calc(-1 * var(--across)) calc(-100% - 1rem); padding: 0.4rem 0.7rem; border-radius: 0.5rem;
   background: #08182ee0; transition: none;
 }
 

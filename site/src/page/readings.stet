@@ -118,7 +118,7 @@ view Label(x: F32, y: F32, children: view(), ...div) {
   // A square stage is 100 units on each side, so its places are percentages.
   place = Stage(1, 1).from_cells(vec2(x, y))
 
-  <div class="label" style.left="{place.x.round_to(1)}%" style.top="{place.y.round_to(1)}%" ...>
+  <div class="label" style.--across="{place.x.round_to(1)}%" style.top="{place.y.round_to(1)}%" ...>
     children()
   </div>
 }
