@@ -507,3 +507,13 @@ test "on a phone, the readings of a hole by either bank stay in the picture" {
     expect box.x <= label.x and label.x + label.width <= box.x + box.width
   }
 }
+
+test "a key that's held down flips its switch just once" {
+  (key, switch) = each(("p", "Pause"), ("f", "Fast forward"), ("h", "Hold the season"))
+  tab = open_tab("/")
+  tab.key_down(key)
+  for _ in 0..3 {
+    tab.key_repeat(key)
+    expect tab.attribute(switch, "aria-pressed") == "true"
+  }
+}
