@@ -39,7 +39,9 @@ var listener = Listener()
 var shows_help = false
 
 pub fn press(key: KeyEvent) {
-  if @listener.press(key, commands) is some(wanted) { perform(wanted) }
+  wanted = @listener.press(key, commands) else return
+  is_switch = wanted is :hold_sun | :pause | :hurry
+  if not (is_switch and key.repeat) { perform(wanted) }
 }
 
 fn perform(wanted: Action) {
