@@ -517,3 +517,43 @@ test "a key that's held down flips its switch just once" {
     expect tab.attribute(switch, "aria-pressed") == "true"
   }
 }
+
+test "a finger that rests on the water reads it, until it starts to drag" {
+  set_time_limit(12m)
+
+  tab = open_paused_lake()
+  box = tab.bounding_box(css(canvas))
+  (x, y) = (box.width / 2.0, (0.42 + 15.5 / 40.0 * 0.55) * box.height)
+  tab.finger_down(css(canvas), x, y)
+  tab.finger_move(css(canvas), x + 3.0, y)
+  wait(140ms)
+  expect tab.is_visible("16 m down") and tab.is_visible("Good for trout")
+  expect tab.is_visible("Drag to make wind")
+
+  tab.finger_move(css(canvas), x + 60.0, y)
+  wait(140ms)
+  expect tab.count(css(".probe")) == 0 and not tab.is_visible("Drag to make wind")
+}
+
+fn press_often(tab: BrowserTab, key: Str, times: Int) {
+  for _ in 0..times { tab.press(key) }
+  wait(140ms)
+}
+
+test "the keyboard alone can read the water and carve the bed" {
+  set_time_limit(12m)
+
+  tab = open_paused_lake()
+  tab.press_in("Lake", "shift+tab")
+  press_often(tab, "down", 15)
+  expect tab.is_visible("31 m down") and tab.is_visible("Too stale for trout")
+
+  press_often(tab, "left", 34)
+  expect tab.count(css(".probe")) == 0
+  tab.key_down("shift")
+  tab.press("up")
+  wait(3s)
+  tab.key_up("shift")
+  wait(140ms)
+  expect tab.is_visible("30 m down")
+}
