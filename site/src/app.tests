@@ -557,3 +557,28 @@ test "the keyboard alone can read the water and carve the bed" {
   wait(140ms)
   expect tab.is_visible("30 m down")
 }
+
+test "a mouse, a finger and the arrow keys get the same reading at every depth" {
+  set_time_limit(12m)
+
+  tab = open_paused_lake()
+  box = tab.bounding_box(css(canvas))
+  tab.press_in("Lake", "shift+tab")
+  press_often(tab, "up", 20)
+  for row in 0..=30 by 5 {
+    press_often(tab, "down", 5)
+    by_keys = tab.texts(css(".probe"))
+
+    (x, y) = (48.5 / 96.0 * box.width, (0.42 + (F64(row) + 0.5) / 40.0 * 0.55) * box.height)
+    tab.point_at(css(canvas), x, y)
+    wait(140ms)
+    by_mouse = tab.texts(css(".probe"))
+    expect by_mouse.size == 1 and by_keys == by_mouse
+
+    tab.point_at(css(canvas), 10.0, 10.0)
+    tab.finger_down(css(canvas), x, y)
+    wait(140ms)
+    expect tab.texts(css(".probe")) == by_mouse
+    tab.finger_up()
+  }
+}
