@@ -12,13 +12,17 @@ pub type Touch = press(Vec2) | move(Vec2) | release | leave
 const sun_reach: F32 = 7
 const bed_reach = 2.0
 
-// `at` is in the picture's units, and `holder` is the pointer that made the last press. `to_sun`
-// goes from that press to the sun's center, so that the sun doesn't jump when it's caught by its
-// edge.
+// A finger that's meant to be still wanders by up to this much.
+const tremor: F32 = 2
+
+// `at` is in the picture's units, and `holder` is the pointer that made the last press. That was at
+// `resting_at`, until it moved away. `to_sun` goes from the press to the sun's center, so that the
+// sun doesn't jump when it's caught by its edge.
 pub type Hand {
   pub readonly at: Vec2? = none,
   pub readonly held: Tool? = none,
   holder: Int = 0,
+  resting_at: Vec2? = none,
   to_sun: Vec2 = Vec2.zero(),
 }
 
@@ -31,6 +35,11 @@ pub fn Hand.tool(self, world: World, stage: Stage) -> Tool? {
   if (at - stage.sun_place(F32(world.sun.height()))).length() < sun_reach { return :sun }
   cells = stage.to_cells(at).to_f64()
   if cells.y > world.basin.depth_at(cells.x) - bed_reach { :spade } else { :wind }
+}
+
+// A finger can't hover, so one that rests on the water is only pointing at it.
+pub fn Hand.tool_at_work(self) -> Tool? {
+  if @held == :wind and @resting_at is not none { none } else { @held }
 }
 
 // Each finger, pen or mouse has its own number as `pointer`.
@@ -47,6 +56,7 @@ pub fn Hand.follow(edit self, pointer: Int, touch: Touch, edit world: World, sta
     :press(uv) => {
       (@at, @held, @holder) = (uv * stage.size, none, pointer)
       @held = @tool(world, stage)
+      @resting_at = @at
       @to_sun = stage.sun_place(F32(world.sun.height())) - uv * stage.size
     }
     :move(uv) => @drag_to(uv * stage.size, edit world, stage)
@@ -58,6 +68,7 @@ pub fn Hand.follow(edit self, pointer: Int, touch: Touch, edit world: World, sta
 fn Hand.drag_to(edit self, at: Vec2, edit world: World, stage: Stage) {
   (from, to) = (stage.to_cells(@at else at).to_f64(), stage.to_cells(at).to_f64())
   @at = at
+  if @resting_at is some(rest) and (at - rest).length() > tremor { @resting_at = none }
   match (@held else return) {
     :sun => world.sun.move_to(F64(stage.sun_height_at(at + @to_sun)))
     :wind => world.wind.blow(to.x, to.x - from.x)

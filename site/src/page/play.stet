@@ -103,5 +103,5 @@ fn publish(session: Session, stage: Stage) {
   @tool = session.hand.tool(session.world, stage)
   @probe = session.probe(stage)
   @sun_notch = (session.world.sun.height() * sun_notches).round().to_int_clamped()
-  if session.hand.held is some(held) { @tried.add(held) }
+  if session.hand.tool_at_work() is some(used) { @tried.add(used) }
 }

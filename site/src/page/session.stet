@@ -59,7 +59,7 @@ pub fn Session.advance(edit self, seconds: F64, is_held: Bool, stage: Stage) {
 }
 
 pub fn Session.probe(self, stage: Stage) -> Probe? {
-  if @hand.held is not none { return none }
+  if @hand.tool_at_work() is not none { return none }
   at = stage.to_cells(try @hand.at)
   Probe { x: at.x, y: at.y, cell: try @world.cell_at(F64(at.x), F64(at.y)) }
 }
