@@ -28,6 +28,11 @@ main { position: relative; display: grid; grid-template: minmax(0, 1fr) auto / m
   background: #08182ee0; transition: none;
 }
 
+.marker {
+  position: absolute; translate: -50% -50%; width: 0.6rem; height: 0.6rem; border-radius: 50%;
+  background: #fff; box-shadow: 0 0 0 2px #08182e; pointer-events: none;
+}
+
 .hint { display: flex; align-items: center; gap: 0.35rem; margin: 0; color: #1b2433; background: #fffbf0e6; }
 .hint.wind { left: 30%; top: 23%; }
 .hint.sun { left: auto; right: 0; top: 10%; translate: 0 -50%; margin-right: max(0.5rem, 20% - 7rem); }

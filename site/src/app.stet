@@ -2,6 +2,7 @@
 import browser
 import shading { Vec2, vec2 }
 import widgets/tabs
+import ./page/arrows
 import ./page/controls { Controls, Hints, LensTabs }
 import ./page/hand { Touch }
 import ./page/play
@@ -49,10 +50,16 @@ view Page() {
 }
 
 view Picture() {
-  <tabs.Panel id="lens" class="picture">
+  <tabs.Panel
+    id="lens"
+    class="picture"
+    on.keydown={arrows.press(event)}
+    on.keyup={arrows.release(event)}
+    on.blur={arrows.put_away()}
+  >
     <canvas
       role="img"
-      aria-label="A cutaway lake. Drag the sun to change the season, drag across the water to make wind, or drag the lake's bed to carve it."
+      aria-label="A cutaway lake. Drag the sun to change the season, drag across the water to make wind, or drag the lake's bed to carve it. The arrow keys point, and with Shift they drag."
       data-tool={play.tool?.name}
       on.mount={@screen = element}
       on.pointerdown={if event.button == 0 { touch(event, :press(place_of(event))) }}
@@ -64,6 +71,7 @@ view Picture() {
     if play.survey?.sounding is some(sounding) { <Labels sounding={sounding}/> }
     if play.has_gpu == true { <Hints/> }
     if play.lens != :natural { <Legend lens={play.lens}/> }
+    <arrows.Marker/>
     if play.probe is some(probe) { <ProbeLabel probe={probe}/> }
     if play.has_gpu == false { <p class="alert">"This page needs WebGPU."</p> }
   </tabs.Panel>

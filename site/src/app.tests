@@ -554,8 +554,13 @@ test "the keyboard alone can read the water and carve the bed" {
   tab.press("up")
   wait(3s)
   tab.key_up("shift")
-  wait(140ms)
-  expect tab.is_visible("30 m down")
+
+  // The bed now passes through the pointer, so the water is just above it.
+  press_often(tab, "up", 1)
+  expect tab.is_visible("29 m down") and tab.count(css(".marker")) == 1
+
+  press_often(tab, "tab", 1)
+  expect tab.count(css(".probe")) == 0 and tab.count(css(".marker")) == 0
 }
 
 test "a mouse, a finger and the arrow keys get the same reading at every depth" {

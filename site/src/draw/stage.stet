@@ -24,6 +24,12 @@ pub fn Stage.to_cells(self, at: Vec2) -> Vec2 { (at - vec2(0, @waterline)) / @ce
 
 pub fn Stage.from_cells(self, cells: Vec2) -> Vec2 { cells * @cell + vec2(0, @waterline) }
 
+// A place in cells, from (0, 0) to (1, 1) across a picture of any shape.
+pub fn share_of_picture(cells: Vec2) -> Vec2 {
+  stage = Stage(1, 1)
+  stage.from_cells(cells) / stage.size
+}
+
 // The sun climbs to the left as the year warms, and comes back down the same way.
 pub fn Stage.sun_place(self, height: F32) -> Vec2 {
   vec2(@size.x * mix(0.78, 0.71, height * height), @horizon * mix(lowest_sun, highest_sun, height))

@@ -129,6 +129,7 @@ view Help() {
       <li>"Hold it in winter, until the oxygen runs out under the ice."</li>
       <li>"Drag the bed up into a pond, which has the same nutrients in far less water."</li>
     </ul>
+    <p>"Tab to the picture, and the arrow keys move a pointer over it. Hold Shift to drag."</p>
     <shortcuts.Sheet commands={commands}/>
     <footer><button on.click={@shows_help = false}>"Close"</button></footer>
   </dialog.Dialog>

@@ -1,7 +1,7 @@
 // The words and numbers that are shown with the picture.
 import shading { vec2 }
 import ../draw/lens { Lens }
-import ../draw/stage { Stage }
+import ../draw/stage { share_of_picture }
 import ../rules/cell { Cell }
 import ../rules/habitat { Verdict }
 import ../rules/lake { Tally }
@@ -115,8 +115,7 @@ table advice(verdict: Verdict) -> Str {
 
 // Words that are pinned to a place in the lake, which is given in cells.
 view Label(x: F32, y: F32, children: view(), ...div) {
-  // A square stage is 100 units on each side, so its places are percentages.
-  place = Stage(1, 1).from_cells(vec2(x, y))
+  place = share_of_picture(vec2(x, y)) * 100
 
   <div class="label" style.--across="{place.x.round_to(1)}%" style.top="{place.y.round_to(1)}%" ...>
     children()
