@@ -587,3 +587,10 @@ test "a mouse, a finger and the arrow keys get the same reading at every depth" 
     tab.finger_up()
   }
 }
+
+test "help opens at its top, even if it's taller than the window" {
+  tab = open_tab("/")
+  tab.resize(900, each(400, 720))
+  tab.click("Help")
+  expect tab.bounding_box(css("dialog h2")).y >= tab.bounding_box(css("dialog")).y
+}
