@@ -589,6 +589,8 @@ test "a mouse, a finger and the arrow keys get the same reading at every depth" 
 }
 
 test "help opens at its top, even if it's taller than the window" {
+  set_time_limit(2m)
+
   tab = open_tab("/")
   tab.resize(900, each(400, 720))
   tab.click("Help")

@@ -119,7 +119,8 @@ view Button(does: Action, icon: icons.Drawing, is_on: Bool? = none) {
 
 view Help() {
   <dialog.Dialog aria-label="Help" on.close={@shows_help = false}>
-    <h2>"Things to try"</h2>
+    // Otherwise Close would get the focus, and be scrolled into view.
+    <h2 tabindex="-1" autofocus>"Things to try"</h2>
     <ul>
       <li>"Drag a gale across the summer lake, and watch the layers tilt and slosh back."</li>
       <li>"Do the same in fall, when the wind can reach the bottom."</li>
