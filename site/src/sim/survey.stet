@@ -29,6 +29,7 @@ pub fn Survey.new(world: World) -> Survey {
 
   // The caption says that no oxygen gets in just when the ice runs from shore to shore.
   claim result.phase == :dry or (result.phase == :frozen) == is_sealed(world.lake.columns)
+  claim (result.phase == :dry) == (result.sounding is none)
 
   // It never has the wind stirring a lake that's mostly ice, or the top warming in colder air.
   claim if result.phase is :turning_over | :mixed { iced * 2 <= wet }
@@ -40,6 +41,8 @@ pub fn Survey.new(world: World) -> Survey {
   claim if 0 < good <= all { (result.trout_percent * all - good * 100).abs() < all }
   claim (result.trout_percent == 0) == (good == 0)
   claim if result.trout_percent == 100 { good >= all }
+
+  // The tally counts what it names, and all of it.
   claim result.nutrients.is_true_of(world.lake.columns)
   claim result.nutrients.water + result.nutrients.algae + result.nutrients.mud == 60_000_000
 

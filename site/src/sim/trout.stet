@@ -36,7 +36,7 @@ pub spec fn School.is_in(self, lake: Lake) -> Bool {
 }
 
 pub fn School.new(world: World) -> School {
-  claim result.is_in(world.lake)
+  claim result.is_in(world.lake) and result.fish.size == school_size
 
   var chance = random.new(5)
   fish = List.filled_by(school_size, k => {
@@ -58,7 +58,8 @@ pub fn School.new(world: World) -> School {
 
 // Moves the fish out of the bed's way, with no time passing.
 pub fn School.follow_bed(edit self, world: World) {
-  claim @is_in(world.lake)
+  claim @is_in(world.lake) and @fish.size == old @fish.size
+  claim every k in 0..@fish.size { is_swimmable(world.lake, (old @fish)[k].at.x, @fish[k].at.x) }
 
   for edit trout in @fish { trout.at = reached(world, trout.at, trout.at) }
 }

@@ -92,6 +92,7 @@ pub fn World.deepest_column(self) -> Int {
 // The water at a place, or none in the air or the ground.
 pub fn World.cell_at(self, x: F64, y: F64) -> read Cell? {
   claim (result is not none) == is_in_water(@lake, x, y)
+  claim if result is some(found) { found == @lake.columns[column_of(x)].cells[row_of(y)] }
 
   column = try @lake.columns.get(column_of(x))
   column.cells.get(row_of(y))
