@@ -28,6 +28,8 @@ pub fn suits_trout(cell: Cell) -> Bool {
 // the nearest could take it back across a limit.
 pub fn to_tenths(cell: Cell) -> Cell {
   claim verdict(result) == verdict(cell)
+  claim result.heat % 10_000 == 0 and (result.heat - cell.heat).abs() < 10_000
+  claim result.oxygen % 10_000 == 0 and (result.oxygen - cell.oxygen).abs() < 10_000
 
   (heat_step, oxygen_step) = (degree / 10, milligram / 10)
   Cell {
