@@ -596,3 +596,25 @@ test "help opens at its top, even if it's taller than the window" {
   tab.click("Help")
   expect tab.bounding_box(css("dialog h2")).y >= tab.bounding_box(css("dialog")).y
 }
+
+fn pick_basin(tab: BrowserTab, shape: Str) {
+  tab.click("Basin")
+  tab.click(shape)
+}
+
+fn headline(tab: BrowserTab) -> Text { tab.texts(css(".caption h2")).join("") }
+
+test "a pond that's dug deep in summer has cold water under the warm" {
+  set_time_limit(12m)
+
+  tab = open_undrawn_lake()
+  tab.click("Hold the season")
+  pick_basin(tab, "Shallow pond")
+  wait(5s)
+  pick_basin(tab, "Deep lake")
+  wait(4s)
+  [top, bottom, ..] = tab.texts(css(".label")) else panic("there are too few labels")
+  expect (top.cut(' ').0.to_int() else panic("not a number")) > 22 and bottom.starts_with("6 °C")
+  expect headline(tab) == "The layers are locked apart"
+  expect not tab.is_visible("0% of the water suits trout.")
+}

@@ -1,3 +1,4 @@
+import ../rules/amount { degree }
 import ../rules/cell { Cell }
 
 fn lake_in(basin: Basin) -> Lake { Lake(basin.cell_depths(), [Cell {}; max_depth]) }
@@ -31,4 +32,14 @@ test "the lake follows the basin into a new shape" {
   basin.reshape(:twin)
   for _ in 0..80 { basin.step(edit lake) }
   expect lake.columns.map(column => column.depth()) == Basin(:twin).cell_depths()
+}
+
+test "water that's dug more than 10 m down starts at 6 °C, unless what's above it is colder" {
+  (lowest, dug) = each((22, [22, 6, 6]), (3, [3, 3, 3]))
+  var basin = Basin(:pond)
+  var lake = Lake(basin.cell_depths(), [Cell { heat: lowest * degree, oxygen: 7 }; max_depth])
+  expect lake.columns[52].depth() == 9
+  carve_for_a_while(edit basin, edit lake, 52.5, 12.0)
+  expect lake.columns[52].cells[9..]
+    == dug.map(celsius => Cell { heat: celsius * degree, oxygen: 7 })
 }
