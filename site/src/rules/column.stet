@@ -34,6 +34,14 @@ pub spec fn keeps_air_out(before: Column, now: Column) -> Bool {
     and (if before.is_sealed() { now.oxygen() <= before.oxygen() })
 }
 
+// New water is as warm as the water above it, but no warmer than 6 °C if it's more than 10 m down.
+pub spec fn keeps_depths_cold(before: Column, now: Column) -> Bool {
+  every row in max(before.depth(), 1)..now.depth() {
+    above = now.cells[row - 1].heat
+    now.cells[row].heat == if row < 10 { above } else { min(above, 6 * degree) }
+  }
+}
+
 // The new water is like the water above it, but it brings no nutrients, and under ice no oxygen.
 pub fn Column.dig(edit self) {
   above = @cells.last() else groundwater

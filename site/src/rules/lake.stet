@@ -2,7 +2,7 @@
 // whatever the currents, the weather and the person carving it do.
 import ./amount { Amount, shift, supply, transfer }
 import ./cell { Cell, Trade }
-import ./column { Column, is_in_order, keeps_air_out, overturned, stays_apart }
+import ./column { Column, is_in_order, keeps_air_out, keeps_depths_cold, overturned, stays_apart }
 import ./life
 import ./surface { Weather }
 
@@ -235,6 +235,7 @@ pub fn Lake.dig(edit self, x: Size) {
   claim @columns[x].depth() == (old @columns)[x].depth() + 1
   claim differ_only_at(x, old @columns, @columns)
   claim keeps_air_out((old @columns)[x], @columns[x])
+  claim keeps_depths_cold((old @columns)[x], @columns[x])
   claim if (old @columns)[x].is_sealed() { oxygen_in(@columns) == oxygen_in(old @columns) }
 
   @columns[x].dig()

@@ -1,6 +1,6 @@
 // The shape of the lake's bed. It's smooth, and the lake's whole cells follow it.
 // Places are measured in cells: x from the left edge, and y down from the surface.
-import ../rules/column { keeps_air_out }
+import ../rules/column { keeps_air_out, keeps_depths_cold }
 import ../rules/lake { Lake, differ_only_at, is_sealed, oxygen_in }
 
 pub const width = 96
@@ -68,6 +68,7 @@ pub fn Basin.step(edit self, edit lake: Lake) {
 
   claim lake.columns.size == before.size
   claim every x in 0..before.size { keeps_air_out(before[x], lake.columns[x]) }
+  claim every x in 0..before.size { keeps_depths_cold(before[x], lake.columns[x]) }
   claim if is_sealed(before) { oxygen_in(lake.columns) <= oxygen_in(before) }
 
   for x, edit depth in @depths {
@@ -82,6 +83,7 @@ fn carve_toward(edit lake: Lake, x: Size, cells: Int) {
   require x < lake.columns.size
   claim differ_only_at(x, old lake.columns, lake.columns)
   claim keeps_air_out((old lake.columns)[x], lake.columns[x])
+  claim keeps_depths_cold((old lake.columns)[x], lake.columns[x])
   claim if (old lake.columns)[x].is_sealed() {
     oxygen_in(lake.columns) <= oxygen_in(old lake.columns)
   }
