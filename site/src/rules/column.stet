@@ -28,6 +28,9 @@ pub spec fn Column.is_at_freezing_under_ice(self) -> Bool {
 
 const groundwater = Cell { heat: 6 * degree }
 
+// Summer's warmth reaches this many cells down.
+const warm_depth = 10
+
 // Carving breaks no ice, and brings no oxygen to a column that was frozen or dry.
 pub spec fn keeps_air_out(before: Column, now: Column) -> Bool {
   (if before.is_frozen() { now.is_sealed() })
@@ -42,10 +45,12 @@ pub spec fn keeps_depths_cold(before: Column, now: Column) -> Bool {
   }
 }
 
-// The new water is like the water above it, but it brings no nutrients, and under ice no oxygen.
+// The new water is like the water above it, but it brings no nutrients, under ice no oxygen, and
+// in the depths no more heat than groundwater has.
 pub fn Column.dig(edit self) {
   above = @cells.last() else groundwater
-  @cells.push(Cell { heat: above.heat, oxygen: if @is_frozen() { 0 } else { above.oxygen } })
+  heat = if @depth() < warm_depth { above.heat } else { min(above.heat, groundwater.heat) }
+  @cells.push(Cell { heat, oxygen: if @is_frozen() { 0 } else { above.oxygen } })
 }
 
 // Whatever the lowest cell held is buried in the mud.
