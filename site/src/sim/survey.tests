@@ -2,6 +2,7 @@ import ../rules/amount { degree, milligram }
 import ../rules/column { column_at }
 import ../rules/lake { Lake }
 import ./basin
+import ./world { dig_both_banks, hold_sun_at, midwinter }
 
 test "the phase follows from the deepest column and the air" {
   expect phase_of([column_at([])], 0, 20.0) == :dry
@@ -36,26 +37,26 @@ test "a lake whose very bottom is stale doesn't all suit trout" {
   expect [0, 34, 35].map(rows => Survey(fresh_down_to(rows)).trout_percent) == [0, 99, 100]
 }
 
-fn hold_sun_at(edit world: World, height: F64, steps: Int) {
-  world.sun.move_to(height)
-  for _ in 0..steps { world.step(is_sun_held: true) }
-}
-
 test "a lake isn't called sealed while part of it is open, or stirred while most of it is ice" {
   set_time_limit(10m)
 
-  var world = World()
-  hold_sun_at(edit world, 0.0, 1500)
+  var world = midwinter()
   expect Survey(world).phase == :frozen
-
-  var dug = copy world
-  for _ in 0..30 { dug.basin.carve(4.0, 6.0) }
-  hold_sun_at(edit dug, 0.0, 10)
-  expect Survey(dug).phase == :partly_frozen
 
   hold_sun_at(edit world, 1.0, 240)
   expect 42 < world.lake.columns.count(column => column.is_frozen()) < 83
   expect Survey(world).phase == :partly_frozen
+}
+
+test "a lake whose banks are dug in midwinter is called sealed throughout" {
+  set_time_limit(10m)
+
+  var world = midwinter()
+  dig_both_banks(edit world)
+  for _ in 0..300 {
+    world.step(is_sun_held: true)
+    expect Survey(world).phase == :frozen
+  }
 }
 
 test "layers that are wearing away in a mild fall aren't said to be forming" {

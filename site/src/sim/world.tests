@@ -73,29 +73,47 @@ test "holding the sun stops the date" {
 
 fn oxygen(column: Column) -> Int { column.cells.sum(cell => cell.oxygen) }
 
-test "in a frozen lake, only water that's dug in dry land takes in oxygen, until it freezes too" {
-  set_time_limit(10m)
+fn is_frozen_over(world: World) -> Bool {
+  world.lake.columns.all(column => column.is_frozen() == (column.depth() > 0))
+}
 
+pub fn hold_sun_at(edit world: World, height: F64, steps: Int) {
+  world.sun.move_to(height)
+  for _ in 0..steps { world.step(is_sun_held: true) }
+}
+
+// It has had 25 seconds of the lowest sun, which is enough to seal it.
+pub fn midwinter() -> World {
   var world = World()
-  world.sun.move_to(0.0)
-  for _ in 0..3000 { world.step(is_sun_held: true) }
-  frozen = copy world.lake.columns
-  expect frozen.all(column => column.is_frozen() == (column.depth() > 0))
+  hold_sun_at(edit world, 0.0, 1500)
+  expect is_frozen_over(world)
+  world
+}
 
+// They're dug down to 20 m, but their slope stops columns 4 and 91 at 10 m.
+pub fn dig_both_banks(edit world: World) {
   for _ in 0..30 {
     for x in [4.0, 92.0] { world.basin.carve(x, 20.0) }
   }
+}
 
-  world.step(is_sun_held: true)
-  var under_ice = 0, opened = 0
-  for x, column in world.lake.columns {
-    if frozen[x].is_frozen() { under_ice += oxygen(column) } else { opened += oxygen(column) }
+pub fn fill_in(edit world: World) {
+  for x in 0..basin.width { world.basin.carve(F64(x) + 0.5, -60.0) }
+}
+
+test "digging the dry banks of a frozen lake lets no air in" {
+  set_time_limit(10m)
+
+  var world = midwinter()
+  expect world.lake.columns[4].depth() == 0 and world.lake.columns[91].depth() == 0
+  dig_both_banks(edit world)
+  for _ in 0..300 {
+    before = world.lake.columns.sum(oxygen)
+    world.step(is_sun_held: true)
+    expect is_frozen_over(world) and world.lake.columns.sum(oxygen) <= before
   }
 
-  expect under_ice < frozen.sum(oxygen) < under_ice + opened
-
-  for _ in 0..200 { world.step(is_sun_held: true) }
-  expect world.lake.columns.all(column => column.is_frozen() == (column.depth() > 0))
+  expect world.lake.columns[4].depth() == 10 and world.lake.columns[91].depth() == 10
 
   // Digging under the ice and filling in the shore open nothing.
   for _ in 0..30 {
@@ -110,6 +128,42 @@ test "in a frozen lake, only water that's dug in dry land takes in oxygen, until
   }
 
   expect world.lake.columns[70].depth() == 38 and world.lake.columns[8].depth() == 0
+}
+
+test "a bank that's dug during a pause has ice at once, which thaws with the rest" {
+  set_time_limit(10m)
+
+  var world = midwinter()
+  before = world.lake.columns.sum(oxygen)
+  dig_both_banks(edit world)
+  for _ in 0..60 {
+    world.basin.step(edit world.lake)
+    expect is_frozen_over(world) and world.lake.columns.sum(oxygen) <= before
+  }
+
+  for x in [4, 91] {
+    expect world.lake.columns[x].depth() == 10 and oxygen(world.lake.columns[x]) == 0
+  }
+
+  hold_sun_at(edit world, 1.0, 600)
+  expect not world.lake.columns.any(column => column.is_frozen())
+}
+
+test "a new lake that's dug in midwinter starts open, and freezes by itself" {
+  set_time_limit(10m)
+
+  var world = midwinter()
+  fill_in(edit world)
+  hold_sun_at(edit world, 0.0, 60)
+  expect world.lake.columns.all(column => column.depth() == 0)
+
+  world.basin.reshape(:pond)
+  world.step(is_sun_held: true)
+  expect world.lake.columns[deepest].depth() == 1 and top(world).oxygen > 0
+  expect not world.lake.columns.any(column => column.is_frozen())
+
+  hold_sun_at(edit world, 0.0, 300)
+  expect is_frozen_over(world)
 }
 
 // Runs the whole model in the dark and a dead calm, on a lake whose top ten rows have all the
