@@ -32,26 +32,14 @@ pub spec fn oxygen_in(columns: [Column]) -> Int { columns.sum(column => column.o
 
 pub spec fn heat_in(columns: [Column]) -> Int { columns.sum(column => column.heat()) }
 
-// The lake is frozen from shore to shore.
+// The air can't reach any of the lake's water, if it has any.
 pub spec fn is_sealed(columns: [Column]) -> Bool {
   every column in columns { column.is_sealed() }
 }
 
-// The oxygen that's now in the columns that had ice on them before.
-pub spec fn oxygen_where_frozen(before: [Column], now: [Column]) -> Int {
-  require before.size == now.size
-
-  range_list(0, now.size).sum(x => if before[x].is_frozen() { now[x].oxygen() } else { 0 })
-}
-
-// If no frozen column holds more than it does in `limit`, nor do they all together.
-pub proof fn frozen_part_is_within(before: [Column], now: [Column], limit: [Column]) {
-  require before.size == now.size == limit.size
-  require every x in 0..now.size {
-    if before[x].is_frozen() { now[x].oxygen() <= limit[x].oxygen() }
-  }
-
-  claim oxygen_where_frozen(before, now) <= oxygen_in(limit)
+// The lake has water, and is frozen from shore to shore.
+pub spec fn is_frozen_over(columns: [Column]) -> Bool {
+  is_sealed(columns) and any column in columns { column.depth() > 0 }
 }
 
 pub type Lake { pub readonly columns: List<Column> }
@@ -162,7 +150,7 @@ fn step_column(edit column: Column, weather: Weather) {
 }
 
 // The lake after the currents alone, for claims to compare with.
-pub fn carried(take columns: List<Column>, trades: [List<Trades>]) -> List<Column> {
+fn carried(take columns: List<Column>, trades: [List<Trades>]) -> List<Column> {
   proved require fits(trades, columns)
   claim never panics
   claim result.size == (old columns).size and oxygen_in(result) == oxygen_in(old columns)

@@ -1,7 +1,7 @@
 // The shape of the lake's bed. It's smooth, and the lake's whole cells follow it.
 // Places are measured in cells: x from the left edge, and y down from the surface.
 import ../rules/column { keeps_air_out, keeps_depths_cold }
-import ../rules/lake { Lake, differ_only_at, is_sealed, oxygen_in }
+import ../rules/lake { Lake, differ_only_at, is_frozen_over, is_sealed, oxygen_in }
 
 pub const width = 96
 pub const max_depth = 40
@@ -70,6 +70,16 @@ pub fn Basin.step(edit self, edit lake: Lake) {
   claim every x in 0..before.size { keeps_air_out(before[x], lake.columns[x]) }
   claim every x in 0..before.size { keeps_depths_cold(before[x], lake.columns[x]) }
   claim if is_sealed(before) { oxygen_in(lake.columns) <= oxygen_in(before) }
+
+  // Water that's dug in dry land starts frozen just if the whole lake is, so carving never opens
+  // it.
+  claim every x in 0..before.size {
+    if before[x].depth() == 0 and lake.columns[x].depth() > 0 {
+      lake.columns[x].is_frozen() == is_frozen_over(before)
+    }
+  }
+
+  claim if is_frozen_over(before) { is_sealed(lake.columns) }
 
   for x, edit depth in @depths {
     invariant every k in x..before.size { identical(lake.columns[k], before[k]) }

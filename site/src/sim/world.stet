@@ -1,10 +1,7 @@
 // The lake with its bed, its currents and its weather, and what a person can do to them.
 import ../rules/amount { amount, degree, milligram }
 import ../rules/cell { Cell }
-import ../rules/column { Column }
-import ../rules/lake {
-  Lake, carried, frozen_part_is_within, is_sealed, oxygen_in, oxygen_where_frozen,
-}
+import ../rules/lake { Lake, is_frozen_over, oxygen_in }
 import ../rules/surface { Weather }
 import ./basin { Basin, Shape, max_depth }
 import ./currents { Currents }
@@ -49,16 +46,8 @@ pub fn World.step(edit self, is_sun_held: Bool = false) {
   // So the lake's own claims, such as that every column overturns, apply to each step.
   claim if succeeds { Lake.step called }
 
-  // A lake that's frozen from shore to shore gains no oxygen, unless dry land is dug into. That
-  // makes open water, which breathes.
-  claim if is_sealed(before) and not has_new_water(before, @lake.columns) {
-    oxygen_in(@lake.columns) <= oxygen_in(before)
-  }
-
-  // Even then, the water that was under the ice gains none in that step.
-  claim if is_sealed(before) {
-    oxygen_where_frozen(before, @lake.columns) <= oxygen_in(before)
-  }
+  // A lake that's frozen from shore to shore gains no oxygen, however it's carved.
+  claim if is_frozen_over(before) { oxygen_in(@lake.columns) <= oxygen_in(before) }
 
   @sun.step(is_sun_held)
   @wind.step(storminess(@sun))
@@ -68,16 +57,7 @@ pub fn World.step(edit self, is_sun_held: Bool = false) {
   @currents.step(@lake, winds)
   (air, sunlight) = (@sun.air(), @sun.light())
   weather = winds.map(wind => Weather { air, sunlight, wind })
-  trades = transport.trades(@lake, @currents, winds)
-  spec moved = carried(@lake.columns, trades)
-  @lake.step(trades, weather)
-  proof frozen_part_is_within(before, @lake.columns, moved)
-}
-
-spec fn has_new_water(before: [Column], now: [Column]) -> Bool {
-  require before.size == now.size
-
-  any x in 0..now.size { before[x].depth() == 0 and now[x].depth() > 0 }
+  @lake.step(transport.trades(@lake, @currents, winds), weather)
 }
 
 pub fn World.deepest_column(self) -> Int {

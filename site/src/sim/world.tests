@@ -1,4 +1,5 @@
 import ../rules/amount { supply }
+import ../rules/column { Column }
 import ./sun { steps_per_year }
 
 const deepest = 50
@@ -73,7 +74,7 @@ test "holding the sun stops the date" {
 
 fn oxygen(column: Column) -> Int { column.cells.sum(cell => cell.oxygen) }
 
-fn is_frozen_over(world: World) -> Bool {
+fn is_all_ice(world: World) -> Bool {
   world.lake.columns.all(column => column.is_frozen() == (column.depth() > 0))
 }
 
@@ -86,7 +87,7 @@ pub fn hold_sun_at(edit world: World, height: F64, steps: Int) {
 pub fn midwinter() -> World {
   var world = World()
   hold_sun_at(edit world, 0.0, 1500)
-  expect is_frozen_over(world)
+  expect is_all_ice(world)
   world
 }
 
@@ -110,7 +111,7 @@ test "digging the dry banks of a frozen lake lets no air in" {
   for _ in 0..300 {
     before = world.lake.columns.sum(oxygen)
     world.step(is_sun_held: true)
-    expect is_frozen_over(world) and world.lake.columns.sum(oxygen) <= before
+    expect is_all_ice(world) and world.lake.columns.sum(oxygen) <= before
   }
 
   expect world.lake.columns[4].depth() == 10 and world.lake.columns[91].depth() == 10
@@ -138,7 +139,7 @@ test "a bank that's dug during a pause has ice at once, which thaws with the res
   dig_both_banks(edit world)
   for _ in 0..60 {
     world.basin.step(edit world.lake)
-    expect is_frozen_over(world) and world.lake.columns.sum(oxygen) <= before
+    expect is_all_ice(world) and world.lake.columns.sum(oxygen) <= before
   }
 
   for x in [4, 91] {
@@ -163,7 +164,7 @@ test "a new lake that's dug in midwinter starts open, and freezes by itself" {
   expect not world.lake.columns.any(column => column.is_frozen())
 
   hold_sun_at(edit world, 0.0, 300)
-  expect is_frozen_over(world)
+  expect is_all_ice(world)
 }
 
 // Runs the whole model in the dark and a dead calm, on a lake whose top ten rows have all the
