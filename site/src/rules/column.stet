@@ -27,6 +27,7 @@ pub spec fn Column.is_at_freezing_under_ice(self) -> Bool {
 // ## Carving
 
 const groundwater = Cell { heat: 6 * degree }
+const meltwater = Cell { heat: 0 }
 
 // Summer's warmth reaches this many cells down.
 const warm_depth = 10
@@ -46,9 +47,10 @@ pub spec fn keeps_depths_cold(before: Column, now: Column) -> Bool {
 }
 
 // The new water is like the water above it, but it brings no nutrients, under ice no oxygen, and
-// in the depths no more heat than groundwater has.
-pub fn Column.dig(edit self) {
-  above = @cells.last() else groundwater
+// in the depths no more heat than groundwater has. Dry land starts with `new_ice` on its water.
+pub fn Column.dig(edit self, new_ice: Amount) {
+  if @cells.is_empty() { @ice = new_ice }
+  above = @cells.last() else (if @is_frozen() { meltwater } else { groundwater })
   heat = if @depth() < warm_depth { above.heat } else { min(above.heat, groundwater.heat) }
   @cells.push(Cell { heat, oxygen: if @is_frozen() { 0 } else { above.oxygen } })
 }

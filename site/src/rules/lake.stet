@@ -217,16 +217,26 @@ pub spec fn differ_only_at(x: Int, before: [Column], now: [Column]) -> Bool {
   before.size == now.size and every k in 0..now.size { k == x or identical(now[k], before[k]) }
 }
 
-// Makes a column one cell deeper.
-pub fn Lake.dig(edit self, x: Size) {
+// The ice that water starts with if it's dug in dry land. In a frozen lake that's as thick as the
+// thickest, which is usually the shore's, since a thin skin could melt at once and let the air in.
+pub fn Lake.ice_for_new_water(self) -> Amount {
+  claim (result > 0) == is_frozen_over(@columns)
+
+  if @columns.any(column => column.depth() > 0 and not column.is_frozen()) { return 0 }
+  @columns.map(column => column.ice).max() else 0
+}
+
+// Makes a column one cell deeper. If it was dry, its water has `new_ice` on it.
+pub fn Lake.dig(edit self, x: Size, new_ice: Amount) {
   require x < @columns.size
   claim @columns[x].depth() == (old @columns)[x].depth() + 1
   claim differ_only_at(x, old @columns, @columns)
   claim keeps_air_out((old @columns)[x], @columns[x])
+  claim if (old @columns)[x].depth() == 0 { @columns[x].ice == new_ice }
   claim keeps_depths_cold((old @columns)[x], @columns[x])
   claim if (old @columns)[x].is_sealed() { oxygen_in(@columns) == oxygen_in(old @columns) }
 
-  @columns[x].dig()
+  @columns[x].dig(new_ice)
 }
 
 // Makes a column one cell shallower, unless it's dry already.

@@ -62,19 +62,19 @@ test "filling in a column buries its nutrients, and digging it again makes none"
   for _ in 0..5 { lake.fill(2) }
   expect lake.columns[2] == Column { cells: [], mud: mud + 3 * 3520 }
 
-  lake.dig(2)
+  lake.dig(2, lake.ice_for_new_water())
   expect lake.columns[2].cells == [Cell { heat: 6 * degree }]
   expect total(lake) == supply
 }
 
 test "new water has the oxygen of the water above it, unless it's under ice" {
   var lake = pond()
-  lake.dig(1)
+  lake.dig(1, lake.ice_for_new_water())
   expect lake.columns[1].cells[2] == Cell { heat: water.heat, oxygen: water.oxygen }
 
   run(edit lake, 1, Weather { air: -200.0 })
   expect lake.columns[2].is_frozen() and lake.columns[2].cells[2].oxygen > 0
-  lake.dig(2)
+  lake.dig(2, lake.ice_for_new_water())
   expect lake.columns[2].cells[3].oxygen == 0
 }
 

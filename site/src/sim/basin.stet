@@ -1,5 +1,6 @@
 // The shape of the lake's bed. It's smooth, and the lake's whole cells follow it.
 // Places are measured in cells: x from the left edge, and y down from the surface.
+import ../rules/amount { Amount }
 import ../rules/column { keeps_air_out, keeps_depths_cold }
 import ../rules/lake { Lake, differ_only_at, is_frozen_over, is_sealed, oxygen_in }
 
@@ -71,8 +72,7 @@ pub fn Basin.step(edit self, edit lake: Lake) {
   claim every x in 0..before.size { keeps_depths_cold(before[x], lake.columns[x]) }
   claim if is_sealed(before) { oxygen_in(lake.columns) <= oxygen_in(before) }
 
-  // Water that's dug in dry land starts frozen just if the whole lake is, so carving never opens
-  // it.
+  // Water that's dug in dry land starts frozen just if the whole lake is, so the lake stays sealed.
   claim every x in 0..before.size {
     if before[x].depth() == 0 and lake.columns[x].depth() > 0 {
       lake.columns[x].is_frozen() == is_frozen_over(before)
@@ -81,25 +81,28 @@ pub fn Basin.step(edit self, edit lake: Lake) {
 
   claim if is_frozen_over(before) { is_sealed(lake.columns) }
 
+  // This is settled first, since the same step may fill in the last of the old water.
+  new_ice = lake.ice_for_new_water()
   for x, edit depth in @depths {
     invariant every k in x..before.size { identical(lake.columns[k], before[k]) }
 
     depth += ((@goals[x] - depth) * 0.3).clamp(-0.9, 0.9)
-    carve_toward(edit lake, x, depth.round().to_int_clamped(0, max_depth))
+    carve_toward(edit lake, x, depth.round().to_int_clamped(0, max_depth), new_ice)
   }
 }
 
-fn carve_toward(edit lake: Lake, x: Size, cells: Int) {
+fn carve_toward(edit lake: Lake, x: Size, cells: Int, new_ice: Amount) {
   require x < lake.columns.size
   claim differ_only_at(x, old lake.columns, lake.columns)
   claim keeps_air_out((old lake.columns)[x], lake.columns[x])
   claim keeps_depths_cold((old lake.columns)[x], lake.columns[x])
+  claim if (old lake.columns)[x].depth() == 0 and cells > 0 { lake.columns[x].ice == new_ice }
   claim if (old lake.columns)[x].is_sealed() {
     oxygen_in(lake.columns) <= oxygen_in(old lake.columns)
   }
 
   depth = lake.columns[x].depth()
-  if depth < cells { lake.dig(x) } else if depth > cells { lake.fill(x) }
+  if depth < cells { lake.dig(x, new_ice) } else if depth > cells { lake.fill(x) }
 }
 
 pub fn Basin.cell_depths(self) -> List<Size> {

@@ -1,5 +1,7 @@
 import ../rules/amount { degree }
 import ../rules/cell { Cell }
+import ../rules/lake { Trades }
+import ../rules/surface { Weather }
 
 fn lake_in(basin: Basin) -> Lake { Lake(basin.cell_depths(), [Cell {}; max_depth]) }
 
@@ -42,4 +44,28 @@ test "water that's dug more than 10 m down starts at 6 °C, unless what's above 
   carve_for_a_while(edit basin, edit lake, 52.5, 12.0)
   expect lake.columns[52].cells[9..]
     == dug.map(celsius => Cell { heat: celsius * degree, oxygen: 7 })
+}
+
+fn frozen(take lake: Lake) -> Lake {
+  no_trades = lake.columns.map(column => List.filled(column.depth(), Trades {}))
+  lake.step(no_trades, [Weather { air: -10.0 }; width])
+  lake
+}
+
+test "new water is frozen even if the last of the old is filled in at the same moment" {
+  puddle: List<Size> = List.filled_by(width, x => if x == 4 { 1 } else { 0 })
+  var lake = frozen(Lake(puddle, [Cell {}]))
+  var basin = Basin { depths: [0.0; width], goals: outline(:pond) }
+  basin.step(edit lake)
+  expect lake.columns[4].depth() == 0 and lake.columns[50].depth() == 1
+  expect lake.columns.all(column => column.is_frozen() == (column.depth() > 0))
+}
+
+test "new water starts open if any of the lake is open" {
+  var basin = Basin(:pond), lake = frozen(lake_in(basin))
+  lake.dig(90, 0)
+  expect lake.columns[50].is_frozen() and lake.columns[5].depth() == 0
+  for _ in 0..10 { basin.carve(5.5, 8.0) }
+  basin.step(edit lake)
+  expect lake.columns[5].cells == [Cell { heat: 6 * degree }] and not lake.columns[5].is_frozen()
 }
