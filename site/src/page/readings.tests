@@ -1,3 +1,9 @@
+import ../draw/stage { Stage }
+import ../sim/world { step_seconds }
+import ./session { Order, Session }
+
+const window = Stage(1600, 1000)
+
 test "the pointer's numbers are on the same side of each limit as its verdict" {
   edge = Cell { heat: 1_800_000, oxygen: 500_000 }
   expect findings(edge) == ["18.0 °C", "5.0 mg/L oxygen", "Good for trout"]
@@ -22,4 +28,49 @@ test "anyone who judges water by the pointer's numbers reaches its verdict" (
   expect (verdict == "Good for trout") == (tenths_in(heat) <= 180 and tenths_in(oxygen) >= 50)
   expect (tenths_in(heat) * 10_000 - cell.heat).abs() < 10_000
   expect (tenths_in(oxygen) * 10_000 - cell.oxygen).abs() < 10_000
+}
+
+fn survey_of(session: Session) -> Survey { Survey(session.world) }
+
+fn headline_of(session: Session) -> Str { headline(survey_of(session).phase) }
+
+fn bottom_of(session: Session) -> Cell {
+  survey_of(session).sounding?.bottom else panic("the lake is dry")
+}
+
+// Runs the lake at normal speed, and returns its headline after each step.
+fn run(edit session: Session, seconds: Int, is_held: Bool = false) -> List<Text> {
+  var headlines = List<Text>()
+  for _ in 0..seconds * 60 {
+    session.advance(step_seconds, is_held, window)
+    headlines.push(headline_of(session))
+  }
+
+  headlines
+}
+
+test "in fall and in spring, the lake isn't said to turn over until its bottom has oxygen" {
+  set_time_limit(10m)
+
+  var session = Session()
+  _ = run(edit session, 27)
+  expect headline_of(session) == "The bottom is still stale"
+  expect explanation(survey_of(session).phase)
+    == "Top and bottom are close in temperature, but fresh water hasn't reached the bed."
+
+  _ = run(edit session, 34 - 27)
+  expect headline_of(session) == "The lake turns over"
+  expect bottom_of(session).oxygen_per_liter() > 3.0
+
+  _ = run(edit session, 88 - 34)
+  expect headline_of(session) == "The bottom is still stale"
+}
+
+test "a pond is said to be stirred to the bottom, and never to be too shallow for layers" {
+  set_time_limit(10m)
+
+  var session = Session()
+  session.obey(:reshape(:pond), window)
+  headlines = run(edit session, 10)
+  expect headlines.last() == "Stirred to the bottom" and not headlines.has("Too shallow for layers")
 }
