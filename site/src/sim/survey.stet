@@ -1,4 +1,5 @@
 // What an angler with a thermometer would find, which the page puts into words.
+import ../rules/amount { milligram }
 import ../rules/cell { Cell }
 import ../rules/column { Column }
 import ../rules/habitat { suits_trout }
@@ -35,6 +36,11 @@ pub fn Survey.new(world: World) -> Survey {
   claim if result.phase is :turning_over | :mixed { iced * 2 <= wet }
   claim if result.phase == :warming {
     result.sounding is some(sounding) and sounding.top.celsius() <= result.air
+  }
+
+  // Nor does it say that a bottom with under 1 mg/L of oxygen is stirred.
+  claim if result.phase is :turning_over | :mixed {
+    result.sounding is some(sounding) and sounding.bottom.oxygen >= 1 * milligram
   }
 
   // The share is right to within a point, and it says none or all only if that's so.
