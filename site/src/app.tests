@@ -407,7 +407,7 @@ test "a pond goes green with algae, and trees stand on the meadow around it" {
   tab.press("h")
   tab.press("f")
   skip(tab, 4s)
-  expect tab.is_visible("Too shallow for layers")
+  expect tab.is_visible("Stirred to the bottom")
 
   // Specks, trout and a label's edge may cross a few of these 30 places.
   expect colors_along(tab, 0.3, 0.7, 0.435, 30).count(color => color.g > color.b + 35) >= 25

@@ -91,7 +91,7 @@ pub fn run(canvas: HTMLCanvasElement, chart_canvas: HTMLCanvasElement) {
     publish(session, stage)
     session.scene.draw(canvas, session.world, session.hand, @lens)
     if now >= next_survey {
-      (@survey, next_survey) = (Survey(session.world), now + survey_gap_ms)
+      (@survey, next_survey) = (session.survey(), now + survey_gap_ms)
       graphics.resize_to_display(chart_canvas)
       session.chart.draw(chart_canvas, @lens)
     }

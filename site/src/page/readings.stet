@@ -12,7 +12,8 @@ table headline(phase: Phase) -> Str {
   :layered       => "The layers are locked apart"
   :cooling       => "The top layer is sinking"
   :turning_over  => "The lake turns over"
-  :mixed         => "Too shallow for layers"
+  :mixed         => "Stirred to the bottom"
+  :stale         => "The bottom is still stale"
   :partly_frozen => "Ice covers part of the lake"
   :frozen        => "Sealed under ice"
   :dry           => "The lake is gone"
@@ -24,6 +25,7 @@ table explanation(phase: Phase) -> Str {
   :cooling       => "Chilled water is heavier. It drops from the surface and wears the cold layer away."
   :turning_over  => "Top and bottom weigh about the same, so the wind takes oxygen down and brings nutrients up."
   :mixed         => "The wind stirs right to the bottom, so there's no cold water to hide in on a hot day."
+  :stale         => "Top and bottom are close in temperature, but fresh water hasn't reached the bed."
   :partly_frozen => "No oxygen passes through the ice, but some still gets in where the water is open."
   :frozen        => "Water is heaviest at 4 °C, so the coldest stays on top. No oxygen gets in until the thaw."
   :dry           => "Its nutrients are all in the ground. Drag through the earth to dig a new one."

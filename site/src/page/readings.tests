@@ -30,12 +30,10 @@ test "anyone who judges water by the pointer's numbers reaches its verdict" (
   expect (tenths_in(oxygen) * 10_000 - cell.oxygen).abs() < 10_000
 }
 
-fn survey_of(session: Session) -> Survey { Survey(session.world) }
-
-fn headline_of(session: Session) -> Str { headline(survey_of(session).phase) }
+fn headline_of(session: Session) -> Str { headline(session.survey().phase) }
 
 fn bottom_of(session: Session) -> Cell {
-  survey_of(session).sounding?.bottom else panic("the lake is dry")
+  session.survey().sounding?.bottom else panic("the lake is dry")
 }
 
 // Runs the lake at normal speed, and returns its headline after each step.
@@ -55,7 +53,7 @@ test "in fall and in spring, the lake isn't said to turn over until its bottom h
   var session = Session()
   _ = run(edit session, 27)
   expect headline_of(session) == "The bottom is still stale"
-  expect explanation(survey_of(session).phase)
+  expect explanation(session.survey().phase)
     == "Top and bottom are close in temperature, but fresh water hasn't reached the bed."
 
   _ = run(edit session, 34 - 27)

@@ -3,6 +3,8 @@ import ../draw/chart { Chart }
 import ../draw/scene { Scene }
 import ../draw/stage { Stage }
 import ../sim/basin { Shape }
+import ../sim/survey { Survey }
+import ../sim/watch { Watch }
 import ../sim/world { World, step_seconds }
 import ./hand { Hand, Touch }
 import ./readings { Probe }
@@ -20,14 +22,18 @@ pub type Session {
   pub readonly scene: Scene,
   pub readonly chart: Chart,
   pub readonly hand: Hand,
+  watch: Watch,
   unspent: F64 = step_seconds / 4.0,
 }
   // No frame has a trout in the air or the ground, whatever a person does.
   claim @scene.school.is_in(@world.lake)
 
+  // Nor does one have a caption that's out of date.
+  claim @watch.has_seen(@world)
+
 pub fn Session.new() -> Session {
   world = World()
-  Session { scene: Scene(world), world, chart: Chart(), hand: Hand() }
+  Session { scene: Scene(world), watch: Watch(world), world, chart: Chart(), hand: Hand() }
 }
 
 pub fn Session.obey(edit self, wanted: Order, stage: Stage) {
@@ -47,6 +53,7 @@ pub fn Session.advance(edit self, seconds: F64, is_held: Bool, stage: Stage) {
   if seconds == 0.0 {
     @world.basin.step(edit @world.lake)
     @scene.follow_bed(@world)
+    @watch.look(@world)
   }
 
   @unspent += seconds
@@ -55,8 +62,11 @@ pub fn Session.advance(edit self, seconds: F64, is_held: Bool, stage: Stage) {
     @world.step(is_sun_held: is_held or @hand.held == :sun)
     @scene.step(@world)
     @chart.step(@world)
+    @watch.look(@world)
   }
 }
+
+pub fn Session.survey(self) -> Survey { Survey(@world, @watch) }
 
 pub fn Session.probe(self, stage: Stage) -> Probe? {
   if @hand.tool_at_work() is not none { return none }

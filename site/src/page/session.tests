@@ -1,5 +1,4 @@
 import shading { vec2 }
-import ../sim/survey { Survey }
 
 const window = Stage(1600, 1000)
 
@@ -49,7 +48,7 @@ test "no drag, order or pace makes a frame panic, or loses a nutrient or a trout
       _ = session.probe(window)
     }
 
-    survey = Survey(session.world)
+    survey = session.survey()
     expect survey.nutrients.water + survey.nutrients.algae + survey.nutrients.mud == 60_000_000
     expect 0 <= survey.trout_percent <= 100
     expect survey.phase == :dry

@@ -5,9 +5,19 @@ import ../rules/column { Column }
 import ../rules/habitat { suits_trout }
 import ../rules/lake { Tally, is_sealed }
 import ./sun { Season }
+import ./watch { Watch }
 import ./world { World }
 
-pub type Phase = warming | layered | cooling | turning_over | mixed | partly_frozen | frozen | dry
+pub type Phase =
+  | warming
+  | layered
+  | cooling
+  | turning_over
+  | mixed
+  | stale
+  | partly_frozen
+  | frozen
+  | dry
 
 // The deepest column, which is at `x`. `trout_rows` are those whose water suits trout.
 pub data Sounding { x: Int, depth: Int, top: Cell, bottom: Cell, trout_rows: List<Int> }
@@ -22,7 +32,8 @@ pub data Survey {
   nutrients: Tally,
 }
 
-pub fn Survey.new(world: World) -> Survey {
+pub fn Survey.new(world: World, watch: Watch) -> Survey {
+  proved require watch.has_seen(world)
   spec good = world.lake.columns.sum(column => column.cells.count(suits_trout))
   spec all = world.lake.columns.sum(column => column.depth())
   spec wet = world.lake.columns.count(column => column.depth() > 0)
@@ -43,6 +54,9 @@ pub fn Survey.new(world: World) -> Survey {
     result.sounding is some(sounding) and sounding.bottom.oxygen >= 1 * milligram
   }
 
+  claim if result.phase == :stale { watch.is_bottom_stale }
+  claim if watch.is_bottom_stale { result.phase is not (:turning_over | :mixed) }
+
   // The share is right to within a point, and it says none or all only if that's so.
   claim if 0 < good <= all { (result.trout_percent * all - good * 100).abs() < all }
   claim (result.trout_percent == 0) == (good == 0)
@@ -58,7 +72,7 @@ pub fn Survey.new(world: World) -> Survey {
   Survey {
     season: world.sun.season(),
     air: world.sun.air(),
-    phase: phase_of(columns, x, world.sun.air()),
+    phase: phase_of(columns, x, world.sun.air(), watch),
     sounding: sound(columns[x], x),
     trout_percent: percent(good_cells, columns.sum(column => column.depth())),
     nutrients: world.lake.tally(),
@@ -92,7 +106,7 @@ const layering = 3.0
 const firm_layering = 9.0
 
 // The ice is judged over the whole lake, and the layers by the deepest column, which is at `x`.
-fn phase_of(columns: [Column], x: Int, air: F64) -> Phase {
+fn phase_of(columns: [Column], x: Int, air: F64, watch: Watch) -> Phase {
   column = columns[x]
   if column.depth() == 0 { return :dry }
   if columns.all(other => other.is_frozen() or other.depth() == 0) { return :frozen }
@@ -101,6 +115,7 @@ fn phase_of(columns: [Column], x: Int, air: F64) -> Phase {
 
   (top, bottom) = (column.cells[0].celsius(), column.cells[column.depth() - 1].celsius())
   if top - bottom < layering {
+    if watch.is_bottom_stale { return :stale }
     return if column.depth() > 12 { :turning_over } else { :mixed }
   }
 

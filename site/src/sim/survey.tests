@@ -4,18 +4,32 @@ import ../rules/lake { Lake }
 import ./basin
 import ./world { dig_both_banks, hold_sun_at, midwinter }
 
+// What someone who had just come to the lake would find.
+fn survey_of(world: World) -> Survey { Survey(world, Watch(world)) }
+
 test "the phase follows from the deepest column and the air" {
-  expect phase_of([column_at([])], 0, 20.0) == :dry
-  expect phase_of([Column { ..column_at([0.0, 4.0]), ice: 1 }], 0, -5.0) == :frozen
-  expect phase_of([column_at([9.0, 4.0])], 0, 12.0) == :warming
-  expect phase_of([column_at([22.0, 6.0])], 0, 24.0) == :layered
-  expect phase_of([column_at([12.0, 6.0])], 0, 5.0) == :cooling
-  expect phase_of([column_at([6.0; 30])], 0, 2.0) == :turning_over
-  expect phase_of([column_at([22.0; 5])], 0, 24.0) == :mixed
+  fresh = Watch(fresh_down_to(35))
+  expect phase_of([column_at([])], 0, 20.0, fresh) == :dry
+  expect phase_of([Column { ..column_at([0.0, 4.0]), ice: 1 }], 0, -5.0, fresh) == :frozen
+  expect phase_of([column_at([9.0, 4.0])], 0, 12.0, fresh) == :warming
+  expect phase_of([column_at([22.0, 6.0])], 0, 24.0, fresh) == :layered
+  expect phase_of([column_at([12.0, 6.0])], 0, 5.0, fresh) == :cooling
+  expect phase_of([column_at([6.0; 30])], 0, 2.0, fresh) == :turning_over
+  expect phase_of([column_at([22.0; 5])], 0, 24.0, fresh) == :mixed
+}
+
+test "a stale bottom takes the place of just the two phases that say it's stirred" {
+  stale = Watch(fresh_down_to(34))
+  expect phase_of([column_at([6.0; 30])], 0, 2.0, stale) == :stale
+  expect phase_of([column_at([22.0; 5])], 0, 24.0, stale) == :stale
+  expect phase_of([column_at([])], 0, 20.0, stale) == :dry
+  expect phase_of([column_at([9.0, 4.0])], 0, 12.0, stale) == :warming
+  expect phase_of([column_at([22.0, 6.0])], 0, 24.0, stale) == :layered
+  expect phase_of([column_at([12.0, 6.0])], 0, 5.0, stale) == :cooling
 }
 
 test "in summer the trout have the middle rows, and about half the lake" {
-  survey = Survey(World())
+  survey = survey_of(World())
   sounding = survey.sounding else panic("the lake is dry")
   expect sounding.depth == 35
   expect sounding.trout_rows == List.filled_by(16, k => k + 8)
@@ -34,18 +48,18 @@ fn fresh_down_to(rows: Int) -> World {
 }
 
 test "a lake whose very bottom is stale doesn't all suit trout" {
-  expect [0, 34, 35].map(rows => Survey(fresh_down_to(rows)).trout_percent) == [0, 99, 100]
+  expect [0, 34, 35].map(rows => survey_of(fresh_down_to(rows)).trout_percent) == [0, 99, 100]
 }
 
 test "a lake isn't called sealed while part of it is open, or stirred while most of it is ice" {
   set_time_limit(10m)
 
   var world = midwinter()
-  expect Survey(world).phase == :frozen
+  expect survey_of(world).phase == :frozen
 
   hold_sun_at(edit world, 1.0, 240)
   expect 42 < world.lake.columns.count(column => column.is_frozen()) < 83
-  expect Survey(world).phase == :partly_frozen
+  expect survey_of(world).phase == :partly_frozen
 }
 
 test "a lake whose banks are dug in midwinter is called sealed throughout" {
@@ -55,7 +69,7 @@ test "a lake whose banks are dug in midwinter is called sealed throughout" {
   dig_both_banks(edit world)
   for _ in 0..300 {
     world.step(is_sun_held: true)
-    expect Survey(world).phase == :frozen
+    expect survey_of(world).phase == :frozen
   }
 }
 
@@ -64,5 +78,5 @@ test "layers that are wearing away in a mild fall aren't said to be forming" {
 
   var world = World()
   hold_sun_at(edit world, 0.7, 1000)
-  expect Survey(world).phase == :layered
+  expect survey_of(world).phase == :layered
 }
