@@ -72,3 +72,20 @@ test "a pond is said to be stirred to the bottom, and never to be too shallow fo
   headlines = run(edit session, 10)
   expect headlines.last() == "Stirred to the bottom" and not headlines.has("Too shallow for layers")
 }
+
+const partial = "Ice covers part of the lake"
+
+test "the headline settles when the season is held where ice comes and goes" {
+  set_time_limit(10m)
+
+  var session = Session()
+  session.obey(:set_sun(10.0 / 50.0), window)
+  headlines = run(edit session, 120, is_held: true)
+  first = headlines.find(partial) else panic("no ice came")
+  var changes = 0
+  for k in first + 1..headlines.size {
+    if headlines[k] != headlines[k - 1] { changes += 1 }
+  }
+
+  expect changes <= 4
+}
