@@ -1,4 +1,6 @@
 import ../draw/stage { Stage }
+import ../rules/lake { Lake }
+import ../sim/basin { Shape }
 import ../sim/world { step_seconds }
 import ./session { Order, Session }
 
@@ -88,4 +90,53 @@ test "the headline settles when the season is held where ice comes and goes" {
   }
 
   expect changes <= 4
+}
+
+// What a lake's ice is like after one step: how many columns have any, of how many that are wet.
+pub data Ice { iced: Int, wet: Int }
+
+pub fn ice_on(lake: Lake) -> Ice {
+  Ice {
+    iced: lake.columns.count(column => column.is_frozen()),
+    wet: lake.columns.count(column => column.depth() > 0),
+  }
+}
+
+// The README's rule, worked out from the whole history. It's none if the ice isn't the headline.
+pub fn ice_headline(history: [Ice], shown: Str) -> Str? {
+  now = history[history.size - 1]
+  if now.wet == 0 { return "The lake is gone" }
+  if shown == "Sealed under ice" {
+    return if now.iced == now.wet { "Sealed under ice" } else { partial }
+  }
+
+  if shown != partial {
+    return if now.iced * 2 > now.wet { partial } else { none }
+  }
+
+  if history.size <= 60 { return partial }
+  last_second = history[history.size - 61..]
+  if last_second.all(ice => ice.iced == ice.wet) { return "Sealed under ice" }
+  if last_second.all(ice => ice.iced == 0) { none } else { partial }
+}
+
+// The sun is held where ice comes and goes, then low enough to seal the lake, and then to thaw it.
+test "on every step, the headline about ice follows from the last one and the past second" {
+  set_time_limit(10m)
+
+  var session = Session(), history = List<Ice>(), shown: Text = headline_of(session)
+  session.obey(:reshape(each(Shape.deep, Shape.pond)), window)
+  for (notch, seconds) in [(each(10, 11), 40), (0, 10), (40, 10)] {
+    session.obey(:set_sun(F64(notch) / 50.0), window)
+    for _ in 0..seconds * 60 {
+      session.advance(step_seconds, true, window)
+      history.push(ice_on(session.world.lake))
+      expected = ice_headline(history, shown)
+      now = headline_of(session)
+      expect expected == if now == partial or now == "Sealed under ice" { now } else { none }
+      shown = now
+    }
+  }
+
+  expect history.any(ice => ice.iced == ice.wet) and history[history.size - 1].iced == 0
 }
