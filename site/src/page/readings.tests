@@ -93,9 +93,9 @@ test "the headline settles when the season is held where ice comes and goes" {
 }
 
 // What a lake's ice is like after one step: how many columns have any, of how many that are wet.
-pub data Ice { iced: Int, wet: Int }
+data Ice { iced: Int, wet: Int }
 
-pub fn ice_on(lake: Lake) -> Ice {
+fn ice_on(lake: Lake) -> Ice {
   Ice {
     iced: lake.columns.count(column => column.is_frozen()),
     wet: lake.columns.count(column => column.depth() > 0),
@@ -103,7 +103,7 @@ pub fn ice_on(lake: Lake) -> Ice {
 }
 
 // The README's rule, worked out from the whole history. It's none if the ice isn't the headline.
-pub fn ice_headline(history: [Ice], shown: Str) -> Str? {
+fn ice_headline(history: [Ice], shown: Str) -> Str? {
   now = history[history.size - 1]
   if now.wet == 0 { return "The lake is gone" }
   if shown == "Sealed under ice" {

@@ -62,7 +62,7 @@ pub fn Session.advance(edit self, seconds: F64, is_held: Bool, stage: Stage) {
     @world.step(is_sun_held: is_held or @hand.held == :sun)
     @scene.step(@world)
     @chart.step(@world)
-    @watch.look(@world)
+    @watch.step(@world)
   }
 }
 

@@ -39,8 +39,13 @@ pub fn Survey.new(world: World, watch: Watch) -> Survey {
   spec wet = world.lake.columns.count(column => column.depth() > 0)
   spec iced = world.lake.columns.count(column => column.is_frozen())
 
-  // The caption says that no oxygen gets in just when the ice runs from shore to shore.
-  claim result.phase == :dry or (result.phase == :frozen) == is_sealed(world.lake.columns)
+  // The caption says that no oxygen gets in only if the ice runs from shore to shore. It may be
+  // late to say so, but it's never late to speak of ice that covers most of the lake.
+  claim if result.phase == :frozen { is_sealed(world.lake.columns) }
+  claim if is_sealed(world.lake.columns) or iced * 2 > wet {
+    result.phase is :frozen | :partly_frozen | :dry
+  }
+
   claim (result.phase == :dry) == (result.sounding is none)
 
   // It never has the wind stirring a lake that's mostly ice, or the top warming in colder air.
@@ -72,7 +77,7 @@ pub fn Survey.new(world: World, watch: Watch) -> Survey {
   Survey {
     season: world.sun.season(),
     air: world.sun.air(),
-    phase: phase_of(columns, x, world.sun.air(), watch),
+    phase: phase_of(columns[x], world.sun.air(), watch),
     sounding: sound(columns[x], x),
     trout_percent: percent(good_cells, columns.sum(column => column.depth())),
     nutrients: world.lake.tally(),
@@ -105,13 +110,11 @@ fn sound(column: Column, x: Int) -> Sounding? {
 const layering = 3.0
 const firm_layering = 9.0
 
-// The ice is judged over the whole lake, and the layers by the deepest column, which is at `x`.
-fn phase_of(columns: [Column], x: Int, air: F64, watch: Watch) -> Phase {
-  column = columns[x]
+// The ice is judged over the whole lake, by the watch, and the layers by this, its deepest column.
+fn phase_of(column: Column, air: F64, watch: Watch) -> Phase {
   if column.depth() == 0 { return :dry }
-  if columns.all(other => other.is_frozen() or other.depth() == 0) { return :frozen }
-  iced = columns.count(other => other.is_frozen())
-  if iced * 2 > columns.count(other => other.depth() > 0) { return :partly_frozen }
+  if watch.cover == :sealed { return :frozen }
+  if watch.cover == :partial { return :partly_frozen }
 
   (top, bottom) = (column.cells[0].celsius(), column.cells[column.depth() - 1].celsius())
   if top - bottom < layering {

@@ -2,30 +2,37 @@ import ../rules/amount { degree, milligram }
 import ../rules/column { column_at }
 import ../rules/lake { Lake }
 import ./basin
+import ./watch { pool_with_ice }
 import ./world { dig_both_banks, hold_sun_at, midwinter }
 
-// What someone who had just come to the lake would find.
-fn survey_of(world: World) -> Survey { Survey(world, Watch(world)) }
+// The watch on a lake that has been just like this for a second.
+fn settled_watch(world: World) -> Watch {
+  var watch = Watch(world)
+  for _ in 0..60 { watch.step(world) }
+  watch
+}
+
+fn survey_of(world: World) -> Survey { Survey(world, settled_watch(world)) }
 
 test "the phase follows from the deepest column and the air" {
-  fresh = Watch(fresh_down_to(35))
-  expect phase_of([column_at([])], 0, 20.0, fresh) == :dry
-  expect phase_of([Column { ..column_at([0.0, 4.0]), ice: 1 }], 0, -5.0, fresh) == :frozen
-  expect phase_of([column_at([9.0, 4.0])], 0, 12.0, fresh) == :warming
-  expect phase_of([column_at([22.0, 6.0])], 0, 24.0, fresh) == :layered
-  expect phase_of([column_at([12.0, 6.0])], 0, 5.0, fresh) == :cooling
-  expect phase_of([column_at([6.0; 30])], 0, 2.0, fresh) == :turning_over
-  expect phase_of([column_at([22.0; 5])], 0, 24.0, fresh) == :mixed
+  (fresh, sealed) = (Watch(fresh_down_to(35)), settled_watch(pool_with_ice(4)))
+  expect phase_of(column_at([]), 20.0, fresh) == :dry
+  expect phase_of(Column { ..column_at([0.0, 4.0]), ice: 1 }, -5.0, sealed) == :frozen
+  expect phase_of(column_at([9.0, 4.0]), 12.0, fresh) == :warming
+  expect phase_of(column_at([22.0, 6.0]), 24.0, fresh) == :layered
+  expect phase_of(column_at([12.0, 6.0]), 5.0, fresh) == :cooling
+  expect phase_of(column_at([6.0; 30]), 2.0, fresh) == :turning_over
+  expect phase_of(column_at([22.0; 5]), 24.0, fresh) == :mixed
 }
 
 test "a stale bottom takes the place of just the two phases that say it's stirred" {
   stale = Watch(fresh_down_to(34))
-  expect phase_of([column_at([6.0; 30])], 0, 2.0, stale) == :stale
-  expect phase_of([column_at([22.0; 5])], 0, 24.0, stale) == :stale
-  expect phase_of([column_at([])], 0, 20.0, stale) == :dry
-  expect phase_of([column_at([9.0, 4.0])], 0, 12.0, stale) == :warming
-  expect phase_of([column_at([22.0, 6.0])], 0, 24.0, stale) == :layered
-  expect phase_of([column_at([12.0, 6.0])], 0, 5.0, stale) == :cooling
+  expect phase_of(column_at([6.0; 30]), 2.0, stale) == :stale
+  expect phase_of(column_at([22.0; 5]), 24.0, stale) == :stale
+  expect phase_of(column_at([]), 20.0, stale) == :dry
+  expect phase_of(column_at([9.0, 4.0]), 12.0, stale) == :warming
+  expect phase_of(column_at([22.0, 6.0]), 24.0, stale) == :layered
+  expect phase_of(column_at([12.0, 6.0]), 5.0, stale) == :cooling
 }
 
 test "in summer the trout have the middle rows, and about half the lake" {
@@ -65,11 +72,12 @@ test "a lake isn't called sealed while part of it is open, or stirred while most
 test "a lake whose banks are dug in midwinter is called sealed throughout" {
   set_time_limit(10m)
 
-  var world = midwinter()
+  var world = midwinter(), watch = settled_watch(world)
   dig_both_banks(edit world)
   for _ in 0..300 {
     world.step(is_sun_held: true)
-    expect survey_of(world).phase == :frozen
+    watch.step(world)
+    expect Survey(world, watch).phase == :frozen
   }
 }
 

@@ -1,16 +1,33 @@
 // What the caption remembers of the lake, so that it doesn't change its mind at every wobble.
 import ../rules/amount { Amount, milligram }
+import ../rules/column { Column }
+import ../rules/lake { is_frozen_over }
 import ./world { World }
 
 // The bottom is stale from when it falls under the first of these until it next has the second.
 const stale_oxygen = 1 * milligram
 const fresh_oxygen = 3 * milligram
 
-pub type Watch { pub readonly is_bottom_stale: Bool = true }
+// A partly frozen lake is called open or sealed only once it has been so for a second.
+const settling_steps = 60
+
+pub type Cover = open | partial | sealed
+
+// `cover` is what the caption says of the ice. `found` is how the ice really is, and has been for
+// `steady_steps`.
+pub type Watch {
+  pub readonly is_bottom_stale: Bool = true,
+  pub readonly cover: Cover = :open,
+  found: Cover = :open,
+  steady_steps: Int = 0,
+}
 
 // It doesn't lag behind the world in any way that would make the caption false.
 pub spec fn Watch.has_seen(self, world: World) -> Bool {
-  @is_bottom_stale or bottom_oxygen(world) >= 1 * milligram
+  columns = world.lake.columns
+  (@is_bottom_stale or bottom_oxygen(world) >= 1 * milligram)
+    and (if @cover == :sealed { is_frozen_over(columns) })
+    and (if is_frozen_over(columns) or is_mostly_ice(columns) { @cover != :open })
 }
 
 pub fn Watch.new(world: World) -> Watch {
@@ -22,6 +39,15 @@ pub fn Watch.new(world: World) -> Watch {
   watch
 }
 
+// Looks at a world that has just taken a step.
+pub fn Watch.step(edit self, world: World) {
+  claim @has_seen(world)
+
+  @steady_steps += 1
+  @look(world)
+}
+
+// Looks at the world with no time having passed, as when it's carved during a pause.
 pub fn Watch.look(edit self, world: World) {
   spec oxygen = bottom_oxygen(world)
 
@@ -31,9 +57,28 @@ pub fn Watch.look(edit self, world: World) {
 
   needed = if @is_bottom_stale { fresh_oxygen } else { stale_oxygen }
   @is_bottom_stale = bottom_oxygen(world) < needed
+
+  columns = world.lake.columns
+  found = cover_of(columns)
+  if found != @found { (@found, @steady_steps) = (found, 0) }
+  @cover = match @cover {
+    _ if columns.all(column => column.depth() == 0) => :open
+    :open => if is_mostly_ice(columns) { :partial } else { :open }
+    :partial => if @steady_steps >= settling_steps { found } else { :partial }
+    :sealed => if found == :sealed { :sealed } else { :partial }
+  }
 }
 
 // A lake that's gone has none, and nor does the water that a new one starts with.
 fn bottom_oxygen(world: World) -> Amount {
   world.lake.columns[world.deepest_column()].cells.last()?.oxygen else 0
+}
+
+fn cover_of(columns: [Column]) -> Cover {
+  if not columns.any(column => column.is_frozen()) { return :open }
+  if columns.all(column => column.is_frozen() or column.depth() == 0) { :sealed } else { :partial }
+}
+
+fn is_mostly_ice(columns: [Column]) -> Bool {
+  columns.count(column => column.is_frozen()) * 2 > columns.count(column => column.depth() > 0)
 }
