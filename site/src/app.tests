@@ -618,3 +618,33 @@ test "a pond that's dug deep in summer has cold water under the warm" {
   expect headline(tab) == "The layers are locked apart"
   expect not tab.is_visible("0% of the water suits trout.")
 }
+
+fn point_at_cell(tab: BrowserTab, x: Int, row: Int) {
+  box = tab.bounding_box(css(canvas))
+  down = 0.42 + (F64(row) + 0.5) / 40.0 * 0.55
+  tab.point_at(css(canvas), (F64(x) + 0.5) / 96.0 * box.width, down * box.height)
+}
+
+// The pointer's reading is new on every frame, so it shows whether the caption has fallen behind.
+test "on no frame is a pond called stirred while the pointer finds under 1 mg/L at its bottom" {
+  set_time_limit(12m)
+
+  tab = open_undrawn_lake()
+  tab.click("Hold the season")
+  pick_basin(tab, "Shallow pond")
+  pond = World(:pond)
+  x = pond.deepest_column()
+  point_at_cell(tab, x, pond.lake.columns[x].depth() - 1)
+  wait(9s)
+  expect headline(tab) == "Stirred to the bottom"
+  var stale_frames = 0
+  for _ in 0..75 {
+    wait(67ms)
+    if tab.texts(css(".probe span"))[1].starts_with("0.") {
+      expect headline(tab) == "The bottom is still stale"
+      stale_frames += 1
+    }
+  }
+
+  expect stale_frames > 0
+}
