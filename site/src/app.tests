@@ -648,3 +648,26 @@ test "on no frame is a pond called stirred while the pointer finds under 1 mg/L 
 
   expect stale_frames > 0
 }
+
+// The page takes a survey on every third frame here, so each start falls differently among them.
+test "the lake is said to be gone on the very frame that its last water goes" {
+  set_time_limit(12m)
+
+  tab = open_paused_lake()
+  wait(67ms * each(0..3))
+  box = tab.bounding_box(css(canvas))
+  tab.point_at(css(canvas), 0.02 * box.width, 0.8 * box.height)
+  tab.pointer_down()
+  for across in [0.02, 0.98] {
+    tab.point_at(css(canvas), across * box.width, 0.01 * box.height)
+  }
+
+  tab.pointer_up()
+  point_at_cell(tab, World().deepest_column(), 0)
+  for _ in 0..60 {
+    wait(67ms)
+    expect (headline(tab) == "The lake is gone") == (tab.count(css(".probe")) == 0)
+  }
+
+  expect headline(tab) == "The lake is gone"
+}
