@@ -4,13 +4,13 @@ import gpu
 import graphics
 import ../draw/lens { Lens }
 import ../draw/stage { Stage }
-import ../sim/survey { Survey }
+import ../sim/survey { Survey, is_urgent }
 import ../sim/world { step_seconds }
 import ./hand { Tool }
 import ./readings { Probe }
 import ./session { Order, Session }
 
-// Numbers that changed on every frame would be too quick to read.
+// Numbers that changed on every frame would be too quick to read. Some headlines can't wait.
 const survey_gap_ms = 190.0
 
 pub table Pace | speed: F64 {
@@ -90,7 +90,7 @@ pub fn run(canvas: HTMLCanvasElement, chart_canvas: HTMLCanvasElement) {
     session.advance(seconds * @pace.speed, @is_sun_held or @is_slider_held, stage)
     publish(session, stage)
     session.scene.draw(canvas, session.world, session.hand, @lens)
-    if now >= next_survey {
+    if now >= next_survey or (@survey is some(shown) and is_urgent(shown.phase, session.phase())) {
       (@survey, next_survey) = (session.survey(), now + survey_gap_ms)
       graphics.resize_to_display(chart_canvas)
       session.chart.draw(chart_canvas, @lens)

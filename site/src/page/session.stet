@@ -3,7 +3,7 @@ import ../draw/chart { Chart }
 import ../draw/scene { Scene }
 import ../draw/stage { Stage }
 import ../sim/basin { Shape }
-import ../sim/survey { Survey }
+import ../sim/survey { Phase, Survey }
 import ../sim/watch { Watch }
 import ../sim/world { World, step_seconds }
 import ./hand { Hand, Touch }
@@ -67,6 +67,8 @@ pub fn Session.advance(edit self, seconds: F64, is_held: Bool, stage: Stage) {
 }
 
 pub fn Session.survey(self) -> Survey { Survey(@world, @watch) }
+
+pub fn Session.phase(self) -> Phase { Phase.of(@world, @watch) }
 
 pub fn Session.probe(self, stage: Stage) -> Probe? {
   if @hand.tool_at_work() is not none { return none }

@@ -77,7 +77,7 @@ pub fn Survey.new(world: World, watch: Watch) -> Survey {
   Survey {
     season: world.sun.season(),
     air: world.sun.air(),
-    phase: phase_of(columns[x], world.sun.air(), watch),
+    phase: Phase.of(world, watch),
     sounding: sound(columns[x], x),
     trout_percent: percent(good_cells, columns.sum(column => column.depth())),
     nutrients: world.lake.tally(),
@@ -109,6 +109,16 @@ fn sound(column: Column, x: Int) -> Sounding? {
 // Water is layered if its top is this many degrees warmer than its bottom.
 const layering = 3.0
 const firm_layering = 9.0
+
+pub fn Phase.of(world: World, watch: Watch) -> Phase {
+  phase_of(world.lake.columns[world.deepest_column()], world.sun.air(), watch)
+}
+
+// Whether the caption has to change at once, rather than with the next survey.
+pub fn is_urgent(shown: Phase, now: Phase) -> Bool {
+  cannot_linger = shown is :turning_over | :mixed | :partly_frozen | :frozen
+  shown != now and (cannot_linger or now is :partly_frozen | :frozen | :dry)
+}
 
 // The ice is judged over the whole lake, by the watch, and the layers by this, its deepest column.
 fn phase_of(column: Column, air: F64, watch: Watch) -> Phase {

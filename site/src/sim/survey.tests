@@ -88,3 +88,17 @@ test "layers that are wearing away in a mild fall aren't said to be forming" {
   hold_sun_at(edit world, 0.7, 1000)
   expect survey_of(world).phase == :layered
 }
+
+test "a headline about ice or a stirred bottom is never left up, and one about layers can wait" {
+  for other in Phase.all {
+    for shown in [Phase.frozen, :partly_frozen, :turning_over, :mixed] {
+      expect is_urgent(shown, other) == (other != shown)
+    }
+
+    for now in [Phase.frozen, :partly_frozen, :dry] {
+      expect is_urgent(other, now) == (other != now)
+    }
+  }
+
+  expect not is_urgent(:warming, :layered) and not is_urgent(:layered, :stale)
+}
