@@ -150,6 +150,24 @@ test "a bank that's dug during a pause has ice at once, which thaws with the res
   expect not world.lake.columns.any(column => column.is_frozen())
 }
 
+test "a frozen puddle that's made into any basin stays sealed" {
+  set_time_limit(10m)
+
+  var world = midwinter()
+  for x in 0..67 { world.basin.carve(F64(x), -60.0) }
+  hold_sun_at(edit world, 0.0, 60)
+  expect 0 < world.lake.columns.count(column => column.depth() > 0) < 10
+
+  world.basin.reshape(each(Shape.deep, Shape.twin, Shape.pond))
+  for _ in 0..300 {
+    before = world.lake.columns.sum(oxygen)
+    world.step(is_sun_held: true)
+    expect is_all_ice(world) and world.lake.columns.sum(oxygen) <= before
+  }
+
+  expect world.lake.columns.count(column => column.depth() > 0) > 70
+}
+
 test "a new lake that's dug in midwinter starts open, and freezes by itself" {
   set_time_limit(10m)
 
