@@ -3,7 +3,7 @@ import ../rules/column { column_at }
 import ../rules/lake { Lake }
 import ./basin
 import ./watch { pool_with_ice }
-import ./world { dig_both_banks, hold_sun_at, midwinter }
+import ./world { dig_both_banks, fill_in, hold_sun_at, midwinter }
 
 // The watch on a lake that has been just like this for a second.
 fn settled_watch(world: World) -> Watch {
@@ -79,6 +79,23 @@ test "a lake whose banks are dug in midwinter is called sealed throughout" {
     watch.step(world)
     expect Survey(world, watch).phase == :frozen
   }
+}
+
+test "a lake that's filled in and dug again in midwinter is gone, then open, and then sealed" {
+  set_time_limit(10m)
+
+  var world = midwinter(), watch = settled_watch(world), phases = List<Phase>()
+  fill_in(edit world)
+  for step in 0..400 {
+    if step == 60 { world.basin.reshape(:pond) }
+    world.step(is_sun_held: true)
+    watch.step(world)
+    phase = Survey(world, watch).phase
+    if phases.last() != phase { phases.push(phase) }
+  }
+
+  // The new water has no oxygen, and freezes before any can reach its bottom.
+  expect phases == [:frozen, :dry, :stale, :partly_frozen, :frozen]
 }
 
 test "layers that are wearing away in a mild fall aren't said to be forming" {
