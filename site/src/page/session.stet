@@ -28,7 +28,7 @@ pub type Session {
   // No frame has a trout in the air or the ground, whatever a person does.
   claim @scene.school.is_in(@world.lake)
 
-  // Nor does one have a caption that's out of date.
+  // The watch has looked since the lake last changed, even during a pause, so any survey is true.
   claim @watch.has_seen(@world)
 
 pub fn Session.new() -> Session {

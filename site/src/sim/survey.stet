@@ -54,12 +54,18 @@ pub fn Survey.new(world: World, watch: Watch) -> Survey {
     result.sounding is some(sounding) and sounding.top.celsius() <= result.air
   }
 
-  // Nor does it say that a bottom with under 1 mg/L of oxygen is stirred.
+  // Nor does it say that a bottom with under 1 mg/L of oxygen is stirred, or that one with 3 is
+  // stale.
   claim if result.phase is :turning_over | :mixed {
     result.sounding is some(sounding) and sounding.bottom.oxygen >= 1 * milligram
   }
 
-  claim if result.phase == :stale { watch.is_bottom_stale }
+  claim if result.phase == :stale {
+    watch.is_bottom_stale
+      and result.sounding is some(sounding)
+      and sounding.bottom.oxygen < 3 * milligram
+  }
+
   claim if watch.is_bottom_stale { result.phase is not (:turning_over | :mixed) }
 
   // The share is right to within a point, and it says none or all only if that's so.
@@ -91,6 +97,7 @@ fn percent(part: Int, whole: Int) -> Int {
 
 fn sound(column: Column, x: Int) -> Sounding? {
   claim (result is none) == (column.depth() == 0)
+  claim if result is some(sounding) { sounding.bottom == column.cells[column.depth() - 1] }
   claim if result is some(sounding) {
     sounding.trout_rows
       == range_list(0, column.depth()).filter(row => suits_trout(column.cells[row]))

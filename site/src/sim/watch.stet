@@ -24,8 +24,8 @@ pub type Watch {
 
 // It doesn't lag behind the world in any way that would make the caption false.
 pub spec fn Watch.has_seen(self, world: World) -> Bool {
-  columns = world.lake.columns
-  (@is_bottom_stale or bottom_oxygen(world) >= 1 * milligram)
+  (columns, oxygen) = (world.lake.columns, bottom_oxygen(world))
+  (if @is_bottom_stale { oxygen < 3 * milligram } else { oxygen >= 1 * milligram })
     and (if @cover == :sealed { is_frozen_over(columns) })
     and (if is_frozen_over(columns) or is_mostly_ice(columns) { @cover != :open })
 }
@@ -52,7 +52,6 @@ pub fn Watch.look(edit self, world: World) {
   spec oxygen = bottom_oxygen(world)
 
   claim @has_seen(world)
-  claim if oxygen >= 3 * milligram { not @is_bottom_stale }
   claim if 1 * milligram <= oxygen < 3 * milligram { @is_bottom_stale == old @is_bottom_stale }
 
   needed = if @is_bottom_stale { fresh_oxygen } else { stale_oxygen }
