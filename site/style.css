@@ -60,6 +60,7 @@ main { position: relative; display: grid; grid-template: minmax(0, 1fr) auto / m
 .nutrients .water { --swatch: #5aa9f0; }
 .nutrients .algae { --swatch: #8fd03c; }
 .nutrients .mud { --swatch: #c39a68; }
+.nutrients .land { --swatch: #d9a6c8; }
 .nutrients .shares { display: flex; height: 0.45rem; margin-bottom: 0.4rem; border-radius: 1rem; overflow: hidden; }
 .nutrients .shares i { background: var(--swatch); }
 .nutrients dl { display: block; margin: 0; }

@@ -217,7 +217,9 @@ test "the readings follow the lake into its overturn, and the nutrients still ad
   fall = counted_nutrients(tab)
   expect_chart_of_overturn(tab)
   expect summer[2] > summer[0] > summer[1] > 0 and fall[..3] != summer[..3]
-  expect [summer, fall].all(counts => counts[..3].sum() == 60_000_000 and counts[3] == 60_000_000)
+  for counts in [summer, fall] {
+    expect counts[..3].sum() == 60_000_000 and counts[3..] == [60_000_000, 120_000_000]
+  }
 }
 
 test "each figure in the tally stands by its own label" {
@@ -230,14 +232,13 @@ test "each figure in the tally stands by its own label" {
   algae = cells.sum(cell => cell.algae) + cells.sum(cell => cell.debris)
   mud = columns.sum(column => column.mud)
   expect tab.texts(css(".nutrients dt"))
-    == ["In the water", "In algae", "In the mud", "All nutrients"]
-  expect counted_nutrients(tab) == [water, algae, mud, 60_000_000]
+    == ["In the water", "In algae", "In the mud", "On the land", "All nutrients"]
+  expect counted_nutrients(tab) == [water, algae, mud, 60_000_000, 120_000_000]
 
-  widths = [css(".shares .water"), css(".shares .algae"), css(".shares .mud")].map(
-    bar => tab.bounding_box(bar).width
-  )
-  for k, count in [water, algae, mud] {
-    expect (widths[k] / widths.sum() - F64(count) / 60_000_000.0).abs() < 0.005
+  widths =
+    ["water", "algae", "mud", "land"].map(bar => tab.bounding_box(css(".shares .{bar}")).width)
+  for k, count in [water, algae, mud, 60_000_000] {
+    expect (widths[k] / widths.sum() - F64(count) / 120_000_000.0).abs() < 0.005
   }
 }
 

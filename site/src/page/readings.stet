@@ -43,19 +43,19 @@ pub view Caption(survey: Survey) {
 fn degrees(celsius: F64) -> Text { "{celsius.round().to_int_clamped()} °C" }
 
 pub view Nutrients(tally: Tally) {
-  total = tally.water + tally.algae + tally.mud
-
   <section class="nutrients" aria-label="Where the nutrients are">
     <div class="shares" aria-hidden="true">
       <i class="water" style.flex-grow="{tally.water}"></i>
       <i class="algae" style.flex-grow="{tally.algae}"></i>
       <i class="mud" style.flex-grow="{tally.mud}"></i>
+      <i class="land" style.flex-grow="{tally.land}"></i>
     </div>
     <dl>
       <div class="water"><dt>"In the water"</dt><dd>{tally.water.with_commas()}</dd></div>
       <div class="algae"><dt>"In algae"</dt><dd>{tally.algae.with_commas()}</dd></div>
       <div class="mud"><dt>"In the mud"</dt><dd>{tally.mud.with_commas()}</dd></div>
-      <div class="total"><dt>"All nutrients"</dt><dd>{total.with_commas()}</dd></div>
+      <div class="land"><dt>"On the land"</dt><dd>{tally.land.with_commas()}</dd></div>
+      <div class="total"><dt>"All nutrients"</dt><dd>{tally.total().with_commas()}</dd></div>
     </dl>
   </section>
 }

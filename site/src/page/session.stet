@@ -47,6 +47,8 @@ pub fn Session.obey(edit self, wanted: Order, stage: Stage) {
 }
 
 pub fn Session.advance(edit self, seconds: F64, is_held: Bool, stage: Stage) {
+  claim @world.lake.land == old @world.lake.land
+
   @hand.work(edit @world, stage)
 
   // The bed can be carved while time stands still.

@@ -50,6 +50,7 @@ test "no drag, order or pace makes a frame panic, or loses a nutrient or a trout
 
     survey = session.survey()
     expect survey.nutrients.water + survey.nutrients.algae + survey.nutrients.mud == 60_000_000
+    expect survey.nutrients.land == 60_000_000
     expect 0 <= survey.trout_percent <= 100
     expect survey.phase == :dry
       or session.scene.school.fish.all(

@@ -1,8 +1,8 @@
 // Heat, oxygen and nutrients are all kept as whole numbers, so that none is lost to rounding. Rates
 // can be floats, since they only say how much should move.
 
-// All the nutrients that the lake has.
-pub const supply = 60_000_000
+// All the nutrients that the lake and the land have between them.
+pub const supply = 120_000_000
 
 // No place can hold less than nothing. The upper limit is the whole supply of nutrients, which is
 // far more than any heat or oxygen that water reaches.

@@ -42,21 +42,23 @@ pub spec fn is_frozen_over(columns: [Column]) -> Bool {
   is_sealed(columns) and any column in columns { column.depth() > 0 }
 }
 
-pub type Lake { pub readonly columns: List<Column> }
-  // Every nutrient is in the water, in algae, living or dead, or in the mud.
-  claim nutrients_in(@columns) == supply
+const land_at_first = 60_000_000
+
+pub type Lake { pub readonly columns: List<Column>, pub readonly land: Amount }
+  // Every nutrient is on the land, in the water, in algae, living or dead, or in the mud.
+  claim @land + nutrients_in(@columns) == supply
   claim every column in @columns { column.is_at_freezing_under_ice() }
 
 // A lake with these depths, whose rows start out like `layers`. The mud gets the nutrients that the
-// water doesn't.
+// land and the water don't.
 pub fn Lake.new(depths: [Size], layers: [Cell]) -> Lake {
   require depths.size > 0 and every depth in depths { depth <= layers.size }
-  claim result.columns.size == depths.size
+  claim result.columns.size == depths.size and result.land == 60_000_000
   claim every x in 0..depths.size { result.columns[x].depth() == depths[x] }
 
-  var columns = List<Column>(), left: Amount = supply
+  var columns = List<Column>(), left: Amount = supply - land_at_first
   for depth in depths {
-    invariant nutrients_in(columns) + left == supply
+    invariant land_at_first + nutrients_in(columns) + left == supply
 
     columns.push(pour(layers[..depth], edit left))
   }
@@ -64,13 +66,13 @@ pub fn Lake.new(depths: [Size], layers: [Cell]) -> Lake {
   mud_per_cell = F64(left) / F64(max(depths.sum(), 1))
   for x in 0..columns.size {
     // Saying this keeps the proof quick.
-    invariant nutrients_in(columns) + left == supply
+    invariant land_at_first + nutrients_in(columns) + left == supply
 
     shift(edit left, edit columns[x].mud, transfer(mud_per_cell * F64(depths[x])))
   }
 
   columns[0].mud += left
-  Lake { columns }
+  Lake { columns, land: land_at_first }
 }
 
 fn pour(layers: [Cell], edit left: Amount) -> Column {
@@ -102,7 +104,7 @@ pub fn Lake.step(edit self, trades: [List<Trades>], weather: [Weather]) {
   spec before = old @columns
   spec moved = carried(before, trades)
 
-  claim @columns.size == before.size
+  claim @columns.size == before.size and @land == old @land
   claim every x in 0..before.size { @columns[x].depth() == before[x].depth() }
 
   // A lake that's frozen from shore to shore can only lose oxygen.
@@ -230,7 +232,7 @@ pub fn Lake.ice_for_new_water(self) -> Amount {
 pub fn Lake.dig(edit self, x: Size, new_ice: Amount) {
   require x < @columns.size
   claim @columns[x].depth() == (old @columns)[x].depth() + 1
-  claim differ_only_at(x, old @columns, @columns)
+  claim differ_only_at(x, old @columns, @columns) and @land == old @land
   claim keeps_air_out((old @columns)[x], @columns[x])
   claim if (old @columns)[x].depth() == 0 { @columns[x].ice == new_ice }
   claim keeps_depths_cold((old @columns)[x], @columns[x])
@@ -243,7 +245,7 @@ pub fn Lake.dig(edit self, x: Size, new_ice: Amount) {
 pub fn Lake.fill(edit self, x: Size) {
   require x < @columns.size
   claim @columns[x].depth() == max((old @columns)[x].depth() - 1, 0)
-  claim differ_only_at(x, old @columns, @columns)
+  claim differ_only_at(x, old @columns, @columns) and @land == old @land
   claim keeps_air_out((old @columns)[x], @columns[x])
   claim oxygen_in(@columns) <= oxygen_in(old @columns)
 
@@ -251,17 +253,20 @@ pub fn Lake.fill(edit self, x: Size) {
 }
 
 // What a surveyor would find. Debris is dead algae, so it's counted with them.
-pub data Tally { water: Int, algae: Int, mud: Int }
+pub data Tally { water: Int, algae: Int, mud: Int, land: Int }
 
-pub spec fn Tally.is_true_of(self, columns: [Column]) -> Bool {
-  @water == columns.sum(column => column.cells.sum(cell => cell.dissolved))
-    and @algae == columns.sum(column => column.cells.sum(cell => cell.algae + cell.debris))
-    and @mud == columns.sum(column => column.mud)
+pub fn Tally.total(self) -> Int { @water + @algae + @mud + @land }
+
+pub spec fn Tally.is_true_of(self, lake: Lake) -> Bool {
+  @water == lake.columns.sum(column => column.cells.sum(cell => cell.dissolved))
+    and @algae == lake.columns.sum(column => column.cells.sum(cell => cell.algae + cell.debris))
+    and @mud == lake.columns.sum(column => column.mud)
+    and @land == lake.land
 }
 
 pub fn Lake.tally(self) -> Tally {
-  claim result.water + result.algae + result.mud == supply
-  claim result.is_true_of(@columns)
+  claim result.water + result.algae + result.mud + result.land == supply
+  claim result.is_true_of(self)
 
   var water = 0, algae = 0, mud = 0
   for x, column in @columns {
@@ -278,5 +283,5 @@ pub fn Lake.tally(self) -> Tally {
     mud += column.mud
   }
 
-  Tally { water, algae, mud }
+  Tally { water, algae, mud, land: @land }
 }

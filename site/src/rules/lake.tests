@@ -15,6 +15,7 @@ fn oxygen(lake: Lake) -> Int {
   lake.columns.sum(column => column.cells.sum(cell => cell.oxygen))
 }
 
+// All that isn't on the land.
 fn total(lake: Lake) -> Int {
   tally = lake.tally()
   tally.water + tally.algae + tally.mud
@@ -22,7 +23,7 @@ fn total(lake: Lake) -> Int {
 
 test "a new lake has the rest of its nutrients in the mud, in proportion to its depth" {
   lake = pond()
-  expect lake.tally() == Tally { water: 18_000, algae: 3120, mud: supply - 21_120 }
+  expect lake.tally() == Tally { water: 18_000, algae: 3120, mud: 59_978_880, land: 60_000_000 }
   expect lake.columns.map(column => column.mud / 1000) == [0, 19_992, 29_989, 9996]
 }
 
@@ -37,7 +38,7 @@ test "trades go down and to the right, and never into the ground" {
 test "no trades and no weather can change the total" (trades: Trades, air: i8, wind: i8) {
   var lake = pond()
   run(edit lake, 5, Weather { air: F64(air), sunlight: 1.0, wind: F64(wind) / 100.0 }, trades)
-  expect total(lake) == supply
+  expect total(lake) == 60_000_000 and lake.land == 60_000_000
 }
 
 test "oxygen runs down under the ice, and comes back after the thaw" {
@@ -64,7 +65,7 @@ test "filling in a column buries its nutrients, and digging it again makes none"
 
   lake.dig(2, lake.ice_for_new_water())
   expect lake.columns[2].cells == [Cell { heat: 6 * degree }]
-  expect total(lake) == supply
+  expect total(lake) == 60_000_000 and lake.land == 60_000_000
 }
 
 test "new water has the oxygen of the water above it, unless it's under ice" {

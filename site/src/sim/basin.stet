@@ -67,7 +67,7 @@ pub fn Basin.carve(edit self, x: F64, y: F64) {
 pub fn Basin.step(edit self, edit lake: Lake) {
   spec before = old lake.columns
 
-  claim lake.columns.size == before.size
+  claim lake.columns.size == before.size and lake.land == old lake.land
   claim every x in 0..before.size { keeps_air_out(before[x], lake.columns[x]) }
   claim every x in 0..before.size { keeps_depths_cold(before[x], lake.columns[x]) }
   claim if is_sealed(before) { oxygen_in(lake.columns) <= oxygen_in(before) }
@@ -93,7 +93,7 @@ pub fn Basin.step(edit self, edit lake: Lake) {
 
 fn carve_toward(edit lake: Lake, x: Size, cells: Int, new_ice: Amount) {
   require x < lake.columns.size
-  claim differ_only_at(x, old lake.columns, lake.columns)
+  claim differ_only_at(x, old lake.columns, lake.columns) and lake.land == old lake.land
   claim keeps_air_out((old lake.columns)[x], lake.columns[x])
   claim keeps_depths_cold((old lake.columns)[x], lake.columns[x])
   claim if (old lake.columns)[x].depth() == 0 and cells > 0 { lake.columns[x].ice == new_ice }

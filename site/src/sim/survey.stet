@@ -74,8 +74,8 @@ pub fn Survey.new(world: World, watch: Watch) -> Survey {
   claim if result.trout_percent == 100 { good >= all }
 
   // The tally counts what it names, and all of it.
-  claim result.nutrients.is_true_of(world.lake.columns)
-  claim result.nutrients.water + result.nutrients.algae + result.nutrients.mud == 60_000_000
+  claim result.nutrients.is_true_of(world.lake)
+  claim result.nutrients.total() == 120_000_000
 
   x = world.deepest_column()
   columns = world.lake.columns

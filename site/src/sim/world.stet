@@ -41,7 +41,7 @@ fn summer_water(depth: F64) -> Cell {
 pub fn World.step(edit self, is_sun_held: Bool = false) {
   spec before = old @lake.columns
 
-  claim @lake.columns.size == before.size
+  claim @lake.columns.size == before.size and @lake.land == old @lake.land
 
   // So the lake's own claims, such as that every column overturns, apply to each step.
   claim if succeeds { Lake.step called }

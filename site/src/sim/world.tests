@@ -1,4 +1,3 @@
-import ../rules/amount { supply }
 import ../rules/column { Column }
 import ./sun { steps_per_year }
 
@@ -50,7 +49,21 @@ test "left alone, the lake layers, overturns and freezes, year after year" {
   }
 
   tally = world.lake.tally()
-  expect tally.water + tally.algae + tally.mud == supply
+  expect tally.water + tally.algae + tally.mud == 60_000_000 and tally.land == 60_000_000
+}
+
+// The figures are from before there was any land, and only new rules for the water should move
+// them.
+test "with no runoff or dredging, a year leaves the water just as it always has" {
+  set_time_limit(10m)
+
+  var world = World()
+  for _ in 0..steps_per_year { world.step() }
+  cells = world.lake.columns.flat_map(column => column.cells)
+  expect world.lake.tally()
+    == lake.Tally { water: 11_503_586, algae: 5_637_673, mud: 42_858_741, land: 60_000_000 }
+  expect cells.sum(cell => cell.heat) == 2_106_917_312
+  expect cells.sum(cell => cell.oxygen) == 1_433_690_056
 }
 
 fn warm_rows(column: Column) -> Int { column.cells.count(cell => cell.celsius() > 14.0) }
@@ -233,5 +246,6 @@ test "whatever a person does, the water stays plausible and the nutrients add up
   cells = world.lake.columns.flat_map(column => column.cells)
   expect cells.all(cell => cell.celsius() < 30.0 and cell.oxygen_per_liter() < 20.0)
   expect cells.sum(cell => cell.nutrients()) + world.lake.columns.sum(column => column.mud)
-    == supply
+    == 60_000_000
+  expect world.lake.land == 60_000_000
 }
