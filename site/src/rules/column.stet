@@ -10,6 +10,12 @@ pub fn Column.depth(self) -> Size { @cells.size }
 
 pub fn Column.is_frozen(self) -> Bool { @ice > 0 }
 
+pub fn Column.is_open(self) -> Bool {
+  claim result == not @is_sealed()
+
+  @depth() > 0 and not @is_frozen()
+}
+
 pub spec fn Column.nutrients(self) -> Int { @cells.sum(cell => cell.nutrients()) + @mud }
 
 pub spec fn Column.oxygen(self) -> Int { @cells.sum(cell => cell.oxygen) }

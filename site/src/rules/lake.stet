@@ -224,7 +224,7 @@ pub spec fn differ_only_at(x: Int, before: [Column], now: [Column]) -> Bool {
 pub fn Lake.ice_for_new_water(self) -> Amount {
   claim (result > 0) == is_frozen_over(@columns)
 
-  if @columns.any(column => column.depth() > 0 and not column.is_frozen()) { return 0 }
+  if @columns.any(column => column.is_open()) { return 0 }
   @columns.map(column => column.ice).max() else 0
 }
 
@@ -251,6 +251,84 @@ pub fn Lake.fill(edit self, x: Size) {
 
   @columns[x].fill()
 }
+
+// ## Runoff and dredging
+
+const runoff_load = 10_000_000
+
+pub spec fn open_count(columns: [Column]) -> Int { columns.count(column => column.is_open()) }
+
+// The open columns share a load equally, and any remainder goes one each from the left.
+spec fn share_of(load: Int, columns: [Column], x: Int) -> Int {
+  require 0 <= x < columns.size and open_count(columns) > 0
+
+  load / open_count(columns)
+    + if open_count(columns[..x]) < load % open_count(columns) { 1 } else { 0 }
+}
+
+// The top cell has this much more dissolved in it, and nothing else has changed.
+spec fn is_fed(before: Column, now: Column, share: Int) -> Bool {
+  now.mud == before.mud
+    and now.ice == before.ice
+    and now.depth() == before.depth() > 0
+    and now.cells[0].dissolved == before.cells[0].dissolved + share
+    and now.cells[0] == Cell { ..before.cells[0], dissolved: now.cells[0].dissolved }
+    and every row in 1..now.depth() { now.cells[row] == before.cells[row] }
+}
+
+// Washes a load off the land, and into the top cells of the open columns.
+pub fn Lake.run_off(edit self) {
+  spec before = old @columns
+  spec washed = if open_count(before) > 0 { min(old @land, 10_000_000) } else { 0 }
+
+  claim @land == old @land - washed and @columns.size == before.size
+  claim if washed == 0 { identical(self, old self) }
+  claim every x in 0..before.size {
+    if before[x].is_open() {
+      is_fed(before[x], @columns[x], share_of(washed, before, x))
+    } else {
+      identical(@columns[x], before[x])
+    }
+  }
+
+  (load, open) = (min(@land, runoff_load), @columns.count(column => column.is_open()))
+  if load == 0 or open == 0 { return }
+  var fed = 0
+  for edit column in @columns {
+    if not column.is_open() { continue }
+    share = load / open + if fed < load % open { 1 } else { 0 }
+    column.cells[0].dissolved += share
+    @land -= share
+    fed += 1
+  }
+}
+
+// The mud that a dredge would lift from a column.
+pub fn spoil_in(column: Column) -> Amount {
+  if column.is_open() { column.mud / 4 } else { 0 }
+}
+
+// Lifts a quarter of each open column's mud onto the land.
+pub fn Lake.dredge(edit self) {
+  spec before = old @columns
+
+  claim @land == old @land + before.sum(spoil_in) and @columns.size == before.size
+  claim every x in 0..before.size {
+    if before[x].is_open() {
+      identical(@columns[x], Column { ..before[x], mud: before[x].mud - before[x].mud / 4 })
+    } else {
+      identical(@columns[x], before[x])
+    }
+  }
+
+  for edit column in @columns {
+    spoil = spoil_in(column)
+    column.mud -= spoil
+    @land += spoil
+  }
+}
+
+// ## Counting
 
 // What a surveyor would find. Debris is dead algae, so it's counted with them.
 pub data Tally { water: Int, algae: Int, mud: Int, land: Int }

@@ -85,3 +85,45 @@ test "each step overturns both pairings, with no help from a current" {
   run(edit lake, 1, Weather { air: 8.0 })
   expect lake.columns[0].cells.map(cell => cell.heat) == [8 * degree, 10 * degree, 10 * degree]
 }
+
+// A lake whose other nutrients are all in the debris at the bottom of one more, frozen, column.
+fn lake_with(take columns: List<Column>, land: Amount) -> Lake {
+  rest = supply - land - columns.sum(column => column.mud)
+  columns.push(Column { cells: [Cell {}, Cell { debris: rest }], ice: 1 })
+  Lake { columns, land }
+}
+
+fn open_over(mud: Amount) -> Column { Column { cells: [Cell {}, Cell {}], mud } }
+
+test "runoff and dredging reach just the open columns" {
+  (frozen, dry) = (Column { ..open_over(800), ice: 1 }, Column { cells: [], mud: 500 })
+  var lake = lake_with([open_over(1003), frozen, open_over(3), dry, open_over(8)], 11)
+  lake.run_off()
+  expect lake.columns[..5].map(column => column.cells.map(cell => cell.dissolved))
+    == [[4, 0], [0, 0], [4, 0], [], [3, 0]]
+  expect lake.land == 0
+
+  cells = lake.columns.map(column => column.cells)
+  lake.dredge()
+  expect lake.columns[..5].map(column => column.mud) == [753, 800, 3, 500, 6] and lake.land == 252
+  expect lake.columns.map(column => column.cells) == cells
+}
+
+test "runoff and dredging leave a lake with no open water as it is" {
+  var lake = lake_with([Column { ..open_over(800), ice: 1 }, Column { cells: [], mud: 500 }], 11)
+  before = copy lake
+  lake.run_off()
+  lake.dredge()
+  expect lake == before
+}
+
+test "one cell has room for all that can be dredged and washed in" {
+  var lake = Lake([1], [Cell {}])
+  for _ in 0..100 { lake.dredge() }
+  expect lake.tally() == Tally { water: 0, algae: 0, mud: 3, land: 119_999_997 }
+  for _ in 0..12 { lake.run_off() }
+  expect lake.tally() == Tally { water: 119_999_997, algae: 0, mud: 3, land: 0 }
+
+  run(edit lake, 100, Weather { air: 25.0, sunlight: 1.0 })
+  expect total(lake) == supply
+}
