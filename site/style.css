@@ -69,30 +69,30 @@ main { position: relative; display: grid; grid-template: minmax(0, 1fr) auto / m
 .nutrients dt { color: var(--swatch); }
 .nutrients .total { margin-top: 0.2rem; padding-top: 0.2rem; border-top: 1px solid #fff4; font-weight: 600; }
 
-.bar { display: flex; flex-wrap: wrap; align-items: center; justify-content: space-between; gap: 0.5rem 1.25rem; margin: 0; padding: 0.5rem 1.5rem; }
-.bar h1 { margin: 0; font: italic 400 1.15rem var(--font-heading); }
-.bar [role="tablist"] { margin: 0; }
-.chart { position: relative; flex: 1 1 12rem; height: 3rem; margin: 0; }
+.bar {
+  display: grid; grid-template: "title chart controls" "lenses chart chores" / auto minmax(0, 1fr) 23rem;
+  align-items: center; gap: 0.25rem 1.25rem; margin: 0; padding: 0.5rem 1.5rem 0.25rem;
+}
+.bar h1 { grid-area: title; margin: 0; font: italic 400 1.15rem var(--font-heading); }
+.bar [role="tablist"] { grid-area: lenses; align-self: start; margin: 0; }
+.chart { grid-area: chart; position: relative; height: 3rem; margin: 0; }
 .chart canvas { position: absolute; width: 100%; height: 100%; border-radius: 0.3rem; }
 .chart figcaption { position: absolute; left: 0.5rem; bottom: 0.15rem; font-size: 0.7rem; color: #fffc; text-shadow: 0 0 3px #000; }
-.controls { display: flex; align-items: center; gap: 0.2rem; }
-.controls .sun { display: flex; align-items: center; gap: 0.4rem; margin-right: 0.3rem; color: var(--gold); }
-.controls .sun input { width: 6rem; accent-color: var(--gold); }
+.controls { grid-area: controls; display: flex; align-items: center; gap: 0.2rem; }
+.controls .sun { flex: 1; min-width: 0; display: flex; align-items: center; gap: 0.4rem; margin-right: 0.3rem; color: var(--gold); }
+.controls .sun input { flex: 1; width: 0; min-width: 0; accent-color: var(--gold); }
 .controls [aria-pressed="true"] { color: var(--bedrock); background: var(--gold); }
 
-/* In a middling window, the title makes room for the rest of the bar to stay on one line. */
-@media (56rem <= width < 68rem) {
-  .bar h1 { position: absolute; clip-path: inset(50%); }
-}
+/* Each button has room kept under it for why it's disabled, so that nothing moves when it is. */
+.chores { grid-area: chores; display: grid; grid-template-columns: 1fr 1fr 1.35fr; gap: 0.4rem; }
+.chores button { width: 100%; white-space: nowrap; }
+.chores small { display: block; min-height: 1rem; font-size: 0.7rem; line-height: 1rem; text-align: center; color: #fffc; }
 
 /* In a narrow window, the readings go below the picture. */
 @media (width < 56rem) {
   main { grid-template-rows: minmax(22rem, 1fr) auto auto; height: auto; min-height: 100dvh; }
   .readings { grid-area: auto; flex-wrap: wrap; padding: 0.75rem 1rem; }
   .hint.spade { top: 80%; left: 0.4rem; translate: 0 -50%; }
-  .bar { padding-inline: 1rem; }
-  .controls { flex: 1 1 100%; min-width: 0; }
-  .controls .sun { flex: 1; min-width: 0; }
-  .controls .sun input { flex: 1; width: 0; min-width: 0; }
+  .bar { grid-template: "title" "lenses" "controls" "chores" "chart" / minmax(0, 1fr); padding: 0 1rem 0.75rem; }
   .caption, .nutrients { flex: 1 1 18rem; }
 }

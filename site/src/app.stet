@@ -3,7 +3,7 @@ import browser
 import shading { Vec2, vec2 }
 import widgets/tabs
 import ./page/arrows
-import ./page/controls { Controls, Hints, LensTabs }
+import ./page/controls { Chores, Controls, Hints, LensTabs }
 import ./page/hand { Touch }
 import ./page/play
 import ./page/readings { Caption, Labels, Legend, Nutrients, ProbeLabel }
@@ -40,11 +40,12 @@ view Page() {
     <footer class="bar">
       <h1>"The Lake Turns Over"</h1>
       <LensTabs/>
+      <Controls/>
+      <Chores/>
       <figure class="chart">
         <canvas aria-hidden="true" on.mount={@chart = element}></canvas>
         <figcaption>"The deepest water over the past year"</figcaption>
       </figure>
-      <Controls/>
     </footer>
   </main>
 }

@@ -672,3 +672,60 @@ test "the lake is said to be gone on the very frame that its last water goes" {
 
   expect headline(tab) == "The lake is gone"
 }
+
+fn reasons(tab: BrowserTab) -> List<Text> { tab.texts(css(".chores small")) }
+
+// One frame is all that a chore takes to show.
+fn press_once(tab: BrowserTab, key: Str) {
+  tab.press(key)
+  wait(67ms)
+}
+
+test "runoff empties the land into the water in six presses, even during a pause" {
+  set_time_limit(12m)
+
+  tab = open_paused_lake()
+  [water, algae, mud, ..] = counted_nutrients(tab) else panic("there are too few rows")
+  expect water + algae + mud == 60_000_000
+  for presses in 0..=6 {
+    washed = presses * 10_000_000
+    expect counted_nutrients(tab) == [water + washed, algae, mud, 60_000_000 - washed, 120_000_000]
+    expect tab.is_disabled("Runoff") == (presses == 6)
+    expect tab.is_visible("The land has none") == (presses == 6)
+    press_once(tab, "r")
+  }
+
+  expect counted_nutrients(tab) == [water + 60_000_000, algae, mud, 0, 120_000_000]
+}
+
+test "a dredge moves a quarter of the mud to the land, and runoff can then bring it back" {
+  set_time_limit(12m)
+
+  tab = open_paused_lake()
+  for _ in 0..6 { tab.click("Runoff") }
+  wait(67ms)
+  [water, algae, mud, ..] = counted_nutrients(tab) else panic("there are too few rows")
+
+  // The focus was on a button that's now disabled.
+  press_once(tab, "m")
+  lifted = World().lake.columns.sum(column => column.mud / 4)
+  expect counted_nutrients(tab) == [water, algae, mud - lifted, lifted, 120_000_000]
+  expect tab.is_enabled("Runoff")
+}
+
+test "a chore's key acts once however long it's held, and so does Enter on its button" {
+  set_time_limit(12m)
+
+  tab = open_paused_lake()
+  lifted = World().lake.columns.sum(column => column.mud / 4)
+  tab.focus("Runoff")
+  var land = 60_000_000
+  for (key, gain) in [("m", lifted), ("r", -10_000_000), ("enter", -10_000_000)] {
+    tab.key_down(key)
+    for _ in 0..3 { tab.key_repeat(key) }
+    tab.key_up(key)
+    wait(67ms)
+    land += gain
+    expect counted_nutrients(tab)[3] == land
+  }
+}

@@ -7,6 +7,7 @@ import widgets/tabs
 import widgets/tooltips
 import ../draw/lens { Lens }
 import ../sim/basin { Shape }
+import ../sim/chores { Chore, Obstacle }
 import ./play
 
 type Action =
@@ -17,6 +18,7 @@ type Action =
   | blow_right
   | pause
   | hurry
+  | chore(Chore)
   | look(Lens)
   | help
 
@@ -28,6 +30,8 @@ const commands: List<Command<Action>> = [
   Command { id: :blow_right, label: "Blow to the right", keys: "d" },
   Command { id: :pause, label: "Pause", keys: "p" },
   Command { id: :hurry, label: "Fast forward", keys: "f" },
+  Command { id: :chore(:runoff), label: "Runoff", keys: "r" },
+  Command { id: :chore(:dredge), label: "Dredge", keys: "m" },
   Command { id: :look(:natural), label: "See the lake", keys: "1" },
   Command { id: :look(:heat), label: "See heat", keys: "2" },
   Command { id: :look(:oxygen), label: "See oxygen", keys: "3" },
@@ -40,8 +44,8 @@ var shows_help = false
 
 pub fn press(key: KeyEvent) {
   wanted = @listener.press(key, commands) else return
-  is_switch = wanted is :hold_sun | :pause | :hurry
-  if not (is_switch and key.repeat) { perform(wanted) }
+  acts_once = wanted is :hold_sun | :pause | :hurry | :chore(_)
+  if not (acts_once and key.repeat) { perform(wanted) }
 }
 
 fn perform(wanted: Action) {
@@ -53,6 +57,7 @@ fn perform(wanted: Action) {
     :blow_right => play.order(:gust(0.5))
     :pause => play.toggle_pace(:paused)
     :hurry => play.toggle_pace(:fast)
+    :chore(chore) => play.order(:chore(chore))
     :look(lens) => play.look_through(lens)
     :help => @shows_help = true
   }
@@ -115,6 +120,53 @@ view Button(does: Action, icon: icons.Drawing, is_on: Bool? = none) {
   >
     <Icon name={icon}/>
   </button>
+}
+
+pub view Chores() {
+  <div class="chores">
+    <ChoreButton
+      chore={:runoff}
+      icon={icons.cloud_rain}
+      tip="Wash nutrients off the land and into the lake"
+    />
+    <ChoreButton
+      chore={:dredge}
+      icon={icons.arrow_up_from_line}
+      tip="Lift a quarter of the mud onto the land"
+    />
+  </div>
+}
+
+// The reason is written out, since neither a finger nor the keyboard can get a disabled button's
+// tip.
+view ChoreButton(chore: Chore, icon: icons.Drawing, tip: Str) {
+  command = commands.first_where(one => one.id == :chore(chore)) else return
+  obstacle = play.obstacle_to(chore)
+
+  <div>
+    <button
+      class="small"
+      disabled={obstacle is not none}
+      aria-describedby="why-not-{chore.name}"
+      data-tip={tip}
+      data-tip-keys={command.keys.upper_ascii()}
+      on.click={perform(command.id)}
+      on.keydown.enter={if event.repeat { event.prevent_default() }}
+    >
+      <Icon name={icon}/>
+      {command.label}
+    </button>
+    <small id="why-not-{chore.name}">
+      if obstacle is some(found) { {reason(found)} }
+    </small>
+  </div>
+}
+
+table reason(obstacle: Obstacle) -> Str {
+  :no_lake    => "There's no lake"
+  :ice        => "Ice is in the way"
+  :empty_land => "The land has none"
+  :no_mud     => "No mud in reach"
 }
 
 view Help() {

@@ -4,13 +4,15 @@ import gpu
 import graphics
 import ../draw/lens { Lens }
 import ../draw/stage { Stage }
+import ../sim/chores { Chore, Obstacle }
 import ../sim/survey { Survey, is_urgent }
 import ../sim/world { step_seconds }
 import ./hand { Tool }
 import ./readings { Probe }
 import ./session { Order, Session }
 
-// Numbers that changed on every frame would be too quick to read. Some headlines can't wait.
+// Numbers that changed on every frame would be too quick to read. Some headlines can't wait, and
+// nor can what a chore has done.
 const survey_gap_ms = 190.0
 
 pub table Pace | speed: F64 {
@@ -38,6 +40,11 @@ pub var tried = Set<Tool>()
 
 pub var survey: Survey? = none
 pub var probe: Probe? = none
+
+// What's in the way of each chore, in the order of `Chore.all`.
+var obstacles: List<Obstacle?> = Chore.all.map(_ => none)
+
+pub fn obstacle_to(chore: Chore) -> Obstacle? { @obstacles[Int(chore)] }
 
 // These wait for the next frame, since the world belongs to the task that steps it.
 var orders: List<Order> = []
@@ -84,10 +91,18 @@ pub fn run(canvas: HTMLCanvasElement, chart_canvas: HTMLCanvasElement) {
     last_frame = now
     graphics.resize_to_display(canvas)
     stage = Stage(canvas.width, canvas.height)
-    for wanted in replace(edit @orders, []) { session.obey(wanted, stage) }
+    for wanted in replace(edit @orders, []) {
+      session.obey(wanted, stage)
+      if wanted is :chore(_) { next_survey = now }
+    }
+
+    if @has_gpu == true {
+      session.advance(seconds * @pace.speed, @is_sun_held or @is_slider_held, stage)
+    }
+
+    @obstacles = Chore.all.map(chore => session.obstacle_to(chore))
     if @has_gpu != true { continue }
 
-    session.advance(seconds * @pace.speed, @is_sun_held or @is_slider_held, stage)
     publish(session, stage)
     session.scene.draw(canvas, session.world, session.hand, @lens)
     if now >= next_survey or (@survey is some(shown) and is_urgent(shown.phase, session.phase())) {

@@ -3,6 +3,7 @@ import ../draw/chart { Chart }
 import ../draw/scene { Scene }
 import ../draw/stage { Stage }
 import ../sim/basin { Shape }
+import ../sim/chores { Chore, Obstacle, obstacle_to }
 import ../sim/survey { Phase, Survey }
 import ../sim/watch { Watch }
 import ../sim/world { World, step_seconds }
@@ -15,6 +16,7 @@ pub type Order =
   | nudge_sun(F64)
   | gust(F64)
   | reshape(Shape)
+  | chore(Chore)
 
 // `unspent` is the time that has passed but isn't yet enough for a step.
 pub type Session {
@@ -37,14 +39,34 @@ pub fn Session.new() -> Session {
 }
 
 pub fn Session.obey(edit self, wanted: Order, stage: Stage) {
+  claim if wanted is not :chore(:runoff | :dredge) { @world.lake.land == old @world.lake.land }
+
   match wanted {
     :touch(pointer, touch) => @hand.follow(pointer, touch, edit @world, stage)
     :set_sun(height) => @world.sun.move_to(height)
     :nudge_sun(by) => @world.sun.move_to(@world.sun.height() + by)
     :gust(speed) => @world.wind.blow_everywhere(speed)
     :reshape(shape) => @world.basin.reshape(shape)
+    :chore(chore) => @carry_out(chore)
   }
 }
+
+fn Session.carry_out(edit self, chore: Chore) {
+  // A button is disabled just when it would change nothing, and then its key changes nothing.
+  claim if old @obstacle_to(chore) is none {
+    @world.lake.land != old @world.lake.land
+  } else {
+    identical(self, old self)
+  }
+
+  if @obstacle_to(chore) is not none { return }
+  match chore {
+    :runoff => @world.lake.run_off()
+    :dredge => @world.lake.dredge()
+  }
+}
+
+pub fn Session.obstacle_to(self, chore: Chore) -> Obstacle? { obstacle_to(chore, @world.lake) }
 
 pub fn Session.advance(edit self, seconds: F64, is_held: Bool, stage: Stage) {
   claim @world.lake.land == old @world.lake.land
