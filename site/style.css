@@ -36,7 +36,7 @@ main { position: relative; display: grid; grid-template: minmax(0, 1fr) auto / m
 .hint { display: flex; align-items: center; gap: 0.35rem; margin: 0; color: #1b2433; background: #fffbf0e6; }
 .hint.wind { left: 30%; top: 23%; }
 .hint.sun { left: auto; right: 0; top: 10%; translate: 0 -50%; margin-right: max(0.5rem, 20% - 7rem); }
-.hint.spade { left: 1rem; top: 60%; translate: max(0px, 13vw - 50%) -50%; }
+.hint.spade { left: 1rem; top: 52%; translate: max(0px, 13vw - 50%) -50%; }
 
 .legend { position: absolute; left: 50%; bottom: 0.3rem; translate: -50%; display: flex; align-items: center; font-size: 0.75rem; white-space: nowrap; pointer-events: none; }
 .legend i { width: 0.4rem; height: 0.5rem; }
@@ -55,6 +55,7 @@ main { position: relative; display: grid; grid-template: minmax(0, 1fr) auto / m
 .caption h2 { margin: 0.1rem 0 0.25rem; font: 400 1.55rem/1.15 var(--font-heading); }
 .caption .explanation { min-height: 2.8em; }
 .caption .trout { margin-top: 0.25rem; color: var(--gold); }
+.caption .census { color: var(--gold); }
 
 .nutrients { width: 13rem; font-size: 0.8rem; font-variant-numeric: tabular-nums; }
 .nutrients .water { --swatch: #5aa9f0; }

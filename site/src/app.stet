@@ -34,8 +34,11 @@ fn touch(event: PointerEvent, kind: Touch) { play.order(:touch(event.id, kind)) 
 view Page() {
   <main class="dark" on.keydown={controls.press(event)}>
     <Picture/>
-    if play.survey is some(survey) {
-      <div class="readings"><Caption survey={survey}/><Nutrients tally={survey.nutrients}/></div>
+    if play.survey is some(survey) and play.census is some(census) {
+      <div class="readings">
+        <Caption survey={survey} census={census}/>
+        <Nutrients tally={survey.nutrients}/>
+      </div>
     }
     <footer class="bar">
       <h1>"The Lake Turns Over"</h1>

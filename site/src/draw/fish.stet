@@ -32,7 +32,7 @@ data Fish { quad: Quad, stroke: F32, distress: F32 }
 
 pub fn draw(edit pass: RenderPass, school: School, fields: Fields, stage: Stage) {
   pass.draw_quads(
-    gpu.Buffer.of(school.fish.map(one => pose(one, stage))),
+    gpu.Buffer.of(school.living().map(one => pose(one, stage))),
     :alpha,
     fish => fish.quad,
     (pixel, fish) => {

@@ -6,6 +6,7 @@ import ../draw/lens { Lens }
 import ../draw/stage { Stage }
 import ../sim/chores { Chore, Obstacle }
 import ../sim/survey { Survey, is_urgent }
+import ../sim/trout { Census }
 import ../sim/world { step_seconds }
 import ./hand { Tool }
 import ./readings { Probe }
@@ -39,6 +40,7 @@ pub var tool: Tool? = none
 pub var tried = Set<Tool>()
 
 pub var survey: Survey? = none
+pub var census: Census? = none
 pub var probe: Probe? = none
 
 // What's in the way of each chore, in the order of `Chore.all`.
@@ -113,10 +115,11 @@ pub fn run(canvas: HTMLCanvasElement, chart_canvas: HTMLCanvasElement) {
   }
 }
 
-// Copies out what the page shows of the hand and the sun.
+// Copies out what the page shows of the hand, the trout and the sun.
 fn publish(session: Session, stage: Stage) {
   @tool = session.hand.tool(session.world, stage)
   @probe = session.probe(stage)
+  @census = session.scene.school.census()
   @sun_notch = (session.world.sun.height() * sun_notches).round().to_int_clamped()
   if session.hand.tool_at_work() is some(used) { @tried.add(used) }
 }

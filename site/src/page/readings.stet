@@ -6,6 +6,7 @@ import ../rules/cell { Cell }
 import ../rules/habitat { Verdict }
 import ../rules/lake { Tally }
 import ../sim/survey { Phase, Sounding, Survey }
+import ../sim/trout { Census, school_size }
 
 table headline(phase: Phase) -> Str {
   :warming       => "Layers are forming"
@@ -31,13 +32,26 @@ table explanation(phase: Phase) -> Str {
   :dry           => "Its nutrients are all in the ground. Drag through the earth to dig a new one."
 }
 
-pub view Caption(survey: Survey) {
+pub view Caption(survey: Survey, census: Census) {
   <section class="caption">
     <p class="season">"{survey.season.label} · air {degrees(survey.air)}"</p>
     <h2 aria-live="polite">{headline(survey.phase)}</h2>
     <p class="explanation">{explanation(survey.phase)}</p>
     <p class="trout">"{survey.trout_percent}% of the water suits trout."</p>
+    <p class="census">{roll_call(census)}</p>
   </section>
+}
+
+fn roll_call(census: Census) -> Text {
+  alive = "{census.alive} of {school_size} trout alive."
+  losses = [
+    (census.heat, "to heat"),
+    (census.stale_water, "to stale water"),
+    (census.stranded, "stranded"),
+  ]
+    .filter(((count, _)) => count > 0)
+    .map(((count, how)) => "{count} {how}")
+  if losses.is_empty() { alive } else { "{alive} Lost: {losses.join(", ")}." }
 }
 
 fn degrees(celsius: F64) -> Text { "{celsius.round().to_int_clamped()} °C" }

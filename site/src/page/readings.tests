@@ -15,6 +15,13 @@ test "the pointer's numbers are on the same side of each limit as its verdict" {
     == ["18.0 °C", "4.9 mg/L oxygen", "Too stale for trout"]
 }
 
+test roll_call {
+  Census { alive: 13, heat: 0, stale_water: 0, stranded: 0 } => "13 of 13 trout alive."
+  Census { alive: 9, heat: 3, stale_water: 1, stranded: 0 }  => "9 of 13 trout alive. Lost: 3 to heat, 1 to stale water."
+  Census { alive: 0, heat: 7, stale_water: 4, stranded: 2 }  => "0 of 13 trout alive. Lost: 7 to heat, 4 to stale water, 2 stranded."
+  Census { alive: 0, heat: 1, stale_water: 0, stranded: 12 } => "0 of 13 trout alive. Lost: 1 to heat, 12 stranded."
+}
+
 fn tenths_in(finding: Str) -> Int {
   finding.cut(' ').0.replace(".", "").to_int() else panic("not a number")
 }

@@ -1,4 +1,5 @@
 import shading { vec2 }
+import ../sim/trout { Census }
 
 const window = Stage(1600, 1000)
 
@@ -52,9 +53,75 @@ test "no drag, order or pace makes a frame panic, or loses a nutrient or a trout
     expect survey.nutrients.water + survey.nutrients.algae + survey.nutrients.mud == 60_000_000
     expect survey.nutrients.land == 60_000_000
     expect 0 <= survey.trout_percent <= 100
-    expect survey.phase == :dry
-      or session.scene.school.fish.all(
-        trout => session.world.cell_at(trout.at.x, trout.at.y) is not none
-      )
+    expect session.scene.school.living()
+      .all(trout => session.world.cell_at(trout.at.x, trout.at.y) is not none)
+  }
+}
+
+fn run(edit session: Session, seconds: Int, is_held: Bool = true) {
+  for _ in 0..seconds * 60 { session.advance(step_seconds, is_held, window) }
+}
+
+fn census(session: Session) -> Census { session.scene.school.census() }
+
+fn alive(session: Session) -> Int { census(session).alive }
+
+test "left alone, all the trout live through two years" {
+  set_time_limit(20m)
+
+  var session = Session()
+  run(edit session, 240, is_held: false)
+  expect alive(session) == 13
+}
+
+test "a pond in summer kills its trout by heat" {
+  set_time_limit(10m)
+
+  var session = Session()
+  session.obey(:reshape(:pond), window)
+  run(edit session, 8)
+  expect alive(session) == 13
+  run(edit session, 13 - 8)
+  expect census(session) == Census { alive: 0, heat: 13, stale_water: 0, stranded: 0 }
+}
+
+// They're pressed as soon as the page opens, or spread over its first two seconds.
+test "in a long summer, six runoffs turn the water green and kill every trout" {
+  set_time_limit(10m)
+
+  var clean = Session(), fed = Session()
+  gap = each(0, 20)
+  for step in 0..35 * 60 {
+    for press in 1..=6 {
+      if step == press * gap { fed.obey(:chore(:runoff), window) }
+    }
+
+    clean.advance(step_seconds, true, window)
+    fed.advance(step_seconds, true, window)
+  }
+
+  expect alive(clean) == 13 and alive(fed) == 0
+  expect fed.survey().nutrients.algae > clean.survey().nutrients.algae * 3 / 2
+}
+
+test "a long winter kills every trout, unless the lake was dredged first" {
+  set_time_limit(20m)
+
+  var session = Session()
+  dredgings = each(0, 4)
+  for _ in 0..dredgings { session.obey(:chore(:dredge), window) }
+  session.obey(:set_sun(0.0), window)
+  run(edit session, 25)
+  expect session.phase() == :frozen
+  expect Chore.all.all(chore => session.obstacle_to(chore) is not none)
+  (lake, fish) = (copy session.world.lake, copy session.scene.school.fish)
+  for chore in Chore.all { session.obey(:chore(chore), window) }
+  expect session.world.lake == lake and session.scene.school.fish == fish
+
+  run(edit session, 240 - 25)
+  if dredgings == 0 {
+    expect census(session) == Census { alive: 0, heat: 0, stale_water: 13, stranded: 0 }
+  } else {
+    expect alive(session) >= 10
   }
 }

@@ -1,21 +1,22 @@
-// Trout, which look for the water that suits them. They take nothing from the lake, and they don't
-// die. With nowhere good to go they just languish in the least bad water.
+// Trout, which look for the water that suits them. They take nothing from the lake. With nowhere
+// good to go they languish in the least bad water, until the strain kills them.
 import math { tau }
 import random
 import vectors { vec2 }
 import ../rules/amount { milligram }
-import ../rules/habitat { margin }
+import ../rules/habitat { margin, suits_trout }
+import ../rules/health { Cause, Health, after_step_in }
 import ../rules/lake { Lake }
 import ./shore { column_of, has_water, is_in_water, is_swimmable, is_wet }
 import ./world { World }
 
-const school_size = 13
+pub const school_size = 13
 
 // A place in the lake, or a step's movement, in cells.
 pub type Point = vectors.Vec2<F64>
 
 // `facing` eases between -1.0 and 1.0 as a fish turns, `stroke` is the angle that its tail has
-// reached, and `distress` runs from 0.0 to 1.0.
+// reached, and `distress`, which slows it, runs from 0.0 to 1.0.
 pub data Trout {
   at: Point,
   goal: Point,
@@ -24,19 +25,46 @@ pub data Trout {
   facing: F64 = 1.0,
   stroke: F64 = 0.0,
   distress: F64 = 0.0,
+  health: Health = :alive(0),
 }
 
-pub type School { pub readonly fish: List<Trout>, chance: random.Rng }
+pub fn Trout.is_alive(self) -> Bool { @health is :alive(_) }
 
-// Every trout is in a cell of water, unless the lake has none.
+// A trout that's lost keeps its place in `fish`, to be counted.
+pub type School { pub readonly fish: List<Trout>, chance: random.Rng }
+  claim @fish.size == 13
+
+pub fn School.living(self) -> List<Trout> { @fish.filter(trout => trout.is_alive()) }
+
+// Every living trout is in a cell of water, so a lake that's gone has none.
 pub spec fn School.is_in(self, lake: Lake) -> Bool {
-  if has_water(lake) {
-    every trout in @fish { is_in_water(lake, trout.at.x, trout.at.y) }
+  every trout in @fish {
+    if trout.is_alive() { is_in_water(lake, trout.at.x, trout.at.y) }
   }
 }
 
+// How many trout are alive, and how many have been lost to each cause.
+pub data Census { alive: Int, heat: Int, stale_water: Int, stranded: Int }
+
+pub fn School.census(self) -> Census {
+  claim result.alive + result.heat + result.stale_water + result.stranded == 13
+
+  Census {
+    alive: @fish.count(trout => trout.is_alive()),
+    heat: @lost_to(:heat),
+    stale_water: @lost_to(:stale_water),
+    stranded: @lost_to(:stranding),
+  }
+}
+
+fn School.lost_to(self, cause: Cause) -> Int { @fish.count(trout => trout.health == :lost(cause)) }
+
+fn suits_at(world: World, at: Point) -> Bool {
+  world.cell_at(at.x, at.y) is some(cell) and suits_trout(cell)
+}
+
 pub fn School.new(world: World) -> School {
-  claim result.is_in(world.lake) and result.fish.size == school_size
+  claim result.is_in(world.lake)
 
   var chance = random.new(5)
   fish = List.filled_by(school_size, k => {
@@ -58,18 +86,49 @@ pub fn School.new(world: World) -> School {
 
 // Moves the fish out of the bed's way, with no time passing.
 pub fn School.follow_bed(edit self, world: World) {
-  claim @is_in(world.lake) and @fish.size == old @fish.size
-  claim every k in 0..@fish.size { is_swimmable(world.lake, (old @fish)[k].at.x, @fish[k].at.x) }
+  spec before = old @fish
 
-  for edit trout in @fish { trout.at = reached(world, trout.at, trout.at) }
+  claim @is_in(world.lake)
+  claim every k in 0..13 { is_swimmable(world.lake, before[k].at.x, @fish[k].at.x) }
+  claim every k in 0..13 {
+    is_stranded = before[k].is_alive() and not has_water(world.lake)
+    @fish[k].health == if is_stranded { :lost(:stranding) } else { before[k].health }
+  }
+
+  for edit trout in @fish {
+    if not trout.is_alive() { continue }
+    trout.at = reached(world, trout.at, trout.at)
+    if world.cell_at(trout.at.x, trout.at.y) is none { trout.health = :lost(:stranding) }
+  }
+}
+
+// A step is spent in the water where it ends, and the lost stay lost.
+spec fn has_fared(before: Trout, now: Trout, world: World) -> Bool {
+  :alive(strain) = before.health else return now.health == before.health
+  if has_water(world.lake) {
+    world.cell_at(now.at.x, now.at.y) is some(water) and now.health == after_step_in(water, strain)
+  } else {
+    now.health == :lost(:stranding)
+  }
 }
 
 pub fn School.step(edit self, world: World) {
-  claim @is_in(world.lake) and @fish.size == old @fish.size
-  claim every k in 0..@fish.size { is_swimmable(world.lake, (old @fish)[k].at.x, @fish[k].at.x) }
+  spec before = old @fish
 
-  places = @fish.map(trout => trout.at)
+  claim @is_in(world.lake)
+  claim every k in 0..13 { is_swimmable(world.lake, before[k].at.x, @fish[k].at.x) }
+  claim every k in 0..13 { has_fared(before[k], @fish[k], world) }
+
+  // No trout dies in water that suits it, or short of ten seconds' strain, unless the lake is gone.
+  claim every k in 0..13 {
+    if before[k].health is :alive(strain) and not @fish[k].is_alive() and has_water(world.lake) {
+      strain + 1 >= 10 * 60 and not suits_at(world, @fish[k].at)
+    }
+  }
+
+  places = @living().map(trout => trout.at)
   for edit trout in @fish {
+    :alive(strain) = trout.health else continue
     is_restless = (trout.goal - trout.at).length() < 1.0 or comfort(world, trout.goal) < 0.0
     if @chance.float() < (if is_restless { 0.1 } else { 0.002 }) {
       trout.goal = choose_goal(world, trout.at, edit @chance)
@@ -80,6 +139,10 @@ pub fn School.step(edit self, world: World) {
     trout.swim(world)
     trout.leave_shallows(world)
     trout.at = reached(world, from, trout.at)
+    trout.health = match world.cell_at(trout.at.x, trout.at.y) {
+      some(water) => after_step_in(water, strain)
+      none => :lost(:stranding)
+    }
   }
 }
 

@@ -4,14 +4,19 @@ fn depth_under(world: World, at: Point) -> F64 {
   F64(world.lake.columns[at.x.to_int() else panic("a trout is nowhere")].depth())
 }
 
-// After every step, each trout has to be in the water, and to have swum there if it could.
-fn run(edit world: World, edit school: School, steps: Int) {
+// After every step, each trout has to be in the water, and to have swum there if it could. Those
+// that are spared never build up strain, so that their swimming can be watched in bad water.
+fn run(edit world: World, edit school: School, steps: Int, are_spared: Bool = false) {
   for _ in 0..steps {
+    if are_spared {
+      for edit trout in school.fish { trout.health = :alive(0) }
+    }
+
     before = school.fish.map(trout => trout.at)
     world.step(is_sun_held: true)
     school.step(world)
-    if world.lake.columns.all(column => column.depth() == 0) { continue }
     for k, trout in school.fish {
+      if trout.health == :lost(:stranding) { continue }
       expect 0.0 <= trout.at.y < depth_under(world, trout.at)
       expect depth_under(world, before[k]) == 0.0 or (trout.at.x - before[k].x).abs() < 1.0
     }
@@ -35,12 +40,12 @@ test "trout stay in the water when the lake shrinks, and languish in a warm pond
 
   var world = World(), school = School(world)
   world.basin.reshape(:pond)
-  run(edit world, edit school, 1800)
+  run(edit world, edit school, 1800, are_spared: true)
   expect school.fish.all(trout => world.cell_at(trout.at.x, trout.at.y) is not none)
   expect school.fish.all(trout => trout.distress > 0.5)
 }
 
-test "trout outlast a lake that's been filled in, and find the next one" {
+test "trout are stranded by a lake that's filled in, and the next one doesn't bring them back" {
   var world = World(), school = School(world)
   for _ in 0..30 {
     for x in 0..basin.width { world.basin.carve(F64(x), -5.0) }
@@ -48,10 +53,12 @@ test "trout outlast a lake that's been filled in, and find the next one" {
 
   run(edit world, edit school, 200)
   expect world.lake.columns.all(column => column.depth() == 0)
+  stranded = Census { alive: 0, heat: 0, stale_water: 0, stranded: 13 }
+  expect school.census() == stranded
 
   for _ in 0..30 { world.basin.carve(80.0, 20.0) }
   run(edit world, edit school, 400)
-  expect school.fish.all(trout => world.cell_at(trout.at.x, trout.at.y) is not none)
+  expect world.lake.columns[80].depth() == 20 and school.census() == stranded
 }
 
 test "trout keep to their own sides of an island, and go on swimming in deep water" {
@@ -103,11 +110,11 @@ fn expect_trout_to_roam(depth: F64, is_warm: Bool) {
     for x in 10..86 { world.basin.carve(F64(x), depth) }
   }
 
-  run(edit world, edit school, 300)
+  run(edit world, edit school, 300, are_spared: true)
   var swum = List.filled(school_size, 0.0)
   for _ in 0..900 {
     before = school.fish.map(trout => trout.at.x)
-    run(edit world, edit school, 1)
+    run(edit world, edit school, 1, are_spared: true)
     for k, trout in school.fish { swum[k] += (trout.at.x - before[k]).abs() }
   }
 
