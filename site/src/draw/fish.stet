@@ -3,7 +3,8 @@ import gpu
 import graphics { RenderPass }
 import shading { Quad, Rgb, Rgba, Vec2, direction, fract, noise, sin, smoothstep, srgb, vec2 }
 import ../rules/habitat { least_oxygen, warmest }
-import ../sim/trout { School, Trout }
+import ../rules/health { fatal_strain }
+import ../sim/trout { Carcass, Point, School, Trout, fading_steps }
 import ./fields { Fields, Patch }
 import ./stage { Stage }
 
@@ -28,17 +29,19 @@ fn outside_band(patch: Patch, stage: Stage) -> F32 {
   )
 }
 
-data Fish { quad: Quad, stroke: F32, distress: F32 }
+// `pallor` runs from 0.0 with no strain to 1.0 at death.
+data Fish { quad: Quad, stroke: F32, pallor: F32, opacity: F32 = 1 }
 
 pub fn draw(edit pass: RenderPass, school: School, fields: Fields, stage: Stage) {
+  living = school.living().map(one => pose(one, stage))
   pass.draw_quads(
-    gpu.Buffer.of(school.living().map(one => pose(one, stage))),
+    gpu.Buffer.of(living + school.dead.map(one => belly_up(one, stage))),
     :alpha,
     fish => fish.quad,
     (pixel, fish) => {
       color = fish.color_at(pixel.uv, stage)
       underwater = color.rgb().mix(srgb(0x2a78a8), 0.14) * 0.85
-      underwater.with_alpha(color.a * fields.wetness(pixel.position_2d(), stage))
+      underwater.with_alpha(color.a * fish.opacity * fields.wetness(pixel.position_2d(), stage))
     },
   )
 }
@@ -55,7 +58,22 @@ fn pose(trout: Trout, stage: Stage) -> Fish {
     down: forward.perpendicular() * (half * 0.45),
   }
 
-  Fish { quad, stroke: F32(trout.stroke), distress: F32(trout.distress) }
+  pallor = if trout.health is :alive(strain) { F32(strain) / F32(fatal_strain) } else { 1 }
+  Fish { quad, stroke: F32(trout.stroke), pallor }
+}
+
+// A dead fish levels out and rolls over in its first second, and then begins to fade.
+fn belly_up(carcass: Carcass, stage: Stage) -> Fish {
+  (fish, age) = (pose(carcass.trout, stage), F32(carcass.age) / F32(fading_steps))
+  level = pose(Trout { ..carcass.trout, velocity: Point.zero(), distress: 0.0 }, stage).quad
+  rolled = smoothstep(0, 0.2, age)
+  quad = Quad {
+    ..level,
+    across: fish.quad.across.mix(level.across, rolled),
+    down: fish.quad.down.mix(-level.down, rolled),
+  }
+
+  Fish { ..fish, quad, opacity: smoothstep(1, 0.3, age) }
 }
 
 // x runs from 0.0 at the tail to 1.0 at the nose, and y is measured down from the spine.
@@ -71,7 +89,7 @@ fn Fish.color_at(self, uv: Vec2, stage: Stage) -> Rgba {
 
   color = if body < 0.01 { flank(x, y / girth) } else { srgb(0x8a9460) }
   eye = smoothstep(0.02, 0.012, vec2(x - 0.895, y + 0.012).length())
-  faded = color.mix(srgb(0xb9c0bd), @distress * 0.6).mix(srgb(0x10140f), eye)
+  faded = color.mix(srgb(0xb9c0bd), @pallor * 0.6).mix(srgb(0x10140f), eye)
   faded.with_alpha(stage.coverage(min(body, fins) * 6))
 }
 

@@ -30,17 +30,29 @@ pub data Trout {
 
 pub fn Trout.is_alive(self) -> Bool { @health is :alive(_) }
 
-// A trout that's lost keeps its place in `fish`, to be counted.
-pub type School { pub readonly fish: List<Trout>, chance: random.Rng }
+spec fn Trout.is_in(self, lake: Lake) -> Bool { is_in_water(lake, @at.x, @at.y) }
+
+// A dead trout fades away in five seconds.
+pub const fading_steps = 300
+
+// `age` is the steps since it died.
+pub data Carcass { trout: Trout, age: Int = 0 }
+
+// A trout that's lost keeps its place in `fish`, to be counted. What's seen of it is in `dead`.
+pub type School {
+  pub readonly fish: List<Trout>,
+  pub readonly dead: List<Carcass> = [],
+  chance: random.Rng,
+}
   claim @fish.size == 13
 
 pub fn School.living(self) -> List<Trout> { @fish.filter(trout => trout.is_alive()) }
 
-// Every living trout is in a cell of water, so a lake that's gone has none.
+// Every trout that's alive or still fading is in a cell of water, so a lake that's gone has none.
 pub spec fn School.is_in(self, lake: Lake) -> Bool {
-  every trout in @fish {
-    if trout.is_alive() { is_in_water(lake, trout.at.x, trout.at.y) }
-  }
+  (every trout in @fish {
+    if trout.is_alive() { trout.is_in(lake) }
+  }) and every carcass in @dead { carcass.trout.is_in(lake) }
 }
 
 // How many trout are alive, and how many have been lost to each cause.
@@ -100,6 +112,12 @@ pub fn School.follow_bed(edit self, world: World) {
     trout.at = reached(world, trout.at, trout.at)
     if world.cell_at(trout.at.x, trout.at.y) is none { trout.health = :lost(:stranding) }
   }
+
+  for edit carcass in @dead {
+    carcass.trout.at = reached(world, carcass.trout.at, carcass.trout.at)
+  }
+
+  @dead.retain(carcass => carcass.is_left(world))
 }
 
 // A step is spent in the water where it ends, and the lost stay lost.
@@ -126,6 +144,7 @@ pub fn School.step(edit self, world: World) {
     }
   }
 
+  for edit carcass in @dead { carcass.drift(world) }
   places = @living().map(trout => trout.at)
   for edit trout in @fish {
     :alive(strain) = trout.health else continue
@@ -143,7 +162,26 @@ pub fn School.step(edit self, world: World) {
       some(water) => after_step_in(water, strain)
       none => :lost(:stranding)
     }
+
+    if not trout.is_alive() { @dead.push(Carcass { trout }) }
   }
+
+  @dead.retain(carcass => carcass.is_left(world))
+}
+
+// It coasts to a stop as it starts to rise, and the currents carry it a little.
+fn Carcass.drift(edit self, world: World) {
+  claim is_swimmable(world.lake, old @trout.at.x, @trout.at.x)
+
+  @age += 1
+  @trout.velocity = @trout.velocity.mix(vec2(0.0, -0.06), 0.02)
+  (across, down) = world.currents.velocity(@trout.at.x, @trout.at.y)
+  @trout.at = reached(world, @trout.at, @trout.at + @trout.velocity + vec2(across, down) * 0.1)
+}
+
+// The dead go with the lake, if they haven't faded by then.
+fn Carcass.is_left(self, world: World) -> Bool {
+  @age < fading_steps and world.cell_at(@trout.at.x, @trout.at.y) is not none
 }
 
 // Any water that's well inside the limits is as good as any other.

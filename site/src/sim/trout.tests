@@ -1,4 +1,5 @@
 import ./basin { Shape }
+import ./world { fill_in }
 
 fn depth_under(world: World, at: Point) -> F64 {
   F64(world.lake.columns[at.x.to_int() else panic("a trout is nowhere")].depth())
@@ -15,8 +16,9 @@ fn run(edit world: World, edit school: School, steps: Int, are_spared: Bool = fa
     before = school.fish.map(trout => trout.at)
     world.step(is_sun_held: true)
     school.step(world)
+    expect school.dead.all(dead => 0.0 <= dead.trout.at.y < depth_under(world, dead.trout.at))
     for k, trout in school.fish {
-      if trout.health == :lost(:stranding) { continue }
+      if not trout.is_alive() { continue }
       expect 0.0 <= trout.at.y < depth_under(world, trout.at)
       expect depth_under(world, before[k]) == 0.0 or (trout.at.x - before[k].x).abs() < 1.0
     }
@@ -59,6 +61,43 @@ test "trout are stranded by a lake that's filled in, and the next one doesn't br
   for _ in 0..30 { world.basin.carve(80.0, 20.0) }
   run(edit world, edit school, 400)
   expect world.lake.columns[80].depth() == 20 and school.census() == stranded
+}
+
+// The deep lake, with one trout in the stale water at its bottom, a step from death.
+fn school_with_one_dying(world: World) -> School {
+  var school = School(world)
+  school.fish[0] = Trout { ..school.fish[0], at: vec2(50.0, 30.0), health: :alive(599) }
+  school
+}
+
+test "a dead trout rises for five seconds and is gone, and good water doesn't revive it" {
+  var world = World(), school = school_with_one_dying(world)
+  run(edit world, edit school, 1)
+  expect school.dead.size == 1
+
+  run(edit world, edit school, 299)
+  [carcass] = school.dead else panic("it has faded too soon")
+  expect carcass.trout.at.y < 20.0 and suits_at(world, carcass.trout.at)
+
+  run(edit world, edit school, 1)
+  expect school.dead.is_empty()
+  expect school.census() == Census { alive: 12, heat: 0, stale_water: 1, stranded: 0 }
+}
+
+test "a dead trout keeps out of a bed that rises during a pause, and goes with the lake" {
+  var world = World(), school = school_with_one_dying(world)
+  run(edit world, edit school, 1)
+  fill_in(edit world)
+  while world.lake.columns.any(column => column.depth() > 0) {
+    [carcass] = school.dead else panic("it has gone too soon")
+    expect 0.0 <= carcass.trout.at.y < depth_under(world, carcass.trout.at)
+    expect school.census().alive == 12
+    world.basin.step(edit world.lake)
+    school.follow_bed(world)
+  }
+
+  expect school.dead.is_empty()
+  expect school.census() == Census { alive: 0, heat: 0, stale_water: 1, stranded: 12 }
 }
 
 test "trout keep to their own sides of an island, and go on swimming in deep water" {
