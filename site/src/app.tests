@@ -650,12 +650,8 @@ test "on no frame is a pond called stirred while the pointer finds under 1 mg/L 
   expect stale_frames > 0
 }
 
-// The page takes a survey on every third frame here, so each start falls differently among them.
-test "the lake is said to be gone on the very frame that its last water goes" {
-  set_time_limit(12m)
-
-  tab = open_paused_lake()
-  wait(67ms * each(0..3))
+// Drags the spade from the left bank across the sky.
+fn fill_in(tab: BrowserTab) {
   box = tab.bounding_box(css(canvas))
   tab.point_at(css(canvas), 0.02 * box.width, 0.8 * box.height)
   tab.pointer_down()
@@ -664,16 +660,28 @@ test "the lake is said to be gone on the very frame that its last water goes" {
   }
 
   tab.pointer_up()
+}
+
+// The page takes a survey on every third frame here, so each start falls differently among them.
+test "the lake is said to be gone on the very frame that its last water goes" {
+  set_time_limit(12m)
+
+  tab = open_paused_lake()
+  wait(67ms * each(0..3))
+  fill_in(tab)
   point_at_cell(tab, World().deepest_column(), 0)
   for _ in 0..60 {
     wait(67ms)
     expect (headline(tab) == "The lake is gone") == (tab.count(css(".probe")) == 0)
+    expect (headline(tab) == "The lake is gone") == census(tab).starts_with("0 of 13")
   }
 
   expect headline(tab) == "The lake is gone"
 }
 
-fn reasons(tab: BrowserTab) -> List<Text> { tab.texts(css(".chores small")) }
+fn census(tab: BrowserTab) -> Text { tab.texts(css(".census")).join("") }
+
+const chores: List<Text> = ["Runoff", "Dredge", "Stock trout"]
 
 // One frame is all that a chore takes to show.
 fn press_once(tab: BrowserTab, key: Str) {
@@ -687,6 +695,8 @@ test "runoff empties the land into the water in six presses, even during a pause
   tab = open_paused_lake()
   [water, algae, mud, ..] = counted_nutrients(tab) else panic("there are too few rows")
   expect water + algae + mud == 60_000_000
+  expect census(tab) == "13 of 13 trout alive."
+  expect tab.is_disabled("Stock trout") and tab.is_visible("All 13 are alive")
   for presses in 0..=6 {
     washed = presses * 10_000_000
     expect counted_nutrients(tab) == [water + washed, algae, mud, 60_000_000 - washed, 120_000_000]
@@ -728,4 +738,67 @@ test "a chore's key acts once however long it's held, and so does Enter on its b
     land += gain
     expect counted_nutrients(tab)[3] == land
   }
+}
+
+test "filling in the lake strands its trout, and digging it again brings none back" {
+  set_time_limit(12m)
+
+  tab = open_paused_lake()
+  fill_in(tab)
+  wait(4s)
+  expect census(tab) == "0 of 13 trout alive. Lost: 13 stranded."
+  expect chores.all(chore => tab.is_disabled(chore))
+  expect tab.texts(css(".chores small")) == List.filled(3, Text("There's no lake"))
+
+  pick_basin(tab, "Deep lake")
+  wait(4s)
+  expect census(tab) == "0 of 13 trout alive. Lost: 13 stranded."
+  expect counted_nutrients(tab)[3] == 60_000_000 and tab.is_enabled("Runoff")
+}
+
+test "ice disables all three chores, and their keys" {
+  set_time_limit(12m)
+
+  tab = open_undrawn_lake()
+  tab.type(slider, "0")
+  tab.click("Hold the season")
+  wait(25s)
+  tab.click("Pause")
+  wait(500ms)
+  expect headline(tab) == "Sealed under ice" and chores.all(chore => tab.is_disabled(chore))
+  expect tab.texts(css(".chores small")) == ["Ice is in the way", "Ice is in the way", "All 13 are alive"]
+  before = tab.screen()
+  for key in ["r", "m", "t"] { press_once(tab, key) }
+  expect tab.screen() == before
+}
+
+// In a green pond, only a trout has much blue or red in it.
+fn shows_pale_trout(tab: BrowserTab) -> Bool {
+  [2.0, 2.5].any(depth => {
+    colors = colors_along(tab, 0.15, 0.85, 0.42 + depth / 40.0 * 0.55, 70)
+    is_gray = colors.map(color => color.r > 130 and color.g < color.r + 35 and color.b > color.r - 35)
+    List.filled_by(69, k => is_gray[k] and is_gray[k + 1]).has(true)
+  })
+}
+
+test "trout die in a summer pond and fade from the picture, and T restocks a deep lake" {
+  set_time_limit(12m)
+
+  tab = open_undrawn_lake()
+  tab.click("Hold the season")
+  pick_basin(tab, "Shallow pond")
+  wait(8s)
+  expect census(tab) == "13 of 13 trout alive."
+  skip(tab, 3500ms)
+  expect census(tab) == "0 of 13 trout alive. Lost: 13 to heat." and shows_pale_trout(tab)
+  skip(tab, 8200ms)
+  expect not shows_pale_trout(tab)
+  expect tab.is_disabled("Stock trout") and tab.is_visible("No open water suits them")
+
+  tab.set_gpu_drawing(false)
+  pick_basin(tab, "Deep lake")
+  wait(4s)
+  tab.click("Pause")
+  press_once(tab, "t")
+  expect census(tab) == "13 of 13 trout alive." and tab.is_disabled("Stock trout")
 }

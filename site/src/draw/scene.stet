@@ -4,7 +4,7 @@ import graphics { Frame, Texture }
 import shading { Camera2d, Vec2, black, transparent, vec2 }
 import ../page/hand { Hand }
 import ../sim/motes { Motes }
-import ../sim/trout { School }
+import ../sim/trout { School, can_be_stocked }
 import ../sim/world { World }
 import ./angler { Angler }
 import ./fields { Fields }
@@ -43,6 +43,12 @@ pub fn Scene.step(edit self, world: World) {
 
 // Keeps up with carving while time stands still.
 pub fn Scene.follow_bed(edit self, world: World) { @school.follow_bed(world) }
+
+pub fn Scene.stock(edit self, world: World) {
+  proved require can_be_stocked(world.lake)
+
+  @school.stock(world)
+}
 
 pub fn Scene.draw(self, canvas: HTMLCanvasElement, world: World, hand: Hand, lens: Lens) {
   var frame = Frame.new(canvas)

@@ -32,6 +32,7 @@ const commands: List<Command<Action>> = [
   Command { id: :hurry, label: "Fast forward", keys: "f" },
   Command { id: :chore(:runoff), label: "Runoff", keys: "r" },
   Command { id: :chore(:dredge), label: "Dredge", keys: "m" },
+  Command { id: :chore(:stock), label: "Stock trout", keys: "t" },
   Command { id: :look(:natural), label: "See the lake", keys: "1" },
   Command { id: :look(:heat), label: "See heat", keys: "2" },
   Command { id: :look(:oxygen), label: "See oxygen", keys: "3" },
@@ -134,6 +135,7 @@ pub view Chores() {
       icon={icons.arrow_up_from_line}
       tip="Lift a quarter of the mud onto the land"
     />
+    <ChoreButton chore={:stock} icon={icons.fish} tip="Bring the living trout back to 13"/>
   </div>
 }
 
@@ -167,6 +169,8 @@ table reason(obstacle: Obstacle) -> Str {
   :ice        => "Ice is in the way"
   :empty_land => "The land has none"
   :no_mud     => "No mud in reach"
+  :none_lost => "All 13 are alive"
+  :bad_water => "No open water suits them"
 }
 
 view Help() {

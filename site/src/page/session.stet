@@ -53,20 +53,32 @@ pub fn Session.obey(edit self, wanted: Order, stage: Stage) {
 
 fn Session.carry_out(edit self, chore: Chore) {
   // A button is disabled just when it would change nothing, and then its key changes nothing.
+  claim if old @obstacle_to(chore) is not none { identical(self, old self) }
   claim if old @obstacle_to(chore) is none {
-    @world.lake.land != old @world.lake.land
+    match chore {
+      :runoff => @world.lake.land < old @world.lake.land
+      :dredge => @world.lake.land > old @world.lake.land
+      :stock => old @scene.school.census().alive < @scene.school.census().alive == 13
+    }
+  }
+
+  claim if chore == :stock {
+    identical(@world, old @world)
   } else {
-    identical(self, old self)
+    identical(@scene.school, old @scene.school)
   }
 
   if @obstacle_to(chore) is not none { return }
   match chore {
     :runoff => @world.lake.run_off()
     :dredge => @world.lake.dredge()
+    :stock => @scene.stock(@world)
   }
 }
 
-pub fn Session.obstacle_to(self, chore: Chore) -> Obstacle? { obstacle_to(chore, @world.lake) }
+pub fn Session.obstacle_to(self, chore: Chore) -> Obstacle? {
+  obstacle_to(chore, @world, @scene.school)
+}
 
 pub fn Session.advance(edit self, seconds: F64, is_held: Bool, stage: Stage) {
   claim @world.lake.land == old @world.lake.land

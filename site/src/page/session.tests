@@ -22,7 +22,12 @@ test "carving a paused lake moves the trout out of the ground, and nothing else 
 }
 
 // A captured pointer can be dragged beyond the picture, so places run from -1.28 to 1.27 across it.
-type Play = drag(from: [i8; 2], to: [i8; 2]) | set_sun(u8) | gust(i8) | reshape(Shape)
+type Play =
+  | drag(from: [i8; 2], to: [i8; 2])
+  | set_sun(u8)
+  | gust(i8)
+  | reshape(Shape)
+  | chore(Chore)
 
 fn place(at: [i8; 2]) -> shading.Vec2 { vec2(F32(at[0]), F32(at[1])) / 100 }
 
@@ -32,6 +37,7 @@ fn orders_for(play: Play) -> List<Order> {
     :set_sun(height) => [:set_sun(F64(height) / 255.0)]
     :gust(speed) => [:gust(F64(speed) / 100.0)]
     :reshape(shape) => [:reshape(shape)]
+    :chore(chore) => [:chore(chore)]
   }
 }
 
@@ -41,17 +47,19 @@ test "no drag, order or pace makes a frame panic, or loses a nutrient or a trout
 ) {
   set_time_limit(10m)
 
-  var session = Session()
+  var session = Session(), land = 60_000_000
   for (play, is_paused) in plays {
     for wanted in orders_for(play) { session.obey(wanted, window) }
+    if play is :chore(:runoff | :dredge) { land = session.world.lake.land }
     for _ in 0..10 {
       session.advance(if is_paused { 0.0 } else { 2.0 * step_seconds }, false, window)
       _ = session.probe(window)
     }
 
     survey = session.survey()
-    expect survey.nutrients.water + survey.nutrients.algae + survey.nutrients.mud == 60_000_000
-    expect survey.nutrients.land == 60_000_000
+    expect survey.nutrients.water + survey.nutrients.algae + survey.nutrients.mud
+      == 120_000_000 - land
+    expect survey.nutrients.land == land
     expect 0 <= survey.trout_percent <= 100
     expect session.scene.school.living()
       .all(trout => session.world.cell_at(trout.at.x, trout.at.y) is not none)
@@ -74,7 +82,7 @@ test "left alone, all the trout live through two years" {
   expect alive(session) == 13
 }
 
-test "a pond in summer kills its trout by heat" {
+test "a pond in summer kills its trout by heat, and a deep lake can be stocked again" {
   set_time_limit(10m)
 
   var session = Session()
@@ -83,6 +91,20 @@ test "a pond in summer kills its trout by heat" {
   expect alive(session) == 13
   run(edit session, 13 - 8)
   expect census(session) == Census { alive: 0, heat: 13, stale_water: 0, stranded: 0 }
+  run(edit session, 20 - 13)
+  expect session.scene.school.dead.is_empty() and session.obstacle_to(:stock) == :bad_water
+
+  session.obey(:reshape(:deep), window)
+  run(edit session, 4)
+  session.obey(:chore(:stock), window)
+  for _ in 0..60 {
+    session.advance(0.0, true, window)
+    expect alive(session) == 13
+    for trout in session.scene.school.fish {
+      water = session.world.cell_at(trout.at.x, trout.at.y) else panic("a trout is aground")
+      expect water.celsius() <= 18.0 and water.oxygen_per_liter() >= 5.0
+    }
+  }
 }
 
 // They're pressed as soon as the page opens, or spread over its first two seconds.

@@ -1,16 +1,21 @@
 // What a person can do to the fishery at a stroke, and why each would sometimes change nothing.
-import ../rules/lake { Lake, spoil_in }
+import ../rules/lake { spoil_in }
+import ./trout { School, stocking_places }
+import ./world { World }
 
-pub type Chore = runoff | dredge
+pub type Chore = runoff | dredge | stock
 
-pub type Obstacle = no_lake | ice | empty_land | no_mud
+pub type Obstacle = no_lake | ice | empty_land | no_mud | none_lost | bad_water
 
-pub fn obstacle_to(chore: Chore, lake: Lake) -> Obstacle? {
+pub fn obstacle_to(chore: Chore, world: World, school: School) -> Obstacle? {
+  lake = world.lake
+  if chore == :stock and school.fish.all(trout => trout.is_alive()) { return :none_lost }
   if lake.columns.all(column => column.depth() == 0) { return :no_lake }
   if not lake.columns.any(column => column.is_open()) { return :ice }
   match chore {
     :runoff if lake.land == 0 => :empty_land
     :dredge if lake.columns.all(column => spoil_in(column) == 0) => :no_mud
+    :stock if stocking_places(world).is_empty() => :bad_water
     else => none
   }
 }

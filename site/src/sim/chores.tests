@@ -1,8 +1,10 @@
 import ./watch { pool_with_ice }
 import ./world { World }
 
+fn all_lost() -> School { School(pool_with_ice(0, wet: 0)) }
+
 fn obstacles(world: World) -> List<Obstacle?> {
-  Chore.all.map(chore => obstacle_to(chore, world.lake))
+  Chore.all.map(chore => obstacle_to(chore, world, all_lost()))
 }
 
 test "no chore can be done without open water" {
@@ -12,10 +14,14 @@ test "no chore can be done without open water" {
 
 test "runoff needs something on the land, and a dredge needs mud under open water" {
   var world = World()
-  expect obstacles(world) == [none, none]
+  expect obstacles(world) == [none, none, none]
   for _ in 0..6 { world.lake.run_off() }
-  expect obstacles(world) == [:empty_land, none]
+  expect obstacles(world) == [:empty_land, none, none]
 
-  // All of this lake's mud is under dry land.
-  expect obstacles(pool_with_ice(3)) == [none, :no_mud]
+  // All of this lake's mud is under dry land, and its new water has no oxygen.
+  expect obstacles(pool_with_ice(3)) == [none, :no_mud, :bad_water]
+}
+
+test "a lake that has all its trout can't be stocked" {
+  expect obstacle_to(:stock, World(), School(World())) == :none_lost
 }

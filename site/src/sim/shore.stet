@@ -66,7 +66,7 @@ fn nearest_water(lake: Lake, from: Int) -> Int? {
 }
 
 // The middle of a column or a row.
-fn middle(index: Int) -> F64 {
+pub fn middle(index: Int) -> F64 {
   proved require 0 <= index < width
   claim column_of(result) == index and row_of(result) == min(index, max_depth)
 

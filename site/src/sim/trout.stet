@@ -7,7 +7,8 @@ import ../rules/amount { milligram }
 import ../rules/habitat { margin, suits_trout }
 import ../rules/health { Cause, Health, after_step_in }
 import ../rules/lake { Lake }
-import ./shore { column_of, has_water, is_in_water, is_swimmable, is_wet }
+import ./basin { max_depth, width }
+import ./shore { column_of, has_water, is_in_water, is_swimmable, is_wet, middle }
 import ./world { World }
 
 pub const school_size = 13
@@ -81,19 +82,72 @@ pub fn School.new(world: World) -> School {
   var chance = random.new(5)
   fish = List.filled_by(school_size, k => {
     at = vec2(30.0 + F64(k) * 3.6, 11.5 + chance.float() * 7.0)
-    (size, facing) = (0.7 + chance.float() * 0.5, F64(k % 2 * 2 - 1))
-    Trout {
-      at,
-      goal: at + vec2(facing * 8.0, 0.0),
-      size,
-      velocity: vec2(facing * 0.04, 0.0),
-      facing,
-    }
+    newcomer(k, at, edit chance)
   })
 
   var school = School { fish, chance }
   school.follow_bed(world)
   school
+}
+
+// Every other one sets off to the left.
+fn newcomer(k: Int, at: Point, edit chance: random.Rng) -> Trout {
+  (size, facing) = (0.7 + chance.float() * 0.5, F64(k % 2 * 2 - 1))
+  Trout { at, goal: at + vec2(facing * 8.0, 0.0), size, velocity: vec2(facing * 0.04, 0.0), facing }
+}
+
+// An open column in the picture has water that suits trout.
+pub spec fn can_be_stocked(lake: Lake) -> Bool {
+  any x in 0..min(width, lake.columns.size) {
+    column = lake.columns[x]
+    column.is_open()
+      and any row in 0..min(max_depth, column.depth()) { suits_trout(column.cells[row]) }
+  }
+}
+
+spec fn is_fit_for_stocking(world: World, at: Point) -> Bool {
+  suits_at(world, at) and world.lake.columns[column_of(at.x)].is_open()
+}
+
+pub fn stocking_places(world: World) -> List<Point> {
+  claim result.is_empty() == not can_be_stocked(world.lake)
+  claim every at in result { is_fit_for_stocking(world, at) }
+
+  var places = List<Point>()
+  for x in 0..min(width, world.lake.columns.size) {
+    column = world.lake.columns[x]
+    if not column.is_open() { continue }
+    for row in 0..min(max_depth, column.depth()) {
+      if suits_trout(column.cells[row]) { places.push(vec2(middle(x), middle(row))) }
+    }
+  }
+
+  places
+}
+
+// Puts a new trout in the place of each that's lost.
+pub fn School.stock(edit self, world: World) {
+  proved require can_be_stocked(world.lake)
+  spec before = old @fish
+
+  claim identical(@dead, old @dead)
+  claim every k in 0..13 {
+    if before[k].is_alive() {
+      identical(@fish[k], before[k])
+    } else {
+      @fish[k].health == :alive(0) and is_fit_for_stocking(world, @fish[k].at)
+    }
+  }
+
+  places = stocking_places(world)
+  for k, edit trout in @fish {
+    if trout.is_alive() { continue }
+
+    // Taking the better of two keeps most of them from the very edge of the band.
+    (one, other) = (places[@chance.below(places.size)], places[@chance.below(places.size)])
+    at = if comfort(world, other) > comfort(world, one) { other } else { one }
+    trout = newcomer(k, reached(world, at, at), edit @chance)
+  }
 }
 
 // Moves the fish out of the bed's way, with no time passing.
@@ -105,6 +159,11 @@ pub fn School.follow_bed(edit self, world: World) {
   claim every k in 0..13 {
     is_stranded = before[k].is_alive() and not has_water(world.lake)
     @fish[k].health == if is_stranded { :lost(:stranding) } else { before[k].health }
+  }
+
+  // So a trout that's stocked during a pause stays in water that suits it.
+  claim every k in 0..13 {
+    if suits_at(world, before[k].at) { suits_at(world, @fish[k].at) }
   }
 
   for edit trout in @fish {
@@ -244,15 +303,22 @@ fn Trout.give_way_to(edit self, other: Point) {
   if gap.y != 0.0 and gap.x.abs() < 4.0 and gap.y.abs() < 1.4 { @at.y += gap.y.sign() * 0.012 }
 }
 
-// A fish in the shallows gives up its goal, and slips off toward deeper water.
+// A fish in the shallows gives up its goal, and slips off toward deeper water, though never
+// from good water into bad.
 fn Trout.leave_shallows(edit self, world: World) {
   if not is_wet(world.lake, column_of(@at.x)) { return }
   if world.basin.depth_at(@at.x) >= 3.0 * room(world, @at) { return }
-  @at.x += (deepest_place(world, @at) - @at.x).clamp(-0.5, 0.5)
+  deeper = vec2(@at.x + (deepest_place(world, @at) - @at.x).clamp(-0.5, 0.5), @at.y)
+  if not is_for_the_worse(world, @at, deeper) { @at = deeper }
   @goal = @at
 }
 
-// Allows as much of a move as stays in the water, and keeps clear of the surface and the bed.
+fn is_for_the_worse(world: World, from: Point, to: Point) -> Bool {
+  suits_at(world, from) and not suits_at(world, to)
+}
+
+// Allows as much of a move as stays in the water. It keeps clear of the surface and the bed, unless
+// that would take a trout out of water that suits it.
 fn reached(world: World, from: Point, wanted: Point) -> Point {
   claim if has_water(world.lake) { is_in_water(world.lake, result.x, result.y) }
   claim is_swimmable(world.lake, from.x, result.x)
@@ -260,5 +326,6 @@ fn reached(world: World, from: Point, wanted: Point) -> Point {
   x = shore.reach_across(world.lake, from.x, wanted.x)
   depth = world.basin.depth_at(x)
   y = wanted.y.clamp(min(2.0, depth / 2.0), max(depth - 1.0, depth / 2.0))
-  vec2(x, shore.reach_down(world.lake, x, y))
+  (clear, close) = (vec2(x, shore.reach_down(world.lake, x, y)), vec2(x, wanted.y))
+  if is_for_the_worse(world, close, clear) { close } else { clear }
 }

@@ -1,4 +1,8 @@
+import ../rules/cell { Cell }
+import ../rules/lake { Trades }
+import ../rules/surface { Weather }
 import ./basin { Shape }
+import ./watch { pool_with_ice }
 import ./world { fill_in }
 
 fn depth_under(world: World, at: Point) -> F64 {
@@ -172,4 +176,54 @@ test "trout spread out and keep swimming in a lake of any depth" {
   set_time_limit(10m)
 
   expect_trout_to_roam(each(0.7, 1.5, 3.2, 4.0, 6.5, 15.0), each(false, true))
+}
+
+test "stocking replaces the lost, and leaves the survivors and the fading dead as they are" {
+  var world = World(), school = school_with_one_dying(world)
+  school.fish[1].health = :alive(300)
+  run(edit world, edit school, 1)
+  (survivors, dead) = (school.living(), copy school.dead)
+  school.stock(world)
+  expect school.census() == Census { alive: 13, heat: 0, stale_water: 0, stranded: 0 }
+  expect school.fish[0].health == :alive(0) and suits_at(world, school.fish[0].at)
+  expect school.fish[1..] == survivors and school.dead == dead and dead.size == 1
+}
+
+// The deep lake, with oxygen in only one of its rows.
+fn fresh_only_in(fresh_row: Int) -> World {
+  world = World()
+  layers = List.filled_by(max_depth, row => Cell {
+    heat: 600_000,
+    oxygen: if row == fresh_row { 9 * milligram } else { 0 },
+  })
+
+  World { ..world, lake: Lake(world.basin.cell_depths(), layers) }
+}
+
+test "trout that are stocked in a thin layer of good water aren't pushed out of it" {
+  row = each(0, 1, 20, 34)
+  world = fresh_only_in(row)
+  var school = School(pool_with_ice(0, wet: 0))
+  school.stock(world)
+  school.follow_bed(world)
+  expect school.living().map(trout => shore.row_of(trout.at.y)) == [row; 13]
+
+  // One that's at the layer's very edge may swim over it, which is far slower than a push.
+  before = school.fish.map(trout => trout.at)
+  school.step(world)
+  for k, trout in school.fish {
+    expect trout.health == :alive(0) or (trout.at - before[k]).length() < 0.1
+  }
+}
+
+test "no trout is stocked under ice, however good the water is there" {
+  var world = fresh_only_in(5), school = School(pool_with_ice(0, wet: 0))
+  no_trades = world.lake.columns.map(column => List.filled(column.depth(), Trades {}))
+  world.lake.step(no_trades, List.filled_by(width, x => Weather {
+    air: if x == 60 { 6.0 } else { -400.0 },
+  }))
+
+  expect world.lake.columns[59].is_frozen() and suits_trout(world.lake.columns[59].cells[5])
+  school.stock(world)
+  expect school.living().map(trout => column_of(trout.at.x)) == [60; 13]
 }
