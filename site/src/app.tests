@@ -766,7 +766,8 @@ test "ice disables all three chores, and their keys" {
   tab.click("Pause")
   wait(500ms)
   expect headline(tab) == "Sealed under ice" and chores.all(chore => tab.is_disabled(chore))
-  expect tab.texts(css(".chores small")) == ["Ice is in the way", "Ice is in the way", "All 13 are alive"]
+  expect tab.texts(css(".chores small"))
+    == ["Ice is in the way", "Ice is in the way", "All 13 are alive"]
   before = tab.screen()
   for key in ["r", "m", "t"] { press_once(tab, key) }
   expect tab.screen() == before
@@ -776,7 +777,8 @@ test "ice disables all three chores, and their keys" {
 fn shows_pale_trout(tab: BrowserTab) -> Bool {
   [2.0, 2.5].any(depth => {
     colors = colors_along(tab, 0.15, 0.85, 0.42 + depth / 40.0 * 0.55, 70)
-    is_gray = colors.map(color => color.r > 130 and color.g < color.r + 35 and color.b > color.r - 35)
+    is_gray =
+      colors.map(color => color.r > 130 and color.g < color.r + 35 and color.b > color.r - 35)
     List.filled_by(69, k => is_gray[k] and is_gray[k + 1]).has(true)
   })
 }
@@ -801,4 +803,20 @@ test "trout die in a summer pond and fade from the picture, and T restocks a dee
   tab.click("Pause")
   press_once(tab, "t")
   expect census(tab) == "13 of 13 trout alive." and tab.is_disabled("Stock trout")
+}
+
+fn is_silty(color: TestColor) -> Bool { color.r > color.b + 15 and color.r > color.g }
+
+test "runoff is seen washing in, and mud being lifted out, even during a pause" {
+  set_time_limit(12m)
+
+  // Each has a depth that its silt is passing, this long after the press.
+  (key, depth, time) = each(("r", 1.0, 1400ms), ("m", 22.0, 450ms))
+  tab = open_paused_lake()
+  tab.press(key)
+  skip(tab, time)
+  down = 0.42 + depth / 40.0 * 0.55
+  expect colors_along(tab, 0.42, 0.62, down, 60).any(is_silty)
+  skip(tab, 2s)
+  expect not colors_along(tab, 0.42, 0.62, down, 60).any(is_silty)
 }

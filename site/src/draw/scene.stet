@@ -14,6 +14,7 @@ import ./guides
 import ./landscape { Landscape }
 import ./lens { Lens }
 import ./light { Light, Season }
+import ./silt { Silt }
 import ./sky
 import ./specks
 import ./stage { Stage }
@@ -29,6 +30,7 @@ pub type Scene {
   motes: Motes,
   pub readonly school: School,
   angler: Angler = Angler {},
+  pub silt: Silt = Silt(),
 }
 
 pub fn Scene.new(world: World) -> Scene { Scene { motes: Motes(world), school: School(world) } }
@@ -63,6 +65,7 @@ pub fn Scene.draw(self, canvas: HTMLCanvasElement, world: World, hand: Hand, len
     specks.draw(edit pass, @motes, lens, fields, light, stage)
     weeds.draw(edit pass, world, fields, light, stage)
     fish.draw(edit pass, @school, fields, stage)
+    @silt.draw(edit pass, stage)
     trees.draw(edit pass, near_trees, fields, light, stage)
     @angler.draw(edit pass, world, fields, light, stage)
     flurries.draw(edit pass, airborne, fields, light, stage)

@@ -169,8 +169,8 @@ table reason(obstacle: Obstacle) -> Str {
   :ice        => "Ice is in the way"
   :empty_land => "The land has none"
   :no_mud     => "No mud in reach"
-  :none_lost => "All 13 are alive"
-  :bad_water => "No open water suits them"
+  :none_lost  => "All 13 are alive"
+  :bad_water  => "No open water suits them"
 }
 
 view Help() {

@@ -70,8 +70,14 @@ fn Session.carry_out(edit self, chore: Chore) {
 
   if @obstacle_to(chore) is not none { return }
   match chore {
-    :runoff => @world.lake.run_off()
-    :dredge => @world.lake.dredge()
+    :runoff => {
+      @scene.silt.wash_in(@world.lake)
+      @world.lake.run_off()
+    }
+    :dredge => {
+      @scene.silt.lift_out(@world.lake)
+      @world.lake.dredge()
+    }
     :stock => @scene.stock(@world)
   }
 }
@@ -101,6 +107,9 @@ pub fn Session.advance(edit self, seconds: F64, is_held: Bool, stage: Stage) {
     @watch.step(@world)
   }
 }
+
+// These seconds are the clock's, so that a chore that's done during a pause is seen.
+pub fn Session.settle_silt(edit self, seconds: F64) { @scene.silt.settle(seconds) }
 
 pub fn Session.survey(self) -> Survey { Survey(@world, @watch) }
 
