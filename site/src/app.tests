@@ -820,3 +820,13 @@ test "runoff is seen washing in, and mud being lifted out, even during a pause" 
   skip(tab, 2s)
   expect not colors_along(tab, 0.42, 0.62, down, 60).any(is_silty)
 }
+
+test "the boat is in view two seconds after an island is raised beside it, even during a pause" {
+  set_time_limit(12m)
+
+  tab = if each(false, true) { open_paused_lake() } else { open_undrawn_lake() }
+  drag(tab, (0.4, 0.95), (0.4, 0.3))
+  skip(tab, 1400ms)
+  expect not is_blue(color_in_lake(tab, 37.0, 15.0))
+  expect colors_along(tab, 0.1, 0.7, 0.417, 40).any(is_painted_red)
+}

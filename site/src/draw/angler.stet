@@ -4,6 +4,7 @@ import graphics { RenderPass }
 import shading { Quad, Rgba, Vec2, saturate, sin, srgb, vec2 }
 import ../rules/amount { degree }
 import ../rules/habitat { suits_trout }
+import ../sim/shore { column_of, has_depth, is_wet, reach_across }
 import ../sim/world { World }
 import ./fields { Fields }
 import ./light { Light }
@@ -12,22 +13,58 @@ import ./stage { Stage }
 import ./surface
 
 const safe_ice = 6 * degree
+const draft = 2
 
 // `x` and `lure_depth` are in cells. `hut` runs from 0.0 in the boat to 1.0 in the hut.
 pub data Angler { x: F64 = 36.0, lure_depth: F64 = 12.0, hut: F64 = 0.0 }
 
-// The best spot is well to one side of the deepest place, where the labels are.
+// He's on water that's 2 m deep, if there is any.
+pub spec fn Angler.is_afloat(self, world: World) -> Bool {
+  if has_depth(world.lake, 2) { is_wet(world.lake, column_of(@x), 2) }
+}
+
+// An angler who's left aground is put on the nearest water that will float him.
+pub fn Angler.follow_bed(edit self, world: World) {
+  claim @is_afloat(world)
+
+  @x = reach_across(world.lake, @x, @x, draft)
+}
+
+// The best spot is well to one side of the deepest place, where the labels are, and on this side of
+// any island.
+fn best_spot(world: World, from: F64) -> F64 {
+  deepest = deepest_from(world, from)
+  spots = [14.0, 7.0].map(gap => deepest - gap)
+  spots.first_where(x => world.basin.depth_at(x) > 4.0 and deepest_from(world, x) == deepest)
+    else deepest
+}
+
+fn deepest_from(world: World, x: F64) -> F64 {
+  F64(shore.deepest_within_reach(world.lake, world.basin.depths, column_of(x), draft))
+}
+
 pub fn Angler.step(edit self, world: World) {
-  deepest = F64(world.deepest_column())
-  spot = [14.0, 7.0].map(gap => deepest - gap).first_where(x => world.basin.depth_at(x) > 4.0)
+  claim @is_afloat(world)
+
+  @follow_bed(world)
   column = world.lake.columns[@x.to_int_clamped(0, world.lake.columns.size - 1)]
   if not column.is_frozen() {
-    @x += (((spot else deepest) - @x) * 0.01).clamp(-0.1, 0.1) + world.wind.average() * 0.03
+    pull = ((best_spot(world, @x) - @x) * 0.01).clamp(-0.1, 0.1) + world.wind.average() * 0.03
+    @x = reach_across(world.lake, @x, @x + pull, draft)
   }
 
   top_of_band = F64(column.cells.find_where(suits_trout) else 0)
   @lure_depth += (min(top_of_band + 4.0, F64(column.depth()) * 0.7) - @lure_depth) * 0.01
   @hut = (@hut + (if column.ice > safe_ice { 0.02 } else { -0.02 })).clamp(0.0, 1.0)
+}
+
+// He fades out of a lake that's too shallow everywhere.
+fn Angler.presence(self, world: World) -> F32 {
+  if is_wet(world.lake, column_of(@x), draft) {
+    1
+  } else {
+    saturate(F32(world.basin.depth_at(@x)) - 1)
+  }
 }
 
 // `at` is on the waterline, and the line hangs `line` below it. Both are in the picture's units.
@@ -45,7 +82,7 @@ pub fn Angler.draw(
     at: stage.from_cells(vec2(F32(@x), 0)),
     line: F32(@lure_depth) * stage.cell.y + sin(light.time * 1.7) * 0.3,
     hut: F32(@hut),
-    presence: saturate(F32(world.basin.depth_at(@x)) - 1),
+    presence: @presence(world),
   }
 
   pass.draw_quads(

@@ -37,6 +37,8 @@ pub fn Scene.new(world: World) -> Scene { Scene { motes: Motes(world), school: S
 
 // Keeps up with one step of the world.
 pub fn Scene.step(edit self, world: World) {
+  claim @angler.is_afloat(world)
+
   @season.step(world)
   @motes.step(world)
   @school.step(world)
@@ -44,7 +46,12 @@ pub fn Scene.step(edit self, world: World) {
 }
 
 // Keeps up with carving while time stands still.
-pub fn Scene.follow_bed(edit self, world: World) { @school.follow_bed(world) }
+pub fn Scene.follow_bed(edit self, world: World) {
+  claim @angler.is_afloat(world)
+
+  @school.follow_bed(world)
+  @angler.follow_bed(world)
+}
 
 pub fn Scene.stock(edit self, world: World) {
   proved require can_be_stocked(world.lake)

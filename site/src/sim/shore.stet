@@ -13,10 +13,16 @@ fn depth_of(lake: Lake, column: Int) -> Int {
   if 0 <= column < min(width, lake.columns.size) { lake.columns[column].depth() } else { 0 }
 }
 
-pub fn is_wet(lake: Lake, column: Int) -> Bool { depth_of(lake, column) > 0 }
+// The cells of water that a swimmer needs. A boat needs more than a fish, and the rest is land to
+// it.
+pub type Draft = Int where it >= 1
 
-pub spec fn has_water(lake: Lake) -> Bool {
-  any column in 0..min(width, lake.columns.size) { lake.columns[column].cells.size > 0 }
+pub fn is_wet(lake: Lake, column: Int, draft: Draft = 1) -> Bool { depth_of(lake, column) >= draft }
+
+pub spec fn has_water(lake: Lake) -> Bool { has_depth(lake, 1) }
+
+pub spec fn has_depth(lake: Lake, draft: Draft) -> Bool {
+  any column in 0..min(width, lake.columns.size) { lake.columns[column].cells.size >= draft }
 }
 
 pub spec fn is_in_water(lake: Lake, x: F64, y: F64) -> Bool {
@@ -29,17 +35,18 @@ pub spec fn is_swimmable(lake: Lake, from: F64, to: F64) -> Bool {
 }
 
 // The shore stops a swimmer. One whose column has been filled in is put in the nearest water.
-pub fn reach_across(lake: Lake, from: F64, wanted: F64) -> F64 {
-  claim if has_water(lake) { is_wet(lake, column_of(result)) }
-  claim is_swimmable(lake, from, result)
-  claim if is_wet(lake, column_of(wanted)) and (column_of(wanted) - column_of(from)).abs() <= 1 {
+pub fn reach_across(lake: Lake, from: F64, wanted: F64, draft: Draft = 1) -> F64 {
+  claim if has_depth(lake, draft) { is_wet(lake, column_of(result), draft) }
+  claim if draft == 1 { is_swimmable(lake, from, result) }
+  claim if is_wet(lake, column_of(wanted), draft)
+      and (column_of(wanted) - column_of(from)).abs() <= 1 {
     identical(result, wanted)
   }
 
   (here, there) = (column_of(from), column_of(wanted))
-  if is_wet(lake, there) and (there - here).abs() <= 1 { return wanted }
-  if is_wet(lake, here) { return from }
-  middle(nearest_water(lake, here) else return from)
+  if is_wet(lake, there, draft) and (there - here).abs() <= 1 { return wanted }
+  if is_wet(lake, here, draft) { return from }
+  middle(nearest_water(lake, here, draft) else return from)
 }
 
 // The surface and the bed stop a swimmer too.
@@ -52,12 +59,16 @@ pub fn reach_down(lake: Lake, x: F64, wanted: F64) -> F64 {
   middle(row_of(wanted).clamp(0, depth - 1))
 }
 
-fn nearest_water(lake: Lake, from: Int) -> Int? {
-  claim if result is some(column) { is_wet(lake, column) } else { not has_water(lake) }
+fn nearest_water(lake: Lake, from: Int, draft: Draft) -> Int? {
+  claim if result is some(column) {
+    is_wet(lake, column, draft)
+  } else {
+    not has_depth(lake, draft)
+  }
 
   var nearest: Int? = none
   for column in 0..width {
-    if not is_wet(lake, column) { continue }
+    if not is_wet(lake, column, draft) { continue }
     if nearest is some(found) and (found - from).abs() <= (column - from).abs() { continue }
     nearest = column
   }
@@ -74,12 +85,12 @@ pub fn middle(index: Int) -> F64 {
 }
 
 // The deepest column that can be reached from this one without leaving the water.
-pub fn deepest_within_reach(lake: Lake, depths: [F64], from: Int) -> Int {
+pub fn deepest_within_reach(lake: Lake, depths: [F64], from: Int, draft: Draft = 1) -> Int {
   var first = from
-  while is_wet(lake, first - 1) { first -= 1 }
+  while is_wet(lake, first - 1, draft) { first -= 1 }
 
   var deepest = first, column = first
-  while is_wet(lake, column) {
+  while is_wet(lake, column, draft) {
     if depths[column] > depths[deepest] { deepest = column }
     column += 1
   }
