@@ -209,7 +209,7 @@ test "the readings follow the lake into its overturn, and the nutrients still ad
   tab = open_lake()
   expect tab.is_visible("Summer · air 25 °C") and tab.is_visible("The layers are locked apart")
   expect tab.texts(css(".label"))
-    == ["23 °C · 9 mg/L oxygen", "6 °C · 0 mg/L oxygen", "Trout water"]
+    == ["Top 23 °C · 9 mg/L oxygen", "Bottom 6 °C · 0 mg/L oxygen", "Trout water"]
   summer = counted_nutrients(tab)
 
   skip(tab, 37s)
@@ -615,7 +615,8 @@ test "a pond that's dug deep in summer has cold water under the warm" {
   pick_basin(tab, "Deep lake")
   wait(4s)
   [top, bottom, ..] = tab.texts(css(".label")) else panic("there are too few labels")
-  expect (top.cut(' ').0.to_int() else panic("not a number")) > 22 and bottom.starts_with("6 °C")
+  expect (top.words().list()[1].to_int() else panic("not a number")) > 22
+  expect bottom.starts_with("Bottom 6 °C")
   expect headline(tab) == "The layers are locked apart"
   expect not tab.is_visible("0% of the water suits trout.")
 }

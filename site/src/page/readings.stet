@@ -90,9 +90,9 @@ pub view Legend(lens: Lens) {
 pub view Labels(sounding: Sounding) {
   (x, depth) = (F32(sounding.x), F32(sounding.depth))
 
-  <Label x={x} y={3.2}>{summary(sounding.top)}</Label>
+  <Label x={x} y={3.2}>"Top {summary(sounding.top)}"</Label>
   if depth > 9 {
-    <Label x={x} y={depth - 2.2}>{summary(sounding.bottom)}</Label>
+    <Label x={x} y={depth - 2.2}>"Bottom {summary(sounding.bottom)}"</Label>
   }
   if sounding.trout_rows.get(sounding.trout_rows.size / 2) is some(row)
       and 6 <= row < sounding.depth - 5 {
