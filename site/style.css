@@ -7,7 +7,7 @@ html, body { margin: 0; background: var(--bedrock); }
 main { position: relative; display: grid; grid-template: minmax(0, 1fr) auto / minmax(0, 1fr); height: 100dvh; color: #f4f1ea; }
 
 /* The picture, and what's pinned to it. */
-.picture { position: relative; margin: 0; padding: 0; overflow: hidden; user-select: none; }
+.picture { position: relative; margin: 0; padding: 0; overflow: hidden; user-select: none; container-type: size; }
 .picture canvas { position: absolute; inset: 0; width: 100%; height: 100%; touch-action: none; }
 .picture canvas[data-tool="sun"] { cursor: ns-resize; }
 .picture canvas[data-tool="wind"] { cursor: ew-resize; }
@@ -35,8 +35,10 @@ main { position: relative; display: grid; grid-template: minmax(0, 1fr) auto / m
 
 .hint { display: flex; align-items: center; gap: 0.35rem; margin: 0; color: #1b2433; background: #fffbf0e6; }
 .hint.wind { left: 30%; top: 23%; }
-.hint.sun { left: auto; right: 0; top: 10%; translate: 0 -50%; margin-right: max(0.5rem, 20% - 7rem); }
 .hint.spade { left: 1rem; top: 52%; translate: max(0px, 13vw - 50%) -50%; }
+
+/* This is pinned to the sun's center. The sun's radius is about 3% of the picture's shorter side. */
+.hint.sun { translate: calc(-100% - 3cqmin - 0.6rem) -50%; transition: none; }
 
 .legend { position: absolute; left: 50%; bottom: 0.3rem; translate: -50%; display: flex; align-items: center; font-size: 0.75rem; white-space: nowrap; pointer-events: none; }
 .legend i { width: 0.4rem; height: 0.5rem; }
@@ -93,6 +95,7 @@ main { position: relative; display: grid; grid-template: minmax(0, 1fr) auto / m
 @media (width < 56rem) {
   main { grid-template-rows: minmax(22rem, 1fr) auto auto; height: auto; min-height: 100dvh; }
   .readings { grid-area: auto; flex-wrap: wrap; padding: 0.75rem 1rem; }
+  .hint.wind { top: 31%; }
   .hint.spade { top: 80%; left: 0.4rem; translate: 0 -50%; }
   .bar { grid-template: "title" "lenses" "controls" "chores" "chart" / minmax(0, 1fr); padding: 0 1rem 0.75rem; }
   .caption, .nutrients { flex: 1 1 18rem; }

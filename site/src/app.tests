@@ -1,4 +1,6 @@
-import test_tabs { BrowserTab, TestColor, becomes_true, css, open_blank_tab, open_tab, wait }
+import test_tabs {
+  BoundingBox, BrowserTab, TestColor, becomes_true, css, open_blank_tab, open_tab, wait,
+}
 
 with test_tabs
 
@@ -830,4 +832,34 @@ test "the boat is in view two seconds after an island is raised beside it, even 
   skip(tab, 1400ms)
   expect not is_blue(color_in_lake(tab, 37.0, 15.0))
   expect colors_along(tab, 0.1, 0.7, 0.417, 40).any(is_painted_red)
+}
+
+fn expect_no_overlap(boxes: [BoundingBox]) {
+  for k, box in boxes { expect not boxes[..k].any(other => other.overlaps(box)) }
+}
+
+test "the sun's hint is beside it and clear of it, at its highest and at its lowest" {
+  set_time_limit(12m)
+
+  tab = open_paused_lake()
+  (width, height) = each((390, 800), (900, 540))
+  tab.resize(width, height)
+  for notch in ["50", "0"] {
+    tab.type(slider, notch)
+    skip(tab, 70ms)
+    (picture, hint) = (tab.bounding_box(css(canvas)), tab.bounding_box(css(".hint.sun")))
+    expect hint.x > 0.0 and hint.y > 0.0
+    expect_no_overlap(tab.bounding_boxes(css(".hint")))
+
+    // These go right from the hint's end, five pixels apart.
+    beside = List.filled_by(6, k => {
+      tab.color_at(
+        css(canvas),
+        hint.x + hint.width + F64(k) * 5.0 - picture.x,
+        hint.y + hint.height / 2.0 - picture.y,
+      )
+    })
+
+    expect not is_sun(beside[0]) and beside[3..].all(is_sun)
+  }
 }

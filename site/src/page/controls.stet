@@ -197,8 +197,11 @@ pub view Hints() {
   if not play.tried.has(:wind) {
     <p class="hint wind"><Icon name={icons.move_horizontal}/>"Drag to make wind"</p>
   }
-  if not play.tried.has(:sun) {
-    <p class="hint sun"><Icon name={icons.move_vertical}/>"Drag the sun"</p>
+  if not play.tried.has(:sun) and play.sun_at is some(sun) {
+    <p class="hint sun" style.left="{sun.x * 100}%" style.top="{sun.y * 100}%">
+      <Icon name={icons.move_vertical}/>
+      "Drag the sun"
+    </p>
   }
   if not play.tried.has(:spade) {
     <p class="hint spade"><Icon name={icons.shovel}/>"Drag the bed to carve"</p>

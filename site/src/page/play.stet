@@ -2,6 +2,7 @@
 import browser
 import gpu
 import graphics
+import shading { Vec2 }
 import ../draw/lens { Lens }
 import ../draw/stage { Stage }
 import ../sim/chores { Chore, Obstacle }
@@ -29,6 +30,9 @@ pub var lens = Lens.natural
 pub var pace = Pace.normal
 pub var is_sun_held = false
 pub var sun_notch = 0
+
+// Where the sun is, from (0, 0) to (1, 1) across the picture.
+pub var sun_at: Vec2? = none
 
 // The date waits while the slider is held, or the sun would pass the pointer and be dragged back.
 var is_slider_held = false
@@ -122,5 +126,6 @@ fn publish(session: Session, stage: Stage) {
   @probe = session.probe(stage)
   @census = session.scene.school.census()
   @sun_notch = (session.world.sun.height() * sun_notches).round().to_int_clamped()
+  @sun_at = stage.sun_place(F32(session.world.sun.height())) / stage.size
   if session.hand.tool_at_work() is some(used) { @tried.add(used) }
 }
