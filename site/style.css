@@ -35,7 +35,7 @@ main { position: relative; display: grid; grid-template: minmax(0, 1fr) auto / m
 
 .hint { display: flex; align-items: center; gap: 0.35rem; margin: 0; color: #1b2433; background: #fffbf0e6; }
 .hint.wind { left: 30%; top: 23%; }
-.hint.spade { left: 1rem; top: 52%; translate: max(0px, 13vw - 50%) -50%; }
+.hint.spade { left: 1rem; top: 50%; translate: max(0px, 13vw - 50%) -50%; }
 
 /* This is pinned to the sun's center. The sun's radius is about 3% of the picture's shorter side. */
 .hint.sun { translate: calc(-100% - 3cqmin - 0.6rem) -50%; transition: none; }
@@ -78,9 +78,21 @@ main { position: relative; display: grid; grid-template: minmax(0, 1fr) auto / m
 }
 .bar h1 { grid-area: title; margin: 0; font: italic 400 1.15rem var(--font-heading); }
 .bar [role="tablist"] { grid-area: lenses; align-self: start; margin: 0; }
-.chart { grid-area: chart; position: relative; height: 3rem; margin: 0; }
-.chart canvas { position: absolute; width: 100%; height: 100%; border-radius: 0.3rem; }
-.chart figcaption { position: absolute; left: 0.5rem; bottom: 0.15rem; font-size: 0.7rem; color: #fffc; text-shadow: 0 0 3px #000; }
+.chart { grid-area: chart; margin: 0; font-size: 0.7rem; line-height: 1rem; }
+.chart canvas { display: block; width: 100%; height: 3rem; border-radius: 0.3rem 0.3rem 0 0; }
+.chart figcaption { margin: 0; font: inherit; color: #fffc; }
+.seasons { display: flex; height: 1rem; text-align: center; color: var(--bedrock); }
+.seasons div { flex-basis: 0; container-type: inline-size; }
+.seasons [data-season="winter"] { background: #e4f0ff; }
+.seasons [data-season="spring"] { background: #9fd67a; }
+.seasons [data-season="summer"] { background: var(--gold); }
+.seasons [data-season="fall"] { background: #ec9558; }
+
+/* A name is left out until its season has room for it. */
+@container (width < 2.7rem) { .seasons [data-season="summer"] span { display: none; } }
+@container (width < 2.1rem) { .seasons :is([data-season="winter"], [data-season="spring"]) span { display: none; } }
+@container (width < 1.2rem) { .seasons [data-season="fall"] span { display: none; } }
+
 .controls { grid-area: controls; display: flex; align-items: center; gap: 0.2rem; }
 .controls .sun { flex: 1; min-width: 0; display: flex; align-items: center; gap: 0.4rem; margin-right: 0.3rem; color: var(--gold); }
 .controls .sun input { flex: 1; width: 0; min-width: 0; accent-color: var(--gold); }

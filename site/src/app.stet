@@ -6,7 +6,7 @@ import ./page/arrows
 import ./page/controls { Chores, Controls, Hints, LensTabs }
 import ./page/hand { Touch }
 import ./page/play
-import ./page/readings { Caption, Labels, Legend, Nutrients, ProbeLabel }
+import ./page/readings { Caption, Labels, Legend, Nutrients, ProbeLabel, Seasons }
 import ./rules/lake { Lake }
 import ./sim/basin { Basin }
 import ./sim/world { World }
@@ -46,8 +46,9 @@ view Page() {
       <Controls/>
       <Chores/>
       <figure class="chart">
-        <canvas aria-hidden="true" on.mount={@chart = element}></canvas>
         <figcaption>"The deepest water over the past year"</figcaption>
+        <canvas aria-hidden="true" on.mount={@chart = element}></canvas>
+        <Seasons spells={play.spells}/>
       </figure>
     </footer>
   </main>

@@ -93,6 +93,19 @@ fn expect_chart_of_overturn(tab: BrowserTab) {
   expect unrecorded.b < 55 and summer.r > summer.g + 10 and fall.g > fall.r + 30
 }
 
+// After a minute, the right half of the chart has a record, and the ice is in the part called
+// winter.
+fn expect_chart_of_winter(tab: BrowserTab) {
+  (box, winter) =
+    (tab.bounding_box(css(".chart canvas")), tab.bounding_box(css("[data-season=winter]")))
+  expect tab.is_visible("Fall") and tab.texts(css("[data-season=winter] span")) == ["Winter"]
+  expect (tab.bounding_box(css("[data-season=summer]")).x - box.x - box.width / 2.0).abs() < 3.0
+  expect (winter.x + winter.width - box.x - box.width).abs() < 1.0
+  expect is_pale(tab.color_at(css(".chart canvas"), box.width - 3.0, 1.0))
+  expect not is_pale(tab.color_at(css(".chart canvas"), winter.x - box.x - 3.0, 1.0))
+  expect_no_overlap([box, winter, tab.bounding_box(css(".chart figcaption"))])
+}
+
 // For tests that only read the page's words.
 fn open_undrawn_lake() -> BrowserTab {
   tab = open_lake()
@@ -151,6 +164,7 @@ test "winter puts ice on the lake, with the coldest and palest water just under 
   tab = open_lake()
   expect not is_pale(color_in_lake(tab, 50.0, 0.7))
   skip(tab, 60s)
+  expect_chart_of_winter(tab)
   expect is_pale(color_in_lake(tab, 50.0, 0.7)) and is_pale(color_in_picture(tab, 0.035, 0.414))
 
   // Snowflakes are sparse enough to miss any one line across the sky.

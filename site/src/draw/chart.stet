@@ -4,7 +4,7 @@ import browser
 import gpu
 import graphics { Frame, Grid }
 import shading { Rgb, Vec2, smoothstep, srgb, vec2 }
-import ../sim/sun { steps_per_year }
+import ../sim/sun { Season, steps_per_year }
 import ../sim/world { World }
 import ./fields { Water }
 import ./lens { Lens }
@@ -22,11 +22,14 @@ const blank = Record {
   ice: 0,
 }
 
-// `records` has each sounding's rows together, and the oldest first.
-pub type Chart { records: List<Record>, steps_to_next: Int = 0 }
+// `records` has each sounding's rows together, and the oldest first. `seasons` has one for each.
+pub type Chart { records: List<Record>, seasons: List<Season?>, steps_to_next: Int = 0 }
 
 pub fn Chart.new() -> Chart {
-  Chart { records: List.filled(rows * soundings_per_year, blank) }
+  Chart {
+    records: List.filled(rows * soundings_per_year, blank),
+    seasons: List.filled(soundings_per_year, none),
+  }
 }
 
 pub fn Chart.step(edit self, world: World) {
@@ -36,11 +39,30 @@ pub fn Chart.step(edit self, world: World) {
 
   column = world.lake.columns[world.deepest_column()]
   ice: F32 = if column.is_frozen() { 1 } else { 0 }
+  @seasons.remove(0)
+  @seasons.push(world.sun.season())
   @records.remove_range(0, rows)
   for row in 0..rows {
     cell = column.cells.get(row * (column.depth() - 1) / (rows - 1))
     @records.push(cell.map(found => Record { water: Water.of(found), wetness: 1, ice }) else blank)
   }
+}
+
+// A stretch of the chart that's all in one season, or that has no record yet.
+pub data Spell { season: Season?, soundings: Int }
+
+// From left to right.
+pub fn Chart.spells(self) -> List<Spell> {
+  var spells = List<Spell>()
+  for season in @seasons {
+    if spells.is_empty() or spells[spells.size - 1].season != season {
+      spells.push(Spell { season, soundings: 0 })
+    }
+
+    spells[spells.size - 1].soundings += 1
+  }
+
+  spells
 }
 
 pub fn Chart.draw(self, canvas: HTMLCanvasElement, lens: Lens) {

@@ -14,3 +14,15 @@ test "it takes just a year to fill the chart" {
   chart.step(world)
   expect chart.records[0].wetness == 1 and chart.records.size == rows * soundings_per_year
 }
+
+test "the seasons are marked as they came, even if the sun was held" {
+  var world = World(), chart = Chart()
+  expect chart.spells() == [Spell { season: none, soundings: 180 }]
+  for (date, soundings) in [(0.55, 30), (0.8, 10), (0.05, 100), (0.55, 5)] {
+    world.sun = sun.Sun(date)
+    for _ in 0..soundings * 40 { chart.step(world) }
+  }
+
+  expect chart.spells().map(spell => (spell.season, spell.soundings))
+    == [(none, 35), (:summer, 30), (:fall, 10), (:winter, 100), (:summer, 5)]
+}

@@ -3,6 +3,7 @@ import browser
 import gpu
 import graphics
 import shading { Vec2 }
+import ../draw/chart { Spell }
 import ../draw/lens { Lens }
 import ../draw/stage { Stage }
 import ../sim/chores { Chore, Obstacle }
@@ -45,6 +46,7 @@ pub var tried = Set<Tool>()
 
 pub var survey: Survey? = none
 pub var census: Census? = none
+pub var spells: List<Spell> = []
 pub var probe: Probe? = none
 
 // What's in the way of each chore, in the order of `Chore.all`.
@@ -116,6 +118,7 @@ pub fn run(canvas: HTMLCanvasElement, chart_canvas: HTMLCanvasElement) {
       (@survey, next_survey) = (session.survey(), now + survey_gap_ms)
       graphics.resize_to_display(chart_canvas)
       session.chart.draw(chart_canvas, @lens)
+      @spells = session.chart.spells()
     }
   }
 }

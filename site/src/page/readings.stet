@@ -1,5 +1,6 @@
 // The words and numbers that are shown with the picture.
 import shading { vec2 }
+import ../draw/chart { Spell }
 import ../draw/lens { Lens }
 import ../draw/stage { share_of_picture }
 import ../rules/cell { Cell }
@@ -72,6 +73,17 @@ pub view Nutrients(tally: Tally) {
       <div class="total"><dt>"All nutrients"</dt><dd>{tally.total().with_commas()}</dd></div>
     </dl>
   </section>
+}
+
+// The strip under the chart.
+pub view Seasons(spells: [Spell]) {
+  <div class="seasons">
+    for k, spell in spells key k {
+      <div data-season={spell.season?.name} style.flex-grow="{spell.soundings}">
+        if spell.season is some(season) { <span>{season.label}</span> }
+      </div>
+    }
+  </div>
 }
 
 // The swatches come from the function that colors the water, so the two can't disagree.
