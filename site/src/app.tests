@@ -877,3 +877,61 @@ test "the sun's hint is beside it and clear of it, at its highest and at its low
     expect not is_sun(beside[0]) and beside[3..].all(is_sun)
   }
 }
+
+test "help gives the new keys, and suggests two kills and a rescue" {
+  tab = open_tab("/")
+  tab.click("Help")
+  for words in ["For a summer kill", "For a winter kill", "For a rescue"] {
+    expect tab.has_text(css("dialog ul"), words)
+  }
+
+  (labels, keys) = (tab.texts(css(".shortcuts dt")), tab.texts(css(".shortcuts dd")))
+  expect chores.map(chore => keys[labels.find(chore) else panic("it isn't listed")])
+    == ["R", "M", "T"]
+}
+
+test "six runoffs turn the water greener" {
+  set_time_limit(12m)
+
+  greenness = [0, 6].map(presses => {
+    tab = open_undrawn_lake()
+    tab.press("h")
+    press_often(tab, "r", presses)
+    skip(tab, 6s)
+    colors = colors_along(tab, 0.25, 0.75, 0.5, 20)
+    tab.close()
+    colors.sum(color => color.g - color.b) / 20
+  })
+
+  expect greenness[1] > greenness[0] + 30
+}
+
+test "on a phone, the tally, the trout and every button fit, with nothing overlapping" {
+  set_time_limit(12m)
+
+  tab = open_paused_lake()
+  tab.resize(390, 800)
+  wait(1s)
+  expect tab.texts(css(".label"))[..2]
+    == ["Top 23 °C · 9 mg/L oxygen", "Bottom 6 °C · 0 mg/L oxygen"]
+  expect_phone_to_fit(tab)
+
+  // The longest reason, and a longer line about trout.
+  pick_basin(tab, "Shallow pond")
+  tab.click("Hold the season")
+  tab.click("Pause")
+  wait(13s)
+  expect tab.is_visible("No open water suits them")
+  expect_phone_to_fit(tab)
+}
+
+fn expect_phone_to_fit(tab: BrowserTab) {
+  expect not tab.overflows_horizontally(css("html")) and tab.count(css(".nutrients dl div")) == 5
+  parts = ".label, .hint, .caption > *, .nutrients :is(dt, dd), .bar :is(h1, input, button, small, figure)"
+  boxes = tab.bounding_boxes(css(parts)).filter(box => box.width > 0.0)
+  expect boxes.all(box => box.x >= 0.0 and box.x + box.width <= 390.0)
+  expect_no_overlap(boxes)
+  for button in tab.bounding_boxes(css(".chores button")) {
+    expect button.y + button.height <= 800.0
+  }
+}

@@ -183,7 +183,15 @@ view Help() {
       <li>
         "Hold the season in summer, and see the trout's gold band get squeezed from both sides."
       </li>
-      <li>"Hold it in winter, until the oxygen runs out under the ice."</li>
+      <li>
+        "For a summer kill, hold the season in summer and press R six times. The bloom rots, and leaves no cool water with oxygen."
+      </li>
+      <li>
+        "For a winter kill, hold the season with the sun at its lowest, and fast forward until the oxygen runs out under the ice."
+      </li>
+      <li>
+        "For a rescue, press M until most of the mud is on the land. Let the seasons run until the lake turns over, and press T to restock."
+      </li>
       <li>"Drag the bed up into a pond, which has the same nutrients in far less water."</li>
     </ul>
     <p>"Tab to the picture, and the arrow keys move a pointer over it. Hold Shift to drag."</p>

@@ -147,3 +147,22 @@ test "a long winter kills every trout, unless the lake was dredged first" {
     expect alive(session) >= 10
   }
 }
+
+test "the rescue that help suggests saves a lake that runoff has killed" {
+  set_time_limit(20m)
+
+  var session = Session()
+  for _ in 0..6 { session.obey(:chore(:runoff), window) }
+  run(edit session, 35)
+  expect alive(session) == 0
+
+  for _ in 0..8 { session.obey(:chore(:dredge), window) }
+  for _ in 0..60 {
+    if session.phase() != :turning_over { run(edit session, 1, is_held: false) }
+  }
+
+  expect session.phase() == :turning_over
+  session.obey(:chore(:stock), window)
+  run(edit session, 120, is_held: false)
+  expect alive(session) == 13
+}
