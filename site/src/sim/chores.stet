@@ -1,6 +1,6 @@
 // What a person can do to the fishery at a stroke, and why each would sometimes change nothing.
 import ../rules/lake { spoil_in }
-import ./trout { School, stocking_places }
+import ./trout { School, can_be_stocked, stocking_places }
 import ./world { World }
 
 pub type Chore = runoff | dredge | stock
@@ -8,6 +8,14 @@ pub type Chore = runoff | dredge | stock
 pub type Obstacle = no_lake | ice | empty_land | no_mud | none_lost | bad_water
 
 pub fn obstacle_to(chore: Chore, world: World, school: School) -> Obstacle? {
+  spec columns = world.lake.columns
+
+  claim (result is none) == match chore {
+    :runoff => world.lake.land > 0 and any column in columns { column.is_open() }
+    :dredge => any column in columns { column.is_open() and column.mud >= 4 }
+    :stock => school.census().alive < 13 and can_be_stocked(world.lake)
+  }
+
   lake = world.lake
   if chore == :stock and school.fish.all(trout => trout.is_alive()) { return :none_lost }
   if lake.columns.all(column => column.depth() == 0) { return :no_lake }

@@ -4,6 +4,7 @@ import math { tau }
 import random
 import vectors { vec2 }
 import ../rules/amount { milligram }
+import ../rules/cell { Cell }
 import ../rules/habitat { margin, suits_trout }
 import ../rules/health { Cause, Health, after_step_in }
 import ../rules/lake { Lake }
@@ -72,8 +73,13 @@ pub fn School.census(self) -> Census {
 
 fn School.lost_to(self, cause: Cause) -> Int { @fish.count(trout => trout.health == :lost(cause)) }
 
+// The water at a place in the picture.
+fn water_at(world: World, at: Point) -> read Cell? {
+  if is_wet(world.lake, column_of(at.x)) { world.cell_at(at.x, at.y) } else { none }
+}
+
 fn suits_at(world: World, at: Point) -> Bool {
-  world.cell_at(at.x, at.y) is some(cell) and suits_trout(cell)
+  water_at(world, at) is some(water) and suits_trout(water)
 }
 
 pub fn School.new(world: World) -> School {
@@ -169,7 +175,7 @@ pub fn School.follow_bed(edit self, world: World) {
   for edit trout in @fish {
     if not trout.is_alive() { continue }
     trout.at = reached(world, trout.at, trout.at)
-    if world.cell_at(trout.at.x, trout.at.y) is none { trout.health = :lost(:stranding) }
+    if water_at(world, trout.at) is none { trout.health = :lost(:stranding) }
   }
 
   for edit carcass in @dead {
@@ -181,12 +187,13 @@ pub fn School.follow_bed(edit self, world: World) {
 
 // A step is spent in the water where it ends, and the lost stay lost.
 spec fn has_fared(before: Trout, now: Trout, world: World) -> Bool {
-  :alive(strain) = before.health else return now.health == before.health
-  if has_water(world.lake) {
-    world.cell_at(now.at.x, now.at.y) is some(water) and now.health == after_step_in(water, strain)
-  } else {
-    now.health == :lost(:stranding)
-  }
+  :alive(strain) = before.health else return identical(now, before)
+  is_swimmable(world.lake, before.at.x, now.at.x)
+    and if has_water(world.lake) {
+      water_at(world, now.at) is some(water) and now.health == after_step_in(water, strain)
+    } else {
+      now.health == :lost(:stranding)
+    }
 }
 
 pub fn School.step(edit self, world: World) {
@@ -205,27 +212,37 @@ pub fn School.step(edit self, world: World) {
 
   for edit carcass in @dead { carcass.drift(world) }
   places = @living().map(trout => trout.at)
-  for edit trout in @fish {
-    :alive(strain) = trout.health else continue
-    is_restless = (trout.goal - trout.at).length() < 1.0 or comfort(world, trout.goal) < 0.0
-    if @chance.float() < (if is_restless { 0.1 } else { 0.002 }) {
-      trout.goal = choose_goal(world, trout.at, edit @chance)
-    }
+  for k, edit trout in @fish {
+    invariant every j in k..13 { identical(@fish[j], before[j]) }
+    invariant every j in 0..k { has_fared(before[j], @fish[j], world) }
 
-    from = trout.at
-    for other in places { trout.give_way_to(other) }
-    trout.swim(world)
-    trout.leave_shallows(world)
-    trout.at = reached(world, from, trout.at)
-    trout.health = match world.cell_at(trout.at.x, trout.at.y) {
-      some(water) => after_step_in(water, strain)
-      none => :lost(:stranding)
-    }
-
+    if not trout.is_alive() { continue }
+    trout.step(world, places, edit @chance)
     if not trout.is_alive() { @dead.push(Carcass { trout }) }
   }
 
   @dead.retain(carcass => carcass.is_left(world))
+}
+
+// `places` has where each living trout was.
+fn Trout.step(edit self, world: World, places: [Point], edit chance: random.Rng) {
+  claim has_fared(old self, self, world)
+
+  :alive(strain) = @health else return
+  is_restless = (@goal - @at).length() < 1.0 or comfort(world, @goal) < 0.0
+  if chance.float() < (if is_restless { 0.1 } else { 0.002 }) {
+    @goal = choose_goal(world, @at, edit chance)
+  }
+
+  from = @at
+  for other in places { @give_way_to(other) }
+  @swim(world)
+  @leave_shallows(world)
+  @at = reached(world, from, @at)
+  @health = match water_at(world, @at) {
+    some(water) => after_step_in(water, strain)
+    none => :lost(:stranding)
+  }
 }
 
 // It coasts to a stop as it starts to rise, and the currents carry it a little.
@@ -240,7 +257,7 @@ fn Carcass.drift(edit self, world: World) {
 
 // The dead go with the lake, if they haven't faded by then.
 fn Carcass.is_left(self, world: World) -> Bool {
-  @age < fading_steps and world.cell_at(@trout.at.x, @trout.at.y) is not none
+  @age < fading_steps and water_at(world, @trout.at) is not none
 }
 
 // Any water that's well inside the limits is as good as any other.
@@ -322,6 +339,9 @@ fn is_for_the_worse(world: World, from: Point, to: Point) -> Bool {
 fn reached(world: World, from: Point, wanted: Point) -> Point {
   claim if has_water(world.lake) { is_in_water(world.lake, result.x, result.y) }
   claim is_swimmable(world.lake, from.x, result.x)
+  claim if identical(from, wanted) and suits_at(world, from) {
+    suits_at(world, result) and identical(result.x, from.x)
+  }
 
   x = shore.reach_across(world.lake, from.x, wanted.x)
   depth = world.basin.depth_at(x)
