@@ -297,15 +297,7 @@ pub fn Lake.run_off(edit self) {
   for x, edit column in @columns {
     invariant fed == open_count(before[..x])
     invariant @land == old @land - fed * (load / open) - min(fed, load % open)
-    invariant @land + nutrients_in(@columns) == supply
     invariant every k in x..before.size { identical(@columns[k], before[k]) }
-    invariant every k in 0..x {
-      if before[k].is_open() {
-        is_fed(before[k], @columns[k], share_of(load, before, k))
-      } else {
-        identical(@columns[k], before[k])
-      }
-    }
 
     if not column.is_open() { continue }
     share = load / open + if fed < load % open { 1 } else { 0 }

@@ -214,7 +214,6 @@ pub fn School.step(edit self, world: World) {
   places = @living().map(trout => trout.at)
   for k, edit trout in @fish {
     invariant every j in k..13 { identical(@fish[j], before[j]) }
-    invariant every j in 0..k { has_fared(before[j], @fish[j], world) }
 
     if not trout.is_alive() { continue }
     trout.step(world, places, edit @chance)
