@@ -94,8 +94,8 @@ main { position: relative; display: grid; grid-template: minmax(0, 1fr) auto / m
 @container (width < 1.2rem) { .seasons [data-season="fall"] span { display: none; } }
 
 .controls { grid-area: controls; display: flex; align-items: center; gap: 0.2rem; }
-.controls .sun { flex: 1; min-width: 0; display: flex; align-items: center; gap: 0.4rem; margin-right: 0.3rem; color: var(--gold); }
-.controls .sun input { flex: 1; width: 0; min-width: 0; accent-color: var(--gold); }
+.controls .sun { flex: 1; display: flex; align-items: center; gap: 0.4rem; margin-right: 0.3rem; color: var(--gold); }
+.controls .sun input { width: 6rem; accent-color: var(--gold); }
 .controls [aria-pressed="true"] { color: var(--bedrock); background: var(--gold); }
 
 /* Each button has room kept under it for why it's disabled, so that nothing moves when it is. */
@@ -110,5 +110,7 @@ main { position: relative; display: grid; grid-template: minmax(0, 1fr) auto / m
   .hint.wind { top: 31%; }
   .hint.spade { top: 80%; left: 0.4rem; translate: 0 -50%; }
   .bar { grid-template: "title" "lenses" "controls" "chores" "chart" / minmax(0, 1fr); padding: 0 1rem 0.75rem; }
+  .controls .sun { min-width: 0; }
+  .controls .sun input { flex: 1; width: 0; min-width: 0; }
   .caption, .nutrients { flex: 1 1 18rem; }
 }
