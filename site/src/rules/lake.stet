@@ -1,6 +1,6 @@
 // The whole lake. Other modules can only change it through these methods, so its claims hold
 // whatever the currents, the weather and the person carving it do.
-import ./amount { Amount, shift, supply, transfer }
+import ./amount { Amount, milligram, shift, supply, transfer }
 import ./cell { Cell, Trade }
 import ./column { Column, is_in_order, keeps_air_out, keeps_depths_cold, overturned, stays_apart }
 import ./life
@@ -329,6 +329,63 @@ pub fn Lake.dredge(edit self) {
     spoil = spoil_in(column)
     column.mud -= spoil
     @land += spoil
+  }
+}
+
+// ## Aerating
+
+const air_per_press = 2 * milligram
+const aerated_oxygen = 8 * milligram
+
+// Air is pumped down from the surface, so ice keeps it out.
+pub fn takes_air(column: Column) -> Bool {
+  column.is_open() and column.cells.any(cell => cell.oxygen < aerated_oxygen)
+}
+
+spec fn is_aerated(before: Column, now: Column) -> Bool {
+  now.depth() == before.depth() and every row in 0..now.depth() {
+    had = before.cells[row].oxygen
+    now.cells[row].oxygen
+      == if had >= 8 * milligram { had } else { min(had + 2 * milligram, 8 * milligram) }
+  }
+}
+
+// Nothing but oxygen has changed. No cell has lost any, and none has been raised above 8 mg/L.
+pub spec fn has_only_gained_air(before: Column, now: Column) -> Bool {
+  now.mud == before.mud
+    and now.ice == before.ice
+    and now.depth() == before.depth()
+    and every row in 0..now.depth() {
+      (was, cell) = (before.cells[row], now.cells[row])
+      cell == Cell { ..was, oxygen: cell.oxygen }
+        and was.oxygen <= cell.oxygen <= max(was.oxygen, 8 * milligram)
+    }
+}
+
+// Pumps air into every cell of the open columns.
+pub fn Lake.aerate(edit self) {
+  spec before = old @columns
+
+  claim @land == old @land and @columns.size == before.size
+  claim every x in 0..before.size { has_only_gained_air(before[x], @columns[x]) }
+  claim every x in 0..before.size {
+    if before[x].is_open() {
+      is_aerated(before[x], @columns[x])
+    } else {
+      identical(@columns[x], before[x])
+    }
+  }
+
+  for edit column in @columns {
+    if takes_air(column) { pump_air(edit column) }
+  }
+}
+
+fn pump_air(edit column: Column) {
+  for edit cell in column.cells {
+    if cell.oxygen < aerated_oxygen {
+      cell.oxygen = min(cell.oxygen + air_per_press, aerated_oxygen)
+    }
   }
 }
 

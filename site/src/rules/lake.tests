@@ -127,3 +127,39 @@ test "one cell has room for all that can be dredged and washed in" {
   run(edit lake, 100, Weather { air: 25.0, sunlight: 1.0 })
   expect total(lake) == supply
 }
+
+fn oxygen_down(column: Column) -> List<Int> { column.cells.map(cell => cell.oxygen) }
+
+test "aerating adds 2 mg/L to each cell, but takes none above 8" {
+  layers = [0, 550_000, 720_000, 800_000, 1_100_000].map(level => Cell { ..water, oxygen: level })
+  var lake = Lake([5], layers)
+  lake.aerate()
+  expect oxygen_down(lake.columns[0]) == [200_000, 750_000, 800_000, 800_000, 1_100_000]
+  lake.aerate()
+  expect oxygen_down(lake.columns[0]) == [400_000, 800_000, 800_000, 800_000, 1_100_000]
+}
+
+test "no air is pumped through ice, even beside open water" {
+  (frozen, dry) = (Column { ..open_over(800), ice: 1 }, Column { cells: [], mud: 500 })
+  var lake = lake_with([open_over(5), frozen, dry, open_over(8)], 11)
+  lake.aerate()
+  expect lake.columns[..4].map(oxygen_down) == [[200_000, 200_000], [0, 0], [], [200_000, 200_000]]
+}
+
+test "aerating changes only oxygen, and never lowers it or raises it above 8 mg/L" (
+  cells: [(Cell, u8); 3],
+) {
+  before =
+    Lake([0, 2, 3], cells.map(((cell, tenths)) => Cell { ..cell, oxygen: Int(tenths) * 10_000 }))
+  var lake = copy before
+  lake.aerate()
+  for x, edit column in lake.columns {
+    for row, edit cell in column.cells {
+      had = before.columns[x].cells[row].oxygen
+      expect had == cell.oxygen or had < cell.oxygen <= 800_000
+      cell.oxygen = had
+    }
+  }
+
+  expect lake == before
+}
