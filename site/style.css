@@ -99,9 +99,9 @@ main { position: relative; display: grid; grid-template: minmax(0, 1fr) auto / m
 .controls [aria-pressed="true"] { color: var(--bedrock); background: var(--gold); }
 
 /* Each button has room kept under it for why it's disabled, so that nothing moves when it is. */
-.chores { grid-area: chores; display: grid; grid-template-columns: 1fr 1fr 1.35fr; gap: 0.4rem; }
-.chores button { width: 100%; white-space: nowrap; }
-.chores small { display: block; min-height: 1rem; font-size: 0.7rem; line-height: 1rem; text-align: center; color: #fffc; }
+.chores { grid-area: chores; display: grid; grid-template-columns: 1fr 1fr 1.35fr 1fr; gap: 0.3rem; }
+.chores button { width: 100%; padding-inline: 0.2rem; gap: 0.25rem; white-space: nowrap; }
+.chores small { display: block; min-height: 2lh; margin-top: 0.1rem; font-size: 0.7rem; line-height: 0.8rem; text-align: center; color: #fffc; }
 
 /* In a narrow window, the readings go below the picture. */
 @media (width < 56rem) {

@@ -7,14 +7,17 @@ import ./page/controls { Chores, Controls, Hints, LensTabs }
 import ./page/hand { Touch }
 import ./page/play
 import ./page/readings { Caption, Labels, Legend, Nutrients, ProbeLabel, Seasons }
+import ./page/session { Session }
 import ./rules/lake { Lake }
 import ./sim/basin { Basin }
 import ./sim/world { World }
 
-// The claims about oxygen are on these two steps, so the page has no other way to change the lake.
+// The claims about oxygen are on these two steps and on the session's orders, so the page has no
+// other way to change the lake.
 claim never uses Lake.step except [World.step]
 claim never uses Lake.dig except [Basin.step]
 claim never uses Lake.fill except [Basin.step]
+claim never uses Lake.aerate except [Session.obey]
 
 var screen: HTMLCanvasElement? = none
 var chart: HTMLCanvasElement? = none

@@ -698,7 +698,7 @@ test "the lake is said to be gone on the very frame that its last water goes" {
 
 fn census(tab: BrowserTab) -> Text { tab.texts(css(".census")).join("") }
 
-const chores: List<Text> = ["Runoff", "Dredge", "Stock trout"]
+const chores: List<Text> = ["Runoff", "Dredge", "Stock trout", "Aerate"]
 
 // One frame is all that a chore takes to show.
 fn press_once(tab: BrowserTab, key: Str) {
@@ -757,6 +757,56 @@ test "a chore's key acts once however long it's held, and so does Enter on its b
   }
 }
 
+fn trout_percent(tab: BrowserTab) -> Int {
+  tab.texts(css(".caption .trout"))[0].cut('%').0.to_int() else panic("not a number")
+}
+
+test "four presses of O take the bottom to 8 mg/L during a pause, and a fifth changes nothing" {
+  set_time_limit(12m)
+
+  tab = open_paused_lake()
+  tally = counted_nutrients(tab)
+  expect trout_percent(tab) < 50
+  for presses in 0..=4 {
+    if presses > 0 { press_once(tab, "o") }
+    expect tab.texts(css(".label"))[..2]
+      == ["Top 23 °C · 9 mg/L oxygen", "Bottom 6 °C · {presses * 2} mg/L oxygen"]
+    expect counted_nutrients(tab) == tally and tab.is_disabled("Aerate") == (presses == 4)
+    expect tab.is_visible("No open water needs air") == (presses == 4)
+  }
+
+  expect trout_percent(tab) > 60
+  before = tab.screen()
+  press_once(tab, "o")
+  expect tab.screen() == before
+}
+
+test "O acts once however long it's held, and so does Aerate's button" {
+  set_time_limit(12m)
+
+  tab = open_paused_lake()
+  tab.key_down("o")
+  for _ in 0..3 { tab.key_repeat("o") }
+  tab.key_up("o")
+  wait(67ms)
+  expect tab.is_visible("Bottom 6 °C · 2 mg/L oxygen")
+  tab.click("Aerate")
+  wait(67ms)
+  expect tab.is_visible("Bottom 6 °C · 4 mg/L oxygen")
+}
+
+test "aerating moves the gold band's lower edge down to the bed on the next frame" {
+  set_time_limit(12m)
+
+  tab = open_paused_lake()
+  skip(tab, 70ms)
+  expect colors_down(tab, 50.0, 23.25, 25.0).any(is_gold)
+  for _ in 0..3 { tab.press("o") }
+  wait(67ms)
+  expect not colors_down(tab, 50.0, 23.25, 25.0).any(is_gold)
+  expect is_blue(color_in_lake(tab, 51.0, 32.5))
+}
+
 test "filling in the lake strands its trout, and digging it again brings none back" {
   set_time_limit(12m)
 
@@ -765,7 +815,10 @@ test "filling in the lake strands its trout, and digging it again brings none ba
   wait(4s)
   expect census(tab) == "0 of 13 trout alive. Lost: 13 stranded."
   expect chores.all(chore => tab.is_disabled(chore))
-  expect tab.texts(css(".chores small")) == List.filled(3, Text("There's no lake"))
+  expect tab.texts(css(".chores small")) == List.filled(4, Text("There's no lake"))
+  before = tab.screen()
+  press_once(tab, "o")
+  expect tab.screen() == before
 
   pick_basin(tab, "Deep lake")
   wait(4s)
@@ -773,7 +826,7 @@ test "filling in the lake strands its trout, and digging it again brings none ba
   expect counted_nutrients(tab)[3] == 60_000_000 and tab.is_enabled("Runoff")
 }
 
-test "ice disables all three chores, and their keys" {
+test "ice disables all four chores, and their keys" {
   set_time_limit(12m)
 
   tab = open_undrawn_lake()
@@ -784,9 +837,9 @@ test "ice disables all three chores, and their keys" {
   wait(500ms)
   expect headline(tab) == "Sealed under ice" and chores.all(chore => tab.is_disabled(chore))
   expect tab.texts(css(".chores small"))
-    == ["Ice is in the way", "Ice is in the way", "All 13 are alive"]
+    == ["Ice is in the way", "Ice is in the way", "All 13 are alive", "Ice is in the way"]
   before = tab.screen()
-  for key in ["r", "m", "t"] { press_once(tab, key) }
+  for key in ["r", "m", "t", "o"] { press_once(tab, key) }
   expect tab.screen() == before
 }
 
@@ -878,16 +931,21 @@ test "the sun's hint is beside it and clear of it, at its highest and at its low
   }
 }
 
-test "help gives the new keys, and suggests two kills and a rescue" {
+test "help gives the new keys, and suggests two kills, first aid and a rescue" {
   tab = open_tab("/")
   tab.click("Help")
-  for words in ["For a summer kill", "For a winter kill", "For a rescue"] {
+  for words in [
+    "For a summer kill",
+    "For first aid in a summer kill, press O",
+    "For a winter kill",
+    "For a rescue",
+  ] {
     expect tab.has_text(css("dialog ul"), words)
   }
 
   (labels, keys) = (tab.texts(css(".shortcuts dt")), tab.texts(css(".shortcuts dd")))
   expect chores.map(chore => keys[labels.find(chore) else panic("it isn't listed")])
-    == ["R", "M", "T"]
+    == ["R", "M", "T", "O"]
 }
 
 test "six runoffs turn the water greener" {
@@ -916,6 +974,12 @@ test "on a phone, the tally, the trout and every button fit, with nothing overla
     == ["Top 23 °C · 9 mg/L oxygen", "Bottom 6 °C · 0 mg/L oxygen"]
   expect_phone_to_fit(tab)
 
+  // Three reasons at once.
+  press_often(tab, "r", 6)
+  press_often(tab, "o", 4)
+  expect chores.filter(chore => tab.is_disabled(chore)) == ["Runoff", "Stock trout", "Aerate"]
+  expect_phone_to_fit(tab)
+
   // The longest reason, and a longer line about trout.
   pick_basin(tab, "Shallow pond")
   tab.click("Hold the season")
@@ -931,7 +995,9 @@ fn expect_phone_to_fit(tab: BrowserTab) {
   boxes = tab.bounding_boxes(css(parts)).filter(box => box.width > 0.0)
   expect boxes.all(box => box.x >= 0.0 and box.x + box.width <= 390.0)
   expect_no_overlap(boxes)
-  for button in tab.bounding_boxes(css(".chores button")) {
-    expect button.y + button.height <= 800.0
+  for box in tab.bounding_boxes(css(".chores :is(button, small)")) {
+    expect box.y + box.height <= 800.0
   }
+
+  expect not chores.any(chore => tab.overflows_horizontally(chore))
 }

@@ -33,6 +33,7 @@ const commands: List<Command<Action>> = [
   Command { id: :chore(:runoff), label: "Runoff", keys: "r" },
   Command { id: :chore(:dredge), label: "Dredge", keys: "m" },
   Command { id: :chore(:stock), label: "Stock trout", keys: "t" },
+  Command { id: :chore(:aerate), label: "Aerate", keys: "o" },
   Command { id: :look(:natural), label: "See the lake", keys: "1" },
   Command { id: :look(:heat), label: "See heat", keys: "2" },
   Command { id: :look(:oxygen), label: "See oxygen", keys: "3" },
@@ -136,6 +137,11 @@ pub view Chores() {
       tip="Lift a quarter of the mud onto the land"
     />
     <ChoreButton chore={:stock} icon={icons.fish} tip="Bring the living trout back to 13"/>
+    <ChoreButton
+      chore={:aerate}
+      icon={icons.bubbles}
+      tip="Pump 2 mg/L of oxygen into the open water"
+    />
   </div>
 }
 
@@ -165,12 +171,13 @@ view ChoreButton(chore: Chore, icon: icons.Drawing, tip: Str) {
 }
 
 table reason(obstacle: Obstacle) -> Str {
-  :no_lake    => "There's no lake"
-  :ice        => "Ice is in the way"
-  :empty_land => "The land has none"
-  :no_mud     => "No mud in reach"
-  :none_lost  => "All 13 are alive"
-  :bad_water  => "No open water suits them"
+  :no_lake       => "There's no lake"
+  :ice           => "Ice is in the way"
+  :empty_land    => "The land has none"
+  :no_mud        => "No mud in reach"
+  :none_lost     => "All 13 are alive"
+  :bad_water     => "No open water suits them"
+  :enough_oxygen => "No open water needs air"
 }
 
 view Help() {
@@ -185,6 +192,9 @@ view Help() {
       </li>
       <li>
         "For a summer kill, hold the season in summer and press R six times. The bloom rots, and leaves no cool water with oxygen."
+      </li>
+      <li>
+        "For first aid in a summer kill, press O to aerate as soon as the trout pale, and keep pressing. Air is no help against heat, and can't get through ice."
       </li>
       <li>
         "For a winter kill, hold the season with the sun at its lowest, and fast forward until the oxygen runs out under the ice."

@@ -2,6 +2,7 @@
 import ../draw/chart { Chart }
 import ../draw/scene { Scene }
 import ../draw/stage { Stage }
+import ../rules/lake { has_only_gained_air }
 import ../sim/basin { Shape }
 import ../sim/chores { Chore, Obstacle, obstacle_to }
 import ../sim/survey { Phase, Survey }
@@ -41,6 +42,11 @@ pub fn Session.new() -> Session {
 pub fn Session.obey(edit self, wanted: Order, stage: Stage) {
   claim if wanted is not :chore(:runoff | :dredge) { @world.lake.land == old @world.lake.land }
 
+  // No button or key gets anything through the ice.
+  claim every x, column in old @world.lake.columns {
+    if column.is_sealed() { identical(@world.lake.columns[x], column) }
+  }
+
   match wanted {
     :touch(pointer, touch) => @hand.follow(pointer, touch, edit @world, stage)
     :set_sun(height) => @world.sun.move_to(height)
@@ -52,6 +58,8 @@ pub fn Session.obey(edit self, wanted: Order, stage: Stage) {
 }
 
 fn Session.carry_out(edit self, chore: Chore) {
+  spec before = old @world.lake.columns
+
   // A button is disabled just when it would change nothing, and then its key changes nothing.
   claim if old @obstacle_to(chore) is not none { identical(self, old self) }
   claim if old @obstacle_to(chore) is none {
@@ -59,6 +67,7 @@ fn Session.carry_out(edit self, chore: Chore) {
       :runoff => @world.lake.land < old @world.lake.land
       :dredge => @world.lake.land > old @world.lake.land
       :stock => old @scene.school.census().alive < @scene.school.census().alive == 13
+      :aerate => @world.lake.columns != before
     }
   }
 
@@ -66,6 +75,13 @@ fn Session.carry_out(edit self, chore: Chore) {
     identical(@world, old @world)
   } else {
     identical(@scene.school, old @scene.school)
+  }
+
+  // Aerating changes nothing in the world but its oxygen.
+  claim if chore == :aerate {
+    identical(@world, World { ..old @world, lake: @world.lake })
+      and @world.lake.columns.size == before.size
+      and every x in 0..before.size { has_only_gained_air(before[x], @world.lake.columns[x]) }
   }
 
   if @obstacle_to(chore) is not none { return }
@@ -79,6 +95,10 @@ fn Session.carry_out(edit self, chore: Chore) {
       @world.lake.dredge()
     }
     :stock => @scene.stock(@world)
+    :aerate => {
+      @world.lake.aerate()
+      @watch.look(@world)
+    }
   }
 }
 

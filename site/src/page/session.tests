@@ -126,6 +126,54 @@ test "in a long summer, six runoffs turn the water green and kill every trout" {
   expect fed.survey().nutrients.algae > clean.survey().nutrients.algae * 3 / 2
 }
 
+// A held summer with six runoffs in its first two seconds, and perhaps air once a second.
+fn overfed(seconds: Int, is_aerated: Bool) -> Session {
+  var session = Session()
+  for step in 0..seconds * 60 {
+    if step < 120 and step % 20 == 0 { session.obey(:chore(:runoff), window) }
+    if is_aerated and step % 60 == 0 { session.obey(:chore(:aerate), window) }
+    session.advance(step_seconds, true, window)
+  }
+
+  session
+}
+
+test "air once a second gets every trout through six runoffs, and leaves the bottom cold" {
+  set_time_limit(10m)
+
+  session = overfed(60, is_aerated: true)
+  expect alive(session) == 13
+  expect session.survey().sounding?.bottom.celsius().round() == 6.0
+}
+
+test "air brings no trout back to life, but makes a dead lake fit to stock" {
+  set_time_limit(10m)
+
+  var session = overfed(35, is_aerated: false)
+  expect alive(session) == 0
+  for _ in 0..3 {
+    session.obey(:chore(:aerate), window)
+    session.advance(0.0, true, window)
+  }
+
+  expect alive(session) == 0 and session.survey().trout_percent > 40
+  session.obey(:chore(:stock), window)
+  expect census(session) == Census { alive: 13, heat: 0, stale_water: 0, stranded: 0 }
+}
+
+test "air is no help against heat" {
+  set_time_limit(10m)
+
+  var session = Session()
+  session.obey(:reshape(:pond), window)
+  for _ in 0..13 {
+    session.obey(:chore(:aerate), window)
+    run(edit session, 1)
+  }
+
+  expect census(session) == Census { alive: 0, heat: 13, stale_water: 0, stranded: 0 }
+}
+
 test "a long winter kills every trout, unless the lake was dredged first" {
   set_time_limit(20m)
 
