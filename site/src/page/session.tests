@@ -1,5 +1,6 @@
 import shading { vec2 }
-import ../sim/trout { Census }
+import ../sim/trout { Census, fresh_only_in }
+import ../sim/watch { pool_with_ice }
 
 const window = Stage(1600, 1000)
 
@@ -172,6 +173,26 @@ test "air is no help against heat" {
   }
 
   expect census(session) == Census { alive: 0, heat: 13, stale_water: 0, stranded: 0 }
+}
+
+// These trout are nearer the surface or the bed than they like, since no other water suits them.
+test "aerating a paused lake moves no trout, even on the frames that follow" {
+  world = fresh_only_in(each(0, 34))
+  var session = Session {
+    ..Session(),
+    scene: Scene(pool_with_ice(0, wet: 0)),
+    watch: Watch(world),
+    world,
+  }
+
+  session.obey(:chore(:stock), window)
+  expect alive(session) == 13
+  fish = copy session.scene.school.fish
+  for _ in 0..4 {
+    session.obey(:chore(:aerate), window)
+    session.advance(0.0, true, window)
+    expect session.scene.school.fish == fish
+  }
 }
 
 test "a long winter kills every trout, unless the lake was dredged first" {

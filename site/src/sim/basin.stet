@@ -105,6 +105,15 @@ fn carve_toward(edit lake: Lake, x: Size, cells: Int, new_ice: Amount) {
   if depth < cells { lake.dig(x, new_ice) } else if depth > cells { lake.fill(x) }
 }
 
+// The bed has eased to within a millimeter of where it's going.
+pub fn Basin.is_at_rest(self) -> Bool {
+  for x, depth in @depths {
+    if (@goals[x] - depth).abs() >= 0.001 { return false }
+  }
+
+  true
+}
+
 pub fn Basin.cell_depths(self) -> List<Size> {
   @depths.map(depth => depth.round().to_int_clamped(0, max_depth))
 }

@@ -172,17 +172,27 @@ pub fn School.follow_bed(edit self, world: World) {
     if suits_at(world, before[k].at) { suits_at(world, @fish[k].at) }
   }
 
+  // Only the bed moves a trout in a pause, and not a change in the water around it.
+  claim every k in 0..13 {
+    if world.basin.is_at_rest() and water_at(world, before[k].at) is not none {
+      identical(@fish[k], before[k])
+    }
+  }
+
   for edit trout in @fish {
     if not trout.is_alive() { continue }
-    trout.at = reached(world, trout.at, trout.at)
+    trout.at = left_by_bed(world, trout.at)
     if water_at(world, trout.at) is none { trout.health = :lost(:stranding) }
   }
 
-  for edit carcass in @dead {
-    carcass.trout.at = reached(world, carcass.trout.at, carcass.trout.at)
-  }
+  for edit carcass in @dead { carcass.trout.at = left_by_bed(world, carcass.trout.at) }
 
   @dead.retain(carcass => carcass.is_left(world))
+}
+
+fn left_by_bed(world: World, at: Point) -> Point {
+  if world.basin.is_at_rest() and water_at(world, at) is not none { return at }
+  reached(world, at, at)
 }
 
 // A step is spent in the water where it ends, and the lost stay lost.

@@ -190,7 +190,7 @@ test "stocking replaces the lost, and leaves the survivors and the fading dead a
 }
 
 // The deep lake, with oxygen in only one of its rows.
-fn fresh_only_in(fresh_row: Int) -> World {
+pub fn fresh_only_in(fresh_row: Int) -> World {
   world = World()
   layers = List.filled_by(max_depth, row => Cell {
     heat: 600_000,
