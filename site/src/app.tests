@@ -891,6 +891,27 @@ test "runoff is seen washing in, and mud being lifted out, even during a pause" 
   expect not colors_along(tab, 0.42, 0.62, down, 60).any(is_silty)
 }
 
+// The deep water is dark, and has little red in it.
+fn bubbles_seen(tab: BrowserTab) -> Int {
+  colors_along(tab, 0.4, 0.66, 0.42 + 25.0 / 40.0 * 0.55, 120)
+    .count(color => color.r > 150 and color.b > color.r)
+}
+
+test "bubbles are seen for a moment after aerating, even during a pause" {
+  set_time_limit(12m)
+
+  tab = open_paused_lake()
+  press_often(tab, "o", 4)
+  skip(tab, 200ms)
+  expect bubbles_seen(tab) >= 5
+
+  // This press is refused, so it blows none.
+  skip(tab, 1500ms)
+  tab.press("o")
+  skip(tab, 340ms)
+  expect bubbles_seen(tab) == 0
+}
+
 test "the boat is in view two seconds after an island is raised beside it, even during a pause" {
   set_time_limit(12m)
 

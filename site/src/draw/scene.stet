@@ -7,6 +7,7 @@ import ../sim/motes { Motes }
 import ../sim/trout { School, can_be_stocked }
 import ../sim/world { World }
 import ./angler { Angler }
+import ./bubbles { Bubbles }
 import ./fields { Fields }
 import ./fish
 import ./flurries
@@ -31,6 +32,7 @@ pub type Scene {
   pub readonly school: School,
   angler: Angler = Angler {},
   pub silt: Silt = Silt(),
+  pub bubbles: Bubbles = Bubbles(),
 }
 
 pub fn Scene.new(world: World) -> Scene { Scene { motes: Motes(world), school: School(world) } }
@@ -72,6 +74,7 @@ pub fn Scene.draw(self, canvas: HTMLCanvasElement, world: World, hand: Hand, len
     specks.draw(edit pass, @motes, lens, fields, light, stage)
     weeds.draw(edit pass, world, fields, light, stage)
     fish.draw(edit pass, @school, fields, stage)
+    @bubbles.draw(edit pass, fields, stage)
     @silt.draw(edit pass, stage)
     trees.draw(edit pass, near_trees, fields, light, stage)
     @angler.draw(edit pass, world, fields, light, stage)

@@ -111,7 +111,7 @@ pub fn run(canvas: HTMLCanvasElement, chart_canvas: HTMLCanvasElement) {
     @obstacles = Chore.all.map(chore => session.obstacle_to(chore))
     if @has_gpu != true { continue }
 
-    session.settle_silt(seconds)
+    session.play_out_chores(seconds)
     publish(session, stage)
     session.scene.draw(canvas, session.world, session.hand, @lens)
     if now >= next_survey or (@survey is some(shown) and is_urgent(shown.phase, session.phase())) {

@@ -96,6 +96,7 @@ fn Session.carry_out(edit self, chore: Chore) {
     }
     :stock => @scene.stock(@world)
     :aerate => {
+      @scene.bubbles.blow(@world.lake)
       @world.lake.aerate()
       @watch.look(@world)
     }
@@ -129,7 +130,10 @@ pub fn Session.advance(edit self, seconds: F64, is_held: Bool, stage: Stage) {
 }
 
 // These seconds are the clock's, so that a chore that's done during a pause is seen.
-pub fn Session.settle_silt(edit self, seconds: F64) { @scene.silt.settle(seconds) }
+pub fn Session.play_out_chores(edit self, seconds: F64) {
+  @scene.silt.settle(seconds)
+  @scene.bubbles.rise(seconds)
+}
 
 pub fn Session.survey(self) -> Survey { Survey(@world, @watch) }
 
