@@ -891,6 +891,29 @@ test "runoff is seen washing in, and mud being lifted out, even during a pause" 
   expect not colors_along(tab, 0.42, 0.62, down, 60).any(is_silty)
 }
 
+test "six runoffs muddy the surface from its shores, with no stripes and the lake showing" {
+  set_time_limit(12m)
+
+  tab = open_undrawn_lake()
+  gap = each(0ms, 160ms)
+  for _ in 0..6 {
+    wait(gap)
+    tab.press("r")
+  }
+
+  skip(tab, 360ms)
+  (far, near) = (colors_along(tab, 0.4, 0.66, 0.36, 78), colors_along(tab, 0.4, 0.66, 0.405, 78))
+  expect far.count(is_silty) > 39 and near.count(color => color.g > color.r + 10) > 39
+
+  // A stripe has sharp edges, and these places are three pixels apart.
+  expect List.filled_by(77, k => (far[k + 1].g - far[k].g).abs()).all(change => change < 15)
+
+  // The meadow is still green, and the beach is paler than the mud.
+  meadow = color_in_picture(tab, 0.035, 0.414)
+  expect meadow.g > meadow.r and meadow.g > meadow.b + 30
+  expect colors_along(tab, 0.04, 0.07, 0.412, 27).any(color => color.r > 180 and color.g > 160)
+}
+
 // The deep water is dark, and has little red in it.
 fn bubbles_seen(tab: BrowserTab) -> Int {
   colors_along(tab, 0.4, 0.66, 0.42 + 25.0 / 40.0 * 0.55, 120)

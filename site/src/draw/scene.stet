@@ -15,6 +15,7 @@ import ./guides
 import ./landscape { Landscape }
 import ./lens { Lens }
 import ./light { Light, Season }
+import ./murk { Murk }
 import ./silt { Silt }
 import ./sky
 import ./specks
@@ -31,6 +32,7 @@ pub type Scene {
   motes: Motes,
   pub readonly school: School,
   angler: Angler = Angler {},
+  pub murk: Murk = Murk(),
   pub silt: Silt = Silt(),
   pub bubbles: Bubbles = Bubbles(),
 }
@@ -73,6 +75,7 @@ pub fn Scene.draw(self, canvas: HTMLCanvasElement, world: World, hand: Hand, len
     pass.fill(pixel => land.color_at(pixel.position_2d()))
     specks.draw(edit pass, @motes, lens, fields, light, stage)
     weeds.draw(edit pass, world, fields, light, stage)
+    @murk.draw(edit pass, fields, light, stage)
     fish.draw(edit pass, @school, fields, stage)
     @bubbles.draw(edit pass, fields, stage)
     @silt.draw(edit pass, stage)

@@ -1,17 +1,6 @@
 import ../sim/watch { pool_with_ice }
 import ../sim/world { World }
 
-test "silt washes into just the open columns, and is gone in two and a half seconds" {
-  var silt = Silt()
-  silt.wash_in(pool_with_ice(3).lake)
-  open = F32(World().deepest_column() + 3)
-  expect silt.grains.size == grains_per_column
-  expect silt.grains.all(grain => open <= grain.to.x <= open + 1 and grain.from.y < 0 < grain.to.y)
-
-  silt.settle(2.5)
-  expect silt.grains.is_empty()
-}
-
 test "mud rises from the bed to dry land, and only where there's some to lift" {
   var silt = Silt()
   silt.lift_out(pool_with_ice(3).lake)
@@ -26,4 +15,7 @@ test "mud rises from the bed to dry land, and only where there's some to lift" {
       and world.cell_at(start.x, start.y) is none
     expect end.y < 0.0 and world.cell_at(end.x, 0.0) is none
   }
+
+  silt.settle(2.5)
+  expect silt.grains.is_empty()
 }

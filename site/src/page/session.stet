@@ -87,7 +87,7 @@ fn Session.carry_out(edit self, chore: Chore) {
   if @obstacle_to(chore) is not none { return }
   match chore {
     :runoff => {
-      @scene.silt.wash_in(@world.lake)
+      @scene.murk.wash_in()
       @world.lake.run_off()
     }
     :dredge => {
@@ -131,6 +131,7 @@ pub fn Session.advance(edit self, seconds: F64, is_held: Bool, stage: Stage) {
 
 // These seconds are the clock's, so that a chore that's done during a pause is seen.
 pub fn Session.play_out_chores(edit self, seconds: F64) {
+  @scene.murk.settle(seconds)
   @scene.silt.settle(seconds)
   @scene.bubbles.rise(seconds)
 }
