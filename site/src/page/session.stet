@@ -2,7 +2,7 @@
 import ../draw/chart { Chart }
 import ../draw/scene { Scene }
 import ../draw/stage { Stage }
-import ../rules/lake { has_only_gained_air }
+import ../rules/lake { has_only_gained_air, is_aerated }
 import ../sim/basin { Shape }
 import ../sim/chores { Chore, Obstacle, obstacle_to }
 import ../sim/survey { Phase, Survey }
@@ -82,6 +82,10 @@ fn Session.carry_out(edit self, chore: Chore) {
     identical(@world, World { ..old @world, lake: @world.lake })
       and @world.lake.columns.size == before.size
       and every x in 0..before.size { has_only_gained_air(before[x], @world.lake.columns[x]) }
+  }
+
+  claim every x in 0..before.size {
+    if chore == :aerate and before[x].is_open() { is_aerated(before[x], @world.lake.columns[x]) }
   }
 
   if @obstacle_to(chore) is not none { return }

@@ -128,11 +128,11 @@ test "in a long summer, six runoffs turn the water green and kill every trout" {
 }
 
 // A held summer with six runoffs in its first two seconds, and perhaps air once a second.
-fn overfed(seconds: Int, is_aerated: Bool) -> Session {
+fn overfed(seconds: Int, gets_air: Bool) -> Session {
   var session = Session()
   for step in 0..seconds * 60 {
     if step < 120 and step % 20 == 0 { session.obey(:chore(:runoff), window) }
-    if is_aerated and step % 60 == 0 { session.obey(:chore(:aerate), window) }
+    if gets_air and step % 60 == 0 { session.obey(:chore(:aerate), window) }
     session.advance(step_seconds, true, window)
   }
 
@@ -142,7 +142,7 @@ fn overfed(seconds: Int, is_aerated: Bool) -> Session {
 test "air once a second gets every trout through six runoffs, and leaves the bottom cold" {
   set_time_limit(10m)
 
-  session = overfed(60, is_aerated: true)
+  session = overfed(60, gets_air: true)
   expect alive(session) == 13
   expect session.survey().sounding?.bottom.celsius().round() == 6.0
 }
@@ -150,7 +150,7 @@ test "air once a second gets every trout through six runoffs, and leaves the bot
 test "air brings no trout back to life, but makes a dead lake fit to stock" {
   set_time_limit(10m)
 
-  var session = overfed(35, is_aerated: false)
+  var session = overfed(35, gets_air: false)
   expect alive(session) == 0
   for _ in 0..3 {
     session.obey(:chore(:aerate), window)

@@ -342,7 +342,7 @@ pub fn takes_air(column: Column) -> Bool {
   column.is_open() and column.cells.any(cell => cell.oxygen < aerated_oxygen)
 }
 
-spec fn is_aerated(before: Column, now: Column) -> Bool {
+pub spec fn is_aerated(before: Column, now: Column) -> Bool {
   now.depth() == before.depth() and every row in 0..now.depth() {
     had = before.cells[row].oxygen
     now.cells[row].oxygen
