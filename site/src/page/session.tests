@@ -162,6 +162,22 @@ test "air brings no trout back to life, but makes a dead lake fit to stock" {
   expect census(session) == Census { alive: 13, heat: 0, stale_water: 0, stranded: 0 }
 }
 
+test "the first aid that help suggests saves trout that are already half pale" {
+  set_time_limit(10m)
+
+  var session = overfed(2, gets_air: false)
+  while session.scene.school.fish.all(trout => trout.health is :alive(strain) and strain < 300) {
+    session.advance(step_seconds, true, window)
+  }
+
+  for _ in 0..20 {
+    session.obey(:chore(:aerate), window)
+    run(edit session, 1)
+  }
+
+  expect alive(session) == 13
+}
+
 test "air is no help against heat" {
   set_time_limit(10m)
 
