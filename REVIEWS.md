@@ -52,3 +52,59 @@ Nothing panicked, and no nutrient was lost. All three bugs are in the page, and 
 - **A bloom's oxygen has no believable limit.** Fill in the lake, dig a puddle 3 m deep, hold the season and
   press R six times. Twelve seconds later its top has 53 mg/L, where air alone gives 8. I ran this one
   without the page.
+
+## 2027-01-09, second review, of 071d06e
+
+The code is the same as in the review above, so its three bugs are still there.
+
+**What I tried.** I used the built page in Chromium, with a software GPU and emulated touch. I tried unsteady
+drags of the sun, the slider at six phone widths, drags that end outside their control, large text, forced
+colors, a 5K window, a resize, and keys while the GPU was lost. The ticket's cases 3 to 5 pass at 30 and at 144
+frames a second, and twelve years of fast forward leaked no memory. Without the page, I ran the deep lake for 15
+years, the twin basins for six, flat lakes from 1 to 40 m deep, a gale that reverses every three seconds, the sun
+held at each notch near freezing, and six runoffs at 14 dates. Nothing panicked.
+
+### Bugs, worst first
+
+**1. A slip of one pixel at the end of a drag sends the year the other way.**
+- Input: open the page at 1280 by 720, and wait 55 seconds for midwinter. Drag the sun up 60 px, slip back 1 px,
+  and let go.
+- Right answer: summer comes, as it does without the slip. README.md says "A sun that's dragged up carries on
+  into summer", and a hand seldom lets go without moving a pixel.
+- What it did: the sun sank again. After 24 seconds the caption said "Winter · air -5 °C", where without the
+  slip it says "Summer · air 21 °C". A finger does the same at 390 by 800. So does a drag down from summer,
+  which 30 seconds later is back at "Summer · air 22 °C" instead of "Winter · air -9 °C".
+
+**2. On a phone that's 360 px wide, the sun's slider can only pick midwinter.**
+- Input: open the page at 360 by 800 with a touch screen, and tap or drag the slider.
+- Right answer: it raises and lowers the sun, as it does at 412 px.
+- What it did: it's a 16 px dot with no track. A tap dropped the sun from 48 of 50 to 0, and no drag to either
+  side raised it again. At 344 and 320 px the slider has no width at all, and at 320 px Aerate also runs 3 px off
+  the right edge. At 375 px it works, but is only 31 px wide.
+
+**3. Ice that can't be seen keeps Aerate out of a lake that's drawn wide open.**
+- Input: open the page, hold the season, set the slider to 10 of 50 and wait 80 seconds. Pause, and press O four
+  times.
+- Right answer: the picture, the caption and the button agree. Either the ice is drawn, or the open water is
+  aerated "all across the lake", as the ticket asks.
+- What it did: the picture has waves, the boat and no ice at all, while the caption says "Ice covers part of the
+  lake". The air reached only a few narrow shafts. Aerate was then disabled with "No open water needs air",
+  though the label under that open water read "Bottom 2 °C · 0 mg/L oxygen". It doesn't settle: without the
+  page, the frozen columns kept swinging between 29 and 81 of the 83 for two more minutes. The review above
+  found gaps in thin ice at 9 of 50, but here none is drawn.
+
+### For the owner to decide
+
+- **Help's summer kill fails in late summer.** It says to "hold the season in summer and press R six times".
+  That works 5 seconds after the page opens, but not at 8, when the caption says "Summer · air 19 °C". Three
+  minutes later all 13 trout were alive, and 60% of the water suited them. The lake runs on behind help, so a
+  newcomer who reads it first will be too late until the next summer.
+- **"Hold the season" can let the season change.** Press H at 12 seconds, in "Summer". Ten seconds later it's
+  "Fall", and in the end the lake turns over.
+- **One click on the caption digs a hole.** At 1280 by 720, an 80 ms click on the headline, with no drag, dug
+  through the bank to 29 m down. There's no undo.
+- **Mud under filled land doesn't stay there,** as README.md suggests and the ticket accepts. Fill in the left
+  half of the lake and dredge until "No mud in reach", and 28,697,231 are left in the mud. After three more
+  minutes, dredging once a minute, only 15,357,251 are. The total stays exact.
+- **Water is drawn where "The lake is gone".** Drag the bed up to a third of a meter under the surface, all the
+  way across. A thin strip of lake still shows from shore to shore.
