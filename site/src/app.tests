@@ -1045,3 +1045,86 @@ fn expect_phone_to_fit(tab: BrowserTab) {
 
   expect not chores.any(chore => tab.overflows_horizontally(chore))
 }
+
+// An undrawn lake that was opened in a window of this size.
+fn open_window(width: Int, height: Int, has_touch: Bool = false) -> BrowserTab {
+  tab = open_blank_tab()
+  tab.add_gpu()
+  if has_touch { tab.add_touch_screen() }
+  tab.resize(width, height)
+  tab.set_frame_rate(15)
+  tab.set_gpu_drawing(false)
+  tab.visit("/")
+  wait(200ms)
+  tab
+}
+
+// The stops are in pixels above the place where the sun was caught.
+fn drag_sun(tab: BrowserTab, stops: [F64]) {
+  box = tab.bounding_box(css(canvas))
+  height = F64(sun_notch(tab)) / 50.0
+  (x, y) = ((0.78 - 0.07 * height * height) * box.width, (0.231 - 0.177 * height) * box.height)
+  tab.point_at(css(canvas), x, y)
+  tab.pointer_down()
+  for up in stops {
+    tab.point_at(css(canvas), x, y - up)
+    wait(67ms)
+  }
+
+  tab.pointer_up()
+}
+
+// The slider's thumb is 16 pixels wide.
+fn along_slider(tab: BrowserTab, notch: Int) -> (F64, F64) {
+  box = tab.bounding_box(slider)
+  (8.0 + (box.width - 16.0) * F64(notch) / 50.0, box.height / 2.0)
+}
+
+fn drag_slider(tab: BrowserTab, stops: [Int]) {
+  (x, y) = along_slider(tab, sun_notch(tab))
+  tab.point_at(slider, x, y)
+  tab.pointer_down()
+  for notch in stops {
+    tab.point_at(slider, along_slider(tab, notch).0, y)
+    wait(67ms)
+    expect sun_notch(tab) == notch
+  }
+
+  tab.pointer_up()
+}
+
+fn season(tab: BrowserTab) -> Text { tab.texts(css(".season"))[0].cut(' ').0 }
+
+test "a sun that's dragged up from midwinter brings summer, though the hand slips back" {
+  set_time_limit(12m)
+
+  tab = open_window(1280, 720)
+  wait(55s)
+  if each(none, some(27), some(24)) is some(notch) {
+    drag_slider(tab, [28, notch])
+  } else {
+    drag_sun(tab, [60.0, 59.0])
+  }
+
+  wait(24s)
+  expect season(tab) == "Summer"
+}
+
+test "a sun that's dragged up from midwinter and half way back sinks again" {
+  set_time_limit(12m)
+
+  tab = open_window(1280, 720)
+  wait(55s)
+  drag_sun(tab, [60.0, 30.0])
+  wait(15s)
+  expect season(tab) == "Winter" and sun_notch(tab) <= 3
+}
+
+test "a sun that's dragged down from summer brings winter, though the hand slips back" {
+  set_time_limit(12m)
+
+  tab = open_window(1280, 720)
+  drag_sun(tab, [-60.0, -59.0])
+  wait(30s)
+  expect season(tab) == "Winter"
+}
