@@ -1059,38 +1059,46 @@ fn open_window(width: Int, height: Int, has_touch: Bool = false) -> BrowserTab {
   tab
 }
 
-// The stops are in pixels above the place where the sun was caught.
-fn drag_sun(tab: BrowserTab, stops: [F64]) {
-  box = tab.bounding_box(css(canvas))
-  height = F64(sun_notch(tab)) / 50.0
-  (x, y) = ((0.78 - 0.07 * height * height) * box.width, (0.231 - 0.177 * height) * box.height)
-  tab.point_at(css(canvas), x, y)
-  tab.pointer_down()
-  for up in stops {
-    tab.point_at(css(canvas), x, y - up)
+type Pointer = mouse | finger
+
+// Presses at the first of these places in the target, and drags through the rest.
+fn drag_through(tab: BrowserTab, pointer: Pointer, target: Str, places: [(F64, F64)]) {
+  for k, (x, y) in places {
+    match pointer {
+      :mouse => {
+        tab.point_at(target, x, y)
+        if k == 0 { tab.pointer_down() }
+      }
+      :finger => if k == 0 { tab.finger_down(target, x, y) } else { tab.finger_move(target, x, y) }
+    }
+
     wait(67ms)
   }
 
-  tab.pointer_up()
+  if pointer == :mouse { tab.pointer_up() } else { tab.finger_up() }
+}
+
+fn sun_place(tab: BrowserTab, notch: Int) -> (F64, F64) {
+  (box, height) = (tab.bounding_box(css(canvas)), F64(notch) / 50.0)
+  ((0.78 - 0.07 * height * height) * box.width, (0.2312 - 0.1768 * height) * box.height)
+}
+
+// The stops are in pixels above the place where the sun was caught.
+fn drag_sun(tab: BrowserTab, stops: [F64]) {
+  (x, y) = sun_place(tab, sun_notch(tab))
+  drag_through(tab, :mouse, css(canvas), [(x, y)] + stops.map(up => (x, y - up)))
 }
 
 // The slider's thumb is 16 pixels wide.
-fn along_slider(tab: BrowserTab, notch: Int) -> (F64, F64) {
+fn slider_place(tab: BrowserTab, notch: Int) -> (F64, F64) {
   box = tab.bounding_box(slider)
   (8.0 + (box.width - 16.0) * F64(notch) / 50.0, box.height / 2.0)
 }
 
-fn drag_slider(tab: BrowserTab, stops: [Int]) {
-  (x, y) = along_slider(tab, sun_notch(tab))
-  tab.point_at(slider, x, y)
-  tab.pointer_down()
-  for notch in stops {
-    tab.point_at(slider, along_slider(tab, notch).0, y)
-    wait(67ms)
-    expect sun_notch(tab) == notch
-  }
-
-  tab.pointer_up()
+fn drag_slider(tab: BrowserTab, stops: [Int], pointer: Pointer = :mouse) {
+  places = ([sun_notch(tab)] + stops).map(notch => slider_place(tab, notch))
+  drag_through(tab, pointer, slider, places)
+  expect sun_notch(tab) == stops.last()
 }
 
 fn season(tab: BrowserTab) -> Text { tab.texts(css(".season"))[0].cut(' ').0 }
@@ -1127,4 +1135,49 @@ test "a sun that's dragged down from summer brings winter, though the hand slips
   drag_sun(tab, [-60.0, -59.0])
   wait(30s)
   expect season(tab) == "Winter"
+}
+
+// Each drag starts at 25, and has the way that the sun should then go.
+const unsteady_drags: List<(List<Int>, Int)> = [
+  ([39, 34], 1),
+  ([39, 33], -1),
+  ([11, 16], -1),
+  ([11, 17], 1),
+  ([39, 36, 33], -1),
+  ([39, 35, 38, 34], 1),
+  ([42, 30, 33], -1),
+  ([28, 25], 1),
+  ([28, 24], -1),
+]
+
+test "the sun and its slider tell a slip from a turn alike, by mouse and by finger" {
+  set_time_limit(12m)
+
+  tab = open_undrawn_lake()
+  for (is_slider, pointer) in [
+    (true, Pointer.mouse),
+    (true, Pointer.finger),
+    (false, Pointer.mouse),
+    (false, Pointer.finger),
+  ] {
+    for (stops, way) in unsteady_drags {
+      tab.click("Pause")
+      tab.type(slider, "25")
+      wait(67ms)
+      if is_slider {
+        drag_slider(tab, stops, pointer: pointer)
+      } else {
+        // A pointer's place is rounded, so these stop a little short of each limit.
+        (x, y) = sun_place(tab, 25)
+        places = ([25] + stops).map(notch => (x, y + (sun_place(tab, notch).1 - y) * 0.99))
+        drag_through(tab, pointer, css(canvas), places)
+      }
+
+      left_at = sun_notch(tab)
+      expect left_at == stops.last()
+      tab.click("Fast forward")
+      wait(267ms)
+      expect (sun_notch(tab) - left_at) * way > 0
+    }
+  }
 }

@@ -1,4 +1,5 @@
 import shading { vec2 }
+import ../sim/sun { Sun }
 
 const window = Stage(1600, 1000)
 
@@ -43,4 +44,35 @@ test "moving without pressing does nothing" {
 
   hand.work(edit world, window)
   expect world.basin == World().basin and world.wind.average() == 0.0
+}
+
+// A stretch of a drag, in steps of the slider's 50. It ends by wobbling short of its tip.
+type Leg { steps: Int where 6 <= it <= 20, slips: List<Slip> }
+type Slip = Int where 0 <= it <= 5
+
+fn at_notch(notch: Int) -> Vec2 { window.sun_place(F32(notch) / 50) / window.size }
+
+// The legs go up and down by turns, and each is too long to be a slip.
+test "the year goes the way of a drag's last leg, however the hand wobbles along it" (
+  legs: List<Leg>,
+  starts_up: Bool,
+) {
+  var world = World { ..World(), sun: Sun(each(0.25, 0.75)) }, hand = Hand()
+  hand.follow(1, :press(at_notch(25)), edit world, window)
+  var notch = 25, way = if starts_up { 1 } else { -1 }
+  for leg in legs {
+    tip = notch + leg.steps * way
+    if not (0 < tip < 50) { return }
+    for slip in [0] + leg.slips {
+      // Passing where the drag began is no slip.
+      if (tip - 25) * (tip - slip * way - 25) < 0 { continue }
+      hand.follow(1, :move(at_notch(tip - slip * way)), edit world, window)
+      expect (world.sun.height() * 50.0 - F64(tip - slip * way)).abs() < 0.001
+      var later = copy world.sun
+      later.step(false)
+      expect (later.height() - world.sun.height()) * F64(way) > 0.0
+    }
+
+    (notch, way) = (tip, -way)
+  }
 }
