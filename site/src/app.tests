@@ -1148,6 +1148,8 @@ const unsteady_drags: List<(List<Int>, Int)> = [
   ([42, 30, 33], -1),
   ([28, 25], 1),
   ([28, 24], -1),
+  ([39, 22, 25], -1),
+  ([39, 22, 26], 1),
 ]
 
 test "the sun and its slider tell a slip from a turn alike, by mouse and by finger" {
@@ -1161,6 +1163,8 @@ test "the sun and its slider tell a slip from a turn alike, by mouse and by fing
     (false, Pointer.finger),
   ] {
     for (stops, way) in unsteady_drags {
+      // A browser takes a finger's first 15 pixels for a tap, and doesn't move the slider.
+      if is_slider and pointer == :finger and stops[0] == 28 { continue }
       tab.click("Pause")
       tab.type(slider, "25")
       wait(67ms)

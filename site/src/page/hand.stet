@@ -1,6 +1,7 @@
 // What a drag does. There are no tools to pick, since the place where it starts says which it is.
 import shading { Vec2 }
 import ../draw/stage { Stage }
+import ../sim/pull { Pull, mark_at }
 import ../sim/world { World }
 
 pub type Tool = sun | wind | spade
@@ -17,13 +18,14 @@ const tremor: F32 = 2
 
 // `at` is in the picture's units, and `holder` is the pointer that made the last press. That was at
 // `resting_at`, until it moved away. `to_sun` goes from the press to the sun's center, so that the
-// sun doesn't jump when it's caught by its edge.
+// sun doesn't jump when it's caught by its edge, and `pull` is which way it's being dragged.
 pub type Hand {
   pub readonly at: Vec2? = none,
   pub readonly held: Tool? = none,
   holder: Int = 0,
   resting_at: Vec2? = none,
   to_sun: Vec2 = Vec2.zero(),
+  pull: Pull = Pull(0),
 }
 
 pub fn Hand.new() -> Hand { Hand {} }
@@ -58,6 +60,7 @@ pub fn Hand.follow(edit self, pointer: Int, touch: Touch, edit world: World, sta
       @held = @tool(world, stage)
       @resting_at = @at
       @to_sun = stage.sun_place(F32(world.sun.height())) - uv * stage.size
+      @pull = Pull(mark_at(@sun_height_at(uv * stage.size, stage)))
     }
     :move(uv) => @drag_to(uv * stage.size, edit world, stage)
     :release => @held = none
@@ -65,12 +68,16 @@ pub fn Hand.follow(edit self, pointer: Int, touch: Touch, edit world: World, sta
   }
 }
 
+fn Hand.sun_height_at(self, at: Vec2, stage: Stage) -> F64 {
+  F64(stage.sun_height_at(at + @to_sun))
+}
+
 fn Hand.drag_to(edit self, at: Vec2, edit world: World, stage: Stage) {
   (from, to) = (stage.to_cells(@at else at).to_f64(), stage.to_cells(at).to_f64())
   @at = at
   if @resting_at is some(rest) and (at - rest).length() > tremor { @resting_at = none }
   match (@held else return) {
-    :sun => world.sun.move_to(F64(stage.sun_height_at(at + @to_sun)))
+    :sun => world.sun.drag_to(@sun_height_at(at, stage), edit @pull)
     :wind => world.wind.blow(to.x, to.x - from.x)
     :spade => {
       // A quick stroke carves all along its way, and not just where the pointer was seen.

@@ -35,9 +35,6 @@ pub var sun_notch = 0
 // Where the sun is, from (0, 0) to (1, 1) across the picture.
 pub var sun_at: Vec2? = none
 
-// The date waits while the slider is held, or the sun would pass the pointer and be dragged back.
-var is_slider_held = false
-
 pub var has_gpu: Bool? = none
 
 // The tool under the pointer, which sets the cursor, and those that have been used.
@@ -67,7 +64,9 @@ pub fn toggle_pace(wanted: Pace) {
 
 pub fn toggle_hold() { @is_sun_held = not @is_sun_held }
 
-pub fn hold_slider(is_held: Bool) { @is_slider_held = is_held }
+pub fn hold_slider(is_held: Bool) {
+  order(:hold_slider(if is_held { F64(@sun_notch) / sun_notches } else { none }))
+}
 
 pub fn set_sun_notch(notch: Int) {
   @sun_notch = notch
@@ -104,9 +103,7 @@ pub fn run(canvas: HTMLCanvasElement, chart_canvas: HTMLCanvasElement) {
       if wanted is :chore(_) { next_survey = now }
     }
 
-    if @has_gpu == true {
-      session.advance(seconds * @pace.speed, @is_sun_held or @is_slider_held, stage)
-    }
+    if @has_gpu == true { session.advance(seconds * @pace.speed, @is_sun_held, stage) }
 
     @obstacles = Chore.all.map(chore => session.obstacle_to(chore))
     if @has_gpu != true { continue }

@@ -5,6 +5,7 @@ import ../draw/stage { Stage }
 import ../rules/lake { has_only_gained_air, is_aerated }
 import ../sim/basin { Shape }
 import ../sim/chores { Chore, Obstacle, obstacle_to }
+import ../sim/pull { Pull, mark_at }
 import ../sim/survey { Phase, Survey }
 import ../sim/watch { Watch }
 import ../sim/world { World, step_seconds }
@@ -13,18 +14,21 @@ import ./readings { Probe }
 
 pub type Order =
   | touch(pointer: Int, touch: Touch)
+  | hold_slider(at: F64?)
   | set_sun(F64)
   | nudge_sun(F64)
   | gust(F64)
   | reshape(Shape)
   | chore(Chore)
 
-// `unspent` is the time that has passed but isn't yet enough for a step.
+// `slider` is the drag of the sun's slider, while that's held. `unspent` is the time that has
+// passed but isn't yet enough for a step.
 pub type Session {
   pub readonly world: World,
   pub readonly scene: Scene,
   pub readonly chart: Chart,
   pub readonly hand: Hand,
+  slider: Pull? = none,
   watch: Watch,
   unspent: F64 = step_seconds / 4.0,
 }
@@ -49,7 +53,12 @@ pub fn Session.obey(edit self, wanted: Order, stage: Stage) {
 
   match wanted {
     :touch(pointer, touch) => @hand.follow(pointer, touch, edit @world, stage)
-    :set_sun(height) => @world.sun.move_to(height)
+    :hold_slider(at) => @slider = at.map(height => Pull(mark_at(height)))
+    :set_sun(height) => if edit @slider is some(pull) {
+      @world.sun.drag_to(height, edit pull)
+    } else {
+      @world.sun.move_to(height)
+    }
     :nudge_sun(by) => @world.sun.move_to(@world.sun.height() + by)
     :gust(speed) => @world.wind.blow_everywhere(speed)
     :reshape(shape) => @world.basin.reshape(shape)
@@ -123,10 +132,12 @@ pub fn Session.advance(edit self, seconds: F64, is_held: Bool, stage: Stage) {
     @watch.look(@world)
   }
 
+  // The date waits for a drag, or the sun would pass the pointer and be dragged back.
+  is_dragged = @hand.held == :sun or @slider is not none
   @unspent += seconds
   while @unspent >= step_seconds {
     @unspent -= step_seconds
-    @world.step(is_sun_held: is_held or @hand.held == :sun)
+    @world.step(is_sun_held: is_held or is_dragged)
     @scene.step(@world)
     @chart.step(@world)
     @watch.step(@world)

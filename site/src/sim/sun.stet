@@ -1,5 +1,6 @@
 // The sun's height through the year, and the warmth of the air that follows it.
 import math { tau }
+import ./pull { Pull, Way, mark_at }
 
 pub const steps_per_year = 7200
 
@@ -45,11 +46,21 @@ pub fn Sun.step(edit self, is_held: Bool) {
   @warmth += (@height() - @warmth) * 0.004
 }
 
-// The sun is at each height twice a year. Raising it picks the date in the spring half, and
-// lowering it the one in the fall half, so that it carries on the way that it was moved.
+// The sun carries on the way that it was moved.
 pub fn Sun.move_to(edit self, height: F64) {
   goal = height.clamp(0.0, 1.0)
   if (goal - @height()).abs() < 0.008 { return }
-  spring_date = (1.0 - 2.0 * goal).acos() / tau
-  @date = if goal > @height() { spring_date } else { (1.0 - spring_date).floor_mod(1.0) }
+  @date = date_at(goal, if goal > @height() { :up } else { :down })
+}
+
+// The sun follows the pointer, but carries on the way of the whole drag.
+pub fn Sun.drag_to(edit self, height: F64, edit pull: Pull) {
+  pull.follow(mark_at(height))
+  if pull.way is some(way) { @date = date_at(height.clamp(0.0, 1.0), way) }
+}
+
+// The sun is at each height twice a year: on its way up in spring, and on its way down in fall.
+fn date_at(height: F64, way: Way) -> F64 {
+  spring_date = (1.0 - 2.0 * height).acos() / tau
+  if way == :up { spring_date } else { (1.0 - spring_date).floor_mod(1.0) }
 }
