@@ -1035,8 +1035,7 @@ test "on a phone, the tally, the trout and every button fit, with nothing overla
 
 fn expect_phone_to_fit(tab: BrowserTab) {
   expect not tab.overflows_horizontally(css("html")) and tab.count(css(".nutrients dl div")) == 5
-  parts = ".label, .hint, .caption > *, .nutrients :is(dt, dd), .bar :is(h1, input, button, small, figure)"
-  boxes = tab.bounding_boxes(css(parts)).filter(box => box.width > 0.0)
+  boxes = part_boxes(tab)
   expect boxes.all(box => box.x >= 0.0 and box.x + box.width <= 390.0)
   expect_no_overlap(boxes)
   for box in tab.bounding_boxes(css(".chores :is(button, small)")) {
@@ -1184,4 +1183,66 @@ test "the sun and its slider tell a slip from a turn alike, by mouse and by fing
       expect (sun_notch(tab) - left_at) * way > 0
     }
   }
+}
+
+fn is_within(box: BoundingBox, width: Int, height: Int) -> Bool {
+  box.x >= 0.0
+    and box.x + box.width <= F64(width)
+    and box.y >= -0.5
+    and box.y + box.height <= F64(height) + 0.5
+}
+
+const page_parts =
+  ".label, .hint, .caption > *, .nutrients :is(dt, dd), .bar :is(h1, input, button, small, figure)"
+
+fn part_boxes(tab: BrowserTab) -> List<BoundingBox> {
+  tab.bounding_boxes(css(page_parts)).filter(box => box.width > 0.0)
+}
+
+// Swipes in the lowest 44 pixels of the window, or from there down, until all of the target shows.
+fn swipe_to(tab: BrowserTab, target: Str, width: Int, height: Int) {
+  for _ in 0..20 {
+    (box, picture) = (tab.bounding_box(target), tab.bounding_box(css(canvas)))
+    if is_within(box, width, height) { return }
+    from = F64(height) - 42.0
+    expect picture.y + picture.height <= from - 2.0
+    (x, y) = (F64(width) / 2.0, from - picture.y)
+    tab.finger_down(css("main"), x, y)
+    tab.finger_move(css("main"), x, y + (if box.y < 0.0 { 150.0 } else { -100.0 }))
+    tab.finger_up()
+    wait(67ms)
+  }
+
+  panic("no swipe brings {target} into view")
+}
+
+test "on a phone that's held sideways, a finger alone reaches everything and gets back" {
+  set_time_limit(12m)
+
+  (width, height) = each((844, 340), (667, 331))
+  tab = open_window(width, height, has_touch: true)
+  expect is_within(tab.bounding_box(css(canvas)), width, height)
+  expect_no_overlap(part_boxes(tab))
+  for reading in [".caption", ".nutrients"] { swipe_to(tab, css(reading), width, height) }
+  for button in ["Pause", "Aerate", "Basin", "Twin basins", "Help"] {
+    swipe_to(tab, button, width, height)
+    tab.tap(button)
+    wait(267ms)
+  }
+
+  for _ in 0..8 {
+    tab.finger_down(css("dialog"), 100.0, 220.0)
+    tab.finger_move(css("dialog"), 100.0, 20.0)
+    tab.finger_up()
+  }
+
+  expect is_within(tab.bounding_box("Close"), width, height)
+  tab.tap("Close")
+  swipe_to(tab, css(canvas), width, height)
+  expect tab.attribute("Pause", "aria-pressed") == "true" and tab.count(css("dialog")) == 0
+  expect tab.texts(css(".hint")) == ["Drag to make wind", "Drag the sun", "Drag the bed to carve"]
+
+  // A drag in the picture doesn't scroll.
+  drag_through(tab, :finger, css(canvas), [(300.0, 100.0), (300.0, 10.0)])
+  expect tab.bounding_box(css(canvas)).y == 0.0 and not tab.is_visible("Drag to make wind")
 }
