@@ -1246,3 +1246,29 @@ test "on a phone that's held sideways, a finger alone reaches everything and get
   drag_through(tab, :finger, css(canvas), [(300.0, 100.0), (300.0, 10.0)])
   expect tab.bounding_box(css(canvas)).y == 0.0 and not tab.is_visible("Drag to make wind")
 }
+
+// These are phones each way up, tablets and desktops, and each side of where the layout changes.
+const window_widths = [320, 360, 390, 412, 568, 844, 895, 896, 932, 1280]
+const window_heights = [320, 340, 390, 430, 511, 512, 800]
+
+test "in any window the picture fits, and the rest is in view or has a strip to swipe on" {
+  set_time_limit(12m)
+
+  tab = open_window(320, 320, has_touch: each(false, true))
+  tab.press("p")
+  tab.set_frame_rate(2)
+  for width in window_widths {
+    for height in window_heights {
+      tab.resize(width, height)
+
+      // The hints take this long to slide into place.
+      wait(700ms)
+      (picture, parts) = (tab.bounding_box(css(canvas)), part_boxes(tab))
+      expect is_within(picture, width, height) and picture.height >= 260.0
+      expect parts.all(box => box.y >= 0.0)
+      expect parts.all(box => box.y + box.height <= F64(height))
+        or picture.height <= F64(height - 44)
+      expect_no_overlap(parts)
+    }
+  }
+}
