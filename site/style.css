@@ -103,12 +103,17 @@ main { position: relative; display: grid; grid-template: minmax(0, 1fr) auto / m
 .chores button { width: 100%; padding-inline: 0.2rem; gap: 0.25rem; white-space: nowrap; }
 .chores small { display: block; min-height: 2lh; margin-top: 0.1rem; font-size: 0.7rem; line-height: 0.8rem; text-align: center; color: #fffc; }
 
-/* In a narrow window, the readings go below the picture. */
-@media (width < 56rem) {
-  main { grid-template-rows: minmax(22rem, 1fr) auto auto; height: auto; min-height: 100dvh; }
+/* In a narrow or short window, the readings go below the picture. A drag in the picture never scrolls, so it
+   always leaves a strip of the window to swipe on. */
+@media (width < 56rem) or (height < 33.5rem) {
+  main { grid-template-rows: minmax(min(22rem, 100svh - 48px), 1fr) auto auto; height: auto; min-height: 100dvh; }
   .readings { grid-area: auto; flex-wrap: wrap; padding: 0.75rem 1rem; }
+
+  /* A browser gives a touch to the nearest thing that responds to one. Without :active here, a swipe that began just
+     under the picture would go to the picture, and carve. */
+  .readings, .readings:active { pointer-events: auto; }
   .hint.wind { top: 31%; }
-  .hint.spade { top: 80%; left: 0.4rem; translate: 0 -50%; }
+  .hint.spade { top: min(80%, 87% - 1.5rem); left: 0.4rem; translate: 0 -50%; }
   .bar { grid-template: "title" "lenses" "controls" "chores" "chart" / minmax(0, 1fr); padding: 0 1rem 0.75rem; }
   .controls .sun { min-width: 0; }
   .controls .sun input { flex: 1; width: 0; min-width: 0; }

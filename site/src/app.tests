@@ -1199,16 +1199,21 @@ fn part_boxes(tab: BrowserTab) -> List<BoundingBox> {
   tab.bounding_boxes(css(page_parts)).filter(box => box.width > 0.0)
 }
 
-// Swipes in the lowest 44 pixels of the window, or from there down, until all of the target shows.
+// Swipes below the picture, as close to it as there's room for, until all of the target shows.
 fn swipe_to(tab: BrowserTab, target: Str, width: Int, height: Int) {
   for _ in 0..20 {
     (box, picture) = (tab.bounding_box(target), tab.bounding_box(css(canvas)))
     if is_within(box, width, height) { return }
-    from = F64(height) - 42.0
-    expect picture.y + picture.height <= from - 2.0
-    (x, y) = (F64(width) / 2.0, from - picture.y)
-    tab.finger_down(css("main"), x, y)
-    tab.finger_move(css("main"), x, y + (if box.y < 0.0 { 150.0 } else { -100.0 }))
+    top = max(picture.y + picture.height, 0.0) + 2.0
+    expect top <= F64(height) - 42.0
+    (from, to) = if box.y < 0.0 {
+      (top, F64(height) - 2.0)
+    } else {
+      (max(top, 102.0), max(top, 102.0) - 100.0)
+    }
+
+    tab.finger_down(css("main"), F64(width) / 2.0, from - picture.y)
+    tab.finger_move(css("main"), F64(width) / 2.0, to - picture.y)
     tab.finger_up()
     wait(67ms)
   }
@@ -1249,7 +1254,7 @@ test "on a phone that's held sideways, a finger alone reaches everything and get
 
 // These are phones each way up, tablets and desktops, and each side of where the layout changes.
 const window_widths = [320, 360, 390, 412, 568, 844, 895, 896, 932, 1280]
-const window_heights = [320, 340, 390, 430, 511, 512, 800]
+const window_heights = [320, 340, 390, 430, 535, 536, 800]
 
 test "in any window the picture fits, and the rest is in view or has a strip to swipe on" {
   set_time_limit(12m)
