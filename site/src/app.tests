@@ -1185,11 +1185,12 @@ test "the sun and its slider tell a slip from a turn alike, by mouse and by fing
   }
 }
 
+fn is_across(box: BoundingBox, width: Int) -> Bool {
+  box.x >= 0.0 and box.x + box.width <= F64(width)
+}
+
 fn is_within(box: BoundingBox, width: Int, height: Int) -> Bool {
-  box.x >= 0.0
-    and box.x + box.width <= F64(width)
-    and box.y >= -0.5
-    and box.y + box.height <= F64(height) + 0.5
+  is_across(box, width) and box.y >= -0.5 and box.y + box.height <= F64(height) + 0.5
 }
 
 const page_parts =
@@ -1276,4 +1277,18 @@ test "in any window the picture fits, and the rest is in view or has a strip to 
       expect_no_overlap(parts)
     }
   }
+}
+
+test "on a narrow phone, a tap on the middle of the slider picks a middling sun, and the chores fit" {
+  set_time_limit(12m)
+
+  width = each(320, 360, 390)
+  tab = open_window(width, 800, has_touch: true)
+  tab.press("p")
+  expect tab.bounding_box(slider).width >= 90.0
+  tab.tap(slider)
+  wait(140ms)
+  expect 23 <= sun_notch(tab) <= 27
+  expect chores.map(chore => tab.bounding_box(chore)).all(box => is_across(box, width))
+  expect_no_overlap(part_boxes(tab))
 }
