@@ -1279,6 +1279,24 @@ test "in any window the picture fits, and the rest is in view or has a strip to 
   }
 }
 
+test "at any width, by mouse or touch, the slider has room and every control is in the window" {
+  set_time_limit(12m)
+
+  tab = open_window(320, 800, has_touch: each(false, true))
+  tab.press("p")
+  tab.set_frame_rate(2)
+
+  // The controls rearrange themselves among the narrow widths, so those are tried closely.
+  for width in List.filled_by(20, k => 320 + k * 8) + window_widths {
+    tab.resize(width, 800)
+    expect tab.bounding_box(slider).width >= 90.0
+    controls = tab.bounding_boxes(css(".bar :is(input, button)")).filter(box => box.height > 0.0)
+    expect controls.size == 14 and controls.all(box => is_across(box, width))
+    expect_no_overlap(controls)
+    expect not tab.overflows_horizontally(css("html, .chores button"))
+  }
+}
+
 test "on a narrow phone, a tap on the middle of the slider picks a middling sun, and the chores fit" {
   set_time_limit(12m)
 
