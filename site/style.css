@@ -73,7 +73,7 @@ main { position: relative; display: grid; grid-template: minmax(0, 1fr) auto / m
 .nutrients .total { margin-top: 0.2rem; padding-top: 0.2rem; border-top: 1px solid #fff4; font-weight: 600; }
 
 .bar {
-  display: grid; grid-template: "title chart controls" "lenses chart chores" / auto minmax(0, 1fr) 23rem;
+  display: grid; grid-template: "title chart controls" "lenses chart chores" / auto minmax(0, 1fr) minmax(23rem, min-content);
   align-items: center; gap: 0.25rem 1.25rem; margin: 0; padding: 0.5rem 1.5rem 0.25rem;
 }
 .bar h1 { grid-area: title; margin: 0; font: italic 400 1.15rem var(--font-heading); }
@@ -95,7 +95,7 @@ main { position: relative; display: grid; grid-template: minmax(0, 1fr) auto / m
 
 .controls { grid-area: controls; display: flex; align-items: center; gap: 0.2rem; }
 .controls .sun { flex: 1; display: flex; align-items: center; gap: 0.4rem; margin-right: 0.3rem; color: var(--gold); }
-.controls .sun input { width: 6rem; accent-color: var(--gold); }
+.controls .sun input { width: 6rem; min-width: 90px; accent-color: var(--gold); }
 .controls [aria-pressed="true"] { color: var(--bedrock); background: var(--gold); }
 
 /* Each button has room kept under it for why it's disabled, so that nothing moves when it is. */
@@ -115,7 +115,14 @@ main { position: relative; display: grid; grid-template: minmax(0, 1fr) auto / m
   .hint.wind { top: 31%; }
   .hint.spade { top: min(80%, 87% - 1.5rem); left: 0.4rem; translate: 0 -50%; }
   .bar { grid-template: "title" "lenses" "controls" "chores" "chart" / minmax(0, 1fr); padding: 0 1rem 0.75rem; }
-  .controls .sun { min-width: 0; }
-  .controls .sun input { flex: 1; width: 0; min-width: 0; }
+  .controls .sun input { flex: 1; width: 0; }
   .caption, .nutrients { flex: 1 1 18rem; }
 }
+
+/* On a narrow phone, the slider has a line to itself. A touch screen's buttons are wider. */
+@media (width < 24rem) or ((width < 28rem) and (pointer: coarse)) {
+  .controls { flex-wrap: wrap; justify-content: space-between; }
+  .controls .sun { flex-basis: 100%; }
+}
+
+@media (width < 22rem) { .chores { grid-template-columns: 1fr 1fr; } }
