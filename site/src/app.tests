@@ -1310,3 +1310,63 @@ test "on a narrow phone, a tap on the middle of the slider picks a middling sun,
   expect chores.map(chore => tab.bounding_box(chore)).all(box => is_across(box, width))
   expect_no_overlap(part_boxes(tab))
 }
+
+fn place_in_lake(tab: BrowserTab, column: Int, depth: F64) -> (F64, F64) {
+  box = tab.bounding_box(css(canvas))
+  ((F64(column) + 0.5) / 96.0 * box.width, (0.42 + depth / 40.0 * 0.55) * box.height)
+}
+
+// What the mouse reads at a place, which is nothing unless there's water.
+fn read_by_mouse(tab: BrowserTab, place: (F64, F64)) -> List<Text> {
+  tab.point_at(css(canvas), place.0, place.1)
+  wait(140ms)
+  reading = tab.texts(css(".probe > *"))
+  tab.point_at(css(canvas), 10.0, 10.0)
+  reading
+}
+
+test "a finger that rests just above the bed reads the water, and carves once it slides" {
+  set_time_limit(12m)
+
+  tab = open_window(390, 800, has_touch: true)
+  tab.press("p")
+  wait(500ms)
+  (x, y) = place_in_lake(tab, 50, 33.5)
+  (reading, tally) = (read_by_mouse(tab, (x, y)), counted_nutrients(tab))
+  expect reading.first() == "34 m down" and reading.last() == "Too stale for trout"
+  tab.finger_down(css(canvas), x, y)
+  wait(1s)
+  expect tab.texts(css(".probe > *")) == reading
+  expect counted_nutrients(tab) == tally and tab.is_visible("Drag the bed to carve")
+
+  // That's 8 m higher.
+  tab.finger_move(css(canvas), x, y - 40.0)
+  wait(2s)
+  tab.finger_up()
+  expect read_by_mouse(tab, place_in_lake(tab, 50, 24.5)).first() == "25 m down"
+  expect read_by_mouse(tab, place_in_lake(tab, 50, 26.5)).is_empty()
+  expect not tab.is_visible("Drag the bed to carve")
+
+  pick_basin(tab, "Shallow pond")
+  wait(3s)
+  tab.scroll_by(css(".readings"), 0.0, -800.0)
+  tab.finger_down(css(canvas), place_in_lake(tab, 54, 7.5).0, place_in_lake(tab, 54, 7.5).1)
+  wait(1s)
+  expect tab.is_visible("8 m down")
+}
+
+test "a click on the caption digs no hole, but a drag from there does" {
+  set_time_limit(12m)
+
+  tab = open_window(1280, 720)
+  tab.press("p")
+  box = tab.bounding_box(css(".caption h2"))
+  (x, y) = (box.x + box.width / 2.0, box.y + box.height / 2.0)
+  drag_through(tab, :mouse, css(canvas), [(x, y)])
+  wait(2s)
+  expect read_by_mouse(tab, (x, y - 30.0)).is_empty()
+
+  drag_through(tab, :mouse, css(canvas), [(x, y), (x, y + 20.0)])
+  wait(2s)
+  expect not read_by_mouse(tab, (x, y - 30.0)).is_empty()
+}
