@@ -53,6 +53,9 @@ pub fn Hand.follow(edit self, pointer: Int, touch: Touch, edit world: World, sta
     identical(self, old self) and identical(world, old world)
   }
 
+  // A press carves nothing until it becomes a drag.
+  claim if @resting_at is not none { identical(world.basin, old world.basin) }
+
   if @held is not none and pointer != @holder { return }
   match touch {
     :press(uv) => {
@@ -92,6 +95,8 @@ fn Hand.drag_to(edit self, at: Vec2, edit world: World, stage: Stage) {
 
 // A spade that's held still goes on drawing the bed toward it.
 pub fn Hand.work(self, edit world: World, stage: Stage) {
+  claim if @resting_at is not none { identical(world, old world) }
+
   if @held == :spade and @at is some(at) {
     cells = stage.to_cells(at).to_f64()
     world.basin.carve(cells.x, cells.y)

@@ -1,4 +1,5 @@
 import shading { vec2 }
+import ../sim/basin { Basin }
 import ../sim/sun { Sun }
 
 const window = Stage(1600, 1000)
@@ -75,4 +76,29 @@ test "the year goes the way of a drag's last leg, however the hand wobbles along
 
     (notch, way) = (tip, -way)
   }
+}
+
+// A pointer is up to 11 pixels from its press, in a picture that's about 600 high. That grows and
+// shrinks by a line as the caption under it changes.
+type Wobble {
+  across: Int where -8 <= it <= 8,
+  down: Int where -8 <= it <= 8,
+  growth: Int where -20 <= it <= 20,
+}
+
+test "a press that only wobbles carves nothing and is only pointing, anywhere below the sun" (
+  place: [u8; 2],
+  wobbles: List<Wobble>,
+) {
+  pressed = vec2(F32(place[0]) * 3, 580 - F32(place[1]) * 1.5)
+  var world = World(), hand = Hand()
+  hand.follow(1, :press(pressed / vec2(768, 600)), edit world, Stage(768, 600))
+  hand.work(edit world, Stage(768, 600))
+  for wobble in wobbles {
+    (at, high) = (pressed + vec2(F32(wobble.across), F32(wobble.down)), 600 + wobble.growth)
+    hand.follow(1, :move(at / vec2(768, F32(high))), edit world, Stage(768, high))
+    hand.work(edit world, Stage(768, high))
+  }
+
+  expect world.basin == Basin(:deep) and hand.tool_at_work() is none
 }
