@@ -35,7 +35,7 @@ pub fn press(key: KeyEvent) {
   @column = (@column + across).clamp(0, basin.width - 1)
   @row = (@row + down).clamp(top_row, bottom_row)
   @is_shown = true
-  touch(:move(@place))
+  touch(:step(@place))
 }
 
 pub fn release(key: KeyEvent) {

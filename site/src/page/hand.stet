@@ -6,8 +6,8 @@ import ../sim/world { World }
 
 pub type Tool = sun | wind | spade
 
-// Places run from (0, 0) to (1, 1) across the picture.
-pub type Touch = press(Vec2) | move(Vec2) | release | leave
+// Places run from (0, 0) to (1, 1) across the picture. A `step` is a move that's made by a key.
+pub type Touch = press(Vec2) | move(Vec2) | step(Vec2) | release | leave
 
 // The sun can be caught from this far away, and the bed from this many cells above it.
 const sun_reach: F32 = 7
@@ -16,9 +16,10 @@ const bed_reach = 2.0
 // A finger that's meant to be still wanders by up to this much.
 const tremor: F32 = 2
 
-// `at` is in the picture's units, and `holder` is the pointer that made the last press. That was at
-// `resting_at`, until it moved away. `to_sun` goes from the press to the sun's center, so that the
-// sun doesn't jump when it's caught by its edge, and `pull` is which way it's being dragged.
+// `at` is in the picture's units, and `holder` is the pointer that made the last press. That's at
+// `resting_at` until it becomes a drag. This place is in pixels, since the units change if the
+// caption grows under a resting finger. `to_sun` goes from the press to the sun's center, so that
+// the sun doesn't jump when it's caught by its edge, and `pull` is which way it's being dragged.
 pub type Hand {
   pub readonly at: Vec2? = none,
   pub readonly held: Tool? = none,
@@ -39,9 +40,9 @@ pub fn Hand.tool(self, world: World, stage: Stage) -> Tool? {
   if cells.y > world.basin.depth_at(cells.x) - bed_reach { :spade } else { :wind }
 }
 
-// A finger can't hover, so one that rests on the water is only pointing at it.
+// A finger can't hover, so one that rests on the water or the bed is only pointing at it.
 pub fn Hand.tool_at_work(self) -> Tool? {
-  if @held == :wind and @resting_at is not none { none } else { @held }
+  if @held != :sun and @resting_at is not none { none } else { @held }
 }
 
 // Each finger, pen or mouse has its own number as `pointer`.
@@ -61,11 +62,16 @@ pub fn Hand.follow(edit self, pointer: Int, touch: Touch, edit world: World, sta
     :press(uv) => {
       (@at, @held, @holder) = (uv * stage.size, none, pointer)
       @held = @tool(world, stage)
-      @resting_at = @at
+      @resting_at = uv * stage.size / stage.pixel
       @to_sun = stage.sun_place(F32(world.sun.height())) - uv * stage.size
       @pull = Pull(mark_at(@sun_height_at(uv * stage.size, stage)))
     }
     :move(uv) => @drag_to(uv * stage.size, edit world, stage)
+    :step(uv) => {
+      // A step can be shorter than a tremor, but it's meant.
+      if @held == :spade { @resting_at = none }
+      @drag_to(uv * stage.size, edit world, stage)
+    }
     :release => @held = none
     :leave => (@at, @held) = (none, none)
   }
@@ -78,10 +84,14 @@ fn Hand.sun_height_at(self, at: Vec2, stage: Stage) -> F64 {
 fn Hand.drag_to(edit self, at: Vec2, edit world: World, stage: Stage) {
   (from, to) = (stage.to_cells(@at else at).to_f64(), stage.to_cells(at).to_f64())
   @at = at
-  if @resting_at is some(rest) and (at - rest).length() > tremor { @resting_at = none }
+  if @resting_at is some(rest) and (at - rest * stage.pixel).length() > tremor {
+    @resting_at = none
+  }
+
   match (@held else return) {
     :sun => world.sun.drag_to(@sun_height_at(at, stage), edit @pull)
     :wind => world.wind.blow(to.x, to.x - from.x)
+    :spade if @resting_at is not none => {}
     :spade => {
       // A quick stroke carves all along its way, and not just where the pointer was seen.
       strokes = (to.x - from.x).abs().to_int_clamped(0, 100)
@@ -93,11 +103,11 @@ fn Hand.drag_to(edit self, at: Vec2, edit world: World, stage: Stage) {
   }
 }
 
-// A spade that's held still goes on drawing the bed toward it.
+// A spade that's been dragged and is then held still goes on drawing the bed toward it.
 pub fn Hand.work(self, edit world: World, stage: Stage) {
   claim if @resting_at is not none { identical(world, old world) }
 
-  if @held == :spade and @at is some(at) {
+  if @tool_at_work() == :spade and @at is some(at) {
     cells = stage.to_cells(at).to_f64()
     world.basin.carve(cells.x, cells.y)
   }

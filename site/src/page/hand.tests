@@ -102,3 +102,9 @@ test "a press that only wobbles carves nothing and is only pointing, anywhere be
 
   expect world.basin == Basin(:deep) and hand.tool_at_work() is none
 }
+
+test "a drag can start just above the bed, and carves once it's past a tremor" {
+  from = in_lake(50.5, F32(World().basin.depth_at(50.5)) - 1)
+  expect dragged(from, from - vec2(0, 0.019)).basin == Basin(:deep)
+  expect dragged(from, from - vec2(0, 0.021)).lake.columns[50].depth() == 32
+}
