@@ -1370,3 +1370,70 @@ test "a click on the caption digs no hole, but a drag from there does" {
   wait(2s)
   expect not read_by_mouse(tab, (x, y - 30.0)).is_empty()
 }
+
+// A sunset's clouds and glitter are pale on open water too, but they're warm.
+fn is_icy(color: TestColor) -> Bool { is_pale(color) and color.b > color.r }
+
+// Whether a column looks frozen on the surface and in the cutaway, or none if the boat hides it. A
+// snowflake, a speck or the angler's line may cross one of each three places.
+fn ice_seen(tab: BrowserTab, column: Int) -> (Bool, Bool)? {
+  x = F64(column) + 0.5
+  if is_painted_red(color_in_lake(tab, x, -0.2)) { return none }
+  on_top = [-1.5, -1.1, -0.7].count(depth => is_icy(color_in_lake(tab, x, depth)))
+  in_cut = [-0.2, 0.0, 0.2].count(aside => is_icy(color_in_lake(tab, x + aside, 0.7)))
+  (on_top >= 2, in_cut >= 2)
+}
+
+// The lake after 80 seconds with the sun held at a notch, which pass quickly.
+fn open_chilled_lake(notch: Str) -> BrowserTab {
+  tab = open_undrawn_lake()
+  tab.press("h")
+  tab.type(slider, notch)
+  tab.press("f")
+  wait(20s)
+  tab.press("f")
+  tab
+}
+
+test "ice that comes and goes is drawn steadily, and air goes down just under its gaps" {
+  set_time_limit(12m)
+
+  tab = open_chilled_lake("10")
+  expect headline(tab) == "Ice covers part of the lake"
+  tab.set_gpu_drawing(true)
+  wait(140ms)
+  for _ in 0..8 {
+    wait(67ms)
+    expect [20, 50, 55, 60, 74].all(column => ice_seen(tab, column) == (true, true))
+  }
+
+  tab.set_gpu_drawing(false)
+  tab.press("p")
+  skip(tab, 860ms)
+  looks = List.filled_by(18, k => ice_seen(tab, 42 + k))
+  tab.set_gpu_drawing(false)
+  press_often(tab, "o", 4)
+
+  // The bottom of each of these columns was stale.
+  columns = World().lake.columns
+  got_air = List.filled_by(18, k => {
+    point_at_cell(tab, 42 + k, columns[42 + k].depth() - 1)
+    wait(67ms)
+    tab.is_visible("8.0 mg/L oxygen")
+  })
+
+  expect got_air.has(true) and got_air.has(false)
+  expect looks == got_air.map(is_open => some((not is_open, not is_open)))
+}
+
+test "a lake that's sealed under thin ice is drawn with no open water" {
+  set_time_limit(12m)
+
+  tab = open_chilled_lake("9")
+  skip(tab, 70ms)
+  expect headline(tab) == "Sealed under ice"
+  for (left, right, down) in [(0.05, 0.92, 0.417), (0.1, 0.89, 0.4), (0.25, 0.8, 0.365)] {
+    expect not colors_along(tab, left, right, down, 100)
+      .any(color => is_blue(color) and not is_pale(color))
+  }
+}
