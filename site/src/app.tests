@@ -2,6 +2,8 @@ import test_tabs {
   BoundingBox, BrowserTab, TestColor, becomes_true, css, open_blank_tab, open_tab, wait,
 }
 
+import ./sim/basin { Shape }
+
 with test_tabs
 
 const canvas = ".picture canvas"
@@ -1435,5 +1437,42 @@ test "a lake that's sealed under thin ice is drawn with no open water" {
   for (left, right, down) in [(0.05, 0.92, 0.417), (0.1, 0.89, 0.4), (0.25, 0.8, 0.365)] {
     expect not colors_along(tab, left, right, down, 100)
       .any(color => is_blue(color) and not is_pale(color))
+  }
+}
+
+// The page's world, which is found by stepping a copy until its tally is the one that's shown.
+fn world_behind(tab: BrowserTab, shape: Shape, notch: Int) -> World {
+  var world = World()
+  world.sun.move_to(F64(notch) / 50.0)
+  world.basin.reshape(shape)
+  shown = counted_nutrients(tab)
+  for _ in 0..6000 {
+    world.step(is_sun_held: true)
+    tally = world.lake.tally()
+    if [tally.water, tally.algae, tally.mud] == shown[..3] { return world }
+  }
+
+  panic("the page's lake isn't the one that was expected")
+}
+
+test "a second into a pause, each column looks frozen just if it is, whatever the ice and the basin" {
+  set_time_limit(20m)
+
+  // These have sparse ice, a thin skin with gaps, and the edge of a freeze.
+  (shape, notch, time) = each((Shape.deep, 11, 15s), (Shape.pond, 10, 6s), (Shape.twin, 7, 5s))
+  tab = open_paused_lake()
+  tab.press("h")
+  tab.type(slider, "{notch}")
+  tab.press("f")
+  pick_basin(tab, shape.label)
+  wait(time)
+  tab.press("p")
+  skip(tab, 860ms)
+  columns = world_behind(tab, shape, notch).lake.columns
+  expect columns.any(column => column.is_frozen()) and columns.any(column => column.is_open())
+  for x, column in columns {
+    if column.depth() >= 2 and ice_seen(tab, x) is some(seen) {
+      expect (x, seen) == (x, (column.is_frozen(), column.is_frozen()))
+    }
   }
 }
