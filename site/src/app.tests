@@ -1373,8 +1373,8 @@ test "a click on the caption digs no hole, but a drag from there does" {
   expect not read_by_mouse(tab, (x, y - 30.0)).is_empty()
 }
 
-// A sunset's clouds and glitter are pale on open water too, but they're warm.
-fn is_icy(color: TestColor) -> Bool { is_pale(color) and color.b > color.r }
+// A sunset's clouds and glitter are pale on open water too, but they're warm or gray.
+fn is_icy(color: TestColor) -> Bool { is_pale(color) and color.b > max(color.r, 225) }
 
 // Whether a column looks frozen on the surface and in the cutaway, or none if the boat hides it. A
 // snowflake, a speck or the angler's line may cross one of each three places.
@@ -1445,6 +1445,7 @@ fn world_behind(tab: BrowserTab, shape: Shape, notch: Int) -> World {
   var world = World()
   world.sun.move_to(F64(notch) / 50.0)
   world.basin.reshape(shape)
+  while not world.basin.is_at_rest() { world.basin.step(edit world.lake) }
   shown = counted_nutrients(tab)
   for _ in 0..6000 {
     world.step(is_sun_held: true)
@@ -1461,10 +1462,11 @@ test "a second into a pause, each column looks frozen just if it is, whatever th
   // These have sparse ice, a thin skin with gaps, and the edge of a freeze.
   (shape, notch, time) = each((Shape.deep, 11, 15s), (Shape.pond, 10, 6s), (Shape.twin, 7, 5s))
   tab = open_paused_lake()
+  pick_basin(tab, shape.label)
+  wait(3s)
   tab.press("h")
   tab.type(slider, "{notch}")
   tab.press("f")
-  pick_basin(tab, shape.label)
   wait(time)
   tab.press("p")
   skip(tab, 860ms)

@@ -11,6 +11,7 @@ import ./bubbles { Bubbles }
 import ./fields { Fields }
 import ./fish
 import ./flurries
+import ./glaze { Glaze }
 import ./guides
 import ./landscape { Landscape }
 import ./lens { Lens }
@@ -32,6 +33,7 @@ pub type Scene {
   motes: Motes,
   pub readonly school: School,
   angler: Angler = Angler {},
+  pub glaze: Glaze = Glaze(),
   pub murk: Murk = Murk(),
   pub silt: Silt = Silt(),
   pub bubbles: Bubbles = Bubbles(),
@@ -44,6 +46,7 @@ pub fn Scene.step(edit self, world: World) {
   claim @angler.is_afloat(world)
 
   @season.step(world)
+  @glaze.notice(world.lake)
   @motes.step(world)
   @school.step(world)
   @angler.step(world)
@@ -67,7 +70,7 @@ pub fn Scene.draw(self, canvas: HTMLCanvasElement, world: World, hand: Hand, len
   var frame = Frame.new(canvas)
   stage = Stage(frame.width, frame.height)
   light = Light(world, @season, stage)
-  fields = Fields.new(edit frame, world)
+  fields = Fields.new(edit frame, world, @glaze)
   backdrop = draw_backdrop(edit frame, fields, light, stage)
   land = Landscape { lens, fields, backdrop, light, stage }
   frame.render_to_screen(black, (edit pass) => {

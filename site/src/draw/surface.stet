@@ -12,17 +12,16 @@ pub fn inland(x: F32, distance: F32, ends: Ends) -> F32 {
   distance + smoothstep(0.5, 0, ends.depth) * 0.15 - ends.depth / (ends.depth + 3.5) * coves
 }
 
-// How much of the water is covered by ice. A thin skin comes and goes in floes.
-pub fn ice_cover(at: Vec2, ends: Ends) -> F32 {
-  floes = noise(at * vec2(0.16, 1.1)) * 0.7 + noise(at * vec2(0.6, 2.9)) * 0.3
-  smoothstep(0, 0.012, ends.ice - floes * floes * 0.3 - 0.002)
+// How much of the water is covered by ice. Its edges are ragged, but keep to their own columns.
+fn ice_cover(at: Vec2, fields: Fields, stage: Stage) -> F32 {
+  fields.cover_at(at.x / stage.cell.x + (noise(at * vec2(0.6, 1.3)) - 0.5) * 0.6)
 }
 
 // How far the waves lift the waterline.
 pub fn swell(x: F32, ends: Ends, light: Light) -> F32 {
   carried = x - light.drift * 14
   waves = sin(carried * 0.62 + light.time * 0.4) + sin(carried * 1.37 - light.time * 1.9) * 0.45
-  freedom = smoothstep(0, 4, ends.depth) * smoothstep(0.05, 0, ends.ice)
+  freedom = smoothstep(0, 4, ends.depth) * (1 - ends.cover)
   waves * (0.04 + ends.wind * ends.wind * 0.32) * freedom
 }
 
@@ -31,7 +30,7 @@ pub fn color_at(at: Vec2, fields: Fields, backdrop: Texture, light: Light, stage
   distance = saturate((stage.waterline - at.y) / (stage.waterline - stage.horizon))
   shore = inland(at.x, distance, ends)
   open = open_water(at, distance, ends, fields, backdrop, light, stage)
-  lake = open.mix(ice(at, open, ends, light), ice_cover(at, ends))
+  lake = open.mix(ice(at, ends, light), ice_cover(at, fields, stage))
   lake.mix(meadow(at, distance, shore, light), smoothstep(-0.012, 0.004, shore))
 }
 
@@ -63,11 +62,15 @@ fn open_water(
   )
 }
 
-// New ice is dark and clear, and snow drifts over it as it thickens.
-fn ice(at: Vec2, water: Rgb, ends: Ends, light: Light) -> Rgb {
+// New ice is frosted and cracked, so that it can't pass for calm water. Snow drifts over it as it
+// thickens.
+fn ice(at: Vec2, ends: Ends, light: Light) -> Rgb {
   drifts = noise(at * vec2(0.07, 0.9)) * 0.7 + noise(at * vec2(0.3, 2.6)) * 0.3
   snow = smoothstep(0, 0.5, min(ends.ice, 1) * (0.25 + light.snow * 0.3) - drifts + 0.2)
-  water.mix(srgb(0x9fcdea), 0.72).mix(light.on_snow() * 0.92, snow)
+  crack = smoothstep(0.035, 0, (noise(at * vec2(0.11, 0.55) + vec2(9, 4)) - 0.5).abs())
+  bare =
+    srgb(0xb4d6ec).mix(srgb(0xe2eef8), noise(at * vec2(0.22, 1.5))).mix(shading.white, crack * 0.7)
+  bare.mix(light.on_snow() * 0.92, snow)
 }
 
 fn meadow(at: Vec2, distance: F32, shore: F32, light: Light) -> Rgb {

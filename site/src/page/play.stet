@@ -94,7 +94,8 @@ pub fn run(canvas: HTMLCanvasElement, chart_canvas: HTMLCanvasElement) {
     now = await Window.next_frame()
 
     // A hidden tab gets no frames, so the gap is limited.
-    seconds = min((now - last_frame) / 1000.0, 4.0 * step_seconds)
+    gap = (now - last_frame) / 1000.0
+    seconds = min(gap, 4.0 * step_seconds)
     last_frame = now
     graphics.resize_to_display(canvas)
     stage = Stage(canvas.width, canvas.height)
@@ -109,6 +110,7 @@ pub fn run(canvas: HTMLCanvasElement, chart_canvas: HTMLCanvasElement) {
     if @has_gpu != true { continue }
 
     session.play_out_chores(seconds)
+    session.show_ice(gap)
     publish(session, stage)
     session.scene.draw(canvas, session.world, session.hand, @lens)
     if now >= next_survey or (@survey is some(shown) and is_urgent(shown.phase, session.phase())) {

@@ -151,6 +151,9 @@ pub fn Session.play_out_chores(edit self, seconds: F64) {
   @scene.bubbles.rise(seconds)
 }
 
+// So are these, so that the ice that's drawn catches up during a pause.
+pub fn Session.show_ice(edit self, seconds: F64) { @scene.glaze.catch_up(@world.lake, seconds) }
+
 pub fn Session.survey(self) -> Survey { Survey(@world, @watch) }
 
 pub fn Session.phase(self) -> Phase { Phase.of(@world, @watch) }
