@@ -55,6 +55,7 @@ pub fn Hand.follow(edit self, pointer: Int, touch: Touch, edit world: World, sta
   }
 
   // A press carves nothing until it becomes a drag.
+  claim if old @held is none and touch is :press(_) { @resting_at is not none }
   claim if @resting_at is not none { identical(world.basin, old world.basin) }
 
   if @held is not none and pointer != @holder { return }
