@@ -1157,33 +1157,27 @@ test "the sun and its slider tell a slip from a turn alike, by mouse and by fing
   set_time_limit(12m)
 
   tab = open_undrawn_lake()
-  for (is_slider, pointer) in [
-    (true, Pointer.mouse),
-    (true, Pointer.finger),
-    (false, Pointer.mouse),
-    (false, Pointer.finger),
-  ] {
-    for (stops, way) in unsteady_drags {
-      // A browser takes a finger's first 15 pixels for a tap, and doesn't move the slider.
-      if is_slider and pointer == :finger and stops[0] == 28 { continue }
-      tab.click("Pause")
-      tab.type(slider, "25")
-      wait(67ms)
-      if is_slider {
-        drag_slider(tab, stops, pointer: pointer)
-      } else {
-        // A pointer's place is rounded, so these stop a little short of each limit.
-        (x, y) = sun_place(tab, 25)
-        places = ([25] + stops).map(notch => (x, y + (sun_place(tab, notch).1 - y) * 0.99))
-        drag_through(tab, pointer, css(canvas), places)
-      }
-
-      left_at = sun_notch(tab)
-      expect left_at == stops.last()
-      tab.click("Fast forward")
-      wait(267ms)
-      expect (sun_notch(tab) - left_at) * way > 0
+  (is_slider, pointer) = (each(true, false), each(Pointer.mouse, Pointer.finger))
+  for (stops, way) in unsteady_drags {
+    // A browser takes a finger's first 15 pixels for a tap, and doesn't move the slider.
+    if is_slider and pointer == :finger and stops[0] == 28 { continue }
+    tab.click("Pause")
+    tab.type(slider, "25")
+    wait(67ms)
+    if is_slider {
+      drag_slider(tab, stops, pointer: pointer)
+    } else {
+      // A pointer's place is rounded, so these stop a little short of each limit.
+      (x, y) = sun_place(tab, 25)
+      places = ([25] + stops).map(notch => (x, y + (sun_place(tab, notch).1 - y) * 0.99))
+      drag_through(tab, pointer, css(canvas), places)
     }
+
+    left_at = sun_notch(tab)
+    expect left_at == stops.last()
+    tab.click("Fast forward")
+    wait(267ms)
+    expect (sun_notch(tab) - left_at) * way > 0
   }
 }
 
