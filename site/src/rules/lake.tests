@@ -109,6 +109,18 @@ test "runoff and dredging reach just the open columns" {
   expect lake.columns.map(column => column.cells) == cells
 }
 
+test "mud creeps out from under filled land, and a dredge then reaches some of it" {
+  var lake = Lake([1, 1], [Cell {}])
+  lake.fill(1)
+  for _ in 0..100 { lake.dredge() }
+  expect lake.columns.map(column => column.mud) == [3, 30_000_000]
+
+  run(edit lake, 10, Weather { air: 10.0 })
+  land = lake.land
+  lake.dredge()
+  expect lake.columns[1].mud < 30_000_000 and lake.land > land + 1_000_000
+}
+
 test "runoff and dredging leave a lake with no open water as it is" {
   var lake = lake_with([Column { ..open_over(800), ice: 1 }, Column { cells: [], mud: 500 }], 11)
   before = copy lake
