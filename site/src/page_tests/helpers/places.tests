@@ -1,0 +1,20 @@
+// Where things are in the picture. This has its own numbers, so that it checks draw/stage.stet.
+import test_tabs { BrowserTab, css }
+import ./driving { canvas }
+
+// In pixels, from the top left corner.
+pub type Place = (F64, F64)
+
+// `across` and `down` are shares of the picture.
+pub fn in_picture(tab: BrowserTab, across: F64, down: F64) -> Place {
+  box = tab.bounding_box(css(canvas))
+  (across * box.width, down * box.height)
+}
+
+// How far down the picture a depth in meters is.
+pub fn at_depth(depth: F64) -> F64 { 0.42 + depth / 40.0 * 0.55 }
+
+// `x` and `depth` are in the lake's cells.
+pub fn in_lake(tab: BrowserTab, x: F64, depth: F64) -> Place {
+  in_picture(tab, x / 96.0, at_depth(depth))
+}
