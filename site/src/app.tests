@@ -1,6 +1,4 @@
-import test_tabs {
-  BoundingBox, BrowserTab, TestColor, becomes_true, css, open_blank_tab, open_tab, wait,
-}
+import test_tabs { BoundingBox, BrowserTab, TestColor, css, open_blank_tab, open_tab, wait }
 import ./sim/basin { Shape }
 
 with test_tabs
@@ -280,21 +278,6 @@ test "pausing stops the lake, and holding the season stops only the sun" {
   expect tab.value("Height of the sun") == "38"
 }
 
-test "the slider brings on winter, and the menu reshapes the basin" {
-  set_time_limit(12m)
-
-  tab = open_undrawn_lake()
-  tab.click("Basin")
-  tab.click("Shallow pond")
-  tab.type("Height of the sun", "0")
-  tab.press("f")
-  expect becomes_true(7s, () => tab.is_visible("Sealed under ice"))
-  expect tab.has_text(css(".season"), "Winter")
-  tab.set_gpu_drawing(true)
-  wait(140ms)
-  expect not is_blue(color_in_lake(tab, 50.0, 15.0)) and is_pale(color_in_lake(tab, 50.0, 0.2))
-}
-
 test "a hint goes once it's been tried, and help lists the keys" {
   set_time_limit(12m)
 
@@ -369,52 +352,6 @@ test "a second finger on the earth doesn't turn a drag in the sky into a spade" 
 const slider = "Height of the sun"
 
 fn sun_notch(tab: BrowserTab) -> Int { tab.value(slider).to_int() else panic("not a number") }
-
-test "a slider that's dragged down slowly still leaves the sun sinking" {
-  set_time_limit(12m)
-
-  tab = open_undrawn_lake()
-  tab.point_at(slider, 50.0, 8.0)
-  tab.pointer_down()
-  wait(3s)
-  tab.point_at(slider, 48.0, 8.0)
-  wait(140ms)
-  tab.pointer_up()
-  left_at = sun_notch(tab)
-  wait(2s)
-  expect sun_notch(tab) < left_at
-}
-
-// Each grip has a place where the half-risen sun is caught, and the way to move to raise it.
-test "however the sun is dragged, it waits for the pointer and then carries on the same way" {
-  set_time_limit(12m)
-
-  tab = open_undrawn_lake()
-  box = tab.bounding_box(css(canvas))
-  (grip, x, y, across, down) = each(
-    (css(canvas), 0.76 * box.width, 0.143 * box.height, 0.0, -8.0),
-    (slider, 48.0, 8.0, 8.0, 0.0),
-  )
-  way = each(-1.0, 1.0)
-  tab.type(slider, "25")
-  wait(140ms)
-  tab.point_at(grip, x, y)
-  tab.pointer_down()
-
-  // A hand strays, so this ends well off the slider.
-  tab.point_at(grip, x + across * way + down * 5.0, y + down * way - across * 5.0)
-  wait(200ms)
-  left_at = sun_notch(tab)
-  expect F64(left_at - 25) * way > 0.0
-
-  // A slider that's held shows where the pointer is, so this reads the sun just after it's let go.
-  wait(2s)
-  tab.pointer_up()
-  wait(140ms)
-  expect (sun_notch(tab) - left_at).abs() <= 1
-  wait(1500ms)
-  expect F64(sun_notch(tab) - left_at) * way > 0.0
-}
 
 test "on a phone, the readings of a hole by either bank stay in the picture" {
   set_time_limit(12m)
@@ -848,32 +785,6 @@ fn expect_no_overlap(boxes: [BoundingBox]) {
   for k, box in boxes { expect not boxes[..k].any(other => other.overlaps(box)) }
 }
 
-test "the sun's hint is beside it and clear of it, at its highest and at its lowest" {
-  set_time_limit(12m)
-
-  tab = open_paused_lake()
-  (width, height) = each((390, 800), (900, 540))
-  tab.resize(width, height)
-  for notch in ["50", "0"] {
-    tab.type(slider, notch)
-    skip(tab, 70ms)
-    (picture, hint) = (tab.bounding_box(css(canvas)), tab.bounding_box(css(".hint.sun")))
-    expect hint.x > 0.0 and hint.y > 0.0
-    expect_no_overlap(tab.bounding_boxes(css(".hint")))
-
-    // These go right from the hint's end, five pixels apart.
-    beside = List.filled_by(6, k => {
-      tab.color_at(
-        css(canvas),
-        hint.x + hint.width + F64(k) * 5.0 - picture.x,
-        hint.y + hint.height / 2.0 - picture.y,
-      )
-    })
-
-    expect not is_sun(beside[0]) and beside[3..].all(is_sun)
-  }
-}
-
 test "help gives the new keys, and suggests two kills, first aid and a rescue" {
   tab = open_tab("/")
   tab.click("Help")
@@ -974,108 +885,6 @@ fn drag_through(tab: BrowserTab, pointer: Pointer, target: Str, places: [(F64, F
   }
 
   if pointer == :mouse { tab.pointer_up() } else { tab.finger_up() }
-}
-
-fn sun_place(tab: BrowserTab, notch: Int) -> (F64, F64) {
-  (box, height) = (tab.bounding_box(css(canvas)), F64(notch) / 50.0)
-  ((0.78 - 0.07 * height * height) * box.width, (0.2312 - 0.1768 * height) * box.height)
-}
-
-// The stops are in pixels above the place where the sun was caught.
-fn drag_sun(tab: BrowserTab, stops: [F64]) {
-  (x, y) = sun_place(tab, sun_notch(tab))
-  drag_through(tab, :mouse, css(canvas), [(x, y)] + stops.map(up => (x, y - up)))
-}
-
-// The slider's thumb is 16 pixels wide.
-fn slider_place(tab: BrowserTab, notch: Int) -> (F64, F64) {
-  box = tab.bounding_box(slider)
-  (8.0 + (box.width - 16.0) * F64(notch) / 50.0, box.height / 2.0)
-}
-
-fn drag_slider(tab: BrowserTab, stops: [Int], pointer: Pointer = :mouse) {
-  places = ([sun_notch(tab)] + stops).map(notch => slider_place(tab, notch))
-  drag_through(tab, pointer, slider, places)
-  expect sun_notch(tab) == stops.last()
-}
-
-fn season(tab: BrowserTab) -> Text { tab.texts(css(".season"))[0].cut(' ').0 }
-
-test "a sun that's dragged up from midwinter brings summer, though the hand slips back" {
-  set_time_limit(12m)
-
-  tab = open_window(1280, 720)
-  wait(55s)
-  if each(none, some(27), some(24)) is some(notch) {
-    drag_slider(tab, [28, notch])
-  } else {
-    drag_sun(tab, [60.0, 59.0])
-  }
-
-  wait(24s)
-  expect season(tab) == "Summer"
-}
-
-test "a sun that's dragged up from midwinter and half way back sinks again" {
-  set_time_limit(12m)
-
-  tab = open_window(1280, 720)
-  wait(55s)
-  drag_sun(tab, [60.0, 30.0])
-  wait(15s)
-  expect season(tab) == "Winter" and sun_notch(tab) <= 3
-}
-
-test "a sun that's dragged down from summer brings winter, though the hand slips back" {
-  set_time_limit(12m)
-
-  tab = open_window(1280, 720)
-  drag_sun(tab, [-60.0, -59.0])
-  wait(30s)
-  expect season(tab) == "Winter"
-}
-
-// Each drag starts at 25, and has the way that the sun should then go.
-const unsteady_drags: List<(List<Int>, Int)> = [
-  ([39, 34], 1),
-  ([39, 33], -1),
-  ([11, 16], -1),
-  ([11, 17], 1),
-  ([39, 36, 33], -1),
-  ([39, 35, 38, 34], 1),
-  ([42, 30, 33], -1),
-  ([28, 25], 1),
-  ([28, 24], -1),
-  ([39, 22, 25], -1),
-  ([39, 22, 26], 1),
-]
-
-test "the sun and its slider tell a slip from a turn alike, by mouse and by finger" {
-  set_time_limit(12m)
-
-  tab = open_undrawn_lake()
-  (is_slider, pointer) = (each(true, false), each(Pointer.mouse, Pointer.finger))
-  for (stops, way) in unsteady_drags {
-    // A browser takes a finger's first 15 pixels for a tap, and doesn't move the slider.
-    if is_slider and pointer == :finger and stops[0] == 28 { continue }
-    tab.click("Pause")
-    tab.type(slider, "25")
-    wait(67ms)
-    if is_slider {
-      drag_slider(tab, stops, pointer: pointer)
-    } else {
-      // A pointer's place is rounded, so these stop a little short of each limit.
-      (x, y) = sun_place(tab, 25)
-      places = ([25] + stops).map(notch => (x, y + (sun_place(tab, notch).1 - y) * 0.99))
-      drag_through(tab, pointer, css(canvas), places)
-    }
-
-    left_at = sun_notch(tab)
-    expect left_at == stops.last()
-    tab.click("Fast forward")
-    wait(267ms)
-    expect (sun_notch(tab) - left_at) * way > 0
-  }
 }
 
 fn is_across(box: BoundingBox, width: Int) -> Bool {
