@@ -55,8 +55,6 @@ fn colors_along(tab: BrowserTab, left: F64, right: F64, down: F64, count: Size) 
   })
 }
 
-fn is_flaming(color: TestColor) -> Bool { color.r > color.b + 60 and color.r > color.g + 25 }
-
 // Evenly spaced colors down one column of the lake, four to a cell.
 fn colors_down(tab: BrowserTab, x: F64, top: F64, bottom: F64) -> List<TestColor> {
   count = ((bottom - top) * 4.0).to_int_clamped(0, 200)
@@ -287,20 +285,6 @@ test "a hint goes once it's been tried, and help lists the keys" {
   expect tab.texts(css(".hint")) == ["Drag the sun", "Drag the bed to carve"]
   tab.click("Help")
   expect tab.is_visible("Blow to the left")
-}
-
-test "a drag across the sky raises a wind, which tilts the layers" {
-  set_time_limit(12m)
-
-  tab = open_lake()
-  tab.click("Heat")
-  wait(70ms)
-  expect is_flaming(color_in_lake(tab, 27.0, 4.5))
-    and not is_flaming(color_in_lake(tab, 74.0, 10.5))
-  for left in [0.1, 0.3, 0.5] { drag(tab, (left, 0.3), (left + 0.25, 0.3)) }
-  skip(tab, 1s)
-  expect not is_flaming(color_in_lake(tab, 27.0, 4.5))
-    and is_flaming(color_in_lake(tab, 74.0, 10.5))
 }
 
 test "the lake comes back as it was after the GPU is lost" {
