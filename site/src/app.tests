@@ -211,27 +211,6 @@ test "each figure in the tally stands by its own label" {
   }
 }
 
-test "pointing at water says what it's like there" {
-  set_time_limit(12m)
-
-  tab = open_lake()
-  tab.set_gpu_drawing(false)
-  box = tab.bounding_box(css(canvas))
-  for (depth, meters, verdict) in [
-    (2.5, "3 m down", "Too warm for trout"),
-    (15.5, "16 m down", "Good for trout"),
-    (30.5, "31 m down", "Too stale for trout"),
-  ] {
-    tab.point_at(css(canvas), box.width / 2.0, (0.42 + depth / 40.0 * 0.55) * box.height)
-    wait(140ms)
-    expect tab.is_visible(meters) and tab.is_visible(verdict)
-  }
-
-  tab.point_at(css(canvas), 10.0, 10.0)
-  wait(140ms)
-  expect tab.count(css(".probe")) == 0
-}
-
 test "the band's gold lines are drawn where the pointer's verdict changes" {
   set_time_limit(12m)
 
@@ -365,23 +344,6 @@ test "a key that's held down flips its switch just once" {
   }
 }
 
-test "a finger that rests on the water reads it, until it starts to drag" {
-  set_time_limit(12m)
-
-  tab = open_paused_lake()
-  box = tab.bounding_box(css(canvas))
-  (x, y) = (box.width / 2.0, (0.42 + 15.5 / 40.0 * 0.55) * box.height)
-  tab.finger_down(css(canvas), x, y)
-  tab.finger_move(css(canvas), x + 3.0, y)
-  wait(140ms)
-  expect tab.is_visible("16 m down") and tab.is_visible("Good for trout")
-  expect tab.is_visible("Drag to make wind")
-
-  tab.finger_move(css(canvas), x + 60.0, y)
-  wait(140ms)
-  expect tab.count(css(".probe")) == 0 and not tab.is_visible("Drag to make wind")
-}
-
 fn press_often(tab: BrowserTab, key: Str, times: Int) {
   for _ in 0..times { tab.press(key) }
   wait(140ms)
@@ -408,31 +370,6 @@ test "the keyboard alone can read the water and carve the bed" {
 
   press_often(tab, "tab", 1)
   expect tab.count(css(".probe")) == 0 and tab.count(css(".marker")) == 0
-}
-
-test "a mouse, a finger and the arrow keys get the same reading at every depth" {
-  set_time_limit(12m)
-
-  tab = open_paused_lake()
-  box = tab.bounding_box(css(canvas))
-  tab.press_in("Lake", "shift+tab")
-  press_often(tab, "up", 20)
-  for row in 0..=30 by 5 {
-    press_often(tab, "down", 5)
-    by_keys = tab.texts(css(".probe"))
-
-    (x, y) = (48.5 / 96.0 * box.width, (0.42 + (F64(row) + 0.5) / 40.0 * 0.55) * box.height)
-    tab.point_at(css(canvas), x, y)
-    wait(140ms)
-    by_mouse = tab.texts(css(".probe"))
-    expect by_mouse.size == 1 and by_keys == by_mouse
-
-    tab.point_at(css(canvas), 10.0, 10.0)
-    tab.finger_down(css(canvas), x, y)
-    wait(140ms)
-    expect tab.texts(css(".probe")) == by_mouse
-    tab.finger_up()
-  }
 }
 
 test "help opens at its top, even if it's taller than the window" {
@@ -998,11 +935,6 @@ test "on a narrow phone, a tap on the middle of the slider picks a middling sun,
   expect_no_overlap(part_boxes(tab))
 }
 
-fn place_in_lake(tab: BrowserTab, column: Int, depth: F64) -> (F64, F64) {
-  box = tab.bounding_box(css(canvas))
-  ((F64(column) + 0.5) / 96.0 * box.width, (0.42 + depth / 40.0 * 0.55) * box.height)
-}
-
 // What the mouse reads at a place, which is nothing unless there's water.
 fn read_by_mouse(tab: BrowserTab, place: (F64, F64)) -> List<Text> {
   tab.point_at(css(canvas), place.0, place.1)
@@ -1010,36 +942,6 @@ fn read_by_mouse(tab: BrowserTab, place: (F64, F64)) -> List<Text> {
   reading = tab.texts(css(".probe > *"))
   tab.point_at(css(canvas), 10.0, 10.0)
   reading
-}
-
-test "a finger that rests just above the bed reads the water, and carves once it slides" {
-  set_time_limit(12m)
-
-  tab = open_window(390, 800, has_touch: true)
-  tab.press("p")
-  wait(500ms)
-  (x, y) = place_in_lake(tab, 50, 33.5)
-  (reading, tally) = (read_by_mouse(tab, (x, y)), counted_nutrients(tab))
-  expect reading.first() == "34 m down" and reading.last() == "Too stale for trout"
-  tab.finger_down(css(canvas), x, y)
-  wait(1s)
-  expect tab.texts(css(".probe > *")) == reading
-  expect counted_nutrients(tab) == tally and tab.is_visible("Drag the bed to carve")
-
-  // That's 8 m higher.
-  tab.finger_move(css(canvas), x, y - 40.0)
-  wait(2s)
-  tab.finger_up()
-  expect read_by_mouse(tab, place_in_lake(tab, 50, 24.5)).first() == "25 m down"
-  expect read_by_mouse(tab, place_in_lake(tab, 50, 26.5)).is_empty()
-  expect not tab.is_visible("Drag the bed to carve")
-
-  pick_basin(tab, "Shallow pond")
-  wait(3s)
-  tab.scroll_by(css(".readings"), 0.0, -800.0)
-  tab.finger_down(css(canvas), place_in_lake(tab, 54, 7.5).0, place_in_lake(tab, 54, 7.5).1)
-  wait(1s)
-  expect tab.is_visible("8 m down")
 }
 
 test "a click on the caption digs no hole, but a drag from there does" {

@@ -35,10 +35,23 @@ pub fn skip(tab: BrowserTab, time: Duration) {
   wait(140ms)
 }
 
+// One frame is all that a key takes to show.
+pub fn press(tab: BrowserTab, key: Str, times: Int = 1) {
+  for _ in 0..times { tab.press(key) }
+  wait(67ms)
+}
+
+pub fn tab_to_picture(tab: BrowserTab) { tab.press_in("Lake", "shift+tab") }
+
 pub fn pick_basin(tab: BrowserTab, shape: Str) {
   tab.click("Basin")
   tab.click(shape)
 }
+
+pub fn point_at(tab: BrowserTab, place: Place) { tab.point_at(css(canvas), place.0, place.1) }
+
+// The top corner of the sky has no water to read.
+pub fn point_away(tab: BrowserTab) { point_at(tab, (10.0, 10.0)) }
 
 pub type Pointer = mouse | finger
 

@@ -19,6 +19,10 @@ pub fn in_lake(tab: BrowserTab, x: F64, depth: F64) -> Place {
   in_picture(tab, x / 96.0, at_depth(depth))
 }
 
+pub fn in_cell(tab: BrowserTab, column: Int, row: Int) -> Place {
+  in_lake(tab, F64(column) + 0.5, F64(row) + 0.5)
+}
+
 // The sun's center, when its slider is at this notch.
 pub fn sun_place(tab: BrowserTab, notch: Int) -> Place {
   height = F64(notch) / 50.0
