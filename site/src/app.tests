@@ -36,9 +36,6 @@ fn skip(tab: BrowserTab, time: Duration) {
 
 fn is_painted_red(color: TestColor) -> Bool { color.r > 120 and color.g < 80 and color.b < 80 }
 
-// No cloud is this bright.
-fn is_sun(color: TestColor) -> Bool { color.r == 255 and color.g >= 250 }
-
 // Water and sky change smoothly, so only a speck is much brighter than a pixel close beside it.
 fn has_speck(colors: [TestColor], brightness: Int) -> Bool {
   List.filled_by(colors.size - 2, k => colors[k + 2].r - colors[k].r).any(rise => rise > brightness)
@@ -157,21 +154,6 @@ test "trout swim in a band that has a gold line above it and below it" {
   expect band.any(color => color.r > color.g + 20 and color.r > color.b)
 }
 
-test "dragging the bed digs water out of the earth, and dragging the sun lowers it" {
-  set_time_limit(12m)
-
-  tab = open_lake()
-  expect not colors_down(tab, 14.4, 15.0, 20.0).any(is_blue)
-  drag(tab, (0.15, 0.6), (0.15, 0.8))
-  drag(tab, (0.715, 0.063), (0.76, 0.2))
-  skip(tab, 1s)
-
-  // A speck or the edge of the trout's band may cross a few of these 20 places.
-  expect colors_down(tab, 14.4, 15.0, 20.0).count(is_blue) >= 15
-  expect is_sun(color_in_picture(tab, 0.778, 0.205))
-    and not is_sun(color_in_picture(tab, 0.715, 0.062))
-}
-
 test "the readings follow the lake into its overturn, and the nutrients still add up" {
   set_time_limit(12m)
 
@@ -288,30 +270,6 @@ test "the page fits a phone, with the readings below the picture" {
   expect not tab.bounding_box(css(".caption")).overlaps(tab.bounding_box(css(canvas)))
 }
 
-test "a ring shows where the spade would dig" {
-  set_time_limit(12m)
-
-  tab = open_lake()
-  expect not colors_along(tab, 0.88, 0.92, 0.65, 36).any(is_pale)
-  box = tab.bounding_box(css(canvas))
-  tab.point_at(css(canvas), 0.9 * box.width, 0.65 * box.height)
-  wait(70ms)
-  expect colors_along(tab, 0.88, 0.92, 0.65, 36).any(is_pale)
-}
-
-test "a second finger on the earth doesn't turn a drag in the sky into a spade" {
-  set_time_limit(12m)
-
-  tab = open_paused_lake()
-  before = counted_nutrients(tab)
-  tab.finger_down(css(canvas), 300.0, 100.0)
-  tab.finger_down(css(canvas), 850.0, 300.0, finger: 2)
-  tab.finger_move(css(canvas), 320.0, 100.0)
-  wait(1s)
-  expect counted_nutrients(tab) == before
-  expect tab.texts(css(".hint")) == ["Drag the sun", "Drag the bed to carve"]
-}
-
 const slider = "Height of the sun"
 
 fn sun_notch(tab: BrowserTab) -> Int { tab.value(slider).to_int() else panic("not a number") }
@@ -349,29 +307,6 @@ fn press_often(tab: BrowserTab, key: Str, times: Int) {
   wait(140ms)
 }
 
-test "the keyboard alone can read the water and carve the bed" {
-  set_time_limit(12m)
-
-  tab = open_paused_lake()
-  tab.press_in("Lake", "shift+tab")
-  press_often(tab, "down", 15)
-  expect tab.is_visible("31 m down") and tab.is_visible("Too stale for trout")
-
-  press_often(tab, "left", 34)
-  expect tab.count(css(".probe")) == 0
-  tab.key_down("shift")
-  tab.press("up")
-  wait(3s)
-  tab.key_up("shift")
-
-  // The bed now passes through the pointer, so the water is just above it.
-  press_often(tab, "up", 1)
-  expect tab.is_visible("29 m down") and tab.count(css(".marker")) == 1
-
-  press_often(tab, "tab", 1)
-  expect tab.count(css(".probe")) == 0 and tab.count(css(".marker")) == 0
-}
-
 test "help opens at its top, even if it's taller than the window" {
   set_time_limit(2m)
 
@@ -387,22 +322,6 @@ fn pick_basin(tab: BrowserTab, shape: Str) {
 }
 
 fn headline(tab: BrowserTab) -> Text { tab.texts(css(".caption h2")).join("") }
-
-test "a pond that's dug deep in summer has cold water under the warm" {
-  set_time_limit(12m)
-
-  tab = open_undrawn_lake()
-  tab.click("Hold the season")
-  pick_basin(tab, "Shallow pond")
-  wait(5s)
-  pick_basin(tab, "Deep lake")
-  wait(4s)
-  [top, bottom, ..] = tab.texts(css(".label")) else panic("there are too few labels")
-  expect (top.words().list()[1].to_int() else panic("not a number")) > 22
-  expect bottom.starts_with("Bottom 6 °C")
-  expect headline(tab) == "The layers are locked apart"
-  expect not tab.is_visible("0% of the water suits trout.")
-}
 
 fn point_at_cell(tab: BrowserTab, x: Int, row: Int) {
   box = tab.bounding_box(css(canvas))
@@ -933,31 +852,6 @@ test "on a narrow phone, a tap on the middle of the slider picks a middling sun,
   expect 23 <= sun_notch(tab) <= 27
   expect chores.map(chore => tab.bounding_box(chore)).all(box => is_across(box, width))
   expect_no_overlap(part_boxes(tab))
-}
-
-// What the mouse reads at a place, which is nothing unless there's water.
-fn read_by_mouse(tab: BrowserTab, place: (F64, F64)) -> List<Text> {
-  tab.point_at(css(canvas), place.0, place.1)
-  wait(140ms)
-  reading = tab.texts(css(".probe > *"))
-  tab.point_at(css(canvas), 10.0, 10.0)
-  reading
-}
-
-test "a click on the caption digs no hole, but a drag from there does" {
-  set_time_limit(12m)
-
-  tab = open_window(1280, 720)
-  tab.press("p")
-  box = tab.bounding_box(css(".caption h2"))
-  (x, y) = (box.x + box.width / 2.0, box.y + box.height / 2.0)
-  drag_through(tab, :mouse, css(canvas), [(x, y)])
-  wait(2s)
-  expect read_by_mouse(tab, (x, y - 30.0)).is_empty()
-
-  drag_through(tab, :mouse, css(canvas), [(x, y), (x, y + 20.0)])
-  wait(2s)
-  expect not read_by_mouse(tab, (x, y - 30.0)).is_empty()
 }
 
 // A sunset's clouds and glitter are pale on open water too, but they're warm or gray.

@@ -5,6 +5,8 @@ import ./places { Place }
 
 pub fn season(tab: BrowserTab) -> Text { tab.texts(css(".season"))[0].cut(' ').0 }
 
+pub fn headline(tab: BrowserTab) -> Text { tab.texts(css(".caption h2")).join("") }
+
 pub fn counted_nutrients(tab: BrowserTab) -> List<Int> {
   tab.texts(css(".nutrients dd"))
     .map(text => text.replace(",", "").to_int() else panic("not a number"))
@@ -23,3 +25,5 @@ pub fn read_by_mouse(tab: BrowserTab, place: Place) -> List<Text> {
   point_away(tab)
   found
 }
+
+pub fn hints(tab: BrowserTab) -> List<Text> { tab.texts(css(".hint")) }
