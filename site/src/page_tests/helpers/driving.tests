@@ -92,3 +92,9 @@ pub fn stroke(tab: BrowserTab, from: (F64, F64), to: (F64, F64)) {
     hold: 500ms,
   )
 }
+
+// Drags the spade from the left bank across the sky, all within one frame.
+pub fn fill_in(tab: BrowserTab) {
+  shares = [(0.02, 0.8), (0.02, 0.01), (0.98, 0.01)]
+  drag(tab, shares.map(((across, down)) => in_picture(tab, across, down)), pace: 0ms)
+}

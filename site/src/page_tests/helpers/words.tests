@@ -7,6 +7,8 @@ pub fn season(tab: BrowserTab) -> Text { tab.texts(css(".season"))[0].cut(' ').0
 
 pub fn headline(tab: BrowserTab) -> Text { tab.texts(css(".caption h2")).join("") }
 
+pub fn census(tab: BrowserTab) -> Text { tab.texts(css(".census")).join("") }
+
 pub fn counted_nutrients(tab: BrowserTab) -> List<Int> {
   tab.texts(css(".nutrients dd"))
     .map(text => text.replace(",", "").to_int() else panic("not a number"))
