@@ -167,38 +167,6 @@ test "the band's gold lines are drawn where the pointer's verdict changes" {
   }
 }
 
-test "pausing stops the lake, and holding the season stops only the sun" {
-  set_time_limit(12m)
-
-  tab = open_undrawn_lake()
-  tab.click("Pause")
-  wait(500ms)
-  paused = counted_nutrients(tab)
-  wait(1s)
-  expect counted_nutrients(tab) == paused
-
-  tab.press("h")
-  tab.click("Fast forward")
-  wait(3s)
-  expect counted_nutrients(tab) != paused and tab.value("Height of the sun") == "48"
-
-  // Three seconds are a tenth of a year, at this pace.
-  tab.click("Hold the season")
-  wait(3s)
-  expect tab.value("Height of the sun") == "38"
-}
-
-test "a hint goes once it's been tried, and help lists the keys" {
-  set_time_limit(12m)
-
-  tab = open_undrawn_lake()
-  expect tab.texts(css(".hint")) == ["Drag to make wind", "Drag the sun", "Drag the bed to carve"]
-  drag(tab, (0.2, 0.3), (0.5, 0.3))
-  expect tab.texts(css(".hint")) == ["Drag the sun", "Drag the bed to carve"]
-  tab.click("Help")
-  expect tab.is_visible("Blow to the left")
-}
-
 test "the lake comes back as it was after the GPU is lost" {
   set_time_limit(12m)
 
@@ -243,28 +211,9 @@ test "on a phone, the readings of a hole by either bank stay in the picture" {
   }
 }
 
-test "a key that's held down flips its switch just once" {
-  (key, switch) = each(("p", "Pause"), ("f", "Fast forward"), ("h", "Hold the season"))
-  tab = open_tab("/")
-  tab.key_down(key)
-  for _ in 0..3 {
-    tab.key_repeat(key)
-    expect tab.attribute(switch, "aria-pressed") == "true"
-  }
-}
-
 fn press_often(tab: BrowserTab, key: Str, times: Int) {
   for _ in 0..times { tab.press(key) }
   wait(140ms)
-}
-
-test "help opens at its top, even if it's taller than the window" {
-  set_time_limit(2m)
-
-  tab = open_tab("/")
-  tab.resize(900, each(400, 720))
-  tab.click("Help")
-  expect tab.bounding_box(css("dialog h2")).y >= tab.bounding_box(css("dialog")).y
 }
 
 fn pick_basin(tab: BrowserTab, shape: Str) {
@@ -533,23 +482,6 @@ test "bubbles are seen for a moment after aerating, even during a pause" {
 
 fn expect_no_overlap(boxes: [BoundingBox]) {
   for k, box in boxes { expect not boxes[..k].any(other => other.overlaps(box)) }
-}
-
-test "help gives the new keys, and suggests two kills, first aid and a rescue" {
-  tab = open_tab("/")
-  tab.click("Help")
-  for words in [
-    "For a summer kill",
-    "For first aid in a summer kill, press O",
-    "For a winter kill",
-    "For a rescue",
-  ] {
-    expect tab.has_text(css("dialog ul"), words)
-  }
-
-  (labels, keys) = (tab.texts(css(".shortcuts dt")), tab.texts(css(".shortcuts dd")))
-  expect chores.map(chore => keys[labels.find(chore) else panic("it isn't listed")])
-    == ["R", "M", "T", "O"]
 }
 
 test "six runoffs turn the water greener" {

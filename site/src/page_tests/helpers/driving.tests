@@ -6,6 +6,8 @@ pub const canvas = ".picture canvas"
 
 pub const slider = "Height of the sun"
 
+pub const chores: List<Text> = ["Runoff", "Dredge", "Stock trout", "Aerate"]
+
 // The page gets a frame every 67 ms. Drawing is slow in a test, so it's off unless it's asked for.
 // A paused lake is paused before its first frame, so it shows a world that has taken no step.
 pub fn open_lake(
