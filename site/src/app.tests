@@ -251,95 +251,6 @@ fn press_once(tab: BrowserTab, key: Str) {
   wait(67ms)
 }
 
-test "runoff empties the land into the water in six presses, even during a pause" {
-  set_time_limit(12m)
-
-  tab = open_paused_lake()
-  [water, algae, mud, ..] = counted_nutrients(tab) else panic("there are too few rows")
-  expect water + algae + mud == 60_000_000
-  expect census(tab) == "13 of 13 trout alive."
-  expect tab.is_disabled("Stock trout") and tab.is_visible("All 13 are alive")
-  for presses in 0..=6 {
-    washed = presses * 10_000_000
-    expect counted_nutrients(tab) == [water + washed, algae, mud, 60_000_000 - washed, 120_000_000]
-    expect tab.is_disabled("Runoff") == (presses == 6)
-    expect tab.is_visible("The land has none") == (presses == 6)
-    press_once(tab, "r")
-  }
-
-  expect counted_nutrients(tab) == [water + 60_000_000, algae, mud, 0, 120_000_000]
-}
-
-test "a dredge moves a quarter of the mud to the land, and runoff can then bring it back" {
-  set_time_limit(12m)
-
-  tab = open_paused_lake()
-  for _ in 0..6 { tab.click("Runoff") }
-  wait(67ms)
-  [water, algae, mud, ..] = counted_nutrients(tab) else panic("there are too few rows")
-
-  // The focus was on a button that's now disabled.
-  press_once(tab, "m")
-  lifted = World().lake.columns.sum(column => column.mud / 4)
-  expect counted_nutrients(tab) == [water, algae, mud - lifted, lifted, 120_000_000]
-  expect tab.is_enabled("Runoff")
-}
-
-test "a chore's key acts once however long it's held, and so does Enter on its button" {
-  set_time_limit(12m)
-
-  tab = open_paused_lake()
-  lifted = World().lake.columns.sum(column => column.mud / 4)
-  tab.focus("Runoff")
-  var land = 60_000_000
-  for (key, gain) in [("m", lifted), ("r", -10_000_000), ("enter", -10_000_000)] {
-    tab.key_down(key)
-    for _ in 0..3 { tab.key_repeat(key) }
-    tab.key_up(key)
-    wait(67ms)
-    land += gain
-    expect counted_nutrients(tab)[3] == land
-  }
-}
-
-fn trout_percent(tab: BrowserTab) -> Int {
-  tab.texts(css(".caption .trout"))[0].cut('%').0.to_int() else panic("not a number")
-}
-
-test "four presses of O take the bottom to 8 mg/L during a pause, and a fifth changes nothing" {
-  set_time_limit(12m)
-
-  tab = open_paused_lake()
-  tally = counted_nutrients(tab)
-  expect trout_percent(tab) < 50
-  for presses in 0..=4 {
-    if presses > 0 { press_once(tab, "o") }
-    expect tab.texts(css(".label"))[..2]
-      == ["Top 23 °C · 9 mg/L oxygen", "Bottom 6 °C · {presses * 2} mg/L oxygen"]
-    expect counted_nutrients(tab) == tally and tab.is_disabled("Aerate") == (presses == 4)
-    expect tab.is_visible("No open water needs air") == (presses == 4)
-  }
-
-  expect trout_percent(tab) > 60
-  before = tab.screen()
-  press_once(tab, "o")
-  expect tab.screen() == before
-}
-
-test "O acts once however long it's held, and so does Aerate's button" {
-  set_time_limit(12m)
-
-  tab = open_paused_lake()
-  tab.key_down("o")
-  for _ in 0..3 { tab.key_repeat("o") }
-  tab.key_up("o")
-  wait(67ms)
-  expect tab.is_visible("Bottom 6 °C · 2 mg/L oxygen")
-  tab.click("Aerate")
-  wait(67ms)
-  expect tab.is_visible("Bottom 6 °C · 4 mg/L oxygen")
-}
-
 test "aerating moves the gold band's lower edge down to the bed on the next frame" {
   set_time_limit(12m)
 
@@ -369,23 +280,6 @@ test "filling in the lake strands its trout, and digging it again brings none ba
   wait(4s)
   expect census(tab) == "0 of 13 trout alive. Lost: 13 stranded."
   expect counted_nutrients(tab)[3] == 60_000_000 and tab.is_enabled("Runoff")
-}
-
-test "ice disables all four chores, and their keys" {
-  set_time_limit(12m)
-
-  tab = open_undrawn_lake()
-  tab.type(slider, "0")
-  tab.click("Hold the season")
-  wait(25s)
-  tab.click("Pause")
-  wait(500ms)
-  expect headline(tab) == "Sealed under ice" and chores.all(chore => tab.is_disabled(chore))
-  expect tab.texts(css(".chores small"))
-    == ["Ice is in the way", "Ice is in the way", "All 13 are alive", "Ice is in the way"]
-  before = tab.screen()
-  for key in ["r", "m", "t", "o"] { press_once(tab, key) }
-  expect tab.screen() == before
 }
 
 // In a green pond, only a trout has much blue or red in it.
@@ -420,84 +314,8 @@ test "trout die in a summer pond and fade from the picture, and T restocks a dee
   expect census(tab) == "13 of 13 trout alive." and tab.is_disabled("Stock trout")
 }
 
-fn is_silty(color: TestColor) -> Bool { color.r > color.b + 15 and color.r > color.g }
-
-test "runoff is seen washing in, and mud being lifted out, even during a pause" {
-  set_time_limit(12m)
-
-  // Each has a depth that its silt is passing, this long after the press.
-  (key, depth, time) = each(("r", 1.0, 1400ms), ("m", 22.0, 450ms))
-  tab = open_paused_lake()
-  tab.press(key)
-  skip(tab, time)
-  down = 0.42 + depth / 40.0 * 0.55
-  expect colors_along(tab, 0.42, 0.62, down, 60).any(is_silty)
-  skip(tab, 2s)
-  expect not colors_along(tab, 0.42, 0.62, down, 60).any(is_silty)
-}
-
-test "six runoffs muddy the surface from its shores, with no stripes and the lake showing" {
-  set_time_limit(12m)
-
-  tab = open_undrawn_lake()
-  gap = each(0ms, 160ms)
-  for _ in 0..6 {
-    wait(gap)
-    tab.press("r")
-  }
-
-  skip(tab, 360ms)
-  (far, near) = (colors_along(tab, 0.4, 0.66, 0.36, 78), colors_along(tab, 0.4, 0.66, 0.405, 78))
-  expect far.count(is_silty) > 39 and near.count(color => color.g > color.r + 10) > 39
-
-  // A stripe has sharp edges, and these places are three pixels apart.
-  expect List.filled_by(77, k => (far[k + 1].g - far[k].g).abs()).all(change => change < 15)
-
-  // The meadow is still green, and the beach is paler than the mud.
-  meadow = color_in_picture(tab, 0.035, 0.414)
-  expect meadow.g > meadow.r and meadow.g > meadow.b + 30
-  expect colors_along(tab, 0.04, 0.07, 0.412, 27).any(color => color.r > 180 and color.g > 160)
-}
-
-// The deep water is dark, and has little red in it.
-fn bubbles_seen(tab: BrowserTab) -> Int {
-  colors_along(tab, 0.4, 0.66, 0.42 + 25.0 / 40.0 * 0.55, 120)
-    .count(color => color.r > 150 and color.b > color.r)
-}
-
-test "bubbles are seen for a moment after aerating, even during a pause" {
-  set_time_limit(12m)
-
-  tab = open_paused_lake()
-  press_often(tab, "o", 4)
-  skip(tab, 200ms)
-  expect bubbles_seen(tab) >= 5
-
-  // This press is refused, so it blows none.
-  skip(tab, 1500ms)
-  tab.press("o")
-  skip(tab, 340ms)
-  expect bubbles_seen(tab) == 0
-}
-
 fn expect_no_overlap(boxes: [BoundingBox]) {
   for k, box in boxes { expect not boxes[..k].any(other => other.overlaps(box)) }
-}
-
-test "six runoffs turn the water greener" {
-  set_time_limit(12m)
-
-  greenness = [0, 6].map(presses => {
-    tab = open_undrawn_lake()
-    tab.press("h")
-    press_often(tab, "r", presses)
-    skip(tab, 6s)
-    colors = colors_along(tab, 0.25, 0.75, 0.5, 20)
-    tab.close()
-    colors.sum(color => color.g - color.b) / 20
-  })
-
-  expect greenness[1] > greenness[0] + 30
 }
 
 test "on a phone, the tally, the trout and every button fit, with nothing overlapping" {

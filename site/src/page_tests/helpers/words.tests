@@ -7,6 +7,10 @@ pub fn season(tab: BrowserTab) -> Text { tab.texts(css(".season"))[0].cut(' ').0
 
 pub fn headline(tab: BrowserTab) -> Text { tab.texts(css(".caption h2")).join("") }
 
+pub fn trout_percent(tab: BrowserTab) -> Int {
+  tab.texts(css(".caption .trout"))[0].cut('%').0.to_int() else panic("not a number")
+}
+
 pub fn census(tab: BrowserTab) -> Text { tab.texts(css(".census")).join("") }
 
 pub fn counted_nutrients(tab: BrowserTab) -> List<Int> {
