@@ -52,14 +52,6 @@ fn colors_along(tab: BrowserTab, left: F64, right: F64, down: F64, count: Size) 
   })
 }
 
-// Evenly spaced colors down one column of the lake, four to a cell.
-fn colors_down(tab: BrowserTab, x: F64, top: F64, bottom: F64) -> List<TestColor> {
-  count = ((bottom - top) * 4.0).to_int_clamped(0, 200)
-  List.filled_by(count, k => color_in_lake(tab, x, top + F64(k) / 4.0))
-}
-
-fn is_gold(color: TestColor) -> Bool { color.r > 140 and color.r > color.b + 10 }
-
 fn drag(tab: BrowserTab, from: (F64, F64), to: (F64, F64)) {
   box = tab.bounding_box(css(canvas))
   tab.set_gpu_drawing(false)
@@ -131,42 +123,6 @@ test "winter puts ice on the lake, with the coldest and palest water just under 
   expect color_in_lake(tab, 50.0, 2.5).g > color_in_lake(tab, 50.0, 20.0).g + 40
 }
 
-test "trout swim in a band that has a gold line above it and below it" {
-  set_time_limit(12m)
-
-  tab = open_lake()
-  expect colors_down(tab, 50.0, 6.5, 9.0).any(is_gold)
-    and colors_down(tab, 50.0, 21.5, 24.5).any(is_gold)
-  expect not colors_down(tab, 50.0, 26.0, 30.0).any(is_gold)
-
-  // Only a trout's stripe is pink.
-  band = [41.0, 45.0, 49.0].flat_map(x => colors_down(tab, x, 11.0, 19.5))
-  expect band.any(color => color.r > color.g + 20 and color.r > color.b)
-}
-
-test "the band's gold lines are drawn where the pointer's verdict changes" {
-  set_time_limit(12m)
-
-  tab = open_paused_lake()
-  skip(tab, 70ms)
-  for edge in [8.0, 24.0] {
-    expect colors_down(tab, 50.0, edge - 0.75, edge + 1.0).any(is_gold)
-  }
-
-  tab.set_gpu_drawing(false)
-  box = tab.bounding_box(css(canvas))
-  for (depth, verdict) in [
-    (7.5, "Too warm for trout"),
-    (8.5, "Good for trout"),
-    (23.5, "Good for trout"),
-    (24.5, "Too stale for trout"),
-  ] {
-    tab.point_at(css(canvas), box.width / 2.0, (0.42 + depth / 40.0 * 0.55) * box.height)
-    wait(140ms)
-    expect tab.is_visible(verdict)
-  }
-}
-
 test "the lake comes back as it was after the GPU is lost" {
   set_time_limit(12m)
 
@@ -229,90 +185,7 @@ fn point_at_cell(tab: BrowserTab, x: Int, row: Int) {
   tab.point_at(css(canvas), (F64(x) + 0.5) / 96.0 * box.width, down * box.height)
 }
 
-// Drags the spade from the left bank across the sky.
-fn fill_in(tab: BrowserTab) {
-  box = tab.bounding_box(css(canvas))
-  tab.point_at(css(canvas), 0.02 * box.width, 0.8 * box.height)
-  tab.pointer_down()
-  for across in [0.02, 0.98] {
-    tab.point_at(css(canvas), across * box.width, 0.01 * box.height)
-  }
-
-  tab.pointer_up()
-}
-
-fn census(tab: BrowserTab) -> Text { tab.texts(css(".census")).join("") }
-
 const chores: List<Text> = ["Runoff", "Dredge", "Stock trout", "Aerate"]
-
-// One frame is all that a chore takes to show.
-fn press_once(tab: BrowserTab, key: Str) {
-  tab.press(key)
-  wait(67ms)
-}
-
-test "aerating moves the gold band's lower edge down to the bed on the next frame" {
-  set_time_limit(12m)
-
-  tab = open_paused_lake()
-  skip(tab, 70ms)
-  expect colors_down(tab, 50.0, 23.25, 25.0).any(is_gold)
-  for _ in 0..3 { tab.press("o") }
-  wait(67ms)
-  expect not colors_down(tab, 50.0, 23.25, 25.0).any(is_gold)
-  expect is_blue(color_in_lake(tab, 51.0, 32.5))
-}
-
-test "filling in the lake strands its trout, and digging it again brings none back" {
-  set_time_limit(12m)
-
-  tab = open_paused_lake()
-  fill_in(tab)
-  wait(4s)
-  expect census(tab) == "0 of 13 trout alive. Lost: 13 stranded."
-  expect chores.all(chore => tab.is_disabled(chore))
-  expect tab.texts(css(".chores small")) == List.filled(4, Text("There's no lake"))
-  before = tab.screen()
-  press_once(tab, "o")
-  expect tab.screen() == before
-
-  pick_basin(tab, "Deep lake")
-  wait(4s)
-  expect census(tab) == "0 of 13 trout alive. Lost: 13 stranded."
-  expect counted_nutrients(tab)[3] == 60_000_000 and tab.is_enabled("Runoff")
-}
-
-// In a green pond, only a trout has much blue or red in it.
-fn shows_pale_trout(tab: BrowserTab) -> Bool {
-  [2.0, 2.5].any(depth => {
-    colors = colors_along(tab, 0.15, 0.85, 0.42 + depth / 40.0 * 0.55, 70)
-    is_gray =
-      colors.map(color => color.r > 130 and color.g < color.r + 35 and color.b > color.r - 35)
-    List.filled_by(69, k => is_gray[k] and is_gray[k + 1]).has(true)
-  })
-}
-
-test "trout die in a summer pond and fade from the picture, and T restocks a deep lake" {
-  set_time_limit(12m)
-
-  tab = open_undrawn_lake()
-  tab.click("Hold the season")
-  pick_basin(tab, "Shallow pond")
-  wait(8s)
-  expect census(tab) == "13 of 13 trout alive."
-  skip(tab, 3500ms)
-  expect census(tab) == "0 of 13 trout alive. Lost: 13 to heat." and shows_pale_trout(tab)
-  skip(tab, 8200ms)
-  expect not shows_pale_trout(tab)
-  expect tab.is_disabled("Stock trout") and tab.is_visible("No open water suits them")
-
-  tab.set_gpu_drawing(false)
-  pick_basin(tab, "Deep lake")
-  wait(4s)
-  tab.click("Pause")
-  press_once(tab, "t")
-  expect census(tab) == "13 of 13 trout alive." and tab.is_disabled("Stock trout")
-}
 
 fn expect_no_overlap(boxes: [BoundingBox]) {
   for k, box in boxes { expect not boxes[..k].any(other => other.overlaps(box)) }

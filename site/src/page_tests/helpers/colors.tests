@@ -40,6 +40,8 @@ pub fn is_blue(color: TestColor) -> Bool { color.b > color.r + 30 }
 
 pub fn is_pale(color: TestColor) -> Bool { min(color.r, min(color.g, color.b)) > 170 }
 
+pub fn is_gold(color: TestColor) -> Bool { color.r > 140 and color.r > color.b + 10 }
+
 pub fn is_flaming(color: TestColor) -> Bool { color.r > color.b + 60 and color.r > color.g + 25 }
 
 pub fn is_painted_red(color: TestColor) -> Bool { color.r > 120 and color.g < 80 and color.b < 80 }
