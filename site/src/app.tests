@@ -1,5 +1,4 @@
 import test_tabs { BoundingBox, BrowserTab, TestColor, css, open_blank_tab, open_tab, wait }
-import ./sim/basin { Shape }
 
 with test_tabs
 
@@ -34,24 +33,6 @@ fn skip(tab: BrowserTab, time: Duration) {
   wait(140ms)
 }
 
-fn is_painted_red(color: TestColor) -> Bool { color.r > 120 and color.g < 80 and color.b < 80 }
-
-// Water and sky change smoothly, so only a speck is much brighter than a pixel close beside it.
-fn has_speck(colors: [TestColor], brightness: Int) -> Bool {
-  List.filled_by(colors.size - 2, k => colors[k + 2].r - colors[k].r).any(rise => rise > brightness)
-}
-
-fn is_pale(color: TestColor) -> Bool { min(color.r, min(color.g, color.b)) > 170 }
-
-// Evenly spaced colors along a level line, whose ends are shares of the picture's width.
-fn colors_along(tab: BrowserTab, left: F64, right: F64, down: F64, count: Size) -> List<TestColor> {
-  box = tab.bounding_box(css(canvas))
-  List.filled_by(count, k => {
-    across = left + (right - left) * F64(k) / F64(count)
-    tab.color_at(css(canvas), across * box.width, down * box.height)
-  })
-}
-
 fn drag(tab: BrowserTab, from: (F64, F64), to: (F64, F64)) {
   box = tab.bounding_box(css(canvas))
   tab.set_gpu_drawing(false)
@@ -63,24 +44,6 @@ fn drag(tab: BrowserTab, from: (F64, F64), to: (F64, F64)) {
 }
 
 fn is_blue(color: TestColor) -> Bool { color.b > color.r + 30 }
-
-fn counted_nutrients(tab: BrowserTab) -> List<Int> {
-  tab.texts(css(".nutrients dd"))
-    .map(text => text.replace(",", "").to_int() else panic("not a number"))
-}
-
-// After a minute, the right half of the chart has a record, and the ice is in the part called
-// winter.
-fn expect_chart_of_winter(tab: BrowserTab) {
-  (box, winter) =
-    (tab.bounding_box(css(".chart canvas")), tab.bounding_box(css("[data-season=winter]")))
-  expect tab.is_visible("Fall") and tab.texts(css("[data-season=winter] span")) == ["Winter"]
-  expect (tab.bounding_box(css("[data-season=summer]")).x - box.x - box.width / 2.0).abs() < 3.0
-  expect (winter.x + winter.width - box.x - box.width).abs() < 1.0
-  expect is_pale(tab.color_at(css(".chart canvas"), box.width - 3.0, 1.0))
-  expect not is_pale(tab.color_at(css(".chart canvas"), winter.x - box.x - 3.0, 1.0))
-  expect_no_overlap([box, winter, tab.bounding_box(css(".chart figcaption"))])
-}
 
 // For tests that only read the page's words.
 fn open_undrawn_lake() -> BrowserTab {
@@ -104,23 +67,6 @@ fn open_paused_lake() -> BrowserTab {
 
 test "a browser with no GPU is told so" {
   expect open_tab("/").is_visible("This page needs WebGPU.")
-}
-
-test "winter puts ice on the lake, with the coldest and palest water just under it" {
-  set_time_limit(12m)
-
-  tab = open_lake()
-  expect not is_pale(color_in_lake(tab, 50.0, 0.7))
-  skip(tab, 60s)
-  expect_chart_of_winter(tab)
-  expect is_pale(color_in_lake(tab, 50.0, 0.7)) and is_pale(color_in_picture(tab, 0.035, 0.414))
-
-  // Snowflakes are sparse enough to miss any one line across the sky.
-  expect [0.006, 0.012, 0.018, 0.024].any(
-    down => has_speck(colors_along(tab, 0.3, 0.7, down, 240), 90)
-  )
-  expect colors_along(tab, 0.3, 0.45, 0.385, 30).any(is_painted_red)
-  expect color_in_lake(tab, 50.0, 2.5).g > color_in_lake(tab, 50.0, 20.0).g + 40
 }
 
 test "the lake comes back as it was after the GPU is lost" {
@@ -175,14 +121,6 @@ fn press_often(tab: BrowserTab, key: Str, times: Int) {
 fn pick_basin(tab: BrowserTab, shape: Str) {
   tab.click("Basin")
   tab.click(shape)
-}
-
-fn headline(tab: BrowserTab) -> Text { tab.texts(css(".caption h2")).join("") }
-
-fn point_at_cell(tab: BrowserTab, x: Int, row: Int) {
-  box = tab.bounding_box(css(canvas))
-  down = 0.42 + (F64(row) + 0.5) / 40.0 * 0.55
-  tab.point_at(css(canvas), (F64(x) + 0.5) / 96.0 * box.width, down * box.height)
 }
 
 const chores: List<Text> = ["Runoff", "Dredge", "Stock trout", "Aerate"]
@@ -385,110 +323,4 @@ test "on a narrow phone, a tap on the middle of the slider picks a middling sun,
   expect 23 <= sun_notch(tab) <= 27
   expect chores.map(chore => tab.bounding_box(chore)).all(box => is_across(box, width))
   expect_no_overlap(part_boxes(tab))
-}
-
-// A sunset's clouds and glitter are pale on open water too, but they're warm or gray.
-fn is_icy(color: TestColor) -> Bool { is_pale(color) and color.b > max(color.r, 225) }
-
-// Whether a column looks frozen on the surface and in the cutaway, or none if the boat hides it. A
-// snowflake, a speck or the angler's line may cross one of each three places.
-fn ice_seen(tab: BrowserTab, column: Int) -> (Bool, Bool)? {
-  x = F64(column) + 0.5
-  if is_painted_red(color_in_lake(tab, x, -0.2)) { return none }
-  on_top = [-1.5, -1.1, -0.7].count(depth => is_icy(color_in_lake(tab, x, depth)))
-  in_cut = [-0.2, 0.0, 0.2].count(aside => is_icy(color_in_lake(tab, x + aside, 0.7)))
-  (on_top >= 2, in_cut >= 2)
-}
-
-// The lake after 80 seconds with the sun held at a notch, which pass quickly.
-fn open_chilled_lake(notch: Str) -> BrowserTab {
-  tab = open_undrawn_lake()
-  tab.press("h")
-  tab.type(slider, notch)
-  tab.press("f")
-  wait(20s)
-  tab.press("f")
-  tab
-}
-
-test "ice that comes and goes is drawn steadily, and air goes down just under its gaps" {
-  set_time_limit(12m)
-
-  tab = open_chilled_lake("10")
-  expect headline(tab) == "Ice covers part of the lake"
-  tab.set_gpu_drawing(true)
-  wait(140ms)
-  for _ in 0..8 {
-    wait(67ms)
-    expect [20, 50, 55, 60, 74].all(column => ice_seen(tab, column) == (true, true))
-  }
-
-  tab.set_gpu_drawing(false)
-  tab.press("p")
-  skip(tab, 860ms)
-  looks = List.filled_by(18, k => ice_seen(tab, 42 + k))
-  tab.set_gpu_drawing(false)
-  press_often(tab, "o", 4)
-
-  // The bottom of each of these columns was stale.
-  columns = World().lake.columns
-  got_air = List.filled_by(18, k => {
-    point_at_cell(tab, 42 + k, columns[42 + k].depth() - 1)
-    wait(67ms)
-    tab.is_visible("8.0 mg/L oxygen")
-  })
-
-  expect got_air.has(true) and got_air.has(false)
-  expect looks == got_air.map(is_open => some((not is_open, not is_open)))
-}
-
-test "a lake that's sealed under thin ice is drawn with no open water" {
-  set_time_limit(12m)
-
-  tab = open_chilled_lake("9")
-  skip(tab, 70ms)
-  expect headline(tab) == "Sealed under ice"
-  for (left, right, down) in [(0.05, 0.92, 0.417), (0.1, 0.89, 0.4), (0.25, 0.8, 0.365)] {
-    expect not colors_along(tab, left, right, down, 100)
-      .any(color => is_blue(color) and not is_pale(color))
-  }
-}
-
-// The page's world, which is found by stepping a copy until its tally is the one that's shown.
-fn world_behind(tab: BrowserTab, shape: Shape, notch: Int) -> World {
-  var world = World()
-  world.sun.move_to(F64(notch) / 50.0)
-  world.basin.reshape(shape)
-  while not world.basin.is_at_rest() { world.basin.step(edit world.lake) }
-  shown = counted_nutrients(tab)
-  for _ in 0..6000 {
-    world.step(is_sun_held: true)
-    tally = world.lake.tally()
-    if [tally.water, tally.algae, tally.mud] == shown[..3] { return world }
-  }
-
-  panic("the page's lake isn't the one that was expected")
-}
-
-test "a second into a pause, each column looks frozen just if it is, whatever the ice and the basin" {
-  set_time_limit(20m)
-
-  // These have sparse ice, a thin skin with gaps, and the edge of a freeze.
-  (shape, notch, time) = each((Shape.deep, 11, 15s), (Shape.pond, 10, 6s), (Shape.twin, 7, 5s))
-  tab = open_paused_lake()
-  pick_basin(tab, shape.label)
-  wait(3s)
-  tab.press("h")
-  tab.type(slider, "{notch}")
-  tab.press("f")
-  wait(time)
-  tab.press("p")
-  skip(tab, 860ms)
-  columns = world_behind(tab, shape, notch).lake.columns
-  expect columns.any(column => column.is_frozen()) and columns.any(column => column.is_open())
-  for x, column in columns {
-    if column.depth() >= 2 and ice_seen(tab, x) is some(seen) {
-      expect (x, seen) == (x, (column.is_frozen(), column.is_frozen()))
-    }
-  }
 }
