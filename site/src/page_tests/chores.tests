@@ -185,3 +185,26 @@ test "bubbles are seen for a moment after aerating, even during a pause" {
   skip(tab, 340ms)
   expect bubbles_seen(tab) == 0
 }
+
+// Whether muddy water, clods and bubbles show. Clods are sought below the trout and their gold
+// band, which could both pass for silt.
+fn chores_seen(tab: BrowserTab) -> [Bool; 3] {
+  [
+    colors_along(tab, 0.4, 0.66, 0.36, 20).count(is_silty) > 10,
+    colors_along(tab, 0.42, 0.62, at_depth(28.0), 60).any(is_silty),
+    bubbles_seen(tab) > 0,
+  ]
+}
+
+test "fast forward doesn't hurry the muddy water, the clods or the bubbles" {
+  set_time_limit(12m)
+
+  tab = open_lake(width: 1280, height: 720, is_paused: true)
+  for key in ["f", "r", "m", "o"] { tab.press(key) }
+  skip(tab, 660ms)
+  expect chores_seen(tab) == [true, true, true]
+
+  // This is as far on as they would have been by the lake's time.
+  skip(tab, 2260ms)
+  expect chores_seen(tab) == [false, false, false]
+}

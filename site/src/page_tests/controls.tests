@@ -26,6 +26,19 @@ test "pausing stops the lake, and holding the season stops only the sun" {
   expect sun_notch(tab) == 38
 }
 
+test "Pause and Fast forward are never both on, and the end of a pause is at the usual pace" {
+  set_time_limit(12m)
+
+  tab = open_lake(width: 1280, height: 720, is_paused: true)
+  for (key, paused, fast) in [
+    ("f", "false", "true"), ("p", "true", "false"), ("p", "false", "false"),
+  ] {
+    tab.press(key)
+    expect tab.attribute("Pause", "aria-pressed") == paused
+    expect tab.attribute("Fast forward", "aria-pressed") == fast
+  }
+}
+
 test "a key that's held down flips its switch just once" {
   (key, switch) = each(("p", "Pause"), ("f", "Fast forward"), ("h", "Hold the season"))
   tab = open_tab("/")

@@ -1,9 +1,11 @@
 // The sun, its slider and its hint, and which way the year goes after a drag.
 import test_tabs { BrowserTab, becomes_true, css, wait }
 import ./helpers/colors { color_at, color_in_lake, color_in_picture, is_blue, is_pale, is_sun }
-import ./helpers/driving { Pointer, canvas, drag, open_lake, pick_basin, skip, slider, stroke }
+import ./helpers/driving {
+  Pointer, canvas, drag, open_lake, pick_basin, press, skip, slider, stroke, tab_to_picture,
+}
 import ./helpers/places { Place, expect_no_overlap, in_picture, sun_place }
-import ./helpers/words { season, sun_notch }
+import ./helpers/words { hints, season, sun_notch }
 
 with test_tabs
 
@@ -167,6 +169,64 @@ test "the slider brings on winter, and the menu reshapes the basin" {
   tab.set_gpu_drawing(true)
   wait(140ms)
   expect not is_blue(color_in_lake(tab, 50.0, 15.0)) and is_pale(color_in_lake(tab, 50.0, 0.2))
+}
+
+test "each press of W or S sets the way that the sun goes on" {
+  set_time_limit(12m)
+
+  (raises, left_at, later) = each((0, 28, 22), (1, 32, 38))
+  tab = open_lake(width: 1280, height: 720, is_paused: true)
+  expect sun_notch(tab) == 48
+  press(tab, "s", times: 5)
+  expect sun_notch(tab) == 28
+  press(tab, "w", times: raises)
+  expect sun_notch(tab) == left_at
+  tab.press("p")
+  wait(5s)
+  expect sun_notch(tab) == later
+}
+
+test "S lowers a sun that's held, which goes on sinking once the season is let go" {
+  set_time_limit(12m)
+
+  tab = open_lake(width: 1280, height: 720, is_paused: true)
+  for key in ["h", "p"] { tab.press(key) }
+  press(tab, "s", times: 2)
+  expect sun_notch(tab) == 40
+  wait(5s)
+  expect sun_notch(tab) == 40
+  tab.press("h")
+  wait(5s)
+  expect sun_notch(tab) == 35
+}
+
+test "a click on the slider's track is a drag from where the sun was" {
+  set_time_limit(12m)
+
+  tab = open_lake(width: 1280, height: 720, is_paused: true)
+  drag(tab, [slider_place(tab, 25)], target: slider)
+  expect sun_notch(tab) == 25
+  tab.press("p")
+  wait(5s)
+  expect sun_notch(tab) == 19
+}
+
+test "the arrow keys drag the sun, and one step back is only a slip" {
+  set_time_limit(12m)
+
+  tab = open_lake(width: 1280, height: 720, is_paused: true)
+  tab_to_picture(tab)
+  press(tab, "right", times: 20)
+  press(tab, "up", times: 41)
+  tab.key_down("shift")
+  press(tab, "down", times: 6)
+  expect sun_notch(tab) == 25
+  press(tab, "up")
+  expect sun_notch(tab) == 29
+  tab.key_up("shift")
+  tab.press("p")
+  wait(5s)
+  expect sun_notch(tab) == 22 and hints(tab) == ["Drag to make wind", "Drag the bed to carve"]
 }
 
 test "the sun's hint is beside it and clear of it, at its highest and at its lowest" {
