@@ -16,88 +16,127 @@ const bed_reach = 2.0
 // A finger that's meant to be still wanders by up to this much.
 const tremor: F32 = 2
 
-// `at` is in the picture's units, and `holder` is the pointer that made the last press. That's at
-// `resting_at` until it becomes a drag. This place is in pixels, since the units change if the
-// caption grows under a resting finger. `to_sun` goes from the press to the sun's center, so that
-// the sun doesn't jump when it's caught by its edge, and `pull` is which way it's being dragged.
-pub type Hand {
-  pub readonly at: Vec2? = none,
-  pub readonly held: Tool? = none,
-  holder: Int = 0,
-  resting_at: Vec2? = none,
-  to_sun: Vec2 = Vec2.zero(),
-  pull: Pull = Pull(0),
+// Where a press was made. It's kept in pixels, since the picture's units change if the caption
+// grows under a resting finger.
+type Spot { pixels: Vec2 }
+
+fn Spot.new(at: Vec2, stage: Stage) -> Spot { Spot { pixels: at / stage.pixel } }
+
+fn Spot.is_far_from(self, at: Vec2, stage: Stage) -> Bool {
+  (at - @pixels * stage.pixel).length() > tremor
 }
 
-pub fn Hand.new() -> Hand { Hand {} }
+// What a press is doing. It catches the sun at once, and `to_center` keeps that from jumping when
+// it's caught by its edge. A finger can't hover, so anywhere else a press starts out resting, which
+// is only pointing, and becomes a drag when it leaves its spot.
+type Grip =
+  | on_sun(to_center: Vec2, pull: Pull)
+  | resting_above_bed(Spot)
+  | blowing
+  | resting_on_bed(Spot)
+  | carving
 
-// The tool that's in use, or that a press would take up.
-pub fn Hand.tool(self, world: World, stage: Stage) -> Tool? {
-  if @held is some(tool) { return tool }
-  at = try @at
+fn Grip.new(at: Vec2, world: World, stage: Stage) -> Grip {
+  match tool_at(at, world, stage) {
+    :sun => {
+      to_center = stage.sun_place(F32(world.sun.height())) - at
+      :on_sun(to_center, Pull(mark_at(F64(stage.sun_height_at(at + to_center)))))
+    }
+    :wind => :resting_above_bed(Spot(at, stage))
+    :spade => :resting_on_bed(Spot(at, stage))
+  }
+}
+
+fn tool_at(at: Vec2, world: World, stage: Stage) -> Tool {
   if (at - stage.sun_place(F32(world.sun.height()))).length() < sun_reach { return :sun }
   cells = stage.to_cells(at).to_f64()
   if cells.y > world.basin.depth_at(cells.x) - bed_reach { :spade } else { :wind }
 }
 
-// A finger can't hover, so one that rests on the water or the bed is only pointing at it.
-pub fn Hand.tool_at_work(self) -> Tool? {
-  if @held != :sun and @resting_at is not none { none } else { @held }
+fn Grip.tool(self) -> Tool {
+  match self {
+    :on_sun(_, _) => :sun
+    :resting_above_bed(_) | :blowing => :wind
+    :resting_on_bed(_) | :carving => :spade
+  }
+}
+
+// A key's step can be shorter than a tremor, but on the bed it's meant to carve.
+fn Grip.after_move(self, to: Vec2, is_step: Bool, stage: Stage) -> Grip {
+  match self {
+    :resting_above_bed(spot) if spot.is_far_from(to, stage) => :blowing
+    :resting_on_bed(spot) if is_step or spot.is_far_from(to, stage) => :carving
+    else => self
+  }
 }
 
 // Each finger, pen or mouse has its own number as `pointer`.
+data Press { pointer: Int, grip: Grip }
+
+// `at` is in the picture's units, and `press` is the one that's being held.
+pub type Hand { pub readonly at: Vec2? = none, press: Press? = none }
+
+pub fn Hand.new() -> Hand { Hand {} }
+
+// The tool that's held, or that a press would take up.
+pub fn Hand.tool(self, world: World, stage: Stage) -> Tool? {
+  if @press is some(press) { press.grip.tool() } else { tool_at(try @at, world, stage) }
+}
+
+// The tool that's held, unless the press is still resting.
+pub fn Hand.tool_at_work(self) -> Tool? {
+  grip = try @press?.grip
+  if grip is :resting_above_bed(_) | :resting_on_bed(_) { none } else { grip.tool() }
+}
+
 pub fn Hand.follow(edit self, pointer: Int, touch: Touch, edit world: World, stage: Stage) {
   // A drag belongs to the pointer that began it. Until it ends, no other one does anything.
-  claim if old @held is none and @held is not none { @holder == pointer }
-  claim if old @held is not none { @holder == old @holder }
-  claim if old @held is not none and pointer != old @holder {
+  claim if old @press is none and @press is some(press) { press.pointer == pointer }
+  claim if old @press is some(was) and @press is some(press) { press.pointer == was.pointer }
+  claim if old @press is some(press) and pointer != press.pointer {
     identical(self, old self) and identical(world, old world)
   }
 
   // A press carves nothing until it becomes a drag.
-  claim if old @held is none and touch is :press(_) { @resting_at is not none }
-  claim if @resting_at is not none { identical(world.basin, old world.basin) }
+  claim if old @press is none and touch is :press(_) {
+    @press?.grip is some(:on_sun(_, _) | :resting_above_bed(_) | :resting_on_bed(_))
+  }
 
-  if @held is not none and pointer != @holder { return }
+  claim if @press?.grip is not some(:carving) { identical(world.basin, old world.basin) }
+
+  if @press is some(press) and pointer != press.pointer { return }
   match touch {
     :press(uv) => {
-      (@at, @held, @holder) = (uv * stage.size, none, pointer)
-      @held = @tool(world, stage)
-      @resting_at = uv * stage.size / stage.pixel
-      @to_sun = stage.sun_place(F32(world.sun.height())) - uv * stage.size
-      @pull = Pull(mark_at(@sun_height_at(uv * stage.size, stage)))
+      at = uv * stage.size
+      (@at, @press) = (at, Press { pointer, grip: Grip(at, world, stage) })
     }
-    :move(uv) => @drag_to(uv * stage.size, edit world, stage)
-    :step(uv) => {
-      // A step can be shorter than a tremor, but it's meant.
-      if @held == :spade { @resting_at = none }
-      @drag_to(uv * stage.size, edit world, stage)
+    :move(uv) | :step(uv) => {
+      to = uv * stage.size
+      if edit @press is some(press) {
+        press.grip = press.grip.after_move(to, touch is :step(_), stage)
+        press.grip.drag(@at else to, to, edit world, stage)
+      }
+
+      @at = to
     }
-    :release => @held = none
-    :leave => (@at, @held) = (none, none)
+    :release => @press = none
+    :leave => (@at, @press) = (none, none)
   }
 }
 
-fn Hand.sun_height_at(self, at: Vec2, stage: Stage) -> F64 {
-  F64(stage.sun_height_at(at + @to_sun))
-}
-
-fn Hand.drag_to(edit self, at: Vec2, edit world: World, stage: Stage) {
-  (from, to) = (stage.to_cells(@at else at).to_f64(), stage.to_cells(at).to_f64())
-  @at = at
-  if @resting_at is some(rest) and (at - rest * stage.pixel).length() > tremor {
-    @resting_at = none
-  }
-
-  match (@held else return) {
-    :sun => world.sun.drag_to(@sun_height_at(at, stage), edit @pull)
-    :wind => world.wind.blow(to.x, to.x - from.x)
-    :spade if @resting_at is not none => {}
-    :spade => {
+// A puff of wind does no harm, so that doesn't wait for a drag as carving does.
+fn Grip.drag(edit self, from: Vec2, to: Vec2, edit world: World, stage: Stage) {
+  (start, end) = (stage.to_cells(from).to_f64(), stage.to_cells(to).to_f64())
+  match edit self {
+    :on_sun(to_center, pull) =>
+      world.sun.drag_to(F64(stage.sun_height_at(to + to_center)), edit pull)
+    :resting_above_bed(_) | :blowing => world.wind.blow(end.x, end.x - start.x)
+    :resting_on_bed(_) => {}
+    :carving => {
       // A quick stroke carves all along its way, and not just where the pointer was seen.
-      strokes = (to.x - from.x).abs().to_int_clamped(0, 100)
+      strokes = (end.x - start.x).abs().to_int_clamped(0, 100)
       for k in 0..strokes {
-        along = from.mix(to, F64(k) / F64(strokes))
+        along = start.mix(end, F64(k) / F64(strokes))
         world.basin.carve(along.x, along.y)
       }
     }
@@ -106,7 +145,7 @@ fn Hand.drag_to(edit self, at: Vec2, edit world: World, stage: Stage) {
 
 // A spade that's been dragged and is then held still goes on drawing the bed toward it.
 pub fn Hand.work(self, edit world: World, stage: Stage) {
-  claim if @resting_at is not none { identical(world, old world) }
+  claim if @press?.grip is not some(:carving) { identical(world, old world) }
 
   if @tool_at_work() == :spade and @at is some(at) {
     cells = stage.to_cells(at).to_f64()

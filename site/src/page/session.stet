@@ -133,7 +133,7 @@ pub fn Session.advance(edit self, seconds: F64, is_held: Bool, stage: Stage) {
   }
 
   // The date waits for a drag, or the sun would pass the pointer and be dragged back.
-  is_dragged = @hand.held == :sun or @slider is not none
+  is_dragged = @hand.tool_at_work() == :sun or @slider is not none
   @unspent += seconds
   while @unspent >= step_seconds {
     @unspent -= step_seconds
