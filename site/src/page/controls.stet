@@ -85,7 +85,7 @@ pub view Controls() {
         type="range"
         aria-label="Height of the sun"
         min="0"
-        max="50"
+        max={play.sun_notches}
         value={play.sun_notch}
         on.input={play.set_sun_notch(value)}
         on.pointerdown={play.hold_slider(event.button == 0)}

@@ -25,7 +25,7 @@ pub table Pace | speed: F64 {
 }
 
 // The slider's steps, from the lowest sun to the highest.
-const sun_notches = 50.0
+pub const sun_notches = 50
 
 pub var lens = Lens.natural
 pub var pace = Pace.normal
@@ -65,12 +65,12 @@ pub fn toggle_pace(wanted: Pace) {
 pub fn toggle_hold() { @is_sun_held = not @is_sun_held }
 
 pub fn hold_slider(is_held: Bool) {
-  order(:hold_slider(if is_held { F64(@sun_notch) / sun_notches } else { none }))
+  order(:hold_slider(if is_held { F64(@sun_notch) / F64(sun_notches) } else { none }))
 }
 
 pub fn set_sun_notch(notch: Int) {
   @sun_notch = notch
-  order(:set_sun(F64(notch) / sun_notches))
+  order(:set_sun(F64(notch) / F64(sun_notches)))
 }
 
 // A browser may take its GPU away, as after a long sleep, and then have none for a while.
@@ -127,7 +127,7 @@ fn publish(session: Session, stage: Stage) {
   @tool = session.hand.tool(session.world, stage)
   @probe = session.probe(stage)
   @census = session.scene.school.census()
-  @sun_notch = (session.world.sun.height() * sun_notches).round().to_int_clamped()
+  @sun_notch = (session.world.sun.height() * F64(sun_notches)).round().to_int_clamped()
   @sun_at = stage.sun_place(F32(session.world.sun.height())) / stage.size
   if session.hand.tool_at_work() is some(used) { @tried.add(used) }
 }

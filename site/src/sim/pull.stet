@@ -7,8 +7,10 @@ type Mark = Int
 
 const longest_slip: Mark = 1000
 
-// A drag has no way until it has gone this far.
-const shortest_drag: Mark = 80
+// Moving the sun by less than this share of its range does nothing, so a drag has no way until it
+// has gone as far.
+pub const least_move = 0.008
+const shortest_drag: Mark = mark_at(least_move)
 
 pub fn mark_at(height: F64) -> Mark { (height * 10_000.0).round().to_int_clamped() }
 

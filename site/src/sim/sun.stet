@@ -1,6 +1,6 @@
 // The sun's height through the year, and the warmth of the air that follows it.
 import math { tau }
-import ./pull { Pull, Way, mark_at }
+import ./pull { Pull, Way, least_move, mark_at }
 
 pub const steps_per_year = 7200
 
@@ -49,7 +49,7 @@ pub fn Sun.step(edit self, is_held: Bool) {
 // The sun carries on the way that it was moved.
 pub fn Sun.move_to(edit self, height: F64) {
   goal = height.clamp(0.0, 1.0)
-  if (goal - @height()).abs() < 0.008 { return }
+  if (goal - @height()).abs() < least_move { return }
   @date = date_at(goal, if goal > @height() { :up } else { :down })
 }
 
