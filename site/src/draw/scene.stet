@@ -3,6 +3,7 @@ import browser
 import graphics { Frame, Texture }
 import shading { Camera2d, Vec2, black, transparent, vec2 }
 import ../page/hand { Hand }
+import ../rules/lake { Lake }
 import ../sim/motes { Motes }
 import ../sim/trout { School, can_be_stocked }
 import ../sim/world { World }
@@ -11,6 +12,7 @@ import ./bubbles { Bubbles }
 import ./fields { Fields }
 import ./fish
 import ./flurries
+import ./frame_time { FrameTime }
 import ./glaze { Glaze }
 import ./guides
 import ./landscape { Landscape }
@@ -29,14 +31,17 @@ const near_trees = trees.meadow()
 const airborne = flurries.scatter()
 
 pub type Scene {
+  // These go by the lake's time, in `step`.
   season: Season = Season {},
   motes: Motes,
   pub readonly school: School,
   angler: Angler = Angler {},
-  pub glaze: Glaze = Glaze(),
-  pub murk: Murk = Murk(),
-  pub silt: Silt = Silt(),
-  pub bubbles: Bubbles = Bubbles(),
+
+  // These go by the clock, in `follow_clock`, so that they move during a pause too.
+  glaze: Glaze = Glaze(),
+  murk: Murk = Murk(),
+  silt: Silt = Silt(),
+  bubbles: Bubbles = Bubbles(),
 }
 
 pub fn Scene.new(world: World) -> Scene { Scene { motes: Motes(world), school: School(world) } }
@@ -46,10 +51,12 @@ pub fn Scene.step(edit self, world: World) {
   claim @angler.is_afloat(world)
 
   @season.step(world)
-  @glaze.notice(world.lake)
   @motes.step(world)
   @school.step(world)
   @angler.step(world)
+
+  // This moves nothing, but only notes ice that may be gone by the next frame.
+  @glaze.notice(world.lake)
 }
 
 // Keeps up with carving while time stands still.
@@ -59,6 +66,23 @@ pub fn Scene.follow_bed(edit self, world: World) {
   @school.follow_bed(world)
   @angler.follow_bed(world)
 }
+
+pub fn Scene.follow_clock(edit self, lake: Lake, time: FrameTime) {
+  // A slow frame mustn't skip what a chore has to show.
+  @murk.settle(time.limited)
+  @silt.settle(time.limited)
+  @bubbles.rise(time.limited)
+
+  // The ice that's drawn has to be true within a second, however few frames that has.
+  @glaze.catch_up(lake, time.whole)
+}
+
+pub fn Scene.show_runoff(edit self) { @murk.wash_in() }
+
+// This needs the lake as it is before the mud is lifted.
+pub fn Scene.show_dredging(edit self, lake: Lake) { @silt.lift_out(lake) }
+
+pub fn Scene.show_aerating(edit self, lake: Lake) { @bubbles.blow(lake) }
 
 pub fn Scene.stock(edit self, world: World) {
   proved require can_be_stocked(world.lake)

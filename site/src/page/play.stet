@@ -4,12 +4,12 @@ import gpu
 import graphics
 import shading { Vec2 }
 import ../draw/chart { Spell }
+import ../draw/frame_time { FrameTime }
 import ../draw/lens { Lens }
 import ../draw/stage { Stage }
 import ../sim/chores { Chore, Obstacle }
 import ../sim/survey { Survey, is_urgent }
 import ../sim/trout { Census }
-import ../sim/world { step_seconds }
 import ./hand { Tool }
 import ./readings { Probe }
 import ./session { Order, Session }
@@ -92,10 +92,7 @@ pub fn run(canvas: HTMLCanvasElement, chart_canvas: HTMLCanvasElement) {
   var last_frame = await Window.next_frame(), next_survey = 0.0
   loop {
     now = await Window.next_frame()
-
-    // A hidden tab gets no frames, so the gap is limited.
-    gap = (now - last_frame) / 1000.0
-    seconds = min(gap, 4.0 * step_seconds)
+    time = FrameTime((now - last_frame) / 1000.0)
     last_frame = now
     graphics.resize_to_display(canvas)
     stage = Stage(canvas.width, canvas.height)
@@ -104,13 +101,12 @@ pub fn run(canvas: HTMLCanvasElement, chart_canvas: HTMLCanvasElement) {
       if wanted is :chore(_) { next_survey = now }
     }
 
-    if @has_gpu == true { session.advance(seconds * @pace.speed, @is_sun_held, stage) }
+    if @has_gpu == true { session.advance(time.limited * @pace.speed, @is_sun_held, stage) }
 
     @obstacles = Chore.all.map(chore => session.obstacle_to(chore))
     if @has_gpu != true { continue }
 
-    session.play_out_chores(seconds)
-    session.show_ice(gap)
+    session.follow_clock(time)
     publish(session, stage)
     session.scene.draw(canvas, session.world, session.hand, @lens)
     if now >= next_survey or (@survey is some(shown) and is_urgent(shown.phase, session.phase())) {

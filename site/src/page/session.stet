@@ -1,5 +1,6 @@
 // The world with all that follows it, and the changes that the page makes to them.
 import ../draw/chart { Chart }
+import ../draw/frame_time { FrameTime }
 import ../draw/scene { Scene }
 import ../draw/stage { Stage }
 import ../rules/lake { has_only_gained_air, is_aerated }
@@ -100,16 +101,16 @@ fn Session.carry_out(edit self, chore: Chore) {
   if @obstacle_to(chore) is not none { return }
   match chore {
     :runoff => {
-      @scene.murk.wash_in()
+      @scene.show_runoff()
       @world.lake.run_off()
     }
     :dredge => {
-      @scene.silt.lift_out(@world.lake)
+      @scene.show_dredging(@world.lake)
       @world.lake.dredge()
     }
     :stock => @scene.stock(@world)
     :aerate => {
-      @scene.bubbles.blow(@world.lake)
+      @scene.show_aerating(@world.lake)
       @world.lake.aerate()
       @watch.look(@world)
     }
@@ -120,6 +121,7 @@ pub fn Session.obstacle_to(self, chore: Chore) -> Obstacle? {
   obstacle_to(chore, @world, @scene.school)
 }
 
+// These seconds are the lake's own, so there are none during a pause.
 pub fn Session.advance(edit self, seconds: F64, is_held: Bool, stage: Stage) {
   claim @world.lake.land == old @world.lake.land
 
@@ -144,15 +146,7 @@ pub fn Session.advance(edit self, seconds: F64, is_held: Bool, stage: Stage) {
   }
 }
 
-// These seconds are the clock's, so that a chore that's done during a pause is seen.
-pub fn Session.play_out_chores(edit self, seconds: F64) {
-  @scene.murk.settle(seconds)
-  @scene.silt.settle(seconds)
-  @scene.bubbles.rise(seconds)
-}
-
-// So are these, so that the ice that's drawn catches up during a pause.
-pub fn Session.show_ice(edit self, seconds: F64) { @scene.glaze.catch_up(@world.lake, seconds) }
+pub fn Session.follow_clock(edit self, time: FrameTime) { @scene.follow_clock(@world.lake, time) }
 
 pub fn Session.survey(self) -> Survey { Survey(@world, @watch) }
 
