@@ -6,6 +6,7 @@ import shading { Quad, Rgba, Vec2, fract, random, saturate, smoothstep, srgb, ve
 import ../rules/lake { Lake, spoil_in }
 import ../sim/basin
 import ./stage { Stage }
+import ./trail { TrailPlace, place_on_trail }
 
 const grains_per_column = 4
 
@@ -13,8 +14,8 @@ const grains_per_column = 4
 const journey: F32 = 1.6
 const longest_wait: F32 = 0.7
 
-// Places are in cells. A grain goes `from` one `to` the other, and passes the waterline at `x`.
-data Grain { from: Vec2, x: F32, to: Vec2, seed: F32, age: F32 = 0 }
+// Places are in cells. A grain rises straight up `from` the bed, and is then thrown `to` a bank.
+data Grain { from: Vec2, to: Vec2, seed: F32, age: F32 = 0 }
 
 pub type Silt { grains: List<Grain> = [] }
 
@@ -27,7 +28,7 @@ pub fn Silt.lift_out(edit self, lake: Lake) {
     for (x, seed) in scattered_over(k) {
       bank = if k < basin.width / 2 { seed * 3 } else { F32(basin.width) - seed * 3 }
       from = vec2(x, F32(column.depth()))
-      @grains.push(Grain { from, x, to: vec2(bank, -0.5), seed })
+      @grains.push(Grain { from, to: vec2(bank, -0.5), seed })
     }
   }
 }
@@ -49,7 +50,7 @@ fn Grain.progress(self) -> F32 { saturate((@age - @seed * longest_wait) / journe
 
 // It reaches the waterline halfway through its journey.
 fn Grain.place_at(self, progress: F32) -> Vec2 {
-  (waterline, onward) = (vec2(@x, 0), progress * 2 - 1)
+  (waterline, onward) = (vec2(@from.x, 0), progress * 2 - 1)
   if onward < 0 { return @from.mix(waterline, saturate(progress * 2)) }
   arch = onward * (1 - onward) * (26 + @seed * 14)
   waterline.mix(@to, onward) - vec2(0, arch)
@@ -78,8 +79,6 @@ pub fn Silt.draw(self, edit pass: RenderPass, stage: Stage) {
 }
 
 fn Smear.color_at(self, at: Vec2) -> Rgba {
-  trail = @tail - @head
-  along = saturate((at - @head).dot(trail) / (trail.length_squared() + 0.0001))
-  nearness = 1 - (at - @head - trail * along).length() / @radius
+  TrailPlace { along, nearness } = place_on_trail(at, @head, @tail - @head, @radius)
   @color.rgb().with_alpha(@color.a * smoothstep(0, 0.35, nearness) * (1 - along * 0.6))
 }

@@ -7,6 +7,7 @@ import ./fields { Fields }
 import ./lens { Lens }
 import ./light { Light }
 import ./stage { Stage }
+import ./trail { TrailPlace, place_on_trail }
 
 // `trail` goes from where the speck is to where it was a moment ago.
 data Speck { kind: Kind, at: Vec2, trail: Vec2, strength: F32, seed: F32 }
@@ -50,8 +51,7 @@ fn Speck.radius(self) -> F32 {
 }
 
 fn Speck.color_at(self, at: Vec2, fields: Fields, light: Light, stage: Stage) -> Rgba {
-  along = shading.saturate((at - @at).dot(@trail) / (@trail.length_squared() + 0.0001))
-  nearness = 1 - (at - @at - @trail * along).length() / @radius()
+  TrailPlace { along, nearness } = place_on_trail(at, @at, @trail, @radius())
   dot = smoothstep(0, 0.6, nearness) * (1 - along * 0.85)
   daylight = 0.3 + exp(-stage.to_cells(at).y * 0.08) * 0.7
   color = match @kind {
