@@ -12,7 +12,7 @@ import ./lens { Lens }
 const rows = 20
 const soundings_per_year = 180
 
-// `wetness` is 0.0 where there's no record, and `ice` is 1.0 under a cover.
+// `wetness` is 0.0 where there's no record, and `ice` is 1.0 in a frozen column.
 data Record { water: Water, wetness: F32, ice: F32 }
 Record is vector
 

@@ -33,15 +33,15 @@ pub fn Water.of(cell: Cell) -> Water {
 pub fn Water.greenness(self) -> F32 { (1 - (-@algae * @algae * 0.7).exp()) * 0.8 }
 
 // What one column has at its two ends. `depth` and `mud` are in cells, and thick `ice` is 1.0.
-// Only `cover` says whether the column looks frozen, from 0.0 for open water to 1.0.
-pub data Ends { depth: F32, mud: F32, ice: F32, cover: F32, wind: F32 }
+// Only `iciness` says whether the column looks frozen, from 0.0 for open water to 1.0.
+pub data Ends { depth: F32, mud: F32, ice: F32, iciness: F32, wind: F32 }
 
 // In the picture's units. The thinnest ice is drawn thick enough to see.
 pub fn Ends.ice_thickness(self) -> F32 {
-  max((max(@ice, 0).sqrt() * 0.7).tanh() * 2.6, 1.3) * @cover
+  max((max(@ice, 0).sqrt() * 0.7).tanh() * 2.6, 1.3) * @iciness
 }
 
-pub type Fields { water: Texture, ends: Texture, covers: Texture }
+pub type Fields { water: Texture, ends: Texture, iciness: Texture }
 
 pub fn Fields.new(edit frame: Frame, world: World, glaze: Glaze) -> Fields {
   (columns, winds) = (world.lake.columns, world.wind.speeds())
@@ -60,11 +60,11 @@ pub fn Fields.new(edit frame: Frame, world: World, glaze: Glaze) -> Fields {
     ),
   )
 
-  covers = List.filled_by(width, x => rgba(F32(glaze.cover(x)), 0, 0, 0))
+  iciness = List.filled_by(width, x => rgba(F32(glaze.iciness(x)), 0, 0, 0))
   Fields {
     water: texture(edit frame, water, max_depth),
     ends: texture(edit frame, ends, 1),
-    covers: texture(edit frame, covers, 1),
+    iciness: texture(edit frame, iciness, 1),
   }
 }
 
@@ -114,13 +114,13 @@ pub fn Fields.patch_at(self, at: Vec2) -> Patch {
 pub fn Fields.ends_at(self, x: F32) -> Ends {
   left = @ends.sample(vec2((x - 0.5) / F32(width), 0.5))
   texel = (left + @ends.sample(vec2((x + 0.5) / F32(width), 0.5))) / 2
-  Ends { depth: texel.r, mud: texel.g, ice: texel.b, cover: @cover_at(x), wind: texel.a }
+  Ends { depth: texel.r, mud: texel.g, ice: texel.b, iciness: @iciness_at(x), wind: texel.a }
 }
 
 // This blends only where two columns meet, so that a single one can look frozen or open.
-pub fn Fields.cover_at(self, x: F32) -> F32 {
+pub fn Fields.iciness_at(self, x: F32) -> F32 {
   nearer_center = (x - 0.5).floor() + 0.5 + smoothstep(0.3, 0.7, fract(x - 0.5))
-  @covers.sample(vec2(nearer_center / F32(width), 0.5)).r
+  @iciness.sample(vec2(nearer_center / F32(width), 0.5)).r
 }
 
 // This is 1.0 in the water, and 0.0 in the air, the ice and the ground. Its place is the picture's.

@@ -9,14 +9,14 @@ import ../sim/shore { column_of, reach_across }
 const linger = 0.5
 const fade = 0.4
 
-// `cover` runs from 0.0 for open water to 1.0 for ice, and rises for `lingering` seconds more.
-data Pane { cover: F64 = 0.0, lingering: F64 = 0.0 }
+// `iciness` runs from 0.0 for open water to 1.0 for ice, and rises for `lingering` seconds more.
+data Pane { iciness: F64 = 0.0, lingering: F64 = 0.0 }
 
 pub type Glaze { panes: List<Pane> }
 
 pub fn Glaze.new() -> Glaze { Glaze { panes: List.filled(width, Pane {}) } }
 
-pub fn Glaze.cover(self, x: Int) -> F64 { @panes[x].cover }
+pub fn Glaze.iciness(self, x: Int) -> F64 { @panes[x].iciness }
 
 // A frame may take several steps, and this sees the ice of each.
 pub fn Glaze.notice(edit self, lake: Lake) {
@@ -30,7 +30,7 @@ pub fn Glaze.catch_up(edit self, lake: Lake, seconds: F64) {
     if looks_frozen(lake, x) { pane.lingering = linger + seconds }
     rising = min(pane.lingering, seconds)
     pane.lingering -= rising
-    pane.cover = max(min(pane.cover + rising / fade, 1.0) - (seconds - rising) / fade, 0.0)
+    pane.iciness = max(min(pane.iciness + rising / fade, 1.0) - (seconds - rising) / fade, 0.0)
   }
 }
 

@@ -15,7 +15,7 @@ test "however ice comes and goes, it's drawn within a second and doesn't flicker
   var glaze = Glaze(), frames_open = per_second, frames_frozen = 0
   for spell in spells {
     for _ in 0..spell.frames {
-      before = glaze.cover(first)
+      before = glaze.iciness(first)
       glaze.catch_up(if spell.is_frozen { frozen } else { open }, 1.0 / F64(per_second))
       (frames_open, frames_frozen) = if spell.is_frozen {
         (0, frames_frozen + 1)
@@ -23,14 +23,14 @@ test "however ice comes and goes, it's drawn within a second and doesn't flicker
         (frames_open + 1, 0)
       }
 
-      cover = glaze.cover(first)
-      if frames_frozen >= per_second { expect cover == 1.0 }
-      if frames_open >= per_second { expect cover == 0.0 }
+      iciness = glaze.iciness(first)
+      if frames_frozen >= per_second { expect iciness == 1.0 }
+      if frames_open >= per_second { expect iciness == 0.0 }
 
       // It never jumps, and a thaw of under half a second doesn't show at all.
-      expect (cover - before).abs() * F64(per_second) < 3.0
-      if frames_open * 2 < per_second { expect cover >= before }
-      expect glaze.cover(first + 1) == 0.0
+      expect (iciness - before).abs() * F64(per_second) < 3.0
+      if frames_open * 2 < per_second { expect iciness >= before }
+      expect glaze.iciness(first + 1) == 0.0
     }
   }
 }
@@ -39,11 +39,11 @@ test "ice that's only there between two frames is drawn" {
   var glaze = Glaze()
   glaze.notice(pool_with_ice(1).lake)
   glaze.catch_up(pool_with_ice(0).lake, 0.4)
-  expect glaze.cover(first) == 1.0
+  expect glaze.iciness(first) == 1.0
 }
 
 test "the water that's drawn over each shore looks like the column beside it" {
   var glaze = Glaze()
   glaze.catch_up(pool_with_ice(2).lake, 1.0)
-  expect List.filled_by(6, k => glaze.cover(first - 1 + k)) == [1.0, 1.0, 1.0, 0.0, 0.0, 0.0]
+  expect List.filled_by(6, k => glaze.iciness(first - 1 + k)) == [1.0, 1.0, 1.0, 0.0, 0.0, 0.0]
 }

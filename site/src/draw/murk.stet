@@ -40,7 +40,7 @@ fn thickness(ages: [F32], offshore: F32, ends: Ends) -> F32 {
     mud += smoothstep(front, front - 0.45, offshore) * smoothstep(lifetime, 1.5, age) * 2.5
   }
 
-  (1 - exp(-mud)) * thickest * (1 - ends.cover)
+  (1 - exp(-mud)) * thickest * (1 - ends.iciness)
 }
 
 pub fn Murk.draw(self, edit pass: RenderPass, fields: Fields, light: Light, stage: Stage) {

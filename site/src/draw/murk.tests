@@ -1,4 +1,4 @@
-const open = Ends { depth: 20, mud: 0, ice: 0, cover: 0, wind: 0 }
+const open = Ends { depth: 20, mud: 0, ice: 0, iciness: 0, wind: 0 }
 
 test "mud spreads in from the shores, and is gone in two and a half seconds" {
   var murk = Murk()
@@ -14,5 +14,5 @@ test "mud spreads in from the shores, and is gone in two and a half seconds" {
 test "no number of runoffs hides the lake, or muddies its ice" (hundredths: List<u8>, out: u8) {
   (ages, offshore) = (hundredths.map(age => F32(age) / 100), F32(out) / 255)
   expect 0 <= thickness(ages, offshore, open) < 0.9
-  expect thickness(ages, offshore, Ends { ..open, cover: 1 }) == 0
+  expect thickness(ages, offshore, Ends { ..open, iciness: 1 }) == 0
 }

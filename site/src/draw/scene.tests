@@ -12,5 +12,5 @@ test "one long frame brings the ice up to date, but skips little of what a chore
   late.follow_clock(frozen, FrameTime(60.0))
   prompt.follow_clock(frozen, FrameTime(4.0 / 60.0))
   expect late.murk == prompt.murk and late.silt == prompt.silt and late.bubbles == prompt.bubbles
-  expect late.glaze.cover(50) == 1.0 and prompt.glaze.cover(50) < 0.2
+  expect late.glaze.iciness(50) == 1.0 and prompt.glaze.iciness(50) < 0.2
 }

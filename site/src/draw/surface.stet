@@ -12,16 +12,16 @@ pub fn inland(x: F32, distance: F32, ends: Ends) -> F32 {
   distance + smoothstep(0.5, 0, ends.depth) * 0.15 - ends.depth / (ends.depth + 3.5) * coves
 }
 
-// How much of the water is covered by ice. Its edges are ragged, but keep to their own columns.
-fn ice_cover(at: Vec2, fields: Fields, stage: Stage) -> F32 {
-  fields.cover_at(at.x / stage.cell.x + (noise(at * vec2(0.6, 1.3)) - 0.5) * 0.6)
+// How frozen the surface looks. The ice's edges are ragged, but keep to their own columns.
+fn ragged_iciness(at: Vec2, fields: Fields, stage: Stage) -> F32 {
+  fields.iciness_at(at.x / stage.cell.x + (noise(at * vec2(0.6, 1.3)) - 0.5) * 0.6)
 }
 
 // How far the waves lift the waterline.
 pub fn swell(x: F32, ends: Ends, light: Light) -> F32 {
   carried = x - light.drift * 14
   waves = sin(carried * 0.62 + light.time * 0.4) + sin(carried * 1.37 - light.time * 1.9) * 0.45
-  freedom = smoothstep(0, 4, ends.depth) * (1 - ends.cover)
+  freedom = smoothstep(0, 4, ends.depth) * (1 - ends.iciness)
   waves * (0.04 + ends.wind * ends.wind * 0.32) * freedom
 }
 
@@ -30,7 +30,7 @@ pub fn color_at(at: Vec2, fields: Fields, backdrop: Texture, light: Light, stage
   distance = saturate((stage.waterline - at.y) / (stage.waterline - stage.horizon))
   shore = inland(at.x, distance, ends)
   open = open_water(at, distance, ends, fields, backdrop, light, stage)
-  lake = open.mix(ice(at, ends, light), ice_cover(at, fields, stage))
+  lake = open.mix(ice(at, ends, light), ragged_iciness(at, fields, stage))
   lake.mix(meadow(at, distance, shore, light), smoothstep(-0.012, 0.004, shore))
 }
 

@@ -58,5 +58,5 @@ pub fn with_rim(water: Rgb, at: Vec2, below: F32, ends: Ends, stage: Stage) -> R
   grain = noise(vec2(at.x * 1.9 + below * 0.8, below * 0.3))
   ice = srgb(0xf0f8ff).mix(srgb(0xb2dcf2), saturate(below / max(thickness, 0.1) * (0.5 + grain)))
   rimmed = water.mix(srgb(0xdcfbff), stage.coverage(below - 0.22) * 0.7)
-  rimmed.mix(ice, stage.coverage(below - thickness) * ends.cover)
+  rimmed.mix(ice, stage.coverage(below - thickness) * ends.iciness)
 }

@@ -101,7 +101,9 @@ pub fn run(canvas: HTMLCanvasElement, chart_canvas: HTMLCanvasElement) {
       if wanted is :chore(_) { next_survey = now }
     }
 
-    if @has_gpu == true { session.advance(time.limited * @pace.speed, @is_sun_held, stage) }
+    if @has_gpu == true {
+      session.advance(time.limited * @pace.speed, @is_sun_held, stage)
+    }
 
     @obstacles = Chore.all.map(chore => session.obstacle_to(chore))
     if @has_gpu != true { continue }

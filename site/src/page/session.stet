@@ -49,7 +49,7 @@ pub fn Session.obey(edit self, wanted: Order, stage: Stage) {
 
   // No button or key gets anything through the ice.
   claim every x, column in old @world.lake.columns {
-    if column.is_sealed() { identical(@world.lake.columns[x], column) }
+    if column.has_no_open_water() { identical(@world.lake.columns[x], column) }
   }
 
   match wanted {

@@ -3,7 +3,7 @@ import ./amount { Amount, degree, shift }
 import ./cell { Cell, are_mixed, density, heaviest_heat }
 
 // The first cell is at the surface, and dry land has none. `ice` is the heat that it would take to
-// melt the cover, and `mud` is the nutrients that lie on the bottom.
+// melt its ice, and `mud` is the nutrients that lie on the bottom.
 pub data Column { cells: List<Cell>, mud: Amount = 0, ice: Amount = 0 }
 
 pub fn Column.depth(self) -> Size { @cells.size }
@@ -11,7 +11,7 @@ pub fn Column.depth(self) -> Size { @cells.size }
 pub fn Column.is_frozen(self) -> Bool { @ice > 0 }
 
 pub fn Column.is_open(self) -> Bool {
-  claim result == not @is_sealed()
+  claim result == not @has_no_open_water()
 
   @depth() > 0 and not @is_frozen()
 }
@@ -22,8 +22,8 @@ pub spec fn Column.oxygen(self) -> Int { @cells.sum(cell => cell.oxygen) }
 
 pub spec fn Column.heat(self) -> Int { @cells.sum(cell => cell.heat) }
 
-// The air can't reach any of its water.
-pub spec fn Column.is_sealed(self) -> Bool { @ice > 0 or @cells.size == 0 }
+// It's frozen or dry, so the air can't reach any water in it.
+pub spec fn Column.has_no_open_water(self) -> Bool { @ice > 0 or @cells.size == 0 }
 
 // No cell can be below freezing, so this says that no water is colder than what touches the ice.
 pub spec fn Column.is_at_freezing_under_ice(self) -> Bool {
@@ -40,8 +40,8 @@ const warm_depth = 10
 
 // Carving breaks no ice, and brings no oxygen to a column that was frozen or dry.
 pub spec fn keeps_air_out(before: Column, now: Column) -> Bool {
-  (if before.is_frozen() { now.is_sealed() })
-    and (if before.is_sealed() { now.oxygen() <= before.oxygen() })
+  (if before.is_frozen() { now.has_no_open_water() })
+    and (if before.has_no_open_water() { now.oxygen() <= before.oxygen() })
 }
 
 // New water is as warm as the water above it, but no warmer than 6 °C if it's more than 10 m down.

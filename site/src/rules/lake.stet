@@ -32,14 +32,14 @@ pub spec fn oxygen_in(columns: [Column]) -> Int { columns.sum(column => column.o
 
 pub spec fn heat_in(columns: [Column]) -> Int { columns.sum(column => column.heat()) }
 
-// The air can't reach any of the lake's water, if it has any.
-pub spec fn is_sealed(columns: [Column]) -> Bool {
-  every column in columns { column.is_sealed() }
+// The lake is frozen over or gone, so the air can't reach any water.
+pub spec fn has_no_open_water(columns: [Column]) -> Bool {
+  every column in columns { column.has_no_open_water() }
 }
 
 // The lake has water, and is frozen from shore to shore.
 pub spec fn is_frozen_over(columns: [Column]) -> Bool {
-  is_sealed(columns) and any column in columns { column.depth() > 0 }
+  has_no_open_water(columns) and any column in columns { column.depth() > 0 }
 }
 
 const land_at_first = 60_000_000
@@ -108,11 +108,11 @@ pub fn Lake.step(edit self, trades: [List<Trades>], weather: [Weather]) {
   claim every x in 0..before.size { @columns[x].depth() == before[x].depth() }
 
   // A lake that's frozen from shore to shore can only lose oxygen.
-  claim if is_sealed(before) { oxygen_in(@columns) <= oxygen_in(before) }
+  claim if has_no_open_water(before) { oxygen_in(@columns) <= oxygen_in(before) }
 
   // However much of it is open, a frozen column gains only what the currents bring.
   claim every x in 0..before.size {
-    if before[x].is_sealed() { @columns[x].oxygen() <= moved[x].oxygen() }
+    if before[x].has_no_open_water() { @columns[x].oxygen() <= moved[x].oxygen() }
   }
 
   // Every column overturns in every step, and nothing else mixes it but the currents.
@@ -138,7 +138,7 @@ spec fn has_overturned(before: Column, after: Column, weather: Weather) -> Bool 
 
 fn step_column(edit column: Column, weather: Weather) {
   claim column.nutrients() == old column.nutrients() and column.is_at_freezing_under_ice()
-  claim if old column.is_sealed() { column.oxygen() <= old column.oxygen() }
+  claim if old column.has_no_open_water() { column.oxygen() <= old column.oxygen() }
   claim column.depth() == old column.depth()
   claim has_overturned(old column, column, weather)
   claim if weather.sunlight == 0.0 and is_in_order(old column.cells) {
@@ -236,7 +236,7 @@ pub fn Lake.dig(edit self, x: Size, new_ice: Amount) {
   claim keeps_air_out((old @columns)[x], @columns[x])
   claim if (old @columns)[x].depth() == 0 { @columns[x].ice == new_ice }
   claim keeps_depths_cold((old @columns)[x], @columns[x])
-  claim if (old @columns)[x].is_sealed() { oxygen_in(@columns) == oxygen_in(old @columns) }
+  claim if (old @columns)[x].has_no_open_water() { oxygen_in(@columns) == oxygen_in(old @columns) }
 
   @columns[x].dig(new_ice)
 }

@@ -2,7 +2,7 @@
 // Places are measured in cells: x from the left edge, and y down from the surface.
 import ../rules/amount { Amount }
 import ../rules/column { keeps_air_out, keeps_depths_cold }
-import ../rules/lake { Lake, differ_only_at, is_frozen_over, is_sealed, oxygen_in }
+import ../rules/lake { Lake, differ_only_at, is_frozen_over, has_no_open_water, oxygen_in }
 
 pub const width = 96
 pub const max_depth = 40
@@ -70,7 +70,7 @@ pub fn Basin.step(edit self, edit lake: Lake) {
   claim lake.columns.size == before.size and lake.land == old lake.land
   claim every x in 0..before.size { keeps_air_out(before[x], lake.columns[x]) }
   claim every x in 0..before.size { keeps_depths_cold(before[x], lake.columns[x]) }
-  claim if is_sealed(before) { oxygen_in(lake.columns) <= oxygen_in(before) }
+  claim if has_no_open_water(before) { oxygen_in(lake.columns) <= oxygen_in(before) }
 
   // Water that's dug in dry land starts frozen just if the whole lake is, so the lake stays sealed.
   claim every x in 0..before.size {
@@ -79,7 +79,7 @@ pub fn Basin.step(edit self, edit lake: Lake) {
     }
   }
 
-  claim if is_frozen_over(before) { is_sealed(lake.columns) }
+  claim if is_frozen_over(before) { has_no_open_water(lake.columns) }
 
   // This is settled first, since the same step may fill in the last of the old water.
   new_ice = lake.ice_for_new_water()
@@ -97,7 +97,7 @@ fn carve_toward(edit lake: Lake, x: Size, cells: Int, new_ice: Amount) {
   claim keeps_air_out((old lake.columns)[x], lake.columns[x])
   claim keeps_depths_cold((old lake.columns)[x], lake.columns[x])
   claim if (old lake.columns)[x].depth() == 0 and cells > 0 { lake.columns[x].ice == new_ice }
-  claim if (old lake.columns)[x].is_sealed() {
+  claim if (old lake.columns)[x].has_no_open_water() {
     oxygen_in(lake.columns) <= oxygen_in(old lake.columns)
   }
 

@@ -3,7 +3,7 @@ import ../rules/amount { milligram }
 import ../rules/cell { Cell }
 import ../rules/column { Column }
 import ../rules/habitat { suits_trout }
-import ../rules/lake { Tally, is_sealed }
+import ../rules/lake { Tally, has_no_open_water }
 import ./sun { Season }
 import ./watch { Watch }
 import ./world { World }
@@ -41,8 +41,8 @@ pub fn Survey.new(world: World, watch: Watch) -> Survey {
 
   // The caption says that no oxygen gets in only if the ice runs from shore to shore. It may be
   // late to say so, but it's never late to speak of ice that covers most of the lake.
-  claim if result.phase == :frozen { is_sealed(world.lake.columns) }
-  claim if is_sealed(world.lake.columns) or iced * 2 > wet {
+  claim if result.phase == :frozen { has_no_open_water(world.lake.columns) }
+  claim if has_no_open_water(world.lake.columns) or iced * 2 > wet {
     result.phase is :frozen | :partly_frozen | :dry
   }
 
@@ -130,8 +130,8 @@ pub fn is_urgent(shown: Phase, now: Phase) -> Bool {
 // The ice is judged over the whole lake, by the watch, and the layers by this, its deepest column.
 fn phase_of(column: Column, air: F64, watch: Watch) -> Phase {
   if column.depth() == 0 { return :dry }
-  if watch.cover == :sealed { return :frozen }
-  if watch.cover == :partial { return :partly_frozen }
+  if watch.reported_ice == :frozen_over { return :frozen }
+  if watch.reported_ice == :partial { return :partly_frozen }
 
   (top, bottom) = (column.cells[0].celsius(), column.cells[column.depth() - 1].celsius())
   if top - bottom < layering {

@@ -11,14 +11,15 @@ const fresh_oxygen = 3 * milligram
 // A partly frozen lake is called open or sealed only once it has been so for a second.
 const settling_steps = 60
 
-pub type Cover = open | partial | sealed
+// How much of the lake's water is under ice.
+pub type IceExtent = open | partial | frozen_over
 
-// `cover` is what the caption says of the ice. `found` is how the ice really is, and has been for
-// `steady_steps`.
+// `reported_ice` is what the caption says of the ice. `actual_ice` is how the ice really is, and
+// has been for `steady_steps`.
 pub type Watch {
   pub readonly is_bottom_stale: Bool = true,
-  pub readonly cover: Cover = :open,
-  found: Cover = :open,
+  pub readonly reported_ice: IceExtent = :open,
+  actual_ice: IceExtent = :open,
   steady_steps: Int = 0,
 }
 
@@ -26,8 +27,8 @@ pub type Watch {
 pub spec fn Watch.has_seen(self, world: World) -> Bool {
   (columns, oxygen) = (world.lake.columns, bottom_oxygen(world))
   (if @is_bottom_stale { oxygen < 3 * milligram } else { oxygen >= 1 * milligram })
-    and (if @cover == :sealed { is_frozen_over(columns) })
-    and (if is_frozen_over(columns) or is_mostly_ice(columns) { @cover != :open })
+    and (if @reported_ice == :frozen_over { is_frozen_over(columns) })
+    and (if is_frozen_over(columns) or is_mostly_ice(columns) { @reported_ice != :open })
 }
 
 pub fn Watch.new(world: World) -> Watch {
@@ -58,13 +59,13 @@ pub fn Watch.look(edit self, world: World) {
   @is_bottom_stale = bottom_oxygen(world) < needed
 
   columns = world.lake.columns
-  found = cover_of(columns)
-  if found != @found { (@found, @steady_steps) = (found, 0) }
-  @cover = match @cover {
+  actual = ice_extent(columns)
+  if actual != @actual_ice { (@actual_ice, @steady_steps) = (actual, 0) }
+  @reported_ice = match @reported_ice {
     _ if columns.all(column => column.depth() == 0) => :open
     :open => if is_mostly_ice(columns) { :partial } else { :open }
-    :partial => if @steady_steps >= settling_steps { found } else { :partial }
-    :sealed => if found == :sealed { :sealed } else { :partial }
+    :partial => if @steady_steps >= settling_steps { actual } else { :partial }
+    :frozen_over => if actual == :frozen_over { :frozen_over } else { :partial }
   }
 }
 
@@ -73,9 +74,13 @@ fn bottom_oxygen(world: World) -> Amount {
   world.lake.columns[world.deepest_column()].cells.last()?.oxygen else 0
 }
 
-fn cover_of(columns: [Column]) -> Cover {
+fn ice_extent(columns: [Column]) -> IceExtent {
   if not columns.any(column => column.is_frozen()) { return :open }
-  if columns.all(column => column.is_frozen() or column.depth() == 0) { :sealed } else { :partial }
+  if columns.all(column => column.is_frozen() or column.depth() == 0) {
+    :frozen_over
+  } else {
+    :partial
+  }
 }
 
 fn is_mostly_ice(columns: [Column]) -> Bool {

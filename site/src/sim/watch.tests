@@ -38,9 +38,9 @@ pub fn pool_with_ice(iced: Int, wet: Int = 4) -> World {
   World { ..world, lake }
 }
 
-fn after(edit watch: Watch, steps: Int, world: World) -> Cover {
+fn after(edit watch: Watch, steps: Int, world: World) -> IceExtent {
   for _ in 0..steps { watch.step(world) }
-  watch.cover
+  watch.reported_ice
 }
 
 test "an open lake is called partly frozen once more than half of it is" {
@@ -50,7 +50,7 @@ test "an open lake is called partly frozen once more than half of it is" {
 }
 
 test "a partly frozen lake has to be all open or all sealed for a second running" {
-  (iced, cover) = each((0, Cover.open), (4, Cover.sealed))
+  (iced, extent) = each((0, IceExtent.open), (4, IceExtent.frozen_over))
   var watch = Watch(pool_with_ice(3))
   expect after(edit watch, 100, pool_with_ice(1)) == :partial
   expect after(edit watch, 60, pool_with_ice(iced)) == :partial
@@ -59,13 +59,13 @@ test "a partly frozen lake has to be all open or all sealed for a second running
   expect after(edit watch, 1, pool_with_ice(each(1, 3, 4 - iced))) == :partial
   expect after(edit watch, 60, pool_with_ice(iced)) == :partial
   watch.look(pool_with_ice(iced))
-  expect watch.cover == :partial
-  expect after(edit watch, 1, pool_with_ice(iced)) == cover
+  expect watch.reported_ice == :partial
+  expect after(edit watch, 1, pool_with_ice(iced)) == extent
 }
 
 test "a sealed lake that opens is called partly frozen at once, even if all its ice goes" {
   var watch = Watch(pool_with_ice(4))
-  expect after(edit watch, 60, pool_with_ice(4)) == :sealed
+  expect after(edit watch, 60, pool_with_ice(4)) == :frozen_over
   expect after(edit watch, 1, pool_with_ice(each(0, 3))) == :partial
 }
 
