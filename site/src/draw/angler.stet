@@ -4,7 +4,7 @@ import graphics { RenderPass }
 import shading { Quad, Rgba, Vec2, saturate, sin, srgb, vec2 }
 import ../rules/amount { degree }
 import ../rules/habitat { suits_trout }
-import ../sim/shore { column_of, has_depth, is_wet, reach_across }
+import ../sim/shore { column_of, has_depth, is_deep_enough, reach_across }
 import ../sim/world { World }
 import ./fields { Fields }
 import ./light { Light }
@@ -20,7 +20,7 @@ pub data Angler { x: F64 = 36.0, lure_depth: F64 = 12.0, hut: F64 = 0.0 }
 
 // He's on water that's 2 m deep, if there is any.
 pub spec fn Angler.is_afloat(self, world: World) -> Bool {
-  if has_depth(world.lake, 2) { is_wet(world.lake, column_of(@x), 2) }
+  if has_depth(world.lake, 2) { is_deep_enough(world.lake, column_of(@x), 2) }
 }
 
 // An angler who's left aground is put on the nearest water that will float him.
@@ -60,7 +60,7 @@ pub fn Angler.step(edit self, world: World) {
 
 // He fades out of a lake that's too shallow everywhere.
 fn Angler.presence(self, world: World) -> F32 {
-  if is_wet(world.lake, column_of(@x), draft) {
+  if is_deep_enough(world.lake, column_of(@x), draft) {
     1
   } else {
     saturate(F32(world.basin.depth_at(@x)) - 1)

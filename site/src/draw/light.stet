@@ -3,9 +3,10 @@ import shading { Rgb, Vec2, rgb, smoothstep, srgb }
 import ../sim/world { World, step_seconds }
 import ./stage { Stage }
 
-// These follow the weather slowly, so that nothing jumps when the sun is dragged. `snow`, `leaves`
-// and `autumn` run from 0.0 to 1.0, and `drift` is how far the wind has carried the air.
-pub data Season {
+// The snow and the leaves, which follow the weather slowly, so that nothing jumps when the sun is
+// dragged. `snow`, `leaves` and `autumn` run from 0.0 to 1.0, and `drift` is how far the wind has
+// carried the air.
+pub data Scenery {
   time: F64 = 0.0,
   drift: F64 = 0.0,
   snow: F64 = 0.0,
@@ -13,7 +14,7 @@ pub data Season {
   autumn: F64 = 0.0,
 }
 
-pub fn Season.step(edit self, world: World) {
+pub fn Scenery.step(edit self, world: World) {
   seconds = step_seconds
   @time += seconds
   @drift += world.wind.average() * seconds
@@ -40,17 +41,17 @@ pub data Light {
   haze: Rgb,
 }
 
-pub fn Light.new(world: World, season: Season, stage: Stage) -> Light {
+pub fn Light.new(world: World, scenery: Scenery, stage: Stage) -> Light {
   height = F32(world.sun.height())
   (middle, high) = (smoothstep(0, 0.45, height), smoothstep(0.4, 0.95, height))
-  between = srgb(0xd6ecd8).mix(srgb(0xffd9a0), F32(season.autumn))
+  between = srgb(0xd6ecd8).mix(srgb(0xffd9a0), F32(scenery.autumn))
   Light {
-    time: F32(season.time),
-    drift: F32(season.drift),
+    time: F32(scenery.time),
+    drift: F32(scenery.drift),
     wind: F32(world.wind.average()),
-    snow: F32(season.snow),
-    leaves: F32(season.leaves),
-    autumn: F32(season.autumn),
+    snow: F32(scenery.snow),
+    leaves: F32(scenery.leaves),
+    autumn: F32(scenery.autumn),
     sun_height: height,
     sun_at: stage.sun_place(height),
     sun: rgb(0.8, 0.72, 0.8).mix(rgb(1, 0.9, 0.74), middle).mix(rgb(1.05, 1.02, 0.92), high),

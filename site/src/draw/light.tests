@@ -1,12 +1,12 @@
 test "however the sun is moved, leaves turn only while the air is cooling" (places: [i8; 5]) {
-  var world = World(), season = Season {}
+  var world = World(), scenery = Scenery {}
   for place in places {
     world.sun.move_to(0.5 + F64(place) / 200.0)
     for _ in 0..300 {
-      (air, autumn) = (world.sun.air(), season.autumn)
+      (air, autumn) = (world.sun.air(), scenery.autumn)
       world.sun.step(false)
-      season.step(world)
-      if season.autumn > autumn { expect world.sun.air() <= air }
+      scenery.step(world)
+      if scenery.autumn > autumn { expect world.sun.air() <= air }
     }
   }
 }

@@ -17,7 +17,7 @@ import ./glaze { Glaze }
 import ./guides
 import ./landscape { Landscape }
 import ./lens { Lens }
-import ./light { Light, Season }
+import ./light { Light, Scenery }
 import ./murk { Murk }
 import ./silt { Silt }
 import ./sky
@@ -32,7 +32,7 @@ const airborne = flurries.scatter()
 
 pub type Scene {
   // These go by the lake's time, in `step`.
-  season: Season = Season {},
+  scenery: Scenery = Scenery {},
   motes: Motes,
   pub readonly school: School,
   angler: Angler = Angler {},
@@ -50,7 +50,7 @@ pub fn Scene.new(world: World) -> Scene { Scene { motes: Motes(world), school: S
 pub fn Scene.step(edit self, world: World) {
   claim @angler.is_afloat(world)
 
-  @season.step(world)
+  @scenery.step(world)
   @motes.step(world)
   @school.step(world)
   @angler.step(world)
@@ -93,7 +93,7 @@ pub fn Scene.stock(edit self, world: World) {
 pub fn Scene.draw(self, canvas: HTMLCanvasElement, world: World, hand: Hand, lens: Lens) {
   var frame = Frame.new(canvas)
   stage = Stage(frame.width, frame.height)
-  light = Light(world, @season, stage)
+  light = Light(world, @scenery, stage)
   fields = Fields.new(edit frame, world, @glaze)
   backdrop = draw_backdrop(edit frame, fields, light, stage)
   land = Landscape { lens, fields, backdrop, light, stage }

@@ -17,7 +17,11 @@ fn depth_of(lake: Lake, column: Int) -> Int {
 // it.
 pub type Draft = Int where it >= 1
 
-pub fn is_wet(lake: Lake, column: Int, draft: Draft = 1) -> Bool { depth_of(lake, column) >= draft }
+pub fn is_deep_enough(lake: Lake, column: Int, draft: Draft) -> Bool {
+  depth_of(lake, column) >= draft
+}
+
+pub fn is_wet(lake: Lake, column: Int) -> Bool { depth_of(lake, column) > 0 }
 
 pub spec fn has_water(lake: Lake) -> Bool { has_depth(lake, 1) }
 
@@ -36,16 +40,16 @@ pub spec fn is_swimmable(lake: Lake, from: F64, to: F64) -> Bool {
 
 // The shore stops a swimmer. One whose column has been filled in is put in the nearest water.
 pub fn reach_across(lake: Lake, from: F64, wanted: F64, draft: Draft = 1) -> F64 {
-  claim if has_depth(lake, draft) { is_wet(lake, column_of(result), draft) }
+  claim if has_depth(lake, draft) { is_deep_enough(lake, column_of(result), draft) }
   claim if draft == 1 { is_swimmable(lake, from, result) }
-  claim if is_wet(lake, column_of(wanted), draft)
+  claim if is_deep_enough(lake, column_of(wanted), draft)
       and (column_of(wanted) - column_of(from)).abs() <= 1 {
     identical(result, wanted)
   }
 
   (here, there) = (column_of(from), column_of(wanted))
-  if is_wet(lake, there, draft) and (there - here).abs() <= 1 { return wanted }
-  if is_wet(lake, here, draft) { return from }
+  if is_deep_enough(lake, there, draft) and (there - here).abs() <= 1 { return wanted }
+  if is_deep_enough(lake, here, draft) { return from }
   middle(nearest_water(lake, here, draft) else return from)
 }
 
@@ -61,14 +65,14 @@ pub fn reach_down(lake: Lake, x: F64, wanted: F64) -> F64 {
 
 fn nearest_water(lake: Lake, from: Int, draft: Draft) -> Int? {
   claim if result is some(column) {
-    is_wet(lake, column, draft)
+    is_deep_enough(lake, column, draft)
   } else {
     not has_depth(lake, draft)
   }
 
   var nearest: Int? = none
   for column in 0..width {
-    if not is_wet(lake, column, draft) { continue }
+    if not is_deep_enough(lake, column, draft) { continue }
     if nearest is some(found) and (found - from).abs() <= (column - from).abs() { continue }
     nearest = column
   }
@@ -87,10 +91,10 @@ pub fn middle(index: Int) -> F64 {
 // The deepest column that can be reached from this one without leaving the water.
 pub fn deepest_within_reach(lake: Lake, depths: [F64], from: Int, draft: Draft = 1) -> Int {
   var first = from
-  while is_wet(lake, first - 1, draft) { first -= 1 }
+  while is_deep_enough(lake, first - 1, draft) { first -= 1 }
 
   var deepest = first, column = first
-  while is_wet(lake, column, draft) {
+  while is_deep_enough(lake, column, draft) {
     if depths[column] > depths[deepest] { deepest = column }
     column += 1
   }

@@ -43,13 +43,13 @@ fn trade_down(cells: [Cell], y: Int, flow: F64, mixing: F64) -> Trade {
 }
 
 fn trade_right(columns: [Column], x: Int, y: Int, flow: F64) -> Trade {
-  if not is_wet(columns, x + 1, y) { return Trade {} }
-  before = columns[if is_wet(columns, x - 1, y) { x - 1 } else { x }].cells[y]
-  after = columns[if is_wet(columns, x + 2, y) { x + 2 } else { x + 1 }].cells[y]
+  if not has_cell(columns, x + 1, y) { return Trade {} }
+  before = columns[if has_cell(columns, x - 1, y) { x - 1 } else { x }].cells[y]
+  after = columns[if has_cell(columns, x + 2, y) { x + 2 } else { x + 1 }].cells[y]
   trade(before, columns[x].cells[y], columns[x + 1].cells[y], after, flow, seepage_across)
 }
 
-fn is_wet(columns: [Column], x: Int, y: Int) -> Bool {
+fn has_cell(columns: [Column], x: Int, y: Int) -> Bool {
   0 <= x < columns.size and y < columns[x].depth()
 }
 
