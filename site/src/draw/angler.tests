@@ -1,4 +1,4 @@
-import ../sim/world { fill_in, midwinter }
+import ../sim/sample_lakes { fill_in, midwinter }
 
 test "the angler fishes a little below the warm layer" {
   world = World()

@@ -1,11 +1,11 @@
-import ../sim/watch { pool_with_ice }
+import ../sim/sample_lakes { pool_start, pool_with_ice }
 import ../sim/world { World }
 
 test "bubbles start in just the open columns" {
   var bubbles = Bubbles()
   bubbles.blow(pool_with_ice(3).lake)
   [bubble] = bubbles.rising else panic("one cell of water is open")
-  expect bubble.from.x.floor() == F32(World().deepest_column() + 3)
+  expect bubble.from.x.floor() == F32(pool_start + 3)
 }
 
 test "bubbles rise through the whole depth of the lake, and are gone in two seconds" {

@@ -1,4 +1,6 @@
-import ../sim/watch { pool_with_ice }
+import ../sim/sample_lakes { pool_start, pool_with_ice }
+
+pub fn scene_with(school: School, world: World) -> Scene { Scene { ..Scene(world), school } }
 
 test "one long frame brings the ice up to date, but skips little of what a chore shows" {
   world = World()
@@ -12,5 +14,5 @@ test "one long frame brings the ice up to date, but skips little of what a chore
   late.follow_clock(frozen, FrameTime(60.0))
   prompt.follow_clock(frozen, FrameTime(4.0 / 60.0))
   expect late.murk == prompt.murk and late.silt == prompt.silt and late.bubbles == prompt.bubbles
-  expect late.glaze.iciness(50) == 1.0 and prompt.glaze.iciness(50) < 0.2
+  expect late.glaze.iciness(pool_start) == 1.0 and prompt.glaze.iciness(pool_start) < 0.2
 }

@@ -1,4 +1,4 @@
-import ../sim/watch { pool_with_ice }
+import ../sim/sample_lakes { pool_with_ice }
 import ../sim/world { World }
 
 test "mud rises from the bed to dry land, and only where there's some to lift" {

@@ -1,6 +1,7 @@
 import shading { vec2 }
-import ../sim/trout { Census, fresh_only_in }
-import ../sim/watch { pool_with_ice }
+import ../draw/scene { scene_with }
+import ../sim/sample_lakes { all_trout_lost, fresh_in_rows }
+import ../sim/trout { Census }
 
 const window = Stage(1600, 1000)
 
@@ -193,10 +194,11 @@ test "air is no help against heat" {
 
 // These trout are nearer the surface or the bed than they like, since no other water suits them.
 test "aerating a paused lake moves no trout, even on the frames that follow" {
-  world = fresh_only_in(each(0, 34))
+  row = each(0, 34)
+  world = fresh_in_rows(row, row + 1)
   var session = Session {
     ..Session(),
-    scene: Scene(pool_with_ice(0, wet: 0)),
+    scene: scene_with(all_trout_lost(), world),
     watch: Watch(world),
     world,
   }

@@ -1,7 +1,6 @@
 import ../rules/amount { degree }
 import ../rules/cell { Cell }
-import ../rules/lake { Trades }
-import ../rules/surface { Weather }
+import ./sample_lakes { freeze }
 
 fn lake_in(basin: Basin) -> Lake { Lake(basin.cell_depths(), [Cell {}; max_depth]) }
 
@@ -46,15 +45,10 @@ test "water that's dug more than 10 m down starts at 6 °C, unless what's above 
     == dug.map(celsius => Cell { heat: celsius * degree, oxygen: 7 })
 }
 
-fn frozen(take lake: Lake) -> Lake {
-  no_trades = lake.columns.map(column => List.filled(column.depth(), Trades {}))
-  lake.step(no_trades, [Weather { air: -10.0 }; width])
-  lake
-}
-
 test "new water is frozen even if the last of the old is filled in at the same moment" {
   puddle: List<Size> = List.filled_by(width, x => if x == 4 { 1 } else { 0 })
-  var lake = frozen(Lake(puddle, [Cell {}]))
+  var lake = Lake(puddle, [Cell {}])
+  freeze(edit lake, -10.0)
   var basin = Basin { depths: [0.0; width], goals: outline(:pond) }
   basin.step(edit lake)
   expect lake.columns[4].depth() == 0 and lake.columns[50].depth() == 1
@@ -62,7 +56,8 @@ test "new water is frozen even if the last of the old is filled in at the same m
 }
 
 test "new water starts open if any of the lake is open" {
-  var basin = Basin(:pond), lake = frozen(lake_in(basin))
+  var basin = Basin(:pond), lake = lake_in(basin)
+  freeze(edit lake, -10.0)
   lake.dig(90, 0)
   expect lake.columns[50].is_frozen() and lake.columns[5].depth() == 0
   for _ in 0..10 { basin.carve(5.5, 8.0) }

@@ -1,14 +1,12 @@
-import ./watch { pool_with_ice }
+import ./sample_lakes { all_trout_lost, no_lake, pool_with_ice }
 import ./world { World }
 
-fn all_lost() -> School { School(pool_with_ice(0, wet: 0)) }
-
 fn obstacles(world: World) -> List<Obstacle?> {
-  Chore.all.map(chore => obstacle_to(chore, world, all_lost()))
+  Chore.all.map(chore => obstacle_to(chore, world, all_trout_lost()))
 }
 
 test "no chore can be done without open water" {
-  expect obstacles(pool_with_ice(0, wet: 0)).all(found => found == :no_lake)
+  expect obstacles(no_lake()).all(found => found == :no_lake)
   expect obstacles(pool_with_ice(4)).all(found => found == :ice)
 }
 
@@ -29,9 +27,9 @@ test "a lake that has all its trout can't be stocked" {
 test "aerating needs open water with under 8 mg/L, whatever the water under the ice has" {
   var world = each(World(), pool_with_ice(3))
   for _ in 0..4 {
-    expect obstacle_to(:aerate, world, all_lost()) is none
+    expect obstacle_to(:aerate, world, all_trout_lost()) is none
     world.lake.aerate()
   }
 
-  expect obstacle_to(:aerate, world, all_lost()) == :enough_oxygen
+  expect obstacle_to(:aerate, world, all_trout_lost()) == :enough_oxygen
 }

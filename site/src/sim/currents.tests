@@ -1,16 +1,5 @@
-import ../rules/amount { amount, degree }
-import ../rules/lake { Trades }
-import ../rules/surface { Weather }
-import ./basin { Basin }
-
-// The deep lake, with ten rows at one temperature over the rest at another.
-pub fn layered_lake(top: F64, bottom: F64) -> Lake {
-  layers = List.filled_by(max_depth, y => Cell {
-    heat: amount((if y < 10 { top } else { bottom }) * F64(degree)),
-  })
-
-  Lake(Basin(:deep).cell_depths(), layers)
-}
+import ../rules/amount { degree }
+import ./sample_lakes { freeze, layered_lake }
 
 pub fn blown(lake: Lake, wind: F64) -> Currents {
   var currents = Currents()
@@ -31,8 +20,7 @@ test "wind drives the surface along with it, and the deep water back" {
 
 test "wind can't reach water through ice" {
   var lake = layered_lake(0.0, 0.0)
-  no_trades = lake.columns.map(column => List.filled(column.depth(), Trades {}))
-  lake.step(no_trades, [Weather { air: -20.0 }; width])
+  freeze(edit lake, -20.0)
   expect blown(lake, 1.0).stream.all(stream => stream == 0.0)
 }
 

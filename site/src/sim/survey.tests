@@ -1,9 +1,7 @@
-import ../rules/amount { degree, milligram }
 import ../rules/column { column_at }
-import ../rules/lake { Lake }
-import ./basin
-import ./watch { pool_with_ice }
-import ./world { dig_both_banks, fill_in, hold_sun_at, midwinter }
+import ./sample_lakes {
+  dig_both_banks, fill_in, fresh_in_rows, hold_sun_at, midwinter, pool_with_ice,
+}
 
 // The watch on a lake that has been just like this for a second.
 fn settled_watch(world: World) -> Watch {
@@ -15,7 +13,7 @@ fn settled_watch(world: World) -> Watch {
 fn survey_of(world: World) -> Survey { Survey(world, settled_watch(world)) }
 
 test "the phase follows from the deepest column and the air" {
-  (fresh, sealed) = (Watch(fresh_down_to(35)), settled_watch(pool_with_ice(4)))
+  (fresh, sealed) = (Watch(fresh_in_rows(0, 35)), settled_watch(pool_with_ice(4)))
   expect phase_of(column_at([]), 20.0, fresh) == :dry
   expect phase_of(Column { ..column_at([0.0, 4.0]), ice: 1 }, -5.0, sealed) == :frozen
   expect phase_of(column_at([9.0, 4.0]), 12.0, fresh) == :warming
@@ -26,7 +24,7 @@ test "the phase follows from the deepest column and the air" {
 }
 
 test "a stale bottom takes the place of just the two phases that say it's stirred" {
-  stale = Watch(fresh_down_to(34))
+  stale = Watch(fresh_in_rows(0, 34))
   expect phase_of(column_at([6.0; 30]), 2.0, stale) == :stale
   expect phase_of(column_at([22.0; 5]), 24.0, stale) == :stale
   expect phase_of(column_at([]), 20.0, stale) == :dry
@@ -43,19 +41,8 @@ test "in summer the trout have the middle rows, and about half the lake" {
   expect 45 <= survey.trout_percent <= 55
 }
 
-// The deep lake, with oxygen in only this many of its top rows.
-fn fresh_down_to(rows: Int) -> World {
-  world = World()
-  layers = List.filled_by(basin.max_depth, row => Cell {
-    heat: 6 * degree,
-    oxygen: if row < rows { 9 * milligram } else { 0 },
-  })
-
-  World { ..world, lake: Lake(world.basin.cell_depths(), layers) }
-}
-
 test "a lake whose very bottom is stale doesn't all suit trout" {
-  expect [0, 34, 35].map(rows => survey_of(fresh_down_to(rows)).trout_percent) == [0, 99, 100]
+  expect [0, 34, 35].map(rows => survey_of(fresh_in_rows(0, rows)).trout_percent) == [0, 99, 100]
 }
 
 test "a lake isn't called sealed while part of it is open, or stirred while most of it is ice" {

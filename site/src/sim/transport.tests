@@ -1,5 +1,6 @@
 import ./basin { width }
-import ./currents { blown, layered_lake }
+import ./currents { blown }
+import ./sample_lakes { layered_lake }
 
 test "in still water, only a seep of heat crosses between the layers" {
   lake = layered_lake(22.0, 6.0)

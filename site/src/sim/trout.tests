@@ -1,9 +1,5 @@
-import ../rules/cell { Cell }
-import ../rules/lake { Trades }
-import ../rules/surface { Weather }
 import ./basin { Shape }
-import ./watch { pool_with_ice }
-import ./world { fill_in }
+import ./sample_lakes { all_trout_lost, fill_in, freeze, fresh_in_rows }
 
 fn depth_under(world: World, at: Point) -> F64 {
   F64(world.lake.columns[at.x.to_int() else panic("a trout is nowhere")].depth())
@@ -189,21 +185,10 @@ test "stocking replaces the lost, and leaves the survivors and the fading dead a
   expect school.fish[1..] == survivors and school.dead == dead and dead.size == 1
 }
 
-// The deep lake, with oxygen in only one of its rows.
-pub fn fresh_only_in(fresh_row: Int) -> World {
-  world = World()
-  layers = List.filled_by(max_depth, row => Cell {
-    heat: 600_000,
-    oxygen: if row == fresh_row { 9 * milligram } else { 0 },
-  })
-
-  World { ..world, lake: Lake(world.basin.cell_depths(), layers) }
-}
-
 test "trout that are stocked in a thin layer of good water aren't pushed out of it" {
   row = each(0, 1, 20, 34)
-  world = fresh_only_in(row)
-  var school = School(pool_with_ice(0, wet: 0))
+  world = fresh_in_rows(row, row + 1)
+  var school = all_trout_lost()
   school.stock(world)
   school.follow_bed(world)
   expect school.living().map(trout => shore.row_of(trout.at.y)) == [row; 13]
@@ -217,12 +202,8 @@ test "trout that are stocked in a thin layer of good water aren't pushed out of 
 }
 
 test "no trout is stocked under ice, however good the water is there" {
-  var world = fresh_only_in(5), school = School(pool_with_ice(0, wet: 0))
-  no_trades = world.lake.columns.map(column => List.filled(column.depth(), Trades {}))
-  world.lake.step(no_trades, List.filled_by(width, x => Weather {
-    air: if x == 60 { 6.0 } else { -400.0 },
-  }))
-
+  var world = fresh_in_rows(5, 6), school = all_trout_lost()
+  freeze(edit world.lake, -400.0, spared: 60)
   expect world.lake.columns[59].is_frozen() and suits_trout(world.lake.columns[59].cells[5])
   school.stock(world)
   expect school.living().map(trout => column_of(trout.at.x)) == [60; 13]

@@ -1,19 +1,7 @@
-import ../rules/cell { Cell }
-import ../rules/lake { Lake }
-import ./basin { max_depth }
-
-// The deep lake with plenty of oxygen, but for its very lowest row.
-fn with_bottom_at(oxygen: Amount) -> World {
-  world = World()
-  layers = List.filled_by(max_depth, row => Cell {
-    oxygen: if row == 34 { oxygen } else { 9 * milligram },
-  })
-
-  World { ..world, lake: Lake(world.basin.cell_depths(), layers) }
-}
+import ./sample_lakes { fresh_in_rows, no_lake, pool_with_ice }
 
 test "the bottom starts stale, is fresh from 3 mg/L, and is stale again under 1 mg/L" {
-  var watch = Watch(with_bottom_at(200_000))
+  var watch = Watch(fresh_in_rows(0, 34, elsewhere: 200_000))
   expect watch.is_bottom_stale
   for (oxygen, is_stale) in [
     (299_999, true),
@@ -22,20 +10,9 @@ test "the bottom starts stale, is fresh from 3 mg/L, and is stale again under 1 
     (99_999, true),
     (100_000, true),
   ] {
-    watch.look(with_bottom_at(oxygen))
+    watch.look(fresh_in_rows(0, 34, elsewhere: oxygen))
     expect watch.is_bottom_stale == is_stale
   }
-}
-
-// A pool that's four columns wide unless it's said to be narrower, with ice on this many of them.
-pub fn pool_with_ice(iced: Int, wet: Int = 4) -> World {
-  world = World()
-  var lake = Lake([0; basin.width], [])
-  for k in 0..wet {
-    lake.dig(Size(world.deepest_column() + k), if k < iced { 1 } else { 0 })
-  }
-
-  World { ..world, lake }
 }
 
 fn after(edit watch: Watch, steps: Int, world: World) -> IceExtent {
@@ -72,6 +49,6 @@ test "a sealed lake that opens is called partly frozen at once, even if all its 
 test "a new lake takes nothing from the ice of one that was filled in" {
   var watch = Watch(pool_with_ice(4))
   _ = after(edit watch, each(1, 60), pool_with_ice(4))
-  watch.look(pool_with_ice(0, wet: 0))
+  watch.look(no_lake())
   expect after(edit watch, 1, pool_with_ice(0)) == :open
 }

@@ -1,4 +1,5 @@
 import ../rules/column { Column }
+import ./sample_lakes { deep_lake_of, dig_both_banks, fill_in, hold_sun_at, is_all_ice, midwinter }
 import ./sun { steps_per_year }
 
 const deepest = 50
@@ -87,34 +88,6 @@ test "holding the sun stops the date" {
 
 fn oxygen(column: Column) -> Int { column.cells.sum(cell => cell.oxygen) }
 
-fn is_all_ice(world: World) -> Bool {
-  world.lake.columns.all(column => column.is_frozen() == (column.depth() > 0))
-}
-
-pub fn hold_sun_at(edit world: World, height: F64, steps: Int) {
-  world.sun.move_to(height)
-  for _ in 0..steps { world.step(is_sun_held: true) }
-}
-
-// It has had 25 seconds of the lowest sun, which is enough to seal it.
-pub fn midwinter() -> World {
-  var world = World()
-  hold_sun_at(edit world, 0.0, 1500)
-  expect is_all_ice(world)
-  world
-}
-
-// They're dug down to 20 m, but their slope stops columns 4 and 91 at 10 m.
-pub fn dig_both_banks(edit world: World) {
-  for _ in 0..30 {
-    for x in [4.0, 92.0] { world.basin.carve(x, 20.0) }
-  }
-}
-
-pub fn fill_in(edit world: World) {
-  for x in 0..basin.width { world.basin.carve(F64(x) + 0.5, -60.0) }
-}
-
 test "digging the dry banks of a frozen lake lets no air in" {
   set_time_limit(10m)
 
@@ -201,13 +174,13 @@ test "a new lake that's dug in midwinter starts open, and freezes by itself" {
 // Runs the whole model in the dark and a dead calm, on a lake whose top ten rows have all the
 // oxygen. It returns the most that reaches the rows from 20 down.
 fn oxygen_that_sinks(upper: Int, lower: Int) -> Int {
-  layers = List.filled_by(max_depth, y => if y < 10 {
+  var lake = deep_lake_of(y => if y < 10 {
     Cell { heat: upper * degree, oxygen: 10 * milligram }
   } else {
     Cell { heat: lower * degree }
   })
 
-  var lake = Lake(Basin(:deep).cell_depths(), layers), currents = Currents()
+  var currents = Currents()
   calm = [0.0; basin.width]
   for _ in 0..500 {
     currents.step(lake, calm)
