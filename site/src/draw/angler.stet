@@ -4,7 +4,7 @@ import graphics { RenderPass }
 import shading { Quad, Rgba, Vec2, saturate, sin, srgb, vec2 }
 import ../rules/amount { degree }
 import ../rules/habitat { suits_trout }
-import ../sim/shore { column_of, has_depth, is_deep_enough, reach_across }
+import ../sim/shore { column_of, has_depth, is_deep_enough, nearest_water, reach_across }
 import ../sim/world { World }
 import ./fields { Fields }
 import ./light { Light }
@@ -27,7 +27,7 @@ pub spec fn Angler.is_afloat(self, world: World) -> Bool {
 pub fn Angler.follow_bed(edit self, world: World) {
   claim @is_afloat(world)
 
-  @x = reach_across(world.lake, @x, @x, draft)
+  @x = nearest_water(world.lake, @x, draft)
 }
 
 // The best spot is well to one side of the deepest place, where the labels are, and on this side of

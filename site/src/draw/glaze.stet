@@ -2,7 +2,7 @@
 // gently, and by the clock.
 import ../rules/lake { Lake }
 import ../sim/basin { width }
-import ../sim/shore { column_of, reach_across }
+import ../sim/shore { column_of, nearest_water }
 
 // In seconds. Ice is still shown this long after it has gone, and takes this long to fade in or
 // out.
@@ -36,6 +36,5 @@ pub fn Glaze.catch_up(edit self, lake: Lake, seconds: F64) {
 
 // Water is drawn a little way over a dry column, so that takes after the nearest wet one.
 fn looks_frozen(lake: Lake, x: Int) -> Bool {
-  center = F64(x) + 0.5
-  lake.columns[column_of(reach_across(lake, center, center, 1))].is_frozen()
+  lake.columns[column_of(nearest_water(lake, F64(x) + 0.5))].is_frozen()
 }

@@ -49,8 +49,13 @@ pub fn reach_across(lake: Lake, from: F64, wanted: F64, draft: Draft = 1) -> F64
 
   (here, there) = (column_of(from), column_of(wanted))
   if is_deep_enough(lake, there, draft) and (there - here).abs() <= 1 { return wanted }
-  if is_deep_enough(lake, here, draft) { return from }
-  middle(nearest_water(lake, here, draft) else return from)
+  nearest_water(lake, from, draft)
+}
+
+// This is `x` itself if the water there is deep enough, or if none is.
+pub fn nearest_water(lake: Lake, x: F64, draft: Draft = 1) -> F64 {
+  if is_deep_enough(lake, column_of(x), draft) { return x }
+  middle(nearest_column(lake, column_of(x), draft) else return x)
 }
 
 // The surface and the bed stop a swimmer too.
@@ -63,7 +68,7 @@ pub fn reach_down(lake: Lake, x: F64, wanted: F64) -> F64 {
   middle(row_of(wanted).clamp(0, depth - 1))
 }
 
-fn nearest_water(lake: Lake, from: Int, draft: Draft) -> Int? {
+fn nearest_column(lake: Lake, from: Int, draft: Draft) -> Int? {
   claim if result is some(column) {
     is_deep_enough(lake, column, draft)
   } else {

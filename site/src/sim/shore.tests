@@ -18,6 +18,12 @@ test "a stranded swimmer is put in the nearest water, or left where it is if the
   expect reach_across(lake_of([0, 0, 0]), 1.2, 1.3) == 1.2
 }
 
+test "the nearest water is where a swimmer already is, if that's deep enough" {
+  lake = lake_of(two_pools)
+  expect nearest_water(lake, 7.2) == 7.2 and nearest_water(lake, 5.2) == 7.5
+  expect nearest_water(lake, 7.2, draft: 2) == 8.5 and nearest_water(lake, 7.2, draft: 6) == 7.2
+}
+
 test "the deepest place within reach is never beyond dry land" {
   (lake, depths) = (lake_of(two_pools), two_pools.map(depth => F64(depth)))
   expect [1, 2, 7, 8].map(from => deepest_within_reach(lake, depths, from)) == [2, 2, 8, 8]

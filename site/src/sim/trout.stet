@@ -152,7 +152,7 @@ pub fn School.stock(edit self, world: World) {
     // Taking the better of two keeps most of them from the very edge of the band.
     (one, other) = (places[@chance.below(places.size)], places[@chance.below(places.size)])
     at = if comfort(world, other) > comfort(world, one) { other } else { one }
-    trout = newcomer(k, reached(world, at, at), edit @chance)
+    trout = newcomer(k, settled(world, at), edit @chance)
   }
 }
 
@@ -192,7 +192,7 @@ pub fn School.follow_bed(edit self, world: World) {
 
 fn left_by_bed(world: World, at: Point) -> Point {
   if world.basin.is_at_rest() and water_at(world, at) is not none { return at }
-  reached(world, at, at)
+  settled(world, at)
 }
 
 // A step is spent in the water where it ends, and the lost stay lost.
@@ -348,13 +348,18 @@ fn is_for_the_worse(world: World, from: Point, to: Point) -> Bool {
 fn reached(world: World, from: Point, wanted: Point) -> Point {
   claim if has_water(world.lake) { is_in_water(world.lake, result.x, result.y) }
   claim is_swimmable(world.lake, from.x, result.x)
-  claim if identical(from, wanted) and suits_at(world, from) {
-    suits_at(world, result) and identical(result.x, from.x)
-  }
 
   x = shore.reach_across(world.lake, from.x, wanted.x)
   depth = world.basin.depth_at(x)
   y = wanted.y.clamp(min(2.0, depth / 2.0), max(depth - 1.0, depth / 2.0))
   (clear, close) = (vec2(x, shore.reach_down(world.lake, x, y)), vec2(x, wanted.y))
   if is_for_the_worse(world, close, clear) { close } else { clear }
+}
+
+// Where a trout ends up if it doesn't swim. It's still nudged clear of the surface and the bed, or
+// put in the nearest water if its own has gone.
+fn settled(world: World, at: Point) -> Point {
+  claim if suits_at(world, at) { suits_at(world, result) and identical(result.x, at.x) }
+
+  reached(world, at, at)
 }
