@@ -1,15 +1,14 @@
-// Trout, which look for the water that suits them. They take nothing from the lake. With nowhere
-// good to go they languish in the least bad water, until the strain kills them.
-import math { tau }
+// The rules for trout: how they're counted, stocked and lost, and where they may be. They take
+// nothing from the lake. Where they want to go is up to steering.stet.
 import random
 import vectors { vec2 }
-import ../rules/amount { milligram }
 import ../rules/cell { Cell }
-import ../rules/habitat { margin, suits_trout }
+import ../rules/habitat { suits_trout }
 import ../rules/health { Cause, Health, after_step_in }
 import ../rules/lake { Lake }
 import ./basin { max_depth, width }
 import ./shore { column_of, has_water, is_in_water, is_swimmable, is_wet, middle }
+import ./steering { comfort, steer }
 import ./world { World }
 
 pub const school_size = 13
@@ -57,6 +56,8 @@ pub spec fn School.is_in(self, lake: Lake) -> Bool {
   }) and every carcass in @dead { carcass.trout.is_in(lake) }
 }
 
+// ## Counting
+
 // How many trout are alive, and how many have been lost to each cause.
 pub data Census { alive: Int, heat: Int, stale_water: Int, stranded: Int }
 
@@ -73,14 +74,7 @@ pub fn School.census(self) -> Census {
 
 fn School.lost_to(self, cause: Cause) -> Int { @fish.count(trout => trout.health == :lost(cause)) }
 
-// The water at a place in the picture.
-fn water_at(world: World, at: Point) -> read Cell? {
-  if is_wet(world.lake, column_of(at.x)) { world.cell_at(at.x, at.y) } else { none }
-}
-
-fn suits_at(world: World, at: Point) -> Bool {
-  water_at(world, at) is some(water) and suits_trout(water)
-}
+// ## Stocking
 
 pub fn School.new(world: World) -> School {
   claim result.is_in(world.lake)
@@ -156,44 +150,7 @@ pub fn School.stock(edit self, world: World) {
   }
 }
 
-// Moves the fish out of the bed's way, with no time passing.
-pub fn School.follow_bed(edit self, world: World) {
-  spec before = old @fish
-
-  claim @is_in(world.lake)
-  claim every k in 0..13 { is_swimmable(world.lake, before[k].at.x, @fish[k].at.x) }
-  claim every k in 0..13 {
-    is_stranded = before[k].is_alive() and not has_water(world.lake)
-    @fish[k].health == if is_stranded { :lost(:stranding) } else { before[k].health }
-  }
-
-  // So a trout that's stocked during a pause stays in water that suits it.
-  claim every k in 0..13 {
-    if suits_at(world, before[k].at) { suits_at(world, @fish[k].at) }
-  }
-
-  // Only the bed moves a trout in a pause, and not a change in the water around it.
-  claim every k in 0..13 {
-    if world.basin.is_at_rest() and water_at(world, before[k].at) is not none {
-      identical(@fish[k], before[k])
-    }
-  }
-
-  for edit trout in @fish {
-    if not trout.is_alive() { continue }
-    trout.at = left_by_bed(world, trout.at)
-    if water_at(world, trout.at) is none { trout.health = :lost(:stranding) }
-  }
-
-  for edit carcass in @dead { carcass.trout.at = left_by_bed(world, carcass.trout.at) }
-
-  @dead.retain(carcass => carcass.is_left(world))
-}
-
-fn left_by_bed(world: World, at: Point) -> Point {
-  if world.basin.is_at_rest() and water_at(world, at) is not none { return at }
-  settled(world, at)
-}
+// ## Living and dying
 
 // A step is spent in the water where it ends, and the lost stay lost.
 spec fn has_fared(before: Trout, now: Trout, world: World) -> Bool {
@@ -238,15 +195,8 @@ fn Trout.step(edit self, world: World, places: [Point], edit chance: random.Rng)
   claim has_fared(old self, self, world)
 
   :alive(strain) = @health else return
-  is_restless = (@goal - @at).length() < 1.0 or comfort(world, @goal) < 0.0
-  if chance.float() < (if is_restless { 0.1 } else { 0.002 }) {
-    @goal = choose_goal(world, @at, edit chance)
-  }
-
   from = @at
-  for other in places { @give_way_to(other) }
-  @swim(world)
-  @leave_shallows(world)
+  steer(edit self, world, places, edit chance)
   @at = reached(world, from, @at)
   @health = match water_at(world, @at) {
     some(water) => after_step_in(water, strain)
@@ -269,77 +219,57 @@ fn Carcass.is_left(self, world: World) -> Bool {
   @age < fading_steps and water_at(world, @trout.at) is not none
 }
 
-// Any water that's well inside the limits is as good as any other.
-fn comfort(world: World, at: Point) -> F64 {
-  cell = world.cell_at(at.x, at.y) else return -99.0
-  min(F64(margin(cell)) / F64(milligram), 0.7)
-}
+// Moves the fish out of the bed's way, with no time passing.
+pub fn School.follow_bed(edit self, world: World) {
+  spec before = old @fish
 
-// The deepest place on a trout's own side of any land.
-fn deepest_place(world: World, at: Point) -> F64 {
-  F64(shore.deepest_within_reach(world.lake, world.basin.depths, column_of(at.x))) + 0.5
-}
+  claim @is_in(world.lake)
+  claim every k in 0..13 { is_swimmable(world.lake, before[k].at.x, @fish[k].at.x) }
+  claim every k in 0..13 {
+    is_stranded = before[k].is_alive() and not has_water(world.lake)
+    @fish[k].health == if is_stranded { :lost(:stranding) } else { before[k].health }
+  }
 
-// The share of their usual room, from the surface and the bed, that trout keep in this pool. In a
-// shallow one they make do with less, or there'd be nowhere to swim.
-fn room(world: World, at: Point) -> F64 {
-  min(world.basin.depth_at(deepest_place(world, at)) / 6.0, 1.0)
-}
+  // So a trout that's stocked during a pause stays in water that suits it.
+  claim every k in 0..13 {
+    if suits_at(world, before[k].at) { suits_at(world, @fish[k].at) }
+  }
 
-// The best of a few places in sight. A fish that's in bad water looks farther up and down.
-fn choose_goal(world: World, from: Point, edit chance: random.Rng) -> Point {
-  share = room(world, from)
-  reach = vec2(64.0, share * (if comfort(world, from) < 0.0 { 30.0 } else { 9.0 }))
-  var best = from, best_comfort = comfort(world, from) - 0.3
-  for _ in 0..12 {
-    goal = from + vec2(chance.float() - 0.5, chance.float() - 0.5).times(reach)
-    is_clear = goal.y > 2.0 * share and is_in_sight(world, from, goal, 1.5 * share)
-    if is_clear and comfort(world, goal) > best_comfort {
-      (best, best_comfort) = (goal, comfort(world, goal))
+  // Only the bed moves a trout in a pause, and not a change in the water around it.
+  claim every k in 0..13 {
+    if world.basin.is_at_rest() and water_at(world, before[k].at) is not none {
+      identical(@fish[k], before[k])
     }
   }
 
-  best
+  for edit trout in @fish {
+    if not trout.is_alive() { continue }
+    trout.at = left_by_bed(world, trout.at)
+    if water_at(world, trout.at) is none { trout.health = :lost(:stranding) }
+  }
+
+  for edit carcass in @dead { carcass.trout.at = left_by_bed(world, carcass.trout.at) }
+
+  @dead.retain(carcass => carcass.is_left(world))
 }
 
-fn is_in_sight(world: World, from: Point, to: Point, clearance: F64) -> Bool {
-  [0.25, 0.5, 0.75, 1.0].all(share => {
-    at = from.mix(to, share)
-    at.y < world.basin.depth_at(at.x) - clearance
-  })
+fn left_by_bed(world: World, at: Point) -> Point {
+  if world.basin.is_at_rest() and water_at(world, at) is not none { return at }
+  settled(world, at)
 }
 
-fn Trout.swim(edit self, world: World) {
-  is_suffering = comfort(world, @at) < 0.0
-  @distress += ((if is_suffering { 1.0 } else { 0.0 }) - @distress) * 0.004
-  speed = if is_suffering { 0.13 - @distress * 0.11 } else { 0.05 * @size }
-  wanted = (@goal - @at) * (speed / max((@goal - @at).length(), 1.0))
-  @velocity = @velocity.mix(wanted, 0.04)
+// ## Staying in the water
 
-  // A trout holds its own against most of a current.
-  (across, down) = world.currents.velocity(@at.x, @at.y)
-  @at += @velocity + vec2(across, down) * 0.2
-  @facing += ((if @velocity.x < 0.0 { -1.0 } else { 1.0 }) - @facing) * 0.13
-  @stroke = (@stroke + 0.06 + @velocity.length() * 2.5).floor_mod(tau)
+// The water at a place in the picture.
+fn water_at(world: World, at: Point) -> read Cell? {
+  if is_wet(world.lake, column_of(at.x)) { world.cell_at(at.x, at.y) } else { none }
 }
 
-// Fish are long and thin, so they make room by rising or sinking.
-fn Trout.give_way_to(edit self, other: Point) {
-  gap = @at - other
-  if gap.y != 0.0 and gap.x.abs() < 4.0 and gap.y.abs() < 1.4 { @at.y += gap.y.sign() * 0.012 }
+fn suits_at(world: World, at: Point) -> Bool {
+  water_at(world, at) is some(water) and suits_trout(water)
 }
 
-// A fish in the shallows gives up its goal, and slips off toward deeper water, though never
-// from good water into bad.
-fn Trout.leave_shallows(edit self, world: World) {
-  if not is_wet(world.lake, column_of(@at.x)) { return }
-  if world.basin.depth_at(@at.x) >= 3.0 * room(world, @at) { return }
-  deeper = vec2(@at.x + (deepest_place(world, @at) - @at.x).clamp(-0.5, 0.5), @at.y)
-  if not is_for_the_worse(world, @at, deeper) { @at = deeper }
-  @goal = @at
-}
-
-fn is_for_the_worse(world: World, from: Point, to: Point) -> Bool {
+pub fn is_for_the_worse(world: World, from: Point, to: Point) -> Bool {
   suits_at(world, from) and not suits_at(world, to)
 }
 

@@ -1,13 +1,13 @@
 import ./basin { Shape }
 import ./sample_lakes { all_trout_lost, fill_in, freeze, fresh_in_rows }
 
-fn depth_under(world: World, at: Point) -> F64 {
+pub fn depth_under(world: World, at: Point) -> F64 {
   F64(world.lake.columns[at.x.to_int() else panic("a trout is nowhere")].depth())
 }
 
 // After every step, each trout has to be in the water, and to have swum there if it could. Those
 // that are spared never build up strain, so that their swimming can be watched in bad water.
-fn run(edit world: World, edit school: School, steps: Int, are_spared: Bool = false) {
+pub fn run(edit world: World, edit school: School, steps: Int, are_spared: Bool = false) {
   for _ in 0..steps {
     if are_spared {
       for edit trout in school.fish { trout.health = :alive(0) }
@@ -25,16 +25,10 @@ fn run(edit world: World, edit school: School, steps: Int, are_spared: Bool = fa
   }
 }
 
-test "trout leave warm water and stale water for the band between" {
-  var world = World(), school = School(world)
-  for k, edit trout in school.fish {
-    trout.at = vec2(45.0 + F64(k), if k % 2 == 0 { 2.0 } else { 30.0 })
-  }
-
-  expect school.fish.all(trout => comfort(world, trout.at) < 0.0)
-
-  run(edit world, edit school, 500)
-  expect school.fish.all(trout => comfort(world, trout.at) >= 0.0)
+pub fn school_at(world: World, places: [Point]) -> School {
+  var school = School(world)
+  for k, edit trout in school.fish { trout.at = places[k] }
+  school
 }
 
 test "trout stay in the water when the lake shrinks, and languish in a warm pond" {
@@ -100,28 +94,6 @@ test "a dead trout keeps out of a bed that rises during a pause, and goes with t
   expect school.census() == Census { alive: 0, heat: 0, stale_water: 1, stranded: 12 }
 }
 
-test "trout keep to their own sides of an island, and go on swimming in deep water" {
-  set_time_limit(2m)
-
-  var world = World(), school = School(world)
-  for _ in 0..30 { world.basin.carve(49.0, -8.0) }
-  run(edit world, edit school, 100)
-  expect world.lake.columns[49].depth() == 0
-  sides = school.fish.map(trout => trout.at.x < 49.0)
-  expect sides.has(true) and sides.has(false)
-
-  var swum = List.filled(school_size, 0.0), steps_in_shallows = 0
-  for _ in 0..900 {
-    before = school.fish.map(trout => trout.at.x)
-    run(edit world, edit school, 1)
-    expect school.fish.map(trout => trout.at.x < 49.0) == sides
-    for k, trout in school.fish { swum[k] += (trout.at.x - before[k]).abs() }
-    steps_in_shallows += school.fish.count(trout => depth_under(world, trout.at) < 3.0)
-  }
-
-  expect swum.all(distance => distance > 10.0) and steps_in_shallows < 10
-}
-
 type Across = Int where 10 <= it <= 86
 type Earthwork = heap(Across) | scoop(Across) | reshape(Shape)
 
@@ -138,40 +110,6 @@ test "however the bed is carved, trout are in the water after every step" (works
 
     run(edit world, edit school, 45)
   }
-}
-
-// Levels the bed at a depth, lets the trout settle, and then watches them for 15 seconds.
-// They're sluggish under a high sun, which makes a shallow lake too warm for them.
-fn expect_trout_to_roam(depth: F64, is_warm: Bool) {
-  var world = World(), school = School(world)
-  if not is_warm { world.sun.move_to(0.5) }
-  for _ in 0..30 {
-    for x in 10..86 { world.basin.carve(F64(x), depth) }
-  }
-
-  run(edit world, edit school, 300, are_spared: true)
-  var swum = List.filled(school_size, 0.0)
-  for _ in 0..900 {
-    before = school.fish.map(trout => trout.at.x)
-    run(edit world, edit school, 1, are_spared: true)
-    for k, trout in school.fish { swum[k] += (trout.at.x - before[k]).abs() }
-  }
-
-  places = school.fish.map(trout => trout.at.x).sorted()
-  expect places[school_size - 1] - places[0] > 15.0
-  expect swum.all(distance => distance > (if is_warm { 5.0 } else { 10.0 }))
-}
-
-test "trout don't pile up in a lake that's all shallows" {
-  set_time_limit(2m)
-
-  expect_trout_to_roam(2.5, true)
-}
-
-test "trout spread out and keep swimming in a lake of any depth" {
-  set_time_limit(10m)
-
-  expect_trout_to_roam(each(0.7, 1.5, 3.2, 4.0, 6.5, 15.0), each(false, true))
 }
 
 test "stocking replaces the lost, and leaves the survivors and the fading dead as they are" {
