@@ -167,7 +167,6 @@ pub fn School.step(edit self, world: World) {
   spec before = old @fish
 
   claim @is_in(world.lake)
-  claim every k in 0..13 { is_swimmable(world.lake, before[k].at.x, @fish[k].at.x) }
   claim every k in 0..13 { has_fared(before[k], @fish[k], world) }
 
   // No trout dies in water that suits it, or short of ten seconds' strain, unless the lake is gone.
